@@ -1,0 +1,18 @@
+# Notes
+
+## Open questions about the spec
+- **Can nodes be activated at the same moment?** The spec says only "a given order". Some disputes show only when nodes act at once, so an order may group nodes.
+- **What is "a whole state"?** It's taken to be every node's route and the place in the order. The same routes at another place in the order can go on differently, so states are compared between rounds.
+- **Which nodes "drive" an oscillation?** Those whose choice between two offers is part of a loop of cause and effect. A node that only passes changes on, or only follows them, isn't named.
+
+## Rules that must always hold
+1. In a settled result, every node holds its favorite among the routes actually offered to it.
+2. In a settled result, no route visits a node twice, and each continues along its next hop's own route to the destination.
+3. The reason given for each losing offer is true, and no neighbor is left out.
+4. An oscillation is reported only with a repeat that the run reaches, and that can be replayed.
+5. A node is blamed for an oscillation only if its own preference helps to keep it going, and some nodes always are.
+6. A run stops at the first round that changes nothing or that repeats a state.
+
+## Other rules
+- Adding a node or a link that's already there changes nothing.
+- A node can't be linked to itself.
