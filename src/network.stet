@@ -1,0 +1,59 @@
+// The graph. Inside the package, a node is known by its position in `nodes`.
+
+part of routes
+
+// Nodes, and the two-way links between them. N is whatever names a node, such as Text or Int.
+pub type Network<N: Key + Copy + Owned> {
+  // In the order that they were first mentioned.
+  pub readonly nodes: List<N>,
+  positions: Map<N, Size>,
+  // Each node's neighbors, in the order that their links were added.
+  neighbors: List<List<Size>>,
+}
+
+pub data SelfLink<N> { node: N }
+
+pub fn Network.new() -> Network<N> { Network { nodes: [], positions: Map(), neighbors: [] } }
+
+// Returns the network that has these links, and the nodes at their ends.
+pub fn Network.of(links: [(N, N)]) -> Network<N> fails SelfLink<N> {
+  var network = Network<N>.new()
+  for (a, b) in links { network.add_link(a, b) }
+  network
+}
+
+// Adds a node, unless it's already there. This is only needed for a node that has no links.
+pub fn Network.add_node(edit self, node: N) { _ = @find_or_add(node) }
+
+// Links two nodes, unless they're already linked, and adds whichever of them is new.
+pub fn Network.add_link(edit self, a: N, b: N) fails SelfLink<N> {
+  if a == b { fail SelfLink { node: a } }
+  if @has_link(a, b) { return }
+
+  first = @find_or_add(a)
+  second = @find_or_add(b)
+  @neighbors[first].push(second)
+  @neighbors[second].push(first)
+}
+
+pub fn Network.has_link(self, a: N, b: N) -> Bool {
+  first = @positions.get(a) else return false
+  second = @positions.get(b) else return false
+
+  // Searching the shorter list keeps a hub's many links cheap to add.
+  if @neighbors[first].size <= @neighbors[second].size {
+    @neighbors[first].has(second)
+  } else {
+    @neighbors[second].has(first)
+  }
+}
+
+fn Network.find_or_add(edit self, node: N) -> Size {
+  if @positions.get(node) is some(position) { return position }
+
+  position = @nodes.size
+  @nodes.push(node)
+  @positions[node] = position
+  @neighbors.push([])
+  position
+}
