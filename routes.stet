@@ -3,4 +3,4 @@
 
 pub module
 
-part src/network
+part src/network, src/scenario
