@@ -3,4 +3,4 @@
 
 pub module
 
-part src/network, src/scenario
+part src/network, src/scenario, src/choice, src/rounds, src/replay

@@ -1,0 +1,70 @@
+// How one node chooses among its neighbors' offers. `routes` has each node's route, by position.
+
+part of routes
+
+// Why a node doesn't route through one of its neighbors. The first of these that applies is given.
+pub type Reason =
+  // The neighbor has no route.
+  | no_route
+  // The neighbor's policy doesn't share its route with this node.
+  | withheld
+  // The neighbor's route already goes through this node.
+  | loops
+  // This node's policy gives the path no rank.
+  | filtered
+
+type Offer<N: Owned, R: Owned> { path: List<N>, rank: R }
+type Appraisal<N: Owned, R: Owned> = usable(Offer<N, R>) | unusable(Reason)
+
+// Returns what a node could get by way of a neighbor that holds this route.
+fn appraise<N: Key + Copy + Owned, R: Ordered + Owned>(
+  node: N,
+  neighbors_route: List<N>?,
+  rank: pure fn([N]) -> R?,
+  share: pure fn([N], N) -> Bool,
+) -> Appraisal<N, R> {
+  route = neighbors_route else return :unusable(:no_route)
+  if not share(route, node) { return :unusable(:withheld) }
+  if route.has(node) { return :unusable(:loops) }
+
+  path = prepended(node, route)
+  ranked = rank(path) else return :unusable(:filtered)
+
+  // A NaN is neither better nor worse than anything, so the node would have no favorite.
+  if ranked != ranked { panic("a path's rank can't be NaN") }
+  :usable(Offer { path, rank: ranked })
+}
+
+fn prepended<N: Copy + Owned>(node: N, route: [N]) -> List<N> {
+  var path = List<N>()
+  path.reserve(route.size + 1)
+  path.push(node)
+  path.extend(route)
+  path
+}
+
+fn Offer.beats<N, R: Ordered + Owned>(self, other: Offer<N, R>) -> Bool {
+  @rank < other.rank or (@rank == other.rank and @path.size < other.path.size)
+}
+
+// Returns the route that a node would take now. Of offers that tie, the earliest link's wins.
+fn Scenario.favorite<N, R: Ordered + Owned>(
+  self,
+  node: Size,
+  routes: [List<N>?],
+  rank: pure fn([N]) -> R?,
+  share: pure fn([N], N) -> Bool,
+) -> List<N>? {
+  name = @network.nodes[node]
+  if node == @destination { return [name].list() }
+
+  var best: Offer<N, R>? = none
+  for neighbor in @network.neighbors[node] {
+    :usable(offer) = appraise(name, routes[neighbor], rank, share) else continue
+    if best is some(leader) and not offer.beats(leader) { continue }
+    best = offer
+  }
+
+  winner = try take best
+  winner.path
+}

@@ -1,0 +1,50 @@
+// Plays rounds from a state that the caller gives.
+
+part of routes
+
+pub data Replay<N: Key> {
+  changes: List<Change<N>>,
+  // The route of each node that has one after the last round.
+  end: Map<N, List<N>>,
+}
+
+// This node's route isn't a path along links from it to the destination, or visits a node twice.
+pub data InvalidRoute<N> { node: N }
+
+// Gives the nodes the routes in `start`, and plays this many rounds. A node that's left out begins
+// with no route, apart from the destination, so an empty Map replays a run from its beginning.
+pub fn Scenario.replay<N, R: Ordered + Owned>(
+  self,
+  rank: pure fn([N]) -> R?,
+  share: pure fn([N], N) -> Bool,
+  start: Map<N, List<N>>,
+  rounds: Size,
+) -> Replay<N> fails InvalidRoute<N> {
+  var routes = @first_routes()
+  for node, route in start {
+    position = @network.positions.get(node) else fail InvalidRoute { node }
+    if not @is_route(node, route) { fail InvalidRoute { node } }
+    routes[position] = route
+  }
+
+  var state = State.of(routes)
+  changes = @play(edit state, rounds, rank, share)
+  Replay { changes, end: @network.by_name(state.routes) }
+}
+
+fn Scenario.is_route(self, node: N, path: [N]) -> Bool {
+  not path.is_empty()
+    and path[0] == node
+    and path[path.size - 1] == @network.nodes[@destination]
+    and Set.of(path).size == path.size
+    and every hop in 1..path.size { @network.has_link(path[hop - 1], path[hop]) }
+}
+
+fn Network.by_name(self, routes: [List<N>?]) -> Map<N, List<N>> {
+  var named = Map<N, List<N>>()
+  for node, held in routes {
+    if held is some(route) { named[@nodes[node]] = route }
+  }
+
+  named
+}
