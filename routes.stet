@@ -3,4 +3,6 @@
 
 pub module
 
-part src/network, src/scenario, src/choice, src/rounds, src/replay
+import splitmix
+
+part src/network, src/scenario, src/choice, src/rounds, src/replay, src/run

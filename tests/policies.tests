@@ -11,3 +11,26 @@ pub fn listed(wishes: [List<Int>], path: [Int]) -> Int? { wishes.find_where(wish
 pub const disagree_links: List<(Int, Int)> = [(1, 0), (2, 0), (1, 2)]
 
 pub fn disagree(path: [Int]) -> Int? { listed([[1, 2, 0], [1, 0], [2, 1, 0], [2, 0]], path) }
+
+// A ring of nodes around the destination. With `ring_rank`, each would rather go through the next
+// one's direct route than take its own. A ring of three is known as BAD GADGET.
+pub fn ring_links(first: Int, size: Size) -> List<(Int, Int)> {
+  var links = List<(Int, Int)>()
+  for i in 0..size {
+    links.extend([(first + i, 0), (first + i, first + (i + 1) % size)])
+  }
+
+  links
+}
+
+pub fn ring_rank(first: Int, size: Size, path: [Int]) -> Int? {
+  next = first + (path[0] - first + 1) % size
+  listed([[path[0], next, 0], [path[0], 0]], path)
+}
+
+pub fn bad_gadget(path: [Int]) -> Int? { ring_rank(1, 3, path) }
+
+// Returns the state in which these routes are held.
+pub fn held(routes: [List<Int>]) -> Map<Int, List<Int>> {
+  Map.of(routes, route => (route[0], route))
+}

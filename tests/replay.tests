@@ -1,9 +1,7 @@
 import routes { Change, InvalidRoute, Network, Scenario }
-import ./policies { disagree, disagree_links, share_all, shortest }
+import ./policies { disagree, disagree_links, held, share_all, shortest }
 
 fn line() -> Network<Int> { Network<Int>.of([(0, 1), (1, 2)]) }
-
-fn held(routes: [List<Int>]) -> Map<Int, List<Int>> { Map.of(routes, route => (route[0], route)) }
 
 test "a node sees what those before it in the order chose" {
   outward = Scenario.new(line(), 0, :one_by_one([1, 2])).replay(shortest, share_all, Map(), 1)

@@ -1,0 +1,106 @@
+// Plays rounds until one changes nothing, or ends in a state that has been seen before.
+
+part of routes
+
+pub type Outcome<N: Key> = settled(Settlement<N>) | oscillating(Oscillation<N>)
+
+pub data Settlement<N: Key> {
+  // How many rounds were played. The last of them changed nothing.
+  rounds: Size,
+  // The route of each node that has one. A route begins with its node and ends at the destination.
+  routes: Map<N, List<N>>,
+}
+
+// Replaying `period` rounds from `start` makes exactly `changes`, and ends at `start` again.
+pub data Oscillation<N: Key> {
+  // How many rounds were played before a state came back.
+  rounds: Size,
+  // That state, as the route of each node that has one.
+  start: Map<N, List<N>>,
+  period: Size,
+  changes: List<Change<N>>,
+}
+
+// The routes had neither settled nor repeated after the caller's `max_rounds`.
+pub data OutOfRounds { max_rounds: Size }
+
+// Finds where the routes settle, or how they oscillate. At first only the destination has a route.
+// - rank(path) is what path[0] thinks of a path. Lower is better, and none rejects it.
+// - share(route, neighbor) says whether route[0] offers its route to that neighbor.
+//
+// Every run ends, but the periods of separate disputes multiply, so a hundred nodes can take
+// millions of rounds. Give `max_rounds` if you don't trust the policies.
+pub fn Scenario.run<N, R: Ordered + Owned>(
+  self,
+  rank: pure fn([N]) -> R?,
+  share: pure fn([N], N) -> Bool,
+  max_rounds: Size? = none,
+) -> Outcome<N> fails OutOfRounds {
+  var state = State.of(@first_routes()), history = History.new(), rounds: Size = 0
+  loop {
+    if max_rounds == rounds { fail OutOfRounds { max_rounds: rounds } }
+    changes = @play(edit state, 1, rank, share)
+    rounds += 1
+    if changes.is_empty() {
+      return :settled(Settlement { rounds, routes: @network.by_name(state.routes) })
+    }
+
+    for period in history.add_round(@network.fingerprint(changes)) {
+      repeat = @confirm_repeat(state, period, rank, share) else continue
+      start = @network.by_name(state.routes)
+      return :oscillating(Oscillation { rounds, start, period, changes: repeat })
+    }
+  }
+}
+
+// Returns the changes of the next `period` rounds, if there are some and they lead back to `start`.
+fn Scenario.confirm_repeat<N, R: Ordered + Owned>(
+  self,
+  start: State<N>,
+  period: Size,
+  rank: pure fn([N]) -> R?,
+  share: pure fn([N], N) -> Bool,
+) -> List<Change<N>>? {
+  var state = copy start
+  changes = @play(edit state, period, rank, share)
+  if state.routes == start.routes and not changes.is_empty() { changes } else { none }
+}
+
+// Keeping every state would take too much memory, so this keeps a fingerprint of each. A match only
+// suggests a repeat, since different states can have the same fingerprint.
+type History { rounds: Size, fingerprint: u64, rounds_by_fingerprint: Map<u64, List<Size>> }
+
+fn History.new() -> History {
+  var history = History { rounds: 0, fingerprint: 0, rounds_by_fingerprint: Map() }
+  history.rounds_by_fingerprint[0] = [0]
+  history
+}
+
+// Notes a round whose changes have this fingerprint. Returns how many rounds ago the state had the
+// same fingerprint as it has now, for each time that it did, with the latest first.
+fn History.add_round(edit self, difference: u64) -> List<Size> {
+  @rounds += 1
+  @fingerprint ^= difference
+  edit earlier = @rounds_by_fingerprint.get_or_insert(@fingerprint, [])
+  periods = earlier.reversed().map(round => Size(@rounds - round))
+  earlier.push(@rounds)
+  periods
+}
+
+// A route's hash goes in when it's taken and again when it's dropped, so changes that lead back to
+// where they began have a fingerprint of 0.
+fn Network.fingerprint(self, changes: [Change<N>]) -> u64 {
+  var fingerprint: u64 = 0
+  for change in changes { fingerprint ^= @hash(change.before) ^ @hash(change.after) }
+  fingerprint
+}
+
+fn Network.hash(self, held: List<N>?) -> u64 {
+  route = held else return 0
+  var hash: u64 = 0
+  for node in route {
+    hash = splitmix.mix(hash +% splitmix.increment +% u64(@positions[node]))
+  }
+
+  hash
+}
