@@ -5,4 +5,4 @@ pub module
 
 import splitmix
 
-part src/network, src/scenario, src/choice, src/rounds, src/replay, src/run
+part src/network, src/scenario, src/choice, src/rounds, src/replay, src/run, src/losers

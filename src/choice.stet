@@ -12,6 +12,12 @@ pub type Reason =
   | loops
   // This node's policy gives the path no rank.
   | filtered
+  // This node ranks the path worse than the one that it holds.
+  | ranked_worse
+  // The two paths have the same rank, and this one has more hops.
+  | longer
+  // They have the same rank and length, and the link to this neighbor was added later.
+  | later_link
 
 type Offer<N: Owned, R: Owned> { path: List<N>, rank: R }
 type Appraisal<N: Owned, R: Owned> = usable(Offer<N, R>) | unusable(Reason)

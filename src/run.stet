@@ -9,6 +9,8 @@ pub data Settlement<N: Key> {
   rounds: Size,
   // The route of each node that has one. A route begins with its node and ends at the destination.
   routes: Map<N, List<N>>,
+  // For every node, each neighbor but its next hop, in the order that their links were added.
+  losers: Map<N, List<Loser<N>>>,
 }
 
 // Replaying `period` rounds from `start` makes exactly `changes`, and ends at `start` again.
@@ -42,7 +44,8 @@ pub fn Scenario.run<N, R: Ordered + Owned>(
     changes = @play(edit state, 1, rank, share)
     rounds += 1
     if changes.is_empty() {
-      return :settled(Settlement { rounds, routes: @network.by_name(state.routes) })
+      losers = @all_losers(state.routes, rank, share)
+      return :settled(Settlement { rounds, routes: @network.by_name(state.routes), losers })
     }
 
     for period in history.add_round(@network.fingerprint(changes)) {
