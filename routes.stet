@@ -5,4 +5,11 @@ pub module
 
 import splitmix
 
-part src/network, src/scenario, src/choice, src/rounds, src/replay, src/run, src/losers
+part src/network
+part src/scenario
+part src/choice
+part src/rounds
+part src/replay
+part src/run
+part src/losers
+part src/disputes

@@ -21,6 +21,8 @@ pub data Oscillation<N: Key> {
   start: Map<N, List<N>>,
   period: Size,
   changes: List<Change<N>>,
+  // The preferences that keep it going. There's at least one dispute.
+  disputes: List<Dispute<N>>,
 }
 
 // The routes had neither settled nor repeated after the caller's `max_rounds`.
@@ -51,7 +53,8 @@ pub fn Scenario.run<N, R: Ordered + Owned>(
     for period in history.add_round(@network.fingerprint(changes)) {
       repeat = @confirm_repeat(state, period, rank, share) else continue
       start = @network.by_name(state.routes)
-      return :oscillating(Oscillation { rounds, start, period, changes: repeat })
+      disputes = @disputes(repeat, period)
+      return :oscillating(Oscillation { rounds, start, period, changes: repeat, disputes })
     }
   }
 }

@@ -1,0 +1,78 @@
+import routes { Dispute, Driver, Network, Order, Oscillation, Scenario }
+import ./policies {
+  bad_gadget, disagree, disagree_links, listed, ring_links, ring_rank, share_all, shortest,
+}
+
+fn oscillate(
+  links: [(Int, Int)],
+  order: Order<Int>,
+  rank: pure fn([Int]) -> Int?,
+) -> Oscillation<Int> {
+  outcome = Scenario.new(Network.of(links), 0, order).run(rank, share_all)
+  :oscillating(found) = outcome else panic("it should oscillate")
+  found
+}
+
+fn changing_nodes(found: Oscillation<Int>) -> List<Int> {
+  Set.of(found.changes.map(change => change.node)).keys().sorted()
+}
+
+test "a ring is one dispute, in which each node wants the next one's fallback" {
+  order: Order<Int> = each(:all_at_once, :one_by_one([1, 2, 3]), :one_by_one([3, 2, 1]))
+  drivers: List<Driver<Int>> = [
+    Driver<Int> { node: 1, preferred: [1, 2, 0], fallback: [1, 0] },
+    Driver<Int> { node: 2, preferred: [2, 3, 0], fallback: [2, 0] },
+    Driver<Int> { node: 3, preferred: [3, 1, 0], fallback: [3, 0] },
+  ]
+  expect oscillate(ring_links(1, 3), order, bad_gadget).disputes == [Dispute { drivers }]
+}
+
+test "nodes that only follow aren't blamed, even if they have a preference" {
+  // Node 4 has no other way out, and node 5 leaves its direct route whenever node 1 has its own.
+  links = ring_links(1, 3) + [(4, 1), (5, 1), (5, 0)]
+  found = oscillate(links, :all_at_once, path => match path[0] {
+    4 => shortest(path)
+    5 => listed([[5, 1, 0], [5, 0]], path)
+    else => bad_gadget(path)
+  })
+
+  expect changing_nodes(found) == [1, 2, 3, 4, 5] and found.drivers() == [1, 2, 3]
+}
+
+test "a node that only relays between two drivers isn't blamed" {
+  links = [(1, 0), (2, 0), (1, 7), (7, 2), (2, 8), (8, 1)]
+  wishes: List<List<Int>> = [
+    [1, 7, 2, 0],
+    [1, 0],
+    [2, 8, 1, 0],
+    [2, 0],
+    [7, 2, 8, 1, 0],
+    [7, 2, 0],
+    [8, 1, 0],
+  ]
+  found = oscillate(links, :all_at_once, path => listed(wishes, path))
+  expect changing_nodes(found) == [1, 2, 7, 8] and found.drivers() == [1, 2]
+}
+
+test "a disagreement that has ended isn't blamed for another's oscillation" {
+  links = disagree_links + ring_links(11, 3)
+  order: Order<Int> = :one_by_one([1, 2, 11, 12, 13])
+  found = oscillate(links, order, path => if path[0] < 11 {
+    disagree(path)
+  } else {
+    ring_rank(11, 3, path)
+  })
+
+  expect found.drivers() == [11, 12, 13]
+}
+
+test "separate disputes are each reported once" {
+  found = oscillate(
+    ring_links(1, 3) + ring_links(11, 5),
+    :one_by_one([1, 2, 3, 11, 12, 13, 14, 15]),
+    path => if path[0] < 11 { bad_gadget(path) } else { ring_rank(11, 5, path) },
+  )
+
+  wheels = found.disputes.map(dispute => dispute.drivers.map(driver => driver.node))
+  expect wheels.sorted() == [[1, 2, 3].list(), [11, 12, 13, 14, 15].list()]
+}
