@@ -13,3 +13,4 @@ part src/replay
 part src/run
 part src/losers
 part src/disputes
+part src/report

@@ -1,0 +1,93 @@
+// Puts outcomes and failures into words, for nodes that can be printed.
+
+part of routes
+
+Reason is Shown {
+  fn text(self) -> Text {
+    match self {
+      :no_route => "it has no route"
+      :withheld => "it doesn't share its route"
+      :loops => "its route would loop"
+      :filtered => "the path is filtered out"
+      :ranked_worse => "the path is ranked worse"
+      :longer => "the path ties in rank, but is longer"
+      :later_link => "the path ties in rank and length, but the link was added later"
+    }
+  }
+}
+
+Outcome<N: Key + Shown> is Shown {
+  fn text(self) -> Text {
+    match self {
+      :settled(settlement) => "{settlement}"
+      :oscillating(oscillation) => "{oscillation}"
+    }
+  }
+}
+
+Settlement<N: Key + Shown> is Shown {
+  fn text(self) -> Text {
+    var text = "Settled after {@rounds.with_noun("round", "rounds")}."
+    for node, losers in @losers {
+      text.add("\n{node}: {route_text<N>(@routes.get(node))}")
+      for loser in losers { text.add("\n  not via {loser.neighbor}: {loser.reason}") }
+    }
+
+    text
+  }
+}
+
+Oscillation<N: Key + Shown> is Shown {
+  fn text(self) -> Text {
+    var text = "After {@rounds.with_noun("round", "rounds")}, this repeats forever:"
+    for change in @changes { text.add("\n  {change}") }
+    for dispute in @disputes {
+      text.add("\nThese preferences chase each other:")
+      for driver in dispute.drivers { text.add("\n  {driver}") }
+    }
+
+    text
+  }
+}
+
+Change<N: Shown> is Shown {
+  fn text(self) -> Text {
+    switch = "from {route_text<N>(@before)} to {route_text<N>(@after)}"
+    "round {@round}, turn {@turn}: {@node} goes {switch}"
+  }
+}
+
+Driver<N: Shown> is Shown {
+  fn text(self) -> Text {
+    "{@node} prefers {path_text(@preferred)} to {path_text(@fallback)}"
+  }
+}
+
+fn route_text<N: Shown>(route: [N]?) -> Text { path_text(route else return "no route") }
+
+fn path_text<N: Shown>(path: [N]) -> Text { path.map(node => "{node}").join(" > ") }
+
+SelfLink<N: Shown> is Shown {
+  fn text(self) -> Text { "{@node} can't be linked to itself" }
+}
+
+ScenarioError<N: Shown> is Shown {
+  fn text(self) -> Text {
+    match self {
+      :unknown_node(node) => "{node} isn't in the network"
+      :never_activated(node) => "the order never activates {node}"
+    }
+  }
+}
+
+InvalidRoute<N: Shown> is Shown {
+  fn text(self) -> Text {
+    "the route of {@node} isn't a loop-free path along links from it to the destination"
+  }
+}
+
+OutOfRounds is Shown {
+  fn text(self) -> Text {
+    "the routes neither settled nor repeated in max_rounds ({@max_rounds})"
+  }
+}
