@@ -22,6 +22,17 @@ pub fn Oscillation.drivers<N: Key + Copy + Owned>(self) -> List<N> {
 // Half of a change, which is given by its index: taking its new route, or dropping its old one.
 type Event = took(Size) | dropped(Size)
 
+fn Event.slot(self) -> Size {
+  match self {
+    :took(index) => 2 * index
+    :dropped(index) => 2 * index + 1
+  }
+}
+
+fn Event.cause_in(self, causes: [Event?]) -> Event {
+  causes[@slot()] else panic("a route that's taken or dropped has a cause")
+}
+
 // A round, and a turn in it.
 type Time = (Size, Size)
 
@@ -67,29 +78,41 @@ fn Scenario.timeline(self, changes: [Change<N>], period: Size) -> Timeline<N> {
 
 // Returns the drivers around each loop of causes, with each followed by the one that caused it.
 fn Timeline.causal_loops(self) -> List<List<Driver<N>>> {
-  var loops = List<List<Driver<N>>>(), first_reached_from = Map<Event, Size>()
+  causes = @causes()
+  var loops = List<List<Driver<N>>>(), first_reached_from = List<Size?>.filled(causes.size, none)
   for index, change in @changes {
     // Every loop has a node that takes a route, so there's no need to start from the drops.
-    if change.after is none { continue }
-
     var event = Event.took(index)
-    if first_reached_from.has(event) { continue }
-    while not first_reached_from.has(event) {
-      first_reached_from[event] = index
-      event = @cause(event)
+    if change.after is none or first_reached_from[event.slot()] is not none { continue }
+
+    while first_reached_from[event.slot()] is none {
+      first_reached_from[event.slot()] = index
+      event = event.cause_in(causes)
     }
 
-    if first_reached_from[event] == index { loops.push(@drivers_around(event)) }
+    if first_reached_from[event.slot()] == index { loops.push(@drivers_around(event, causes)) }
   }
 
   loops
 }
 
+// Returns each event's cause, by its slot. Working these out in order of time is several times as
+// fast as doing so along each chain, which jumps all over a long period.
+fn Timeline.causes(self) -> List<Event?> {
+  var causes = List<Event?>()
+  for index, change in @changes {
+    causes.push(if change.after is none { none } else { @cause(:took(index)) })
+    causes.push(if change.before is none { none } else { @cause(:dropped(index)) })
+  }
+
+  causes
+}
+
 // A step is a choice exactly when a drop causes a take, or a take causes a drop.
-fn Timeline.drivers_around(self, start: Event) -> List<Driver<N>> {
+fn Timeline.drivers_around(self, start: Event, causes: [Event?]) -> List<Driver<N>> {
   var drivers = List<Driver<N>>(), event = start
   loop {
-    cause = @cause(event)
+    cause = event.cause_in(causes)
     match (event, cause) {
       (:took(index), :dropped(_)) => drivers.push(Driver {
         node: @changes[index].node,

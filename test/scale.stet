@@ -1,0 +1,82 @@
+// Runs networks of a realistic size and of awkward shapes, checks the outcomes, and prints the
+// times.
+import random
+import routes { Network, Outcome, Scenario }
+
+fn share_all(_route: [Int], _neighbor: Int) -> Bool { true }
+
+fn shortest(path: [Int]) -> Int? { path.size }
+
+// Like the Internet, with 75,000 nodes and about 500,000 links. A lower number is a provider of a
+// higher one. Customers' routes come first, and a provider's route is only passed to customers.
+fn internet() -> Outcome<Int> {
+  var rng = random.new(1), network = Network<Int>.new()
+  for node in 1..75_000 {
+    for _ in 0..7 { network.add_link(node, rng.below(rng.below(node) + 1)) }
+  }
+
+  Scenario.new(network, 74_999, :all_at_once).run(
+    path => some((path[1] < path[0], path.size)),
+    (route, to) => route.size == 1 or route[1] > route[0] or to > route[0],
+  )
+}
+
+// The order is the worst one, so a route advances by one hop in each round.
+fn chain(size: Size) -> Outcome<Int> {
+  network = Network<Int>.of(List.filled_by(size, node => (Int(node), node + 1)))
+  Scenario.new(network, 0, :one_by_one(network.nodes.reversed())).run(shortest, share_all)
+}
+
+// Rings whose nodes each prefer the next one's direct route. The first ring has many followers.
+fn rings(sizes: [Int], followers: Size) -> Outcome<Int> {
+  var network = Network<Int>.new(), next = [0].list()
+  for size in sizes {
+    first = next.size
+    for i in 0..size {
+      next.push(first + (i + 1) % size)
+      network.add_link(first + i, 0)
+      network.add_link(first + i, next[first + i])
+    }
+  }
+
+  for follower in next.size..next.size + followers { network.add_link(follower, 1) }
+
+  Scenario.new(network, 0, :one_by_one(network.nodes)).run(path => {
+    if path[0] >= next.size or path.size == 2 { return some(1) }
+    if path.size == 3 and path[1] == next[path[0]] { some(0) } else { none }
+  }, share_all)
+}
+
+fn check<E>(title: Str, run: fn() -> Outcome<Int> fails E, is_right: fn(Outcome<Int>) -> Bool)
+    fails E {
+  start = Clock.monotonic()
+  outcome = run()
+  Console.print("{title}: {Clock.monotonic() - start}")
+  if not is_right(outcome) { panic("the outcome is wrong") }
+}
+
+fn main() {
+  check("an Internet", internet, outcome => outcome is :settled(s) and s.routes.size == 75_000)
+  check(
+    "a chain of 3,000",
+    () => chain(3_000),
+    outcome => outcome is :settled(s) and s.routes[3_000].size == 3_001,
+  )
+  check(
+    "a ring with 100,000 followers",
+    () => rings([3], 100_000),
+    outcome => outcome is :oscillating(o) and o.drivers() == [1, 2, 3],
+  )
+  check(
+    "a ring of 1,001",
+    () => rings([1_001], 0),
+    outcome => outcome is :oscillating(o) and o.drivers().size == 1_001,
+  )
+  check(
+    "five rings with a long period",
+    () => rings([3, 7, 11, 15, 23], 0),
+    outcome => {
+      outcome is :oscillating(o) and o.period == 4_620 and o.disputes.size == 5
+    },
+  )
+}
