@@ -10,6 +10,15 @@ pub type Network<N: Key + Copy + Owned> {
   // Each node's neighbors, in the order that their links were added.
   neighbors: List<List<Size>>,
 }
+  claim @neighbors.size == @nodes.size
+  claim every position, node in @nodes { @positions.get(node) == position }
+  claim every node, position in @positions { position < @nodes.size and @nodes[position] == node }
+  // Every link goes both ways.
+  claim every position, list in @neighbors {
+    every neighbor in list {
+      neighbor < @neighbors.size and @neighbors[neighbor].has(position)
+    }
+  }
 
 pub data SelfLink<N> { node: N }
 
@@ -17,8 +26,26 @@ pub fn Network.new() -> Network<N> { Network { nodes: [], positions: Map(), neig
 
 // Returns the network that has these links, and the nodes at their ends.
 pub fn Network.of(links: [(N, N)]) -> Network<N> fails SelfLink<N> {
+  claim fails == links.any(link => link.0 == link.1)
+  claim if succeeds {
+    every a: N {
+      every b: N {
+        result.has_link(a, b) == (links.has((a, b)) or links.has((b, a)))
+      }
+    }
+  }
+
   var network = Network<N>.new()
-  for (a, b) in links { network.add_link(a, b) }
+  for done, (from, to) in links {
+    invariant every a: N {
+      every b: N {
+        network.has_link(a, b) == (links[..done].has((a, b)) or links[..done].has((b, a)))
+      }
+    }
+
+    network.add_link(from, to)
+  }
+
   network
 }
 
@@ -27,6 +54,15 @@ pub fn Network.add_node(edit self, node: N) { _ = @find_or_add(node) }
 
 // Links two nodes, unless they're already linked, and adds whichever of them is new.
 pub fn Network.add_link(edit self, a: N, b: N) fails SelfLink<N> {
+  claim fails == (a == b)
+  claim every x: N {
+    every y: N {
+      @has_link(x, y)
+        == ((old self).has_link(x, y)
+          or (succeeds and ((x == a and y == b) or (x == b and y == a))))
+    }
+  }
+
   if a == b { fail SelfLink { node: a } }
   if @has_link(a, b) { return }
 

@@ -25,15 +25,43 @@ pub type Scenario<N: Key + Copy + Owned> {
   // For each turn of a round, the nodes that act in it.
   turns: List<List<Size>>,
 }
+  claim @destination < @network.nodes.size
+  claim every group in @turns {
+    every node in group { node < @network.nodes.size }
+  }
+  claim every node in 0..@network.nodes.size {
+    node == @destination or any group in @turns { group.has(node) }
+  }
 
 pub fn Scenario.new(take network: Network<N>, destination: N, order: Order<N>) -> Scenario<N>
     fails ScenarioError<N> {
+  claim if succeeds {
+    identical(result.network, old network)
+      and result.network.nodes[result.destination] == destination
+  }
+
+  claim if succeeds { result.network.follows(result.turns, order) }
+
   target = network.position(destination)
   turns = network.turns(order)
 
   var is_activated = List.filled(network.nodes.size, false)
-  for turn in turns {
-    for node in turn { is_activated[node] = true }
+  for group in turns {
+    invariant every i, is_marked in is_activated {
+      if is_marked {
+        any some_group in turns { some_group.has(i) }
+      }
+    }
+
+    for node in group {
+      invariant every i, is_marked in is_activated {
+        if is_marked {
+          any some_group in turns { some_group.has(i) }
+        }
+      }
+
+      is_activated[node] = true
+    }
   }
 
   for node, name in network.nodes {
@@ -48,9 +76,32 @@ fn Network.position(self, node: N) -> Size fails ScenarioError<N> {
 }
 
 fn Network.turns(self, order: Order<N>) -> List<List<Size>> fails ScenarioError<N> {
+  claim if succeeds {
+    every group in result {
+      every node in group { node < @nodes.size }
+    }
+  }
+
+  claim if succeeds { @follows(result, order) }
+
   match order {
     :one_by_one(nodes) => nodes.map(node => [@position(node)].list())
     :all_at_once => [List.filled_by(@nodes.size, node => Size(node))]
     :in_groups(groups) => groups.map(group => group.map(node => @position(node)))
+  }
+}
+
+// Whether these turns activate the nodes that the order names, when it says to.
+spec fn Network.follows(self, turns: [List<Size>], order: Order<N>) -> Bool {
+  match order {
+    :one_by_one(names) => turns.size == names.size
+      and every turn, name in names { turns[turn].size == 1 and @nodes.get(turns[turn][0]) == name }
+    :all_at_once => turns.size == 1
+      and turns[0].size == @nodes.size
+      and every i, node in turns[0] { node == i }
+    :in_groups(groups) => turns.size == groups.size and every turn, names in groups {
+      turns[turn].size == names.size
+        and every i, name in names { @nodes.get(turns[turn][i]) == name }
+    }
   }
 }
