@@ -1,22 +1,29 @@
 // This file is only here for its proofs. Generic code is proved for the types and functions that
-// it's given, so this gives it Int nodes and a policy about which nothing is known.
+// it's given, so this gives it Int nodes and ranks, and a policy that's looked up in tables. A
+// network has finitely many paths, so any policy can be written that way.
 import ./routes { Network, Order, Outcome, Replay, Scenario }
 
-pub port AnyPolicy {
-  rank(path: [Int]) pure -> Int?
-  share(route: [Int], neighbor: Int) pure -> Bool
+pub data AnyPolicy { ranks: Map<List<Int>, Int>, audiences: Map<List<Int>, Set<Int>> }
+
+fn AnyPolicy.rank(self, path: [Int]) -> Int? { @ranks.get(path) }
+
+fn AnyPolicy.share(self, route: [Int], neighbor: Int) -> Bool {
+  @audiences.get(route) is some(audience) and audience.has(neighbor)
 }
 
-pub fn run(
-  links: [(Int, Int)],
-  destination: Int,
-  order: Order<Int>,
-  max_rounds: Size?,
-) -> Outcome<Int> {
+pub fn scenario(links: [(Int, Int)], destination: Int, order: Order<Int>) -> Scenario<Int> {
   Scenario.new(Network.of(links), destination, order)
-    .run(AnyPolicy.rank, AnyPolicy.share, max_rounds)
 }
 
-pub fn replay(scenario: Scenario<Int>, start: Map<Int, List<Int>>, rounds: Size) -> Replay<Int> {
-  scenario.replay(AnyPolicy.rank, AnyPolicy.share, start, rounds)
+pub fn run(given: Scenario<Int>, policy: AnyPolicy, max_rounds: Size?) -> Outcome<Int> {
+  given.run(path => policy.rank(path), (route, to) => policy.share(route, to), max_rounds)
+}
+
+pub fn replay(
+  given: Scenario<Int>,
+  policy: AnyPolicy,
+  start: Map<Int, List<Int>>,
+  rounds: Size,
+) -> Replay<Int> {
+  given.replay(path => policy.rank(path), (route, to) => policy.share(route, to), start, rounds)
 }

@@ -14,3 +14,5 @@ part src/run
 part src/losers
 part src/disputes
 part src/report
+part src/model
+part src/lemmas

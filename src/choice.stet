@@ -61,11 +61,22 @@ fn Scenario.favorite<N, R: Ordered + Owned>(
   rank: pure fn([N]) -> R?,
   share: pure fn([N], N) -> Bool,
 ) -> List<N>? {
+  proved require node < routes.size and routes.size == @network.nodes.size
+  claim result == @choice(node, routes, rank, share)
+
   name = @network.nodes[node]
   if node == @destination { return [name].list() }
 
   var best: Offer<N, R>? = none
-  for neighbor in @network.neighbors[node] {
+  for done, neighbor in @network.neighbors[node] {
+    invariant match @best_link(node, routes, done, rank, share) {
+      none => best is none
+      some(link) => best is some(offer)
+        and routes[@network.neighbors[node][link]] is some(route)
+        and offer.path == [name] + route
+        and offered_rank(name, routes[@network.neighbors[node][link]], rank, share) == offer.rank
+    }
+
     :usable(offer) = appraise(name, routes[neighbor], rank, share) else continue
     if best is some(leader) and not offer.beats(leader) { continue }
     best = offer

@@ -20,13 +20,29 @@ pub fn Scenario.replay<N, R: Ordered + Owned>(
   start: Map<N, List<N>>,
   rounds: Size,
 ) -> Replay<N> fails InvalidRoute<N> {
+  claim if succeeds and start.has(@network.nodes[@destination]) {
+    @network.by_position(result.end)
+      == @after_rounds(@network.by_position(start), rounds, rank, share)
+  }
+
   var routes = @first_routes()
   for node, route in start {
+    invariant routes.size == @network.nodes.size
+    invariant routes[@destination] is some(own) and own == [@network.nodes[@destination]]
+    invariant every i, name in @network.nodes {
+      if start.has(name) and not _rest.has(name) {
+        routes[i] == start.get(name)
+      } else {
+        i == @destination or routes[i] is none
+      }
+    }
+
     position = @network.positions.get(node) else fail InvalidRoute { node }
     if not @is_route(node, route) { fail InvalidRoute { node } }
     routes[position] = route
   }
 
+  prove if start.has(@network.nodes[@destination]) { routes == @network.by_position(start) }
   var state = State.of(routes)
   changes = @play(edit state, rounds, rank, share)
   Replay { changes, end: @network.by_name(state.routes) }
@@ -41,8 +57,18 @@ fn Scenario.is_route(self, node: N, path: [N]) -> Bool {
 }
 
 fn Network.by_name(self, routes: [List<N>?]) -> Map<N, List<N>> {
+  proved require routes.size == @nodes.size
+  claim @by_position(result) == routes
+  claim every name, _ in result { @positions.has(name) }
+
   var named = Map<N, List<N>>()
   for node, held in routes {
+    invariant every i, name in @nodes {
+      if i < node { named.get(name) == routes[i] } else { not named.has(name) }
+    }
+
+    invariant every name, _ in named { @positions.has(name) }
+
     if held is some(route) { named[@nodes[node]] = route }
   }
 

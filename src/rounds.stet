@@ -21,12 +21,36 @@ type State<N: Owned> {
   is_due: List<Bool>,
 }
 
+// Whether it's safe to skip the nodes that aren't due.
+spec fn Scenario.is_sound<N, R: Ordered + Owned>(
+  self,
+  state: State<N>,
+  rank: pure fn([N]) -> R?,
+  share: pure fn([N], N) -> Bool,
+) -> Bool {
+  state.routes.size == @network.nodes.size
+    and state.is_due.size == state.routes.size
+    and state.routes[@destination] == @choice(@destination, state.routes, rank, share)
+    and every node, held in state.routes {
+      state.is_due[node] or held == @choice(node, state.routes, rank, share)
+    }
+}
+
 fn State.of(take routes: List<List<N>?>) -> State<N> {
   State { is_due: List.filled(routes.size, true), routes }
 }
 
 // Before the first round, only the destination has a route.
 fn Scenario.first_routes(self) -> List<List<N>?> {
+  claim result.size == @network.nodes.size
+  claim every node, held in result {
+    if node == @destination {
+      held is some(route) and route == [@network.nodes[node]]
+    } else {
+      held is none
+    }
+  }
+
   List.filled_by(@network.nodes.size, node => {
     if node == @destination { some([@network.nodes[node]].list()) } else { none }
   })
@@ -40,19 +64,114 @@ fn Scenario.play<N, R: Ordered + Owned>(
   rank: pure fn([N]) -> R?,
   share: pure fn([N], N) -> Bool,
 ) -> List<Change<N>> {
+  proved require @is_sound(state, rank, share)
+  claim @is_sound(state, rank, share)
+  claim state.routes == @after_rounds(old state.routes, rounds, rank, share)
+  claim if rounds > 0 {
+    result.is_empty() == @is_stable(old state.routes, rank, share)
+  }
+
+  claim if result.is_empty() { state.routes == old state.routes }
+  claim if rounds == 0 { result.is_empty() }
+
   var changes = List<Change<N>>()
   for round in 0..rounds {
-    for turn, group in @turns {
-      switches = @choose(edit state, group, rank, share)
-      for (node, after) in take switches {
-        before = replace(edit state.routes[node], after)
-        changes.push(Change { round, turn, node: @network.nodes[node], before, after })
-        for neighbor in @network.neighbors[node] { state.is_due[neighbor] = true }
-      }
-    }
+    invariant @is_sound(state, rank, share)
+    invariant state.routes == @after_rounds(old state.routes, round, rank, share)
+    invariant changes.is_empty() == (round == 0 or @is_stable(old state.routes, rank, share))
+    invariant if changes.is_empty() { state.routes == old state.routes }
+
+    @play_round(edit state, edit changes, round, rank, share)
   }
 
   changes
+}
+
+fn Scenario.play_round<N, R: Ordered + Owned>(
+  self,
+  edit state: State<N>,
+  edit changes: List<Change<N>>,
+  round: Size,
+  rank: pure fn([N]) -> R?,
+  share: pure fn([N], N) -> Bool,
+) {
+  spec first = old state.routes
+
+  proved require @is_sound(state, rank, share)
+  claim @is_sound(state, rank, share)
+  claim state.routes == @after_turns(first, @turns.size, rank, share)
+  claim if @is_stable(first, rank, share) {
+    changes.size == old changes.size and state.routes == first
+  } else {
+    changes.size > old changes.size
+  }
+
+  for turn in 0..@turns.size {
+    invariant @is_sound(state, rank, share) and changes.size >= old changes.size
+    invariant state.routes == @after_turns(first, turn, rank, share)
+    invariant if @is_stable(first, rank, share) { changes.size == old changes.size }
+    invariant if changes.size == old changes.size {
+      state.routes == first and every earlier in 0..turn {
+        every node in @turns[earlier] { first[node] == @choice(node, first, rank, share) }
+      }
+    }
+
+    @play_turn(edit state, edit changes, round, turn, rank, share)
+  }
+}
+
+fn Scenario.play_turn<N, R: Ordered + Owned>(
+  self,
+  edit state: State<N>,
+  edit changes: List<Change<N>>,
+  round: Size,
+  turn: Size,
+  rank: pure fn([N]) -> R?,
+  share: pure fn([N], N) -> Bool,
+) {
+  spec seen = old state.routes
+
+  proved require @is_sound(state, rank, share) and turn < @turns.size
+  claim @is_sound(state, rank, share)
+  claim state.routes == @after_turn(seen, @turns[turn], rank, share)
+  claim if every node in @turns[turn] { seen[node] == @choice(node, seen, rank, share) } {
+    changes.size == old changes.size and state.routes == seen
+  } else {
+    changes.size > old changes.size
+  }
+
+  switches = @choose(edit state, @turns[turn], rank, share)
+  spec was_due = state.is_due
+  for done, (node, after) in switches {
+    invariant state.routes.size == seen.size and state.is_due.size == seen.size
+    invariant changes.size == old changes.size + done
+    invariant every i, held in state.routes {
+      held
+        == if any k in 0..done { switches[k].0 == i } {
+          @choice(i, seen, rank, share)
+        } else {
+          seen[i]
+        }
+    }
+
+    invariant every i, is_due in state.is_due {
+      is_due
+        or (not was_due[i]
+          and every other in @network.neighbors[i] { state.routes[other] == seen[other] })
+    }
+
+    before = replace(edit state.routes[node], after)
+    changes.push(Change { round, turn, node: @network.nodes[node], before, after })
+    for neighbor in @network.neighbors[node] { state.is_due[neighbor] = true }
+  }
+
+  prove every i, is_due in state.is_due {
+    if not is_due {
+      @choice(i, state.routes, rank, share) == @choice(i, seen, rank, share)
+    }
+  } by {
+    only_neighbors_matter(self, i, state.routes, seen, @network.neighbors[i].size, rank, share)
+  }
 }
 
 // Returns the nodes of a group that want another route, each once and with that route. No route
@@ -64,8 +183,37 @@ fn Scenario.choose<N, R: Ordered + Owned>(
   rank: pure fn([N]) -> R?,
   share: pure fn([N], N) -> Bool,
 ) -> List<(Size, List<N>?)> {
+  spec seen = old state.routes
+
+  proved require @is_sound(state, rank, share) and every node in group { node < state.routes.size }
+  claim state.routes == seen and state.is_due.size == seen.size
+  claim every switch in result {
+    group.has(switch.0)
+      and switch.1 == @choice(switch.0, seen, rank, share)
+      and switch.1 != seen[switch.0]
+  }
+
+  claim every node in group { not state.is_due[node] }
+  claim every node, is_due in state.is_due {
+    is_due
+      or seen[node] == @choice(node, seen, rank, share)
+      or any switch in result { switch.0 == node }
+  }
+
   var switches = List<(Size, List<N>?)>()
-  for node in group {
+  for done, node in group {
+    invariant state.routes == seen and state.is_due.size == seen.size
+    invariant every switch in switches {
+      group.has(switch.0)
+        and switch.1 == @choice(switch.0, seen, rank, share)
+        and switch.1 != seen[switch.0]
+    }
+
+    invariant every k in 0..done { not state.is_due[group[k]] }
+    invariant every i, is_due in state.is_due {
+      is_due or seen[i] == @choice(i, seen, rank, share) or any switch in switches { switch.0 == i }
+    }
+
     if not state.is_due[node] { continue }
     state.is_due[node] = false
     route = @favorite(node, state.routes, rank, share)

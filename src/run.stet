@@ -40,8 +40,28 @@ pub fn Scenario.run<N, R: Ordered + Owned>(
   share: pure fn([N], N) -> Bool,
   max_rounds: Size? = none,
 ) -> Outcome<N> fails OutOfRounds {
+  claim if max_rounds is none { succeeds }
+
+  // The run reaches the routes that it reports as settled, and no node would leave them.
+  claim if succeeds and result is :settled(found) {
+    @network.by_position(found.routes) == @after_rounds(@first_routes(), found.rounds, rank, share)
+      and @is_stable(@network.by_position(found.routes), rank, share)
+  }
+
+  // The run reaches the start of an oscillation, leaves it, and is back there after its period.
+  claim if succeeds and result is :oscillating(found) {
+    start = @network.by_position(found.start)
+    start == @after_rounds(@first_routes(), found.rounds, rank, share)
+      and not @is_stable(start, rank, share)
+      and found.period > 0
+      and @after_rounds(start, found.period, rank, share) == start
+  }
+
   var state = State.of(@first_routes()), history = History.new(), rounds: Size = 0
   loop {
+    invariant @is_sound(state, rank, share)
+    invariant state.routes == @after_rounds(@first_routes(), rounds, rank, share)
+
     if max_rounds == rounds { fail OutOfRounds { max_rounds: rounds } }
     changes = @play(edit state, 1, rank, share)
     rounds += 1
@@ -67,6 +87,13 @@ fn Scenario.confirm_repeat<N, R: Ordered + Owned>(
   rank: pure fn([N]) -> R?,
   share: pure fn([N], N) -> Bool,
 ) -> List<Change<N>>? {
+  proved require @is_sound(start, rank, share)
+  claim if result is not none {
+    period > 0
+      and not @is_stable(start.routes, rank, share)
+      and @after_rounds(start.routes, period, rank, share) == start.routes
+  }
+
   var state = copy start
   changes = @play(edit state, period, rank, share)
   if state.routes == start.routes and not changes.is_empty() { changes } else { none }

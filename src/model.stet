@@ -1,0 +1,138 @@
+// What activating the nodes means, for claims to refer to. None of this is compiled. It has every
+// activated node choose again, with no shortcuts, and `routes` has each node's route by position.
+
+part of routes
+
+// What a node thinks of the path through a neighbor that holds this route, or none if that path
+// isn't offered, would loop or is filtered out.
+spec fn offered_rank<N: Key + Copy + Owned, R: Ordered + Owned>(
+  node: N,
+  held: List<N>?,
+  rank: pure fn([N]) -> R?,
+  share: pure fn([N], N) -> Bool,
+) -> R? {
+  route = try held
+
+  if route.size >= Size.max_items() { return none }
+  if share(route, node) and not route.has(node) { rank([node] + route) } else { none }
+}
+
+spec fn hops<N: Key + Copy + Owned>(held: List<N>?) -> Int {
+  if held is some(route) { route.size } else { 0 }
+}
+
+// Which of a node's first `count` links has the best offer.
+spec fn Scenario.best_link<N, R: Ordered + Owned>(
+  self,
+  node: Size,
+  routes: [List<N>?],
+  count: Int,
+  rank: pure fn([N]) -> R?,
+  share: pure fn([N], N) -> Bool,
+) -> Int? {
+  require node < routes.size,
+    routes.size == @network.nodes.size,
+    0 <= count <= @network.neighbors[node].size
+  claim if result is some(link) {
+    0 <= link < count
+      and offered_rank(@network.nodes[node], routes[@network.neighbors[node][link]], rank, share)
+        is not none
+  }
+
+  if count == 0 { return none }
+  neighbors = @network.neighbors[node]
+  leader = @best_link(node, routes, count - 1, rank, share)
+  held = routes[neighbors[count - 1]]
+  offered = offered_rank(@network.nodes[node], held, rank, share) else return leader
+  link = leader else return count - 1
+  leading =
+    offered_rank(@network.nodes[node], routes[neighbors[link]], rank, share) else return leader
+  is_better =
+    offered < leading or (offered == leading and hops(held) < hops(routes[neighbors[link]]))
+  if is_better { count - 1 } else { leader }
+}
+
+// The route that a node takes if it's activated.
+spec fn Scenario.choice<N, R: Ordered + Owned>(
+  self,
+  node: Size,
+  routes: [List<N>?],
+  rank: pure fn([N]) -> R?,
+  share: pure fn([N], N) -> Bool,
+) -> List<N>? {
+  require node < routes.size, routes.size == @network.nodes.size
+  claim if result is some(route) { route.size <= Size.max_items() }
+
+  if node == @destination { return [@network.nodes[node]] }
+  link = try @best_link(node, routes, @network.neighbors[node].size, rank, share)
+  route = try routes[@network.neighbors[node][link]]
+  [@network.nodes[node]] + route
+}
+
+spec fn Scenario.after_turn<N, R: Ordered + Owned>(
+  self,
+  routes: [List<N>?],
+  group: [Size],
+  rank: pure fn([N]) -> R?,
+  share: pure fn([N], N) -> Bool,
+) -> [List<N>?] {
+  opaque
+
+  require routes.size == @network.nodes.size, every node in group { node < routes.size }
+  claim result.size == routes.size
+  claim every node in 0..routes.size {
+    result[node] == if group.has(node) { @choice(node, routes, rank, share) } else { routes[node] }
+  }
+
+  last = group.last() else return routes
+  others = @after_turn(routes, group[..group.size - 1], rank, share)
+  others.with_item_at(last, @choice(last, routes, rank, share))
+}
+
+// The routes after the first `count` turns of a round.
+spec fn Scenario.after_turns<N, R: Ordered + Owned>(
+  self,
+  routes: [List<N>?],
+  count: Int,
+  rank: pure fn([N]) -> R?,
+  share: pure fn([N], N) -> Bool,
+) -> [List<N>?] {
+  require routes.size == @network.nodes.size, 0 <= count <= @turns.size
+  claim result.size == routes.size
+
+  if count == 0 { return routes }
+  @after_turn(@after_turns(routes, count - 1, rank, share), @turns[count - 1], rank, share)
+}
+
+spec fn Scenario.after_rounds<N, R: Ordered + Owned>(
+  self,
+  routes: [List<N>?],
+  count: Int,
+  rank: pure fn([N]) -> R?,
+  share: pure fn([N], N) -> Bool,
+) -> [List<N>?] {
+  require routes.size == @network.nodes.size
+  claim result.size == routes.size
+
+  if count <= 0 { return routes }
+  @after_turns(@after_rounds(routes, count - 1, rank, share), @turns.size, rank, share)
+}
+
+// Whether no node would switch if it were activated.
+spec fn Scenario.is_stable<N, R: Ordered + Owned>(
+  self,
+  routes: [List<N>?],
+  rank: pure fn([N]) -> R?,
+  share: pure fn([N], N) -> Bool,
+) -> Bool {
+  routes.size == @network.nodes.size
+    and every node, held in routes { held == @choice(node, routes, rank, share) }
+}
+
+// Turns the routes in a result into the form that's used here.
+spec fn Network.by_position(self, named: Map<N, List<N>>) -> [List<N>?] {
+  claim result.size == @nodes.size
+  claim every node, name in @nodes { result[node] == named.get(name) }
+
+  @nodes.map(name => if named.get(name) is some(route) { some(copy route) } else { none })
+}
