@@ -14,5 +14,6 @@ part src/run
 part src/losers
 part src/disputes
 part src/report
+part src/rules
 part src/model
 part src/lemmas

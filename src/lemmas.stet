@@ -22,3 +22,97 @@ proof fn only_neighbors_matter<N: Key + Copy + Owned, R: Ordered + Owned>(
     only_neighbors_matter(scenario, node, a, b, count - 1, rank, share)
   }
 }
+
+spec fn Scenario.are_simple(self, routes: [List<N>?]) -> Bool {
+  routes.size == @network.nodes.size and every node, held in routes {
+    if held is some(route) { @is_simple_route(@network.nodes[node], route) }
+  }
+}
+
+proof fn turns_keep_routes_simple<N: Key + Copy + Owned, R: Ordered + Owned>(
+  scenario: Scenario<N>,
+  routes: [List<N>?],
+  count: Int,
+  rank: pure fn([N]) -> R?,
+  share: pure fn([N], N) -> Bool,
+) {
+  require scenario.are_simple(routes), 0 <= count <= scenario.turns.size
+  claim scenario.are_simple(scenario.after_turns(routes, count, rank, share))
+
+  if count > 0 {
+    turns_keep_routes_simple(scenario, routes, count - 1, rank, share)
+  }
+}
+
+proof fn rounds_keep_routes_simple<N: Key + Copy + Owned, R: Ordered + Owned>(
+  scenario: Scenario<N>,
+  routes: [List<N>?],
+  count: Int,
+  rank: pure fn([N]) -> R?,
+  share: pure fn([N], N) -> Bool,
+) {
+  require scenario.are_simple(routes)
+  claim scenario.are_simple(scenario.after_rounds(routes, count, rank, share))
+
+  if count > 0 {
+    rounds_keep_routes_simple(scenario, routes, count - 1, rank, share)
+    turns_keep_routes_simple(
+      scenario,
+      scenario.after_rounds(routes, count - 1, rank, share),
+      scenario.turns.size,
+      rank,
+      share,
+    )
+  }
+}
+
+proof fn best_link_is_best<N: Key + Copy + Owned, R: Ordered + Owned>(
+  scenario: Scenario<N>,
+  node: Size,
+  routes: [List<N>?],
+  count: Int,
+  rank: pure fn([N]) -> R?,
+  share: pure fn([N], N) -> Bool,
+) {
+  spec name = scenario.network.nodes[node]
+  spec neighbors = scenario.network.neighbors[node]
+
+  require node < routes.size, routes.size == scenario.network.nodes.size
+  require 0 <= count <= neighbors.size
+
+  claim every other in 0..count {
+    if offered_rank(name, routes[neighbors[other]], rank, share) is some(offered) {
+      scenario.best_link(node, routes, count, rank, share) is some(link)
+        and offered_rank(name, routes[neighbors[link]], rank, share) is some(best)
+        and best <= offered
+        and if best == offered {
+          hops(routes[neighbors[link]]) < hops(routes[neighbors[other]])
+            or (hops(routes[neighbors[link]]) == hops(routes[neighbors[other]]) and link <= other)
+        }
+    }
+  }
+
+  if count > 0 {
+    best_link_is_best(scenario, node, routes, count - 1, rank, share)
+  }
+}
+
+proof fn stable_routes_keep_the_rules<N: Key + Copy + Owned, R: Ordered + Owned>(
+  scenario: Scenario<N>,
+  named: Map<N, List<N>>,
+  node: Size,
+  rank: pure fn([N]) -> R?,
+  share: pure fn([N], N) -> Bool,
+) {
+  spec routes = scenario.network.by_position(named)
+  spec name = scenario.network.nodes[node]
+
+  require scenario.is_stable(routes, rank, share), scenario.are_simple(routes), node < routes.size
+
+  claim scenario.holds_favorite(node, named, rank, share)
+  claim if named.get(name) is some(route) {
+    node == scenario.destination or scenario.follows_next_hop(name, route, named, rank, share)
+  }
+
+  best_link_is_best(scenario, node, routes, scenario.network.neighbors[node].size, rank, share)
+}

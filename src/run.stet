@@ -42,6 +42,20 @@ pub fn Scenario.run<N, R: Ordered + Owned>(
 ) -> Outcome<N> fails OutOfRounds {
   claim if max_rounds is none { succeeds }
 
+  // Every node holds its favorite among the routes that are offered to it.
+  claim if succeeds and result is :settled(found) {
+    every node in 0..@network.nodes.size { @holds_favorite(node, found.routes, rank, share) }
+  }
+
+  // No route visits a node twice, and each continues along its next hop's own route.
+  claim if succeeds and result is :settled(found) {
+    every node, route in found.routes {
+      @is_simple_route(node, route)
+        and (node == @network.nodes[@destination]
+          or @follows_next_hop(node, route, found.routes, rank, share))
+    }
+  }
+
   // The run reaches the routes that it reports as settled, and no node would leave them.
   claim if succeeds and result is :settled(found) {
     @network.by_position(found.routes) == @after_rounds(@first_routes(), found.rounds, rank, share)
@@ -66,8 +80,20 @@ pub fn Scenario.run<N, R: Ordered + Owned>(
     changes = @play(edit state, 1, rank, share)
     rounds += 1
     if changes.is_empty() {
+      routes = @network.by_name(state.routes)
+      proof rounds_keep_routes_simple(self, @first_routes(), rounds, rank, share)
+      prove every node in 0..@network.nodes.size {
+        @holds_favorite(node, routes, rank, share)
+          and if routes.get(@network.nodes[node]) is some(route) {
+            node == @destination
+              or @follows_next_hop(@network.nodes[node], route, routes, rank, share)
+          }
+      } by {
+        stable_routes_keep_the_rules(self, routes, node, rank, share)
+      }
+
       losers = @all_losers(state.routes, rank, share)
-      return :settled(Settlement { rounds, routes: @network.by_name(state.routes), losers })
+      return :settled(Settlement { rounds, routes, losers })
     }
 
     for period in history.add_round(@network.fingerprint(changes)) {
