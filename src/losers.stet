@@ -11,8 +11,21 @@ fn Scenario.all_losers<N, R: Ordered + Owned>(
   rank: pure fn([N]) -> R?,
   share: pure fn([N], N) -> Bool,
 ) -> Map<N, List<Loser<N>>> {
+  proved require @is_stable(routes, rank, share) and @are_simple(routes)
+  claim every node, name in @network.nodes {
+    result.get(name) is some(found) and @are_true_losers(node, found, routes, rank, share)
+  }
+
   var losers = Map<N, List<Loser<N>>>()
-  for node, name in @network.nodes { losers[name] = @losers(node, routes, rank, share) }
+  for node, name in @network.nodes {
+    invariant every done in 0..node {
+      losers.get(@network.nodes[done]) is some(found)
+        and @are_true_losers(done, found, routes, rank, share)
+    }
+
+    losers[name] = @losers(node, routes, rank, share)
+  }
+
   losers
 }
 
@@ -23,9 +36,27 @@ fn Scenario.losers<N, R: Ordered + Owned>(
   rank: pure fn([N]) -> R?,
   share: pure fn([N], N) -> Bool,
 ) -> List<Loser<N>> {
+  spec links = @network.neighbors[node]
+
+  proved require @is_stable(routes, rank, share) and @are_simple(routes) and node < routes.size
+  claim @are_true_losers(node, result, routes, rank, share)
+
+  proof best_link_is_best(self, node, routes, links.size, rank, share)
   winner = as_offer(routes[node], rank)
   var losers = List<Loser<N>>()
-  for position in @network.neighbors[node] {
+  for link, position in @network.neighbors[node] {
+    invariant every done in 0..link {
+      is_next_hop(@network.nodes[links[done]], routes[node])
+        or any loser in losers { loser.neighbor == @network.nodes[links[done]] }
+    }
+
+    invariant every loser in losers {
+      not is_next_hop(loser.neighbor, routes[node]) and any k, other in links {
+        @network.nodes[other] == loser.neighbor
+          and @is_true_reason(loser.reason, node, k, routes, rank, share)
+      }
+    }
+
     neighbor = @network.nodes[position]
     if winner is some(held) and held.path[1] == neighbor { continue }
 
@@ -34,6 +65,7 @@ fn Scenario.losers<N, R: Ordered + Owned>(
       :usable(offer) => offer.why_beaten_by(winner else panic("a settled node takes some offer"))
     }
 
+    prove @is_true_reason(reason, node, link, routes, rank, share)
     losers.push(Loser { neighbor, reason })
   }
 

@@ -3,6 +3,28 @@
 
 part of routes
 
+// Claims ask a policy through these two, since it may panic on a path that a run would never give
+// it, such as an empty one. They're its own answers wherever it has any.
+spec fn rank_of<N: Key + Copy + Owned, R: Ordered + Owned>(
+  path: [N],
+  rank: pure fn([N]) -> R?,
+) -> R? {
+  if path.size <= Size.max_items() { ask_rank(path, rank) } else { none }
+}
+
+spec fn is_shared<N: Key + Copy + Owned>(
+  route: [N],
+  to: N,
+  share: pure fn([N], N) -> Bool,
+) -> Bool {
+  route.size <= Size.max_items() and ask_share(route, to, share) == true
+}
+
+// To a proof, an ordinary function's optional result is none if the call doesn't return.
+fn ask_rank<N, R: Owned>(path: [N], rank: pure fn([N]) -> R?) -> R? { rank(path) }
+
+fn ask_share<N>(route: [N], to: N, share: pure fn([N], N) -> Bool) -> Bool? { share(route, to) }
+
 // What a node thinks of the path through a neighbor that holds this route, or none if that path
 // isn't offered, would loop or is filtered out.
 spec fn offered_rank<N: Key + Copy + Owned, R: Ordered + Owned>(
@@ -11,10 +33,14 @@ spec fn offered_rank<N: Key + Copy + Owned, R: Ordered + Owned>(
   rank: pure fn([N]) -> R?,
   share: pure fn([N], N) -> Bool,
 ) -> R? {
-  route = try held
+  claim if result is not none { held is some(route) and route.size < Size.max_items() }
 
-  if route.size >= Size.max_items() { return none }
-  if share(route, node) and not route.has(node) { rank([node] + route) } else { none }
+  route = try held
+  if is_shared(route, node, share) and not route.has(node) {
+    rank_of([node] + route, rank)
+  } else {
+    none
+  }
 }
 
 spec fn hops<N: Key + Copy + Owned>(held: List<N>?) -> Int {

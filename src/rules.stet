@@ -16,11 +16,10 @@ spec fn Scenario.holds_favorite<N, R: Ordered + Owned>(
   name = @network.nodes[node]
   every neighbor in @network.neighbors[node] {
     if routes.get(@network.nodes[neighbor]) is some(offer)
-        and share(offer, name)
+        and is_shared(offer, name, share)
         and not offer.has(name)
-        and offer.size < Size.max_items()
-        and rank([name] + offer) is some(offered) {
-      routes.get(name) is some(route) and rank(route) is some(held) and held <= offered
+        and rank_of([name] + offer, rank) is some(offered) {
+      routes.get(name) is some(route) and rank_of(route, rank) is some(held) and held <= offered
     }
   }
 }
@@ -39,8 +38,8 @@ spec fn Scenario.follows_next_hop<N, R: Ordered + Owned>(
     and @network.has_link(node, route[1])
     and routes.get(route[1]) is some(rest)
     and route == [node] + rest
-    and share(rest, node)
-    and rank(route) is not none
+    and is_shared(rest, node, share)
+    and rank_of(route, rank) is not none
 }
 
 // The route goes from this node to the destination, and visits no node twice.
@@ -51,4 +50,65 @@ spec fn Scenario.is_simple_route(self, node: N, route: [N]) -> Bool {
     and every j in 0..route.size {
       every i in 0..j { route[i] != route[j] }
     }
+}
+
+// These are all of the node's neighbors but its next hop, and each one's reason is true.
+spec fn Scenario.are_true_losers<N, R: Ordered + Owned>(
+  self,
+  node: Size,
+  losers: [Loser<N>],
+  routes: [List<N>?],
+  rank: pure fn([N]) -> R?,
+  share: pure fn([N], N) -> Bool,
+) -> Bool {
+  require node < routes.size, routes.size == @network.nodes.size
+
+  links = @network.neighbors[node]
+  (every link in links {
+    is_next_hop(@network.nodes[link], routes[node])
+      or any loser in losers { loser.neighbor == @network.nodes[link] }
+  })
+    and every loser in losers {
+      not is_next_hop(loser.neighbor, routes[node]) and any link, neighbor in links {
+        @network.nodes[neighbor] == loser.neighbor
+          and @is_true_reason(loser.reason, node, link, routes, rank, share)
+      }
+    }
+}
+
+spec fn is_next_hop<N: Key + Copy + Owned>(neighbor: N, held: List<N>?) -> Bool {
+  held is some(route) and route.size >= 2 and route[1] == neighbor
+}
+
+// Whether this is why the node doesn't use one of its links.
+spec fn Scenario.is_true_reason<N, R: Ordered + Owned>(
+  self,
+  reason: Reason,
+  node: Size,
+  link: Int,
+  routes: [List<N>?],
+  rank: pure fn([N]) -> R?,
+  share: pure fn([N], N) -> Bool,
+) -> Bool {
+  require node < routes.size,
+    routes.size == @network.nodes.size,
+    0 <= link < @network.neighbors[node].size
+
+  name = @network.nodes[node]
+  links = @network.neighbors[node]
+  offer = routes[links[link]] else return reason is :no_route
+  if not is_shared(offer, name, share) { return reason is :withheld }
+  if offer.has(name) { return reason is :loops }
+  offered = rank_of([name] + offer, rank) else return reason is :filtered
+
+  route = routes[node] else return false
+  held = rank_of(route, rank) else return false
+  match reason {
+    :ranked_worse => held < offered
+    :longer => held == offered and route.size < offer.size + 1
+    :later_link => held == offered
+      and route.size == offer.size + 1
+      and any earlier in 0..link { is_next_hop(@network.nodes[links[earlier]], route) }
+    :no_route | :withheld | :loops | :filtered => false
+  }
 }

@@ -56,6 +56,14 @@ pub fn Scenario.run<N, R: Ordered + Owned>(
     }
   }
 
+  // Each node's other neighbors are all accounted for, with a true reason.
+  claim if succeeds and result is :settled(found) {
+    every node, name in @network.nodes {
+      found.losers.get(name) is some(losers)
+        and @are_true_losers(node, losers, @network.by_position(found.routes), rank, share)
+    }
+  }
+
   // The run reaches the routes that it reports as settled, and no node would leave them.
   claim if succeeds and result is :settled(found) {
     @network.by_position(found.routes) == @after_rounds(@first_routes(), found.rounds, rank, share)
