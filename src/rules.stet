@@ -15,10 +15,7 @@ spec fn Scenario.holds_favorite<N, R: Ordered + Owned>(
 
   name = @network.nodes[node]
   every neighbor in @network.neighbors[node] {
-    if routes.get(@network.nodes[neighbor]) is some(offer)
-        and is_shared(offer, name, share)
-        and not offer.has(name)
-        and rank_of([name] + offer, rank) is some(offered) {
+    if offered_rank(name, @network.by_position(routes)[neighbor], rank, share) is some(offered) {
       routes.get(name) is some(route) and rank_of(route, rank) is some(held) and held <= offered
     }
   }
