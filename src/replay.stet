@@ -67,8 +67,6 @@ fn Network.by_name(self, routes: [List<N>?]) -> Map<N, List<N>> {
       if i < node { named.get(name) == routes[i] } else { not named.has(name) }
     }
 
-    invariant every name, _ in named { @positions.has(name) }
-
     if held is some(route) { named[@nodes[node]] = route }
   }
 

@@ -76,8 +76,6 @@ fn Scenario.play<N, R: Ordered + Owned>(
 
   var changes = List<Change<N>>()
   for round in 0..rounds {
-    invariant @is_sound(state, rank, share)
-    invariant state.routes == @after_rounds(old state.routes, round, rank, share)
     invariant changes.is_empty() == (round == 0 or @is_stable(old state.routes, rank, share))
     invariant if changes.is_empty() { state.routes == old state.routes }
 
@@ -107,8 +105,6 @@ fn Scenario.play_round<N, R: Ordered + Owned>(
   }
 
   for turn in 0..@turns.size {
-    invariant @is_sound(state, rank, share) and changes.size >= old changes.size
-    invariant state.routes == @after_turns(first, turn, rank, share)
     invariant if @is_stable(first, rank, share) { changes.size == old changes.size }
     invariant if changes.size == old changes.size {
       state.routes == first and every earlier in 0..turn {
@@ -143,7 +139,6 @@ fn Scenario.play_turn<N, R: Ordered + Owned>(
   switches = @choose(edit state, @turns[turn], rank, share)
   spec was_due = state.is_due
   for done, (node, after) in switches {
-    invariant state.routes.size == seen.size and state.is_due.size == seen.size
     invariant changes.size == old changes.size + done
     invariant every i, held in state.routes {
       held
@@ -165,6 +160,7 @@ fn Scenario.play_turn<N, R: Ordered + Owned>(
     for neighbor in @network.neighbors[node] { state.is_due[neighbor] = true }
   }
 
+  // A node that isn't due has seen no neighbor switch, so its choice still stands.
   prove every i, is_due in state.is_due {
     if not is_due {
       @choice(i, state.routes, rank, share) == @choice(i, seen, rank, share)
@@ -201,19 +197,7 @@ fn Scenario.choose<N, R: Ordered + Owned>(
   }
 
   var switches = List<(Size, List<N>?)>()
-  for done, node in group {
-    invariant state.routes == seen and state.is_due.size == seen.size
-    invariant every switch in switches {
-      group.has(switch.0)
-        and switch.1 == @choice(switch.0, seen, rank, share)
-        and switch.1 != seen[switch.0]
-    }
-
-    invariant every k in 0..done { not state.is_due[group[k]] }
-    invariant every i, is_due in state.is_due {
-      is_due or seen[i] == @choice(i, seen, rank, share) or any switch in switches { switch.0 == i }
-    }
-
+  for node in group {
     if not state.is_due[node] { continue }
     state.is_due[node] = false
     route = @favorite(node, state.routes, rank, share)

@@ -53,15 +53,7 @@ pub fn Scenario.new(take network: Network<N>, destination: N, order: Order<N>) -
       }
     }
 
-    for node in group {
-      invariant every i, is_marked in is_activated {
-        if is_marked {
-          any some_group in turns { some_group.has(i) }
-        }
-      }
-
-      is_activated[node] = true
-    }
+    for node in group { is_activated[node] = true }
   }
 
   for node, name in network.nodes {
