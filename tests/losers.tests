@@ -1,4 +1,6 @@
 import routes { Loser, Network, Scenario }
+import sim
+import tasks
 import ./policies { share_all, shortest }
 
 // The hub has a neighbor for each reason, which is named after it.
@@ -50,4 +52,12 @@ test "a rank may be a tuple or a float" {
   expected = scenario.run(shortest, share_all)
   expect scenario.run(path => some((false, path.size)), share_all) == expected
   expect scenario.run(path => some(F64(path.size) / 3.0), share_all) == expected
+}
+
+test "a rank of NaN panics, since no offer could be the favorite" {
+  sim.allow_panics(1)
+  scenario = Scenario.new(Network<Int>.of([(0, 1)]), 0, :all_at_once)
+  expect tasks.isolated(
+    () => scenario.run(_ => some(0.0 / 0.0), share_all)
+  ) fails tasks.StopReport { .. }
 }
