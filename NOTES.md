@@ -16,3 +16,9 @@
 ## Other rules
 - Adding a node or a link that's already there changes nothing.
 - A node can't be linked to itself.
+- `share` is asked before the test for a loop, so it may be given a neighbor that's already on the route. If it says no, the reason is `:withheld`.
+- A policy is asked again only when a neighbor's route has changed, and how often it's asked isn't fixed.
+- A node that's named twice in one group acts once. Activating the destination does nothing.
+- `max_rounds` counts the round that gives the verdict, but not the extra period that's played to confirm a repeat.
+- A driver's preference may come from a tie-break, and not from its `rank`. A dispute is left out if all its drivers, with the same paths, are in earlier ones.
+- `replay` refuses a starting route that isn't a loop-free path along links from its node to the destination. It accepts one that's out of date or that the policy would reject.
