@@ -50,6 +50,11 @@ fn Scenario.losers<N, R: Ordered + Owned>(
         or any loser in losers { loser.neighbor == @network.nodes[links[done]] }
     }
 
+    invariant losers.all_distinct(loser => loser.neighbor)
+    invariant every loser in losers {
+      every later in link..links.size { loser.neighbor != @network.nodes[links[later]] }
+    }
+
     invariant every loser in losers {
       not is_next_hop(loser.neighbor, routes[node]) and any k, other in links {
         @network.nodes[other] == loser.neighbor

@@ -19,6 +19,8 @@ pub type Network<N: Key + Copy + Owned> {
       neighbor < @neighbors.size and @neighbors[neighbor].has(position)
     }
   }
+  // No node has the same neighbor twice.
+  claim every list in @neighbors { list.all_distinct(neighbor => neighbor) }
 
 pub data SelfLink<N> { node: N }
 

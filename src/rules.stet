@@ -49,7 +49,7 @@ spec fn Scenario.is_simple_route(self, node: N, route: [N]) -> Bool {
     }
 }
 
-// These are all of the node's neighbors but its next hop, and each one's reason is true.
+// These are all of the node's neighbors but its next hop, each once and with a true reason.
 spec fn Scenario.are_true_losers<N, R: Ordered + Owned>(
   self,
   node: Size,
@@ -65,6 +65,7 @@ spec fn Scenario.are_true_losers<N, R: Ordered + Owned>(
     is_next_hop(@network.nodes[link], routes[node])
       or any loser in losers { loser.neighbor == @network.nodes[link] }
   })
+    and losers.all_distinct(loser => loser.neighbor)
     and every loser in losers {
       not is_next_hop(loser.neighbor, routes[node]) and any link, neighbor in links {
         @network.nodes[neighbor] == loser.neighbor

@@ -56,7 +56,7 @@ pub fn Scenario.run<N, R: Ordered + Owned>(
     }
   }
 
-  // Each node's other neighbors are all accounted for, with a true reason.
+  // Each node's other neighbors are all accounted for, once each and with a true reason.
   claim if succeeds and result is :settled(found) {
     every node, name in @network.nodes {
       found.losers.get(name) is some(losers)

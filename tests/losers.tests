@@ -42,6 +42,13 @@ test "each neighbor but the next hop gets its reason" {
     == [:loops, :loops, :loops, :loops, :loops, :withheld]
 }
 
+test "a link that's added again doesn't list its neighbor again" {
+  again = each((0, 1), (1, 0))
+  scenario = Scenario.new(Network<Int>.of([(0, 1), (0, 2), again]), 0, :all_at_once)
+  :settled(settlement) = scenario.run(shortest, share_all) else panic("it should settle")
+  expect settlement.losers[0].map(loser => loser.neighbor) == [1, 2]
+}
+
 test "a policy is never asked to rank the destination's own route" {
   scenario = Scenario.new(Network<Int>.of([(0, 1)]), 0, :all_at_once)
   expect scenario.run(path => some(path[1]), share_all) is :settled(_)

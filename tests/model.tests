@@ -33,7 +33,16 @@ fn World.random(seed: u32) -> World {
   }
 
   // Few ranks make ties, and many make disputes.
-  World { seed, size, links, groups, ranks: [2, 5, 100][rng.below(3)] }
+  ranks = [2, 5, 100][rng.below(3)]
+
+  // Some links are given twice, either way round.
+  for (a, b) in copy links {
+    if rng.chance(0.1) {
+      links.insert(rng.below(links.size + 1), if rng.chance(0.5) { (a, b) } else { (b, a) })
+    }
+  }
+
+  World { seed, size, links, groups, ranks }
 }
 
 // Returns a number below the limit that depends only on the seed and the key.
@@ -57,7 +66,7 @@ fn World.rank(self, path: [Int]) -> Int? {
 fn World.share(self, route: [Int], to: Int) -> Bool { @draw(route + [9, to], 10) > 0 }
 
 fn World.neighbors(self, node: Int) -> List<Int> {
-  @links.filter(((a, b)) => a == node or b == node).map(((a, b)) => a + b - node)
+  Set.of(@links.filter(((a, b)) => a == node or b == node).map(((a, b)) => a + b - node)).keys()
 }
 
 fn World.flaw(self, routes: Routes, node: Int, neighbor: Int) -> Reason? {
