@@ -11,8 +11,12 @@ fn AnyPolicy.share(self, route: [Int], neighbor: Int) -> Bool {
   @audiences.get(route) is some(audience) and audience.has(neighbor)
 }
 
-pub fn scenario(links: [(Int, Int)], destination: Int, order: Order<Int>) -> Scenario<Int> {
-  Scenario.new(Network.of(links), destination, order)
+pub fn network(links: [(Int, Int)]) -> Network<Int> { Network.of(links) }
+
+pub fn add_node(edit given: Network<Int>, node: Int) { given.add_node(node) }
+
+pub fn scenario(given: Network<Int>, destination: Int, order: Order<Int>) -> Scenario<Int> {
+  Scenario.new(given, destination, order)
 }
 
 pub fn run(given: Scenario<Int>, policy: AnyPolicy, max_rounds: Size?) -> Outcome<Int> {

@@ -37,8 +37,13 @@ pub fn Network.of(links: [(N, N)]) -> Network<N> fails SelfLink<N> {
     }
   }
 
+  claim if succeeds {
+    every node: N { result.linked_to(node) == neighbors_in(links, node) }
+  }
+
   var network = Network<N>.new()
   for done, (from, to) in links {
+    invariant every node: N { network.linked_to(node) == neighbors_in(links[..done], node) }
     invariant every a: N {
       every b: N {
         network.has_link(a, b) == (links[..done].has((a, b)) or links[..done].has((b, a)))
@@ -52,7 +57,12 @@ pub fn Network.of(links: [(N, N)]) -> Network<N> fails SelfLink<N> {
 }
 
 // Adds a node, unless it's already there. This is only needed for a node that has no links.
-pub fn Network.add_node(edit self, node: N) { _ = @find_or_add(node) }
+pub fn Network.add_node(edit self, node: N) {
+  claim @nodes == with_new(old @nodes, node)
+  claim every other: N { @linked_to(other) == (old self).linked_to(other) }
+
+  _ = @find_or_add(node)
+}
 
 // Links two nodes, unless they're already linked, and adds whichever of them is new.
 pub fn Network.add_link(edit self, a: N, b: N) fails SelfLink<N> {
@@ -62,6 +72,16 @@ pub fn Network.add_link(edit self, a: N, b: N) fails SelfLink<N> {
       @has_link(x, y)
         == ((old self).has_link(x, y)
           or (succeeds and ((x == a and y == b) or (x == b and y == a))))
+    }
+  }
+
+  claim if fails { identical(self, old self) }
+  claim if succeeds { @nodes == with_new(with_new(old @nodes, a), b) }
+
+  // A new link comes last at both of its ends, so it loses ties to the earlier ones.
+  claim if succeeds {
+    every node: N {
+      @linked_to(node) == with_link((old self).linked_to(node), node, (a, b))
     }
   }
 
@@ -94,4 +114,25 @@ fn Network.find_or_add(edit self, node: N) -> Size {
   @positions[node] = position
   @neighbors.push([])
   position
+}
+
+// A node's neighbors by name, in the order that breaks ties.
+spec fn Network.linked_to(self, node: N) -> [N] {
+  position = @positions.get(node) else return []
+  @neighbors[position].map(neighbor => @nodes[neighbor])
+}
+
+// The nodes that these links join to this one, each where it first comes.
+spec fn neighbors_in<N: Key + Copy + Owned>(links: [(N, N)], node: N) -> [N] {
+  link = links.last() else return []
+  with_link(neighbors_in(links[..links.size - 1], node), node, link)
+}
+
+spec fn with_link<N: Key + Copy + Owned>(neighbors: [N], node: N, link: (N, N)) -> [N] {
+  if node == link.0 { return with_new(neighbors, link.1) }
+  if node == link.1 { with_new(neighbors, link.0) } else { neighbors }
+}
+
+spec fn with_new<N: Key + Copy + Owned>(nodes: [N], node: N) -> [N] {
+  if nodes.has(node) { nodes } else { nodes + [node] }
 }
