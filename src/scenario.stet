@@ -42,21 +42,39 @@ pub fn Scenario.new(take network: Network<N>, destination: N, order: Order<N>) -
 
   claim if succeeds { result.network.follows(result.turns, order) }
 
+  // It's refused only for a node that's unknown or left out.
+  claim succeeds
+    == ((old network).nodes.has(destination)
+      and (old network).knows_all(order)
+      and every node in (old network).nodes { node == destination or order.activates(node) })
+
   target = network.position(destination)
   turns = network.turns(order)
+  prove every node, name in network.nodes {
+    order.activates(name) == any group in turns { group.has(node) }
+  }
 
   var is_activated = List.filled(network.nodes.size, false)
-  for group in turns {
+  for turn, group in turns {
     invariant every i, is_marked in is_activated {
       if is_marked {
         any some_group in turns { some_group.has(i) }
       }
     }
 
+    invariant every earlier in 0..turn {
+      every node in turns[earlier] { is_activated[node] }
+    }
+
     for node in group { is_activated[node] = true }
   }
 
+  prove every node, name in network.nodes {
+    if order.activates(name) { is_activated[node] }
+  }
+
   for node, name in network.nodes {
+    prove if node != target { name != destination }
     if node != target and not is_activated[node] { fail :never_activated(name) }
   }
 
@@ -75,6 +93,7 @@ fn Network.turns(self, order: Order<N>) -> List<List<Size>> fails ScenarioError<
   }
 
   claim if succeeds { @follows(result, order) }
+  claim succeeds == @knows_all(order)
 
   match order {
     :one_by_one(nodes) => nodes.map(node => [@position(node)].list())
@@ -95,5 +114,23 @@ spec fn Network.follows(self, turns: [List<Size>], order: Order<N>) -> Bool {
       turns[turn].size == names.size
         and every i, name in names { @nodes.get(turns[turn][i]) == name }
     }
+  }
+}
+
+spec fn Network.knows_all(self, order: Order<N>) -> Bool {
+  match order {
+    :one_by_one(names) => every name in names { @nodes.has(name) }
+    :all_at_once => true
+    :in_groups(groups) => every names in groups {
+      every name in names { @nodes.has(name) }
+    }
+  }
+}
+
+spec fn Order.activates<N: Key + Copy + Owned>(self, node: N) -> Bool {
+  match self {
+    :one_by_one(names) => names.has(node)
+    :all_at_once => true
+    :in_groups(groups) => any names in groups { names.has(node) }
   }
 }
