@@ -1,5 +1,5 @@
-import routes { Network, Scenario }
-import ./policies { disagree, disagree_links, share_all }
+import routes { Network, Reason, Scenario }
+import ./policies { disagree, disagree_links, held, listed, share_all, shortest }
 
 test "a settlement shows each node's route and losers" {
   scenario = Scenario.new(Network<Int>.of([(0, 1), (0, 2)]), 0, :all_at_once)
@@ -11,6 +11,18 @@ test "a settlement shows each node's route and losers" {
     1: 1 > 0
     2: no route
       not via 0: it doesn't share its route
+    """
+}
+
+test "each reason has its own words" {
+  expect Reason.all.map(reason => "{reason.name}: {reason}").join("\n") == """
+    no_route: it has no route
+    withheld: it doesn't share its route
+    loops: its route would loop
+    filtered: the path is filtered out
+    ranked_worse: the path is ranked worse
+    longer: the path ties in rank, but is longer
+    later_link: the path ties in rank and length, but the link was added later
     """
 }
 
@@ -28,8 +40,59 @@ test "an oscillation shows its changes and its disputes" {
     """
 }
 
+test "an oscillation shows each turn, a lost route and every dispute" {
+  // Nodes 3 and 4 disagree as 1 and 2 do, and node 5 only accepts the direct route of node 1.
+  network = Network.of(disagree_links + [(3, 0), (4, 0), (3, 4), (5, 1)])
+  scenario = Scenario.new(network, 0, :in_groups([[1, 2], [3, 4], [5]]))
+  outcome = scenario.run(
+    path => if path[0] <= 2 {
+      disagree(path)
+    } else {
+      listed([[3, 4, 0], [3, 0], [4, 3, 0], [4, 0], [5, 1, 0]], path)
+    },
+    share_all,
+  )
+
+  expect "{outcome}" == """
+    After 3 rounds, this repeats forever:
+      round 0, turn 0: 1 goes from 1 > 0 to 1 > 2 > 0
+      round 0, turn 0: 2 goes from 2 > 0 to 2 > 1 > 0
+      round 0, turn 1: 3 goes from 3 > 0 to 3 > 4 > 0
+      round 0, turn 1: 4 goes from 4 > 0 to 4 > 3 > 0
+      round 0, turn 2: 5 goes from 5 > 1 > 0 to no route
+      round 1, turn 0: 1 goes from 1 > 2 > 0 to 1 > 0
+      round 1, turn 0: 2 goes from 2 > 1 > 0 to 2 > 0
+      round 1, turn 1: 3 goes from 3 > 4 > 0 to 3 > 0
+      round 1, turn 1: 4 goes from 4 > 3 > 0 to 4 > 0
+      round 1, turn 2: 5 goes from no route to 5 > 1 > 0
+    These preferences chase each other:
+      1 prefers 1 > 2 > 0 to 1 > 0
+      2 prefers 2 > 1 > 0 to 2 > 0
+    These preferences chase each other:
+      3 prefers 3 > 4 > 0 to 3 > 0
+      4 prefers 4 > 3 > 0 to 4 > 0
+    """
+}
+
 test "a refusal names the node" {
   var message = ""
   _ = Scenario.new(Network.of(disagree_links), 0, :one_by_one([1])) catch e { message = "{e}" }
   expect message == "the order never activates 2"
+}
+
+test "every other failure says what went wrong" {
+  network = Network.of(disagree_links)
+  scenario = Scenario.new(network, 0, :all_at_once)
+  var messages = List<Text>()
+  _ = Network<Int>.of([(4, 4)]) catch e { messages.push("{e}") }
+  _ = Scenario.new(network, 9, :all_at_once) catch e { messages.push("{e}") }
+  _ = scenario.replay(shortest, share_all, held([[1, 2]]), 1) catch e { messages.push("{e}") }
+  _ = scenario.run(shortest, share_all, max_rounds: 1) catch e { messages.push("{e}") }
+
+  expect messages == [
+    "4 can't be linked to itself",
+    "9 isn't in the network",
+    "the route of 1 isn't a loop-free path along links from it to the destination",
+    "the routes neither settled nor repeated in max_rounds (1)",
+  ]
 }
