@@ -1,0 +1,127 @@
+// Random worlds, and a slow, plain model of them that shares no code with the package.
+
+import random
+import routes { Change, Loser, Network, Reason, Scenario }
+
+pub type Routes = Map<Int, List<Int>>
+
+// The nodes are 0 to size - 1, and the destination is 0. The policies are drawn from the seed.
+pub data World {
+  seed: u32,
+  size: Size,
+  links: List<(Int, Int)>,
+  groups: List<List<Int>>,
+  ranks: Int,
+}
+
+pub fn World.random(seed: u32) -> World {
+  var rng = random.new(seed), links = List<(Int, Int)>(), groups = List<List<Int>>()
+  size = max(rng.between(1, 8), rng.between(1, 8))
+  density = 0.3 + 0.6 * rng.float()
+  for a in 0..size {
+    for b in 0..a {
+      if rng.chance(density) {
+        links.push(if rng.chance(0.5) { (a, b) } else { (b, a) })
+      }
+    }
+  }
+
+  rng.shuffle(edit links)
+
+  // Every node is activated, and some more than once.
+  var activations = List.filled_by(size, node => Int(node))
+  for _ in 0..rng.below(5) { activations.push(rng.below(size)) }
+  rng.shuffle(edit activations)
+  togetherness = [0.0, 0.5, 1.0][rng.below(3)]
+  for node in activations {
+    if groups.is_empty() or not rng.chance(togetherness) { groups.push([]) }
+    groups[groups.size - 1].push(node)
+  }
+
+  // Few ranks make ties, and many make disputes.
+  ranks = [2, 5, 100][rng.below(3)]
+
+  // Some links are given twice, either way round.
+  for (a, b) in copy links {
+    if rng.chance(0.1) {
+      links.insert(rng.below(links.size + 1), if rng.chance(0.5) { (a, b) } else { (b, a) })
+    }
+  }
+
+  World { seed, size, links, groups, ranks }
+}
+
+// Returns a number below the limit that depends only on the seed and the key.
+fn World.draw(self, key: [Int], limit: Int) -> Int {
+  var rng = random.stream(@seed, key.sum() + 100 * (Int(key.size) + 10 * digits(key)))
+  rng.below(limit)
+}
+
+fn digits(key: [Int]) -> Int {
+  var number = 0
+  for digit in key { number = number * 10 + digit }
+  number
+}
+
+// A direct route tends to be only a fallback, which makes oscillations common.
+pub fn World.rank(self, path: [Int]) -> Int? {
+  if @draw(path + [8], 10) == 0 { return none }
+  @draw(path, @ranks) + if path.size == 2 { @ranks / 2 } else { 0 }
+}
+
+pub fn World.share(self, route: [Int], to: Int) -> Bool { @draw(route + [9, to], 10) > 0 }
+
+fn World.neighbors(self, node: Int) -> List<Int> {
+  Set.of(@links.filter(((a, b)) => a == node or b == node).map(((a, b)) => a + b - node)).keys()
+}
+
+fn World.flaw(self, routes: Routes, node: Int, neighbor: Int) -> Reason? {
+  route = routes.get(neighbor) else return :no_route
+  if not @share(route, node) { return :withheld }
+  if route.has(node) { return :loops }
+  if @rank([node].list() + route) is none { :filtered } else { none }
+}
+
+// Returns the paths that a node could take, best first.
+pub fn World.offers(self, routes: Routes, node: Int) -> List<List<Int>> {
+  @neighbors(node)
+    .filter(neighbor => @flaw(routes, node, neighbor) is none)
+    .map(neighbor => [node].list() + routes[neighbor])
+    .sorted_by(path => (@rank(path) else panic("it has no flaw"), path.size))
+}
+
+pub fn World.play_turn(self, edit routes: Routes, round: Size, turn: Size) -> List<Change<Int>> {
+  seen = copy routes
+  var changes = List<Change<Int>>()
+  for node in Set.of(@groups[turn]) {
+    if node == 0 { continue }
+    after: List<Int>? = @offers(seen, node).first()
+    before: List<Int>? = seen.get(node)
+    if after != before { changes.push(Change { round, turn, node, before, after }) }
+    if after is some(route) { routes[node] = route } else { _ = routes.swap_remove(node) }
+  }
+
+  changes
+}
+
+pub fn World.play_round(self, edit routes: Routes, round: Size) -> List<Change<Int>> {
+  var changes = List<Change<Int>>()
+  for turn in 0..@groups.size { changes.append(@play_turn(edit routes, round, turn)) }
+  changes
+}
+
+pub fn World.losers(self, routes: Routes, node: Int) -> List<Loser<Int>> {
+  others = @neighbors(node).filter(neighbor => routes.get(node)?.get(1) != neighbor)
+  others.map(neighbor => {
+    if @flaw(routes, node, neighbor) is some(reason) { return Loser { neighbor, reason } }
+    path = [node].list() + routes[neighbor]
+    if @rank(path) != @rank(routes[node]) { return Loser { neighbor, reason: :ranked_worse } }
+    Loser { neighbor, reason: if path.size != routes[node].size { :longer } else { :later_link } }
+  })
+}
+
+pub fn World.scenario(self) -> Scenario<Int> {
+  var network = Network<Int>.of(@links)
+  for node in 0..@size { network.add_node(node) }
+  Scenario.new(network, 0, :in_groups(@groups))
+}
