@@ -75,4 +75,25 @@ test "separate disputes are each reported once" {
 
   wheels = found.disputes.map(dispute => dispute.drivers.map(driver => driver.node))
   expect wheels.sorted() == [[1, 2, 3].list(), [11, 12, 13, 14, 15].list()]
+  expect found.drivers().sorted() == [1, 2, 3, 11, 12, 13, 14, 15]
+}
+
+test "a dispute that shares a driver with an earlier one is kept for its other driver" {
+  // Nodes 1 and 2 disagree by way of node 3, which holds on to a stale route through node 4.
+  links = [(1, 0), (2, 0), (1, 2), (1, 3), (3, 2), (1, 4), (4, 3)]
+  wishes: List<List<Int>> = [
+    [1, 2, 0],
+    [1, 0],
+    [2, 3, 1, 0],
+    [2, 0],
+    [3, 1, 2, 0],
+    [3, 4, 1, 2, 0],
+    [3, 1, 0],
+    [4, 1, 2, 0],
+    [4, 1, 0],
+  ]
+  found = oscillate(links, :in_groups([[1, 2, 3], [3, 4], [3]]), path => listed(wishes, path))
+
+  wheels = found.disputes.map(dispute => dispute.drivers.map(driver => driver.node))
+  expect wheels == [[1, 2].list(), [2, 3].list()] and found.drivers() == [1, 2, 3]
 }

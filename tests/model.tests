@@ -5,7 +5,7 @@ import ./worlds { Routes, World }
 
 // Checks the package's run against the model's, and returns whether it oscillates.
 fn check(world: World) -> Bool {
-  outcome = world.scenario().run(path => world.rank(path), (route, to) => world.share(route, to))
+  outcome = world.run()
 
   var routes = Routes(), states = List<Routes>()
   routes[0] = [0]

@@ -1,7 +1,7 @@
 // Random worlds, and a slow, plain model of them that shares no code with the package.
 
 import random
-import routes { Change, Loser, Network, Reason, Scenario }
+import routes { Change, Loser, Network, Outcome, Reason, Scenario }
 
 pub type Routes = Map<Int, List<Int>>
 
@@ -124,4 +124,9 @@ pub fn World.scenario(self) -> Scenario<Int> {
   var network = Network<Int>.of(@links)
   for node in 0..@size { network.add_node(node) }
   Scenario.new(network, 0, :in_groups(@groups))
+}
+
+// Runs the package, and not the model.
+pub fn World.run(self) -> Outcome<Int> {
+  @scenario().run(path => @rank(path), (route, to) => @share(route, to))
 }

@@ -1,0 +1,201 @@
+// Checks on random worlds that an oscillation is blamed on the right nodes: all of its drivers, and
+// no others.
+
+import routes { Driver, Network, Oscillation, Outcome, Scenario }
+import ./worlds { Routes, World }
+
+// One period as the model plays it. For each turn, this has who acts and the routes that they see.
+data Film { world: World, frames: List<(List<Int>, Routes)> }
+
+// In this turn, the route's node takes it or drops it.
+data Step { time: Int, route: List<Int>, is_taken: Bool }
+
+fn Film.of(world: World, found: Oscillation<Int>) -> Film {
+  var routes = copy found.start, frames = List<(List<Int>, Routes)>()
+  for round in 0..found.period {
+    for turn, group in world.groups {
+      frames.push((group, routes))
+      _ = world.play_turn(edit routes, round, turn)
+    }
+  }
+
+  Film { world, frames }
+}
+
+fn Film.wrapped(self, time: Int) -> Int { time.floor_mod(@frames.size) }
+
+fn Film.held(self, node: Int, time: Int) -> List<Int>? { @frames[@wrapped(time)].1.get(node) }
+
+fn Film.is_offered(self, path: [Int], time: Int) -> Bool {
+  @world.offers(@frames[@wrapped(time)].1, path[0]).any(offer => offer == path)
+}
+
+fn Film.steps(self) -> List<Step> {
+  var steps = List<Step>()
+  for time in 0..@frames.size {
+    for node in 0..@world.size {
+      before = @held(node, time)
+      after = @held(node, time + 1)
+      if before == after { continue }
+      if before is some(route) { steps.push(Step { time, route, is_taken: false }) }
+      if after is some(route) { steps.push(Step { time, route, is_taken: true }) }
+    }
+  }
+
+  steps
+}
+
+// Returns the neighbor's step that led to this one, and the preference that did, if any.
+fn Film.cause(self, step: Step) -> (Step, Driver<Int>?) {
+  node = step.route[0]
+  var last_time = step.time - 1
+  while not @frames[@wrapped(last_time)].0.has(node) { last_time -= 1 }
+
+  if step.is_taken {
+    if not @is_offered(step.route, last_time) { return (@arrival(step.route, step.time), none) }
+    preferred = @held(node, step.time) else panic("it passed this route over for another")
+    return (@withdrawal(preferred, last_time), Driver { node, preferred, fallback: step.route })
+  }
+
+  if not @is_offered(step.route, step.time) { return (@withdrawal(step.route, last_time), none) }
+  preferred = @held(node, step.time + 1) else panic("it left this route for another")
+  (@arrival(preferred, step.time), Driver { node, preferred, fallback: step.route })
+}
+
+// Winds back from a time when the path is on offer to the step that put it there.
+fn Film.arrival(self, path: [Int], offered_at: Int) -> Step {
+  var time = offered_at
+  while @is_offered(path, time) { time -= 1 }
+  Step { time: @wrapped(time), route: path[1..], is_taken: true }
+}
+
+// Winds on from a time when the path is on offer to the step that ended that.
+fn Film.withdrawal(self, path: [Int], offered_at: Int) -> Step {
+  var time = offered_at
+  while @is_offered(path, time + 1) { time += 1 }
+  Step { time: @wrapped(time), route: path[1..], is_taken: false }
+}
+
+// Returns the preference behind each step that's among its own causes.
+fn Film.drivers(self) -> Set<Driver<Int>> {
+  causes = Map.of(@steps(), step => (step, @cause(step)))
+  var drivers = Set<Driver<Int>>()
+  for step, (cause, preference) in causes {
+    driver = preference else continue
+    var earlier = cause
+    for _ in 0..causes.size {
+      if earlier == step { drivers.add(driver) }
+      earlier = causes[earlier].0
+    }
+  }
+
+  drivers
+}
+
+fn check_against_film(world: World, found: Oscillation<Int>) {
+  expected = Film.of(world, found).drivers()
+  var named = Set<Driver<Int>>()
+  for dispute in found.disputes {
+    expect dispute.drivers.any(driver => not named.has(driver))
+    named.extend(dispute.drivers)
+  }
+
+  expect named == expected
+  expect found.drivers().sorted() == Set.of(expected.map(driver => driver.node)).keys().sorted()
+}
+
+// Returns the nodes that this one ever routes through, those that they do, and so on.
+fn upstream(node: Int, found: Oscillation<Int>) -> Set<Int> {
+  var reached = Set<Int>(), waiting = [node].list()
+  while waiting.pop() is some(next) {
+    for change in found.changes {
+      if change.node == next and change.after is some(route) and not reached.has(route[1]) {
+        reached.add(route[1])
+        waiting.push(route[1])
+      }
+    }
+  }
+
+  reached
+}
+
+// This makes no use of the rule about causes, so it doesn't share that rule's mistakes.
+fn check_for_harm(found: Oscillation<Int>) {
+  drivers = found.drivers()
+
+  // Whoever is disturbed can find someone to blame among the nodes that it depends on.
+  for change in found.changes { expect upstream(change.node, found).has_any(Set.of(drivers)) }
+
+  // Nobody is blamed whose changes can't come back to it.
+  for driver in drivers { expect upstream(driver, found).has(driver) }
+}
+
+fn oscillation(world: World) -> Oscillation<Int>? {
+  if world.run() is :oscillating(found) { found } else { none }
+}
+
+test "the drivers are those that the model finds" (seed: u32) {
+  world = World.random(seed)
+  found = oscillation(world) else return
+  check_against_film(world, found)
+  check_for_harm(found)
+}
+
+test "so are they in these 10,000 worlds, where overlaps and bystanders are common" {
+  set_time_limit(120s)
+  var overlaps = 0, followers = 0, relays = 0
+  for seed in 0..10_000 {
+    world = World.random(u32(seed))
+    found = oscillation(world) else continue
+    check_against_film(world, found)
+    check_for_harm(found)
+
+    listed = found.disputes.flat_map(dispute => dispute.drivers)
+    if Set.of(listed).size < listed.size { overlaps += 1 }
+
+    others = found.changes.map(change => change.node).filter(node => not found.drivers().has(node))
+    if others.any(node => upstream(node, found).has(node)) { relays += 1 }
+    if others.any(node => not upstream(node, found).has(node)) { followers += 1 }
+  }
+
+  expect overlaps > 20 and followers > 500 and relays > 100
+}
+
+// The second world's nodes are 10 higher, apart from the destination, which the two share.
+fn raised(node: Int) -> Int {
+  if node == 0 { 0 } else { node + 10 }
+}
+
+fn lowered(path: [Int]) -> List<Int> { path.map(node => node % 10) }
+
+fn side_by_side(first: World, second: World) -> Outcome<Int> {
+  var network = Network<Int>.of(first.links + second.links.map(((a, b)) => (raised(a), raised(b))))
+  groups = first.groups + second.groups.map(group => group.map(raised))
+  for node in groups.flat_map(group => group) { network.add_node(node) }
+
+  Scenario.new(network, 0, :in_groups(groups)).run(
+    path => if path[0] < 10 { first.rank(path) } else { second.rank(lowered(path)) },
+    (route, to) => if route[0] < 10 and to < 10 {
+      first.share(route, to)
+    } else {
+      second.share(lowered(route), to % 10)
+    },
+  )
+}
+
+test "two oscillating worlds side by side have the drivers of both" {
+  set_time_limit(120s)
+  var worlds = List<(World, List<Int>)>()
+  for seed in 0..2_000 {
+    world = World.random(u32(seed))
+    if oscillation(world) is some(found) { worlds.push((world, found.drivers())) }
+  }
+
+  expect worlds.size > 200
+  for i in 1..worlds.size {
+    (first, first_drivers) = worlds[i - 1]
+    (second, second_drivers) = worlds[i]
+    :oscillating(found) = side_by_side(first, second) else panic("each half oscillates")
+    expect found.drivers().sorted() == (first_drivers + second_drivers.map(raised)).sorted()
+  }
+}
