@@ -1,7 +1,7 @@
 // This file is only here for its proofs. Generic code is proved for the types and functions that
 // it's given, so this gives it Int nodes and ranks, and a policy that's looked up in tables. A
 // network has finitely many paths, so any policy can be written that way.
-import ./routes { Network, Order, Outcome, Replay, Scenario }
+import ./routes { Network, Order, Oscillation, Outcome, Replay, Scenario }
 
 pub data AnyPolicy { ranks: Map<List<Int>, Int>, audiences: Map<List<Int>, Set<Int>> }
 
@@ -22,6 +22,8 @@ pub fn scenario(given: Network<Int>, destination: Int, order: Order<Int>) -> Sce
 pub fn run(given: Scenario<Int>, policy: AnyPolicy, max_rounds: Size?) -> Outcome<Int> {
   given.run(path => policy.rank(path), (route, to) => policy.share(route, to), max_rounds)
 }
+
+pub fn drivers(found: Oscillation<Int>) -> List<Int> { found.drivers() }
 
 pub fn replay(
   given: Scenario<Int>,

@@ -16,6 +16,13 @@ pub data Dispute<N> { drivers: List<Driver<N>> }
 
 // Returns the nodes whose preferences drive the oscillation, each once.
 pub fn Oscillation.drivers<N: Key + Copy + Owned>(self) -> List<N> {
+  claim result.all_distinct(node => node)
+  claim every node: N {
+    result.has(node) == any dispute in @disputes {
+      any driver in dispute.drivers { driver.node == node }
+    }
+  }
+
   Set.of(@disputes.flat_map(dispute => dispute.drivers.map(driver => driver.node))).keys()
 }
 
