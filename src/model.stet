@@ -162,3 +162,10 @@ spec fn Network.by_position(self, named: Map<N, List<N>>) -> [List<N>?] {
 
   @nodes.map(name => if named.get(name) is some(route) { some(copy route) } else { none })
 }
+
+// The routes that a replay begins with. The destination has its own, even if it's left out.
+spec fn Scenario.starting_routes(self, start: Map<N, List<N>>) -> [List<N>?] {
+  claim result.size == @network.nodes.size
+
+  @network.by_position(start).with_item_at(@destination, @first_routes()[@destination])
+}

@@ -20,9 +20,15 @@ pub fn Scenario.replay<N, R: Ordered + Owned>(
   start: Map<N, List<N>>,
   rounds: Size,
 ) -> Replay<N> fails InvalidRoute<N> {
-  claim if succeeds and start.has(@network.nodes[@destination]) {
-    @network.by_position(result.end)
-      == @after_rounds(@network.by_position(start), rounds, rank, share)
+  claim succeeds == @is_valid_start(start)
+  claim if succeeds {
+    @network.by_position(result.end) == @after_rounds(@starting_routes(start), rounds, rank, share)
+      and @is_valid_start(result.end)
+  }
+
+  claim if start.size == 0 {
+    succeeds
+      and @network.by_position(result.end) == @after_rounds(@first_routes(), rounds, rank, share)
   }
 
   var routes = @first_routes()
@@ -42,13 +48,17 @@ pub fn Scenario.replay<N, R: Ordered + Owned>(
     routes[position] = route
   }
 
-  prove if start.has(@network.nodes[@destination]) { routes == @network.by_position(start) }
+  prove routes == @starting_routes(start)
+  prove @are_simple(routes)
+  proof rounds_keep_routes_simple(self, routes, rounds, rank, share)
   var state = State.of(routes)
   changes = @play(edit state, rounds, rank, share)
   Replay { changes, end: @network.by_name(state.routes) }
 }
 
 fn Scenario.is_route(self, node: N, path: [N]) -> Bool {
+  claim result == @is_simple_route(node, path)
+
   not path.is_empty()
     and path[0] == node
     and path[path.size - 1] == @network.nodes[@destination]

@@ -39,14 +39,20 @@ spec fn Scenario.follows_next_hop<N, R: Ordered + Owned>(
     and rank_of(route, rank) is not none
 }
 
-// The route goes from this node to the destination, and visits no node twice.
+// The route goes along links from this node to the destination, and visits no node twice.
 spec fn Scenario.is_simple_route(self, node: N, route: [N]) -> Bool {
   route.size > 0
     and route[0] == node
     and route[route.size - 1] == @network.nodes[@destination]
+    and (every hop in 1..route.size { @network.has_link(route[hop - 1], route[hop]) })
     and every j in 0..route.size {
       every i in 0..j { route[i] != route[j] }
     }
+}
+
+// Whether a replay can begin with these routes.
+spec fn Scenario.is_valid_start(self, start: Map<N, List<N>>) -> Bool {
+  every node, route in start { @is_simple_route(node, route) }
 }
 
 // These are all of the node's neighbors but its next hop, each once and with a true reason.

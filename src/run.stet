@@ -79,6 +79,12 @@ pub fn Scenario.run<N, R: Ordered + Owned>(
       and @after_rounds(start, found.period, rank, share) == start
   }
 
+  // `replay` accepts that start.
+  claim if succeeds and result is :oscillating(found) {
+    @is_valid_start(found.start)
+      and @starting_routes(found.start) == @network.by_position(found.start)
+  }
+
   var state = State.of(@first_routes()), history = History.new(), rounds: Size = 0
   loop {
     invariant @is_sound(state, rank, share)
@@ -87,9 +93,9 @@ pub fn Scenario.run<N, R: Ordered + Owned>(
     if max_rounds == rounds { fail OutOfRounds { max_rounds: rounds } }
     changes = @play(edit state, 1, rank, share)
     rounds += 1
+    proof rounds_keep_routes_simple(self, @first_routes(), rounds, rank, share)
     if changes.is_empty() {
       routes = @network.by_name(state.routes)
-      proof rounds_keep_routes_simple(self, @first_routes(), rounds, rank, share)
       prove every node in 0..@network.nodes.size {
         @holds_favorite(node, routes, rank, share)
           and if routes.get(@network.nodes[node]) is some(route) {

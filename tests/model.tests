@@ -1,6 +1,6 @@
 // Compares runs on random worlds with the plain model.
 
-import routes { Change, Dispute, Oscillation, Settlement }
+import routes { Change, Dispute, Oscillation, Replay, Settlement }
 import ./worlds { Routes, World }
 
 // Checks the package's run against the model's, and returns whether it oscillates.
@@ -27,12 +27,7 @@ fn check(world: World) -> Bool {
   for round in 0..found.period { changes.append(world.play_round(edit routes, round)) }
   expect found.changes == changes
 
-  replay = world.scenario().replay(
-    path => world.rank(path),
-    (route, to) => world.share(route, to),
-    found.start,
-    found.period,
-  )
+  replay = world.replay(found.start, found.period)
   expect replay.changes == changes and replay.end == found.start
 
   expect not found.disputes.is_empty()
@@ -88,4 +83,18 @@ test "so do these 2,000, among which both outcomes are common" {
   }
 
   expect 200 < oscillations < 1_800
+}
+
+test "a replay agrees with the model, from no routes or from stale ones" {
+  set_time_limit(120s)
+  for seed in 0..1_000 {
+    world = World.random(u32(seed))
+    rounds = Size(seed % 5)
+    for start in [Routes(), world.stale_routes()] {
+      var routes = copy start, changes = List<Change<Int>>()
+      routes[0] = [0]
+      for round in 0..rounds { changes.append(world.play_round(edit routes, round)) }
+      expect world.replay(start, rounds) == Replay { changes, end: routes }
+    }
+  }
 }

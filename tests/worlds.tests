@@ -1,7 +1,7 @@
 // Random worlds, and a slow, plain model of them that shares no code with the package.
 
 import random
-import routes { Change, Loser, Network, Outcome, Reason, Scenario }
+import routes { Change, Loser, Network, Outcome, Reason, Replay, Scenario }
 
 pub type Routes = Map<Int, List<Int>>
 
@@ -126,7 +126,27 @@ pub fn World.scenario(self) -> Scenario<Int> {
   Scenario.new(network, 0, :in_groups(@groups))
 }
 
-// Runs the package, and not the model.
+// These two run the package, and not the model.
 pub fn World.run(self) -> Outcome<Int> {
   @scenario().run(path => @rank(path), (route, to) => @share(route, to))
+}
+
+pub fn World.replay(self, start: Routes, rounds: Size) -> Replay<Int> {
+  @scenario().replay(path => @rank(path), (route, to) => @share(route, to), start, rounds)
+}
+
+// Gives some nodes a route along links, with no regard to the policies or to each other's routes.
+pub fn World.stale_routes(self) -> Routes {
+  var rng = random.stream(@seed, -1), routes = Routes()
+  for node in 0..@size {
+    var route = [Int(node)].list()
+    while not route.has(0) {
+      unvisited = @neighbors(route[route.size - 1]).filter(next => not route.has(next))
+      route.push(rng.choice(unvisited) else break)
+    }
+
+    if route.has(0) and rng.chance(0.7) { routes[node] = route }
+  }
+
+  routes
 }
