@@ -33,3 +33,31 @@ pub fn replay(
 ) -> Replay<Int> {
   given.replay(path => policy.rank(path), (route, to) => policy.share(route, to), start, rounds)
 }
+
+// Whenever a run reports an oscillation, a replay accepts its start, makes its changes, and ends at
+// that start again.
+pub fn every_repeat_replays(given: Scenario<Int>, policy: AnyPolicy, max_rounds: Size?) -> Bool {
+  claim result
+
+  run_and_replay(
+    given,
+    path => policy.rank(path),
+    (route, to) => policy.share(route, to),
+    max_rounds,
+  )
+}
+
+// Both calls have to get the same two closures, for a proof to know that they have the same policy.
+fn run_and_replay(
+  given: Scenario<Int>,
+  rank: pure fn([Int]) -> Int?,
+  share: pure fn([Int], Int) -> Bool,
+  max_rounds: Size?,
+) -> Bool {
+  claim result
+
+  outcome = given.run(rank, share, max_rounds) catch _ { return true }
+  :oscillating(found) = outcome else return true
+  again = given.replay(rank, share, found.start, found.period) catch _ { return false }
+  again.changes == found.changes and again.end == found.start
+}

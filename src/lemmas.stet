@@ -116,3 +116,23 @@ proof fn stable_routes_keep_the_rules<N: Key + Copy + Owned, R: Ordered + Owned>
 
   best_link_is_best(scenario, node, routes, scenario.network.neighbors[node].size, rank, share)
 }
+
+proof fn positions_tell_routes_apart<N: Key + Copy + Owned>(
+  scenario: Scenario<N>,
+  a: Map<N, List<N>>,
+  b: Map<N, List<N>>,
+) {
+  require scenario.is_valid_start(a), scenario.is_valid_start(b)
+  require scenario.network.by_position(a) == scenario.network.by_position(b)
+  claim a == b
+
+  prove every node, route in a { scenario.network.positions.has(node) } by {
+    prove route.size == 1 or scenario.network.has_link(route[0], route[1])
+  }
+
+  prove every node, route in b { scenario.network.positions.has(node) } by {
+    prove route.size == 1 or scenario.network.has_link(route[0], route[1])
+  }
+
+  prove every node: N { a.get(node) == b.get(node) }
+}

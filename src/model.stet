@@ -115,6 +115,13 @@ spec fn Scenario.after_turn<N, R: Ordered + Owned>(
   others.with_item_at(last, @choice(last, routes, rank, share))
 }
 
+// A proof's lists have no limit on their size, but the routes in a Change do.
+spec fn fit_in_memory<N: Key + Copy + Owned>(routes: [List<N>?]) -> Bool {
+  every held in routes {
+    if held is some(route) { route.size <= Size.max_items() }
+  }
+}
+
 // The routes after the first `count` turns of a round.
 spec fn Scenario.after_turns<N, R: Ordered + Owned>(
   self,
@@ -125,6 +132,7 @@ spec fn Scenario.after_turns<N, R: Ordered + Owned>(
 ) -> [List<N>?] {
   require routes.size == @network.nodes.size, 0 <= count <= @turns.size
   claim result.size == routes.size
+  claim if fit_in_memory(routes) { fit_in_memory(result) }
 
   if count == 0 { return routes }
   @after_turn(@after_turns(routes, count - 1, rank, share), @turns[count - 1], rank, share)
@@ -139,9 +147,86 @@ spec fn Scenario.after_rounds<N, R: Ordered + Owned>(
 ) -> [List<N>?] {
   require routes.size == @network.nodes.size
   claim result.size == routes.size
+  claim if fit_in_memory(routes) { fit_in_memory(result) }
 
   if count <= 0 { return routes }
   @after_turns(@after_rounds(routes, count - 1, rank, share), @turns.size, rank, share)
+}
+
+// The nodes of a group that switch when it's activated, each where it's first named.
+spec fn Scenario.movers<N, R: Ordered + Owned>(
+  self,
+  routes: [List<N>?],
+  group: [Size],
+  rank: pure fn([N]) -> R?,
+  share: pure fn([N], N) -> Bool,
+) -> [Size] {
+  require routes.size == @network.nodes.size, every node in group { node < routes.size }
+  claim every node in result { node < routes.size and group.has(node) }
+  claim every node in group {
+    result.has(node) == (@choice(node, routes, rank, share) != routes[node])
+  }
+
+  claim result.all_distinct(node => node)
+
+  last = group.last() else return []
+  others = @movers(routes, group[..group.size - 1], rank, share)
+  if others.has(last) or @choice(last, routes, rank, share) == routes[last] { return others }
+  others + [last]
+}
+
+// What changes in one turn that begins with these routes.
+spec fn Scenario.changes_in_turn<N, R: Ordered + Owned>(
+  self,
+  routes: [List<N>?],
+  round: Size,
+  turn: Size,
+  rank: pure fn([N]) -> R?,
+  share: pure fn([N], N) -> Bool,
+) -> [Change<N>] {
+  opaque
+
+  require routes.size == @network.nodes.size, fit_in_memory(routes), turn < @turns.size
+
+  @movers(routes, @turns[turn], rank, share).map(node => Change {
+    round,
+    turn,
+    node: @network.nodes[node],
+    before: routes[node],
+    after: @choice(node, routes, rank, share),
+  })
+}
+
+// What changes in the first `count` turns of a round that begins with these routes.
+spec fn Scenario.changes_in_turns<N, R: Ordered + Owned>(
+  self,
+  routes: [List<N>?],
+  round: Size,
+  count: Int,
+  rank: pure fn([N]) -> R?,
+  share: pure fn([N], N) -> Bool,
+) -> [Change<N>] {
+  require routes.size == @network.nodes.size, fit_in_memory(routes), 0 <= count <= @turns.size
+
+  if count == 0 { return [] }
+  seen = @after_turns(routes, count - 1, rank, share)
+  @changes_in_turns(routes, round, count - 1, rank, share)
+    + @changes_in_turn(seen, round, count - 1, rank, share)
+}
+
+spec fn Scenario.changes_in_rounds<N, R: Ordered + Owned>(
+  self,
+  routes: [List<N>?],
+  count: Size,
+  rank: pure fn([N]) -> R?,
+  share: pure fn([N], N) -> Bool,
+) -> [Change<N>] {
+  require routes.size == @network.nodes.size, fit_in_memory(routes)
+
+  if count == 0 { return [] }
+  seen = @after_rounds(routes, count - 1, rank, share)
+  @changes_in_rounds(routes, count - 1, rank, share)
+    + @changes_in_turns(seen, count - 1, @turns.size, rank, share)
 }
 
 // Whether no node would switch if it were activated.

@@ -26,6 +26,19 @@ pub fn Scenario.replay<N, R: Ordered + Owned>(
       and @is_valid_start(result.end)
   }
 
+  claim if succeeds {
+    result.changes == @changes_in_rounds(@starting_routes(start), rounds, rank, share)
+  }
+
+  // If every node is back on its route, the caller can see that by comparing the two Maps.
+  claim if succeeds
+      and @after_rounds(@starting_routes(start), rounds, rank, share)
+        == @network.by_position(start) {
+    result.end == start
+  } by {
+    positions_tell_routes_apart(self, result.end, start)
+  }
+
   claim if start.size == 0 {
     succeeds
       and @network.by_position(result.end) == @after_rounds(@first_routes(), rounds, rank, share)

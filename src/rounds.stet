@@ -67,6 +67,7 @@ fn Scenario.play<N, R: Ordered + Owned>(
   proved require @is_sound(state, rank, share)
   claim @is_sound(state, rank, share)
   claim state.routes == @after_rounds(old state.routes, rounds, rank, share)
+  claim result == @changes_in_rounds(old state.routes, rounds, rank, share)
   claim if rounds > 0 {
     result.is_empty() == @is_stable(old state.routes, rank, share)
   }
@@ -76,6 +77,7 @@ fn Scenario.play<N, R: Ordered + Owned>(
 
   var changes = List<Change<N>>()
   for round in 0..rounds {
+    invariant changes == @changes_in_rounds(old state.routes, round, rank, share)
     invariant changes.is_empty() == (round == 0 or @is_stable(old state.routes, rank, share))
     invariant if changes.is_empty() { state.routes == old state.routes }
 
@@ -98,6 +100,7 @@ fn Scenario.play_round<N, R: Ordered + Owned>(
   proved require @is_sound(state, rank, share)
   claim @is_sound(state, rank, share)
   claim state.routes == @after_turns(first, @turns.size, rank, share)
+  claim changes == old changes + @changes_in_turns(first, round, @turns.size, rank, share)
   claim if @is_stable(first, rank, share) {
     changes.size == old changes.size and state.routes == first
   } else {
@@ -105,6 +108,7 @@ fn Scenario.play_round<N, R: Ordered + Owned>(
   }
 
   for turn in 0..@turns.size {
+    invariant changes == old changes + @changes_in_turns(first, round, turn, rank, share)
     invariant if @is_stable(first, rank, share) { changes.size == old changes.size }
     invariant if changes.size == old changes.size {
       state.routes == first and every earlier in 0..turn {
@@ -130,6 +134,7 @@ fn Scenario.play_turn<N, R: Ordered + Owned>(
   proved require @is_sound(state, rank, share) and turn < @turns.size
   claim @is_sound(state, rank, share)
   claim state.routes == @after_turn(seen, @turns[turn], rank, share)
+  claim changes == old changes + @changes_in_turn(seen, round, turn, rank, share)
   claim if every node in @turns[turn] { seen[node] == @choice(node, seen, rank, share) } {
     changes.size == old changes.size and state.routes == seen
   } else {
@@ -138,7 +143,20 @@ fn Scenario.play_turn<N, R: Ordered + Owned>(
 
   switches = @choose(edit state, @turns[turn], rank, share)
   spec was_due = state.is_due
+  prove @changes_in_turn(seen, round, turn, rank, share).size == switches.size
+  prove every k, switch in switches {
+    @changes_in_turn(seen, round, turn, rank, share)[k] == Change {
+      round,
+      turn,
+      node: @network.nodes[switch.0],
+      before: seen[switch.0],
+      after: switch.1,
+    }
+  }
+
+  prove switches.all_distinct(switch => switch.0)
   for done, (node, after) in switches {
+    invariant changes == old changes + @changes_in_turn(seen, round, turn, rank, share)[..done]
     invariant changes.size == old changes.size + done
     invariant every i, held in state.routes {
       held
@@ -183,6 +201,7 @@ fn Scenario.choose<N, R: Ordered + Owned>(
 
   proved require @is_sound(state, rank, share) and every node in group { node < state.routes.size }
   claim state.routes == seen and state.is_due.size == seen.size
+  claim result.map(switch => switch.0) == @movers(seen, group, rank, share)
   claim every switch in result {
     group.has(switch.0)
       and switch.1 == @choice(switch.0, seen, rank, share)
@@ -197,7 +216,12 @@ fn Scenario.choose<N, R: Ordered + Owned>(
   }
 
   var switches = List<(Size, List<N>?)>()
-  for node in group {
+  for done, node in group {
+    invariant switches.map(switch => switch.0) == @movers(seen, group[..done], rank, share)
+    invariant every i, is_due in state.is_due {
+      is_due == (old state.is_due[i] and not group[..done].has(i))
+    }
+
     if not state.is_due[node] { continue }
     state.is_due[node] = false
     route = @favorite(node, state.routes, rank, share)

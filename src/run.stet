@@ -71,12 +71,14 @@ pub fn Scenario.run<N, R: Ordered + Owned>(
   }
 
   // The run reaches the start of an oscillation, leaves it, and is back there after its period.
+  // Its changes are exactly those of that period.
   claim if succeeds and result is :oscillating(found) {
     start = @network.by_position(found.start)
     start == @after_rounds(@first_routes(), found.rounds, rank, share)
       and not @is_stable(start, rank, share)
       and found.period > 0
       and @after_rounds(start, found.period, rank, share) == start
+      and found.changes == @changes_in_rounds(start, found.period, rank, share)
   }
 
   // `replay` accepts that start.
@@ -128,8 +130,9 @@ fn Scenario.confirm_repeat<N, R: Ordered + Owned>(
   share: pure fn([N], N) -> Bool,
 ) -> List<Change<N>>? {
   proved require @is_sound(start, rank, share)
-  claim if result is not none {
+  claim if result is some(changes) {
     period > 0
+      and changes == @changes_in_rounds(start.routes, period, rank, share)
       and not @is_stable(start.routes, rank, share)
       and @after_rounds(start.routes, period, rank, share) == start.routes
   }
