@@ -17,3 +17,4 @@ part src/report
 part src/rules
 part src/model
 part src/lemmas
+part src/fingerprints

@@ -136,3 +136,17 @@ proof fn positions_tell_routes_apart<N: Key + Copy + Owned>(
 
   prove every node: N { a.get(node) == b.get(node) }
 }
+
+proof fn rounds_add_up<N: Key + Copy + Owned, R: Ordered + Owned>(
+  scenario: Scenario<N>,
+  first: Int,
+  more: Int,
+  rank: pure fn([N]) -> R?,
+  share: pure fn([N], N) -> Bool,
+) {
+  require first >= 0, more >= 0
+  claim scenario.state_after(first + more, rank, share)
+    == scenario.after_rounds(scenario.state_after(first, rank, share), more, rank, share)
+
+  if more > 0 { rounds_add_up(scenario, first, more - 1, rank, share) }
+}

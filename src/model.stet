@@ -153,6 +153,16 @@ spec fn Scenario.after_rounds<N, R: Ordered + Owned>(
   @after_turns(@after_rounds(routes, count - 1, rank, share), @turns.size, rank, share)
 }
 
+// The routes after a run's first `count` rounds.
+spec fn Scenario.state_after<N, R: Ordered + Owned>(
+  self,
+  count: Int,
+  rank: pure fn([N]) -> R?,
+  share: pure fn([N], N) -> Bool,
+) -> [List<N>?] {
+  @after_rounds(@first_routes(), count, rank, share)
+}
+
 // The nodes of a group that switch when it's activated, each where it's first named.
 spec fn Scenario.movers<N, R: Ordered + Owned>(
   self,
@@ -238,6 +248,21 @@ spec fn Scenario.is_stable<N, R: Ordered + Owned>(
 ) -> Bool {
   routes.size == @network.nodes.size
     and every node, held in routes { held == @choice(node, routes, rank, share) }
+}
+
+// Whether the nodes leave these routes, and are back on them after `period` rounds.
+spec fn Scenario.is_repeat<N, R: Ordered + Owned>(
+  self,
+  routes: [List<N>?],
+  period: Int,
+  rank: pure fn([N]) -> R?,
+  share: pure fn([N], N) -> Bool,
+) -> Bool {
+  require routes.size == @network.nodes.size
+
+  period > 0
+    and not @is_stable(routes, rank, share)
+    and @after_rounds(routes, period, rank, share) == routes
 }
 
 // Turns the routes in a result into the form that's used here.

@@ -1,5 +1,5 @@
-// What a settled result guarantees, in terms of the result itself and not of how it was found. None
-// of this is compiled.
+// What a result guarantees, in terms of the result itself and not of how it was found. None of this
+// is compiled.
 
 part of routes
 
@@ -114,5 +114,31 @@ spec fn Scenario.is_true_reason<N, R: Ordered + Owned>(
       and route.size == offer.size + 1
       and any earlier in 0..link { is_next_hop(@network.nodes[links[earlier]], route) }
     :no_route | :withheld | :loops | :filtered => false
+  }
+}
+
+// Each of a run's first `count` rounds changes something, and ends in a state that's new.
+spec fn Scenario.has_no_verdict<N, R: Ordered + Owned>(
+  self,
+  count: Int,
+  rank: pure fn([N]) -> R?,
+  share: pure fn([N], N) -> Bool,
+) -> Bool {
+  opaque
+
+  (every round in 0..count {
+    not @is_stable(@state_after(round, rank, share), rank, share)
+  })
+    and every later in 0..count + 1 {
+      every earlier in 0..later {
+        @state_after(earlier, rank, share) != @state_after(later, rank, share)
+      }
+    }
+}
+
+spec fn Outcome.rounds<N: Key>(self) -> Int {
+  match self {
+    :settled(found) => found.rounds
+    :oscillating(found) => found.rounds
   }
 }

@@ -40,6 +40,16 @@ pub fn Scenario.run<N, R: Ordered + Owned>(
   share: pure fn([N], N) -> Bool,
   max_rounds: Size? = none,
 ) -> Outcome<N> fails OutOfRounds {
+  // It runs out of rounds only if none of them gave a verdict, and never plays on past one.
+  claim if fails {
+    max_rounds is some(limit) and @has_no_verdict(limit, rank, share)
+  }
+
+  claim if succeeds {
+    result.rounds() > 0 and @has_no_verdict(result.rounds() - 1, rank, share)
+  }
+
+  claim if succeeds and max_rounds is some(limit) { result.rounds() <= limit }
   claim if max_rounds is none { succeeds }
 
   // Every node holds its favorite among the routes that are offered to it.
@@ -91,6 +101,12 @@ pub fn Scenario.run<N, R: Ordered + Owned>(
   loop {
     invariant @is_sound(state, rank, share)
     invariant state.routes == @after_rounds(@first_routes(), rounds, rank, share)
+    invariant if max_rounds is some(limit) { rounds <= limit }
+    invariant @has_no_verdict(rounds, rank, share)
+    invariant history.rounds == rounds and history.fingerprint == @fingerprint_of(state.routes)
+    invariant every round in 0..rounds + 1 {
+      history.has(round, @fingerprint_of(@state_after(round, rank, share)))
+    }
 
     if max_rounds == rounds { fail OutOfRounds { max_rounds: rounds } }
     changes = @play(edit state, 1, rank, share)
@@ -112,11 +128,26 @@ pub fn Scenario.run<N, R: Ordered + Owned>(
       return :settled(Settlement { rounds, routes, losers })
     }
 
-    for period in history.add_round(@network.fingerprint(changes)) {
+    proof a_round_keeps_the_fingerprint(self, rounds - 1, rank, share)
+    periods = history.add_round(@network.fingerprint(changes))
+    prove history.fingerprint == @fingerprint_of(state.routes)
+    for tried, period in periods {
+      invariant every k in 0..tried { not @is_repeat(state.routes, periods[k], rank, share) }
+
       repeat = @confirm_repeat(state, period, rank, share) else continue
       start = @network.by_name(state.routes)
       disputes = @disputes(repeat, period)
       return :oscillating(Oscillation { rounds, start, period, changes: repeat, disputes })
+    }
+
+    // An earlier state like this one would have been suggested, and confirmed.
+    prove every round in 0..rounds { @state_after(round, rank, share) != state.routes } by {
+      rounds_add_up(self, round, rounds - round, rank, share)
+      prove if @state_after(round, rank, share) == state.routes {
+        history.has(round, history.fingerprint)
+          and periods.has(rounds - round)
+          and @is_repeat(state.routes, rounds - round, rank, share)
+      }
     }
   }
 }
@@ -130,11 +161,9 @@ fn Scenario.confirm_repeat<N, R: Ordered + Owned>(
   share: pure fn([N], N) -> Bool,
 ) -> List<Change<N>>? {
   proved require @is_sound(start, rank, share)
+  claim (result is not none) == @is_repeat(start.routes, period, rank, share)
   claim if result is some(changes) {
-    period > 0
-      and changes == @changes_in_rounds(start.routes, period, rank, share)
-      and not @is_stable(start.routes, rank, share)
-      and @after_rounds(start.routes, period, rank, share) == start.routes
+    changes == @changes_in_rounds(start.routes, period, rank, share)
   }
 
   var state = copy start
@@ -155,6 +184,18 @@ fn History.new() -> History {
 // Notes a round whose changes have this fingerprint. Returns how many rounds ago the state had the
 // same fingerprint as it has now, for each time that it did, with the latest first.
 fn History.add_round(edit self, difference: u64) -> List<Size> {
+  claim @rounds == old @rounds + 1 and @fingerprint == old @fingerprint ^ difference
+  claim @has(@rounds, @fingerprint)
+  claim every round in 0..@rounds {
+    every fingerprint: u64 {
+      if (old self).has(round, fingerprint) { @has(round, fingerprint) }
+    }
+  }
+
+  claim every round in 0..@rounds {
+    if (old self).has(round, @fingerprint) { result.has(@rounds - round) }
+  }
+
   @rounds += 1
   @fingerprint ^= difference
   edit earlier = @rounds_by_fingerprint.get_or_insert(@fingerprint, [])
@@ -166,15 +207,26 @@ fn History.add_round(edit self, difference: u64) -> List<Size> {
 // A route's hash goes in when it's taken and again when it's dropped, so changes that lead back to
 // where they began have a fingerprint of 0.
 fn Network.fingerprint(self, changes: [Change<N>]) -> u64 {
+  claim result == @changes_hash(changes)
+
   var fingerprint: u64 = 0
-  for change in changes { fingerprint ^= @hash(change.before) ^ @hash(change.after) }
+  for done, change in changes {
+    invariant fingerprint == xor_all(@change_hashes(changes)[..done])
+
+    fingerprint ^= @hash(change.before) ^ @hash(change.after)
+  }
+
   fingerprint
 }
 
 fn Network.hash(self, held: List<N>?) -> u64 {
+  claim result == @route_hash(held)
+
   route = held else return 0
   var hash: u64 = 0
-  for node in route {
+  for done, node in route {
+    invariant hash == @path_hash(route[..done])
+
     hash = splitmix.mix(hash +% splitmix.increment +% u64(@positions[node]))
   }
 

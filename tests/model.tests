@@ -1,6 +1,6 @@
 // Compares runs on random worlds with the plain model.
 
-import routes { Change, Dispute, Oscillation, Replay, Settlement }
+import routes { Change, Dispute, Oscillation, OutOfRounds, Replay, Settlement }
 import ./worlds { Routes, World }
 
 // Checks the package's run against the model's, and returns whether it oscillates.
@@ -83,6 +83,22 @@ test "so do these 2,000, among which both outcomes are common" {
   }
 
   expect 200 < oscillations < 1_800
+}
+
+test "max_rounds stops a run that's one round short, and changes no other" {
+  set_time_limit(120s)
+  for seed in 0..1_000 {
+    world = World.random(u32(seed))
+    outcome = world.run()
+    needed = match outcome {
+      :settled(found) => found.rounds
+      :oscillating(found) => found.rounds
+    }
+
+    expect world.run(max_rounds: needed) == outcome
+    expect world.run(max_rounds: needed - 1) fails OutOfRounds { max_rounds }
+      and max_rounds == needed - 1
+  }
 }
 
 test "a replay agrees with the model, from no routes or from stale ones" {

@@ -127,8 +127,8 @@ pub fn World.scenario(self) -> Scenario<Int> {
 }
 
 // These two run the package, and not the model.
-pub fn World.run(self) -> Outcome<Int> {
-  @scenario().run(path => @rank(path), (route, to) => @share(route, to))
+pub fn World.run(self, max_rounds: Size? = none) -> Outcome<Int> {
+  @scenario().run(path => @rank(path), (route, to) => @share(route, to), max_rounds)
 }
 
 pub fn World.replay(self, start: Routes, rounds: Size) -> Replay<Int> {
