@@ -95,6 +95,8 @@ pub fn Network.add_link(edit self, a: N, b: N) fails SelfLink<N> {
 }
 
 pub fn Network.has_link(self, a: N, b: N) -> Bool {
+  claim result == @linked_to(a).has(b)
+
   first = @positions.get(a) else return false
   second = @positions.get(b) else return false
 

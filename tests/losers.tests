@@ -68,3 +68,11 @@ test "a rank of NaN panics, since no offer could be the favorite" {
     () => scenario.run(_ => some(0.0 / 0.0), share_all)
   ) fails tasks.StopReport { .. }
 }
+
+test "so does a NaN inside a tuple" {
+  sim.allow_panics(1)
+  scenario = Scenario.new(Network<Int>.of([(0, 1)]), 0, :all_at_once)
+  expect tasks.isolated(
+    () => scenario.run(_ => some((1, 0.0 / 0.0)), share_all)
+  ) fails tasks.StopReport { .. }
+}

@@ -1,6 +1,8 @@
 // Compares runs on random worlds with the plain model.
 
-import routes { Change, Dispute, Oscillation, OutOfRounds, Replay, Settlement }
+import routes {
+  Change, Dispute, Network, Order, Oscillation, OutOfRounds, Replay, Scenario, Settlement,
+}
 import ./worlds { Routes, World }
 
 // Checks the package's run against the model's, and returns whether it oscillates.
@@ -84,6 +86,35 @@ test "so do these 2,000, among which both outcomes are common" {
 
   expect 200 < oscillations < 1_800
 }
+
+// The proofs and the model both have Ints as nodes and ranks, and the model has only groups.
+test "Texts as nodes, tuples as ranks and each kind of order give the same report" {
+  set_time_limit(120s)
+  for seed in 0..1_000 {
+    world = World.random(u32(seed))
+    var network = Network<Text>.of(world.links.map(((a, b)) => ("{a}", "{b}")))
+    for node in 0..world.size { network.add_node("{node}") }
+
+    nodes = world.groups.flat_map(group => group)
+    orders: List<(Order<Text>, List<List<Int>>)> = [
+      (:one_by_one(nodes.map(node => "{node}")), nodes.map(node => [node].list())),
+      (:all_at_once, [numbers(network.nodes)]),
+    ]
+    for (order, groups) in orders {
+      outcome = Scenario.new(network, "0", order).run(
+        path => world.rank(numbers(path)).map(rank => (rank / 3, F64(rank % 3))),
+        (route, to) => world.share(numbers(route), number(to)),
+      )
+      grouped = World { ..world, groups }
+      _ = check(grouped)
+      expect "{outcome}" == "{grouped.run()}"
+    }
+  }
+}
+
+fn number(name: Str) -> Int { name.to_int() else panic("a node is named by its number") }
+
+fn numbers(names: [Text]) -> List<Int> { names.map(name => number(name)) }
 
 test "max_rounds stops a run that's one round short, and changes no other" {
   set_time_limit(120s)

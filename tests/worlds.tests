@@ -65,6 +65,7 @@ fn digits(key: [Int]) -> Int {
 
 // A direct route tends to be only a fallback, which makes oscillations common.
 pub fn World.rank(self, path: [Int]) -> Int? {
+  if path.size < 2 or Set.of(path).size < path.size { panic("rank was promised a loop-free path") }
   if @draw(path + [8], 10) == 0 { return none }
   @draw(path, @ranks) + if path.size == 2 { @ranks / 2 } else { 0 }
 }
