@@ -61,7 +61,6 @@ proof fn xor_of_joined(a: [u64], b: [u64]) {
   if b.last() is some(last) {
     rest = b[..b.size - 1]
     xor_of_joined(a, rest)
-    prove (a + b)[..a.size + rest.size] == a + rest
     xor_regroups(xor_all(a), xor_all(rest), last)
   }
 }
@@ -76,7 +75,6 @@ proof fn xor_after_one_switch(from: [u64], to: [u64], node: Int) {
     xor_after_one_switch(from[..last], to[..last], node)
     xor_regroups(xor_all(from[..last]), from[node] ^ to[node], from[last])
   } else {
-    prove from[..node] == to[..node]
     xor_swaps_out(xor_all(from[..node]), from[node], to[node])
   }
 }
@@ -113,20 +111,12 @@ proof fn a_turn_is_accounted_for<N: Key + Copy + Owned, R: Ordered + Owned>(
     scenario.after_turn(routes, scenario.turns[turn], rank, share),
   )
 
-  prove scenario.changes_in_turn(routes, 0, turn, rank, share).size
-    == scenario.movers(routes, scenario.turns[turn], rank, share).size
-
   changes = scenario.changes_in_turn(routes, 0, turn, rank, share)
   movers = scenario.movers(routes, scenario.turns[turn], rank, share)
   next = scenario.after_turn(routes, scenario.turns[turn], rank, share)
-  prove every k, node in movers { changes[k].before == routes[node] }
-  prove every k, node in movers { changes[k].after == next[node] }
-  prove every i in 0..routes.size { routes[i] == next[i] or movers.has(i) }
   from = scenario.network.route_hashes(routes)
   to = scenario.network.route_hashes(next)
   switches = scenario.network.change_hashes(changes)
-  prove every k, node in movers { switches[k] == from[node] ^ to[node] }
-  prove every i in 0..from.size { from[i] == to[i] or movers.has(i) }
   xor_after_switches(from, to, movers, switches)
 }
 

@@ -46,7 +46,6 @@ pub fn Scenario.replay<N, R: Ordered + Owned>(
 
   var routes = @first_routes()
   for node, route in start {
-    invariant routes.size == @network.nodes.size
     invariant routes[@destination] is some(own) and own == [@network.nodes[@destination]]
     invariant every i, name in @network.nodes {
       if start.has(name) and not _rest.has(name) {

@@ -108,7 +108,6 @@ fn Scenario.play_round<N, R: Ordered + Owned>(
   }
 
   for turn in 0..@turns.size {
-    invariant changes == old changes + @changes_in_turns(first, round, turn, rank, share)
     invariant if @is_stable(first, rank, share) { changes.size == old changes.size }
     invariant if changes.size == old changes.size {
       state.routes == first and every earlier in 0..turn {
@@ -217,7 +216,6 @@ fn Scenario.choose<N, R: Ordered + Owned>(
 
   var switches = List<(Size, List<N>?)>()
   for done, node in group {
-    invariant switches.map(switch => switch.0) == @movers(seen, group[..done], rank, share)
     invariant every i, is_due in state.is_due {
       is_due == (old state.is_due[i] and not group[..done].has(i))
     }

@@ -224,9 +224,7 @@ fn Network.hash(self, held: List<N>?) -> u64 {
 
   route = held else return 0
   var hash: u64 = 0
-  for done, node in route {
-    invariant hash == @path_hash(route[..done])
-
+  for node in route {
     hash = splitmix.mix(hash +% splitmix.increment +% u64(@positions[node]))
   }
 

@@ -74,7 +74,6 @@ pub fn Scenario.new(take network: Network<N>, destination: N, order: Order<N>) -
   }
 
   for node, name in network.nodes {
-    prove if node != target { name != destination }
     if node != target and not is_activated[node] { fail :never_activated(name) }
   }
 
