@@ -8,16 +8,16 @@
 ## Rules that must always hold
 1. In a settled result, every node holds its favorite among the routes actually offered to it.
 2. In a settled result, no route visits a node twice, and each continues along its next hop's own route to the destination.
-3. The reason given for each losing offer is true, and no neighbor is left out.
-4. An oscillation is reported only with a repeat that the run reaches, and that can be replayed.
-5. A node is blamed for an oscillation only if its own preference helps to keep it going, and some nodes always are.
-6. A run stops at the first round that changes nothing or that repeats a state.
+3. The reason given for each losing offer is true, and no neighbor is left out or listed twice.
+4. An oscillation is reported only with a repeat that the run reaches, and that can be replayed with the same changes.
+5. A node is blamed for an oscillation only if its own preference helps to keep it going. Every such node is blamed, and there always are some.
+6. A run stops at the first round that changes nothing or that repeats a state. It fails with `OutOfRounds` only if no such round comes within `max_rounds`.
 
 ## Other rules
 - Adding a node or a link that's already there changes nothing.
 - A node can't be linked to itself.
 - `share` is asked before the test for a loop, so it may be given a neighbor that's already on the route. If it says no, the reason is `:withheld`.
-- A policy is asked again only when a neighbor's route has changed, and how often it's asked isn't fixed.
+- While rounds are played, a node chooses again only when a neighbor's route has changed. Its policy is also asked for the losers' reasons and to confirm a repeat, so how often it's asked isn't fixed.
 - A node that's named twice in one group acts once. Activating the destination does nothing.
 - `max_rounds` counts the round that gives the verdict, but not the extra period that's played to confirm a repeat.
 - A driver's preference may come from a tie-break, and not from its `rank`. A dispute is left out if all its drivers, with the same paths, are in earlier ones.

@@ -57,17 +57,40 @@ Both have `rounds`, the number that were played. An outcome is about the order t
 A network of 75,000 nodes and 500,000 links settles in under a second. But the periods of separate disputes multiply, so a hundred nodes can take millions of rounds to repeat, and every change of a period is kept. If you don't trust the policies, call `run(rank, share, max_rounds: 10_000)`, which fails with `OutOfRounds` once it has played that many.
 
 ## What's proved
-These hold whenever `run` returns. They're proved for every network, order and policy, with Ints as nodes and ranks (proved.stet). Other types use the same code.
-- In a settled result, no node is offered a usable path that it ranks better than its route, and a node that's offered one has a route.
-- No settled route visits a node twice. Each ends at the destination, and continues along the route that its next hop holds and shares with it.
-- Every neighbor but a node's next hop is among its losers, with a true reason.
-- The settled routes are the ones that activating the nodes in the given order leads to.
-- An oscillation's `start` is reached by the run and isn't settled, and `period` more rounds lead back to it. If `replay` accepts those, it ends there too. That the routes come back is checked on every call, by playing the period.
+These hold for every call that returns or fails. They're proved for every network, order and policy, with Ints as nodes and ranks (proved.stet). Other types use the same code. The proofs don't rule out a panic, or a run that never ends.
+
+**What you give it**
+- A network has just the links that were added. Each node has each of its neighbors once, in the order that their links first came.
+- `Scenario.new` fails exactly when the destination or the order names an unknown node, or the order leaves out a node other than the destination.
+
+**A settled result**
+- No node is offered a usable path that it ranks better than its route, and a node that's offered one has a route.
+- No route visits a node twice. Each ends at the destination, and continues along the route that its next hop holds and shares with it.
+- A node's losers are its neighbors but its next hop, each once and with a true reason.
+- The routes are the ones that activating the nodes in the given order leads to.
+
+**An oscillation**
+- Its `start` is reached by the run and isn't settled, and `period` more rounds lead back to it. That the routes come back is checked on every call, by playing the period.
+- `changes` lists exactly the switches of that period, in order.
+- `replay` accepts its `start` and `period`, makes the same changes, and ends at `start`.
+- `drivers()` has each node of its `disputes` once, and no others. Finding the disputes is only tested.
+
+**When a run stops**
+- It never plays on after a round that changes nothing, or that ends with the same routes as an earlier one.
+- It fails with `OutOfRounds` only if none of the first `max_rounds` rounds was such a round. An outcome's `rounds` is never more than `max_rounds`.
+
+**A replay**
+- It accepts a start exactly when each route in it is a loop-free path along links from its node to the destination. The start may leave out any node, even the destination, and an empty one replays a run from its beginning.
+- Its `changes` and `end` are what activating the nodes in order leads to from there.
 
 ## What's only tested
 These are checked on examples, and on thousands of random networks beside a plain model.
-- A run always ends, with no panic of its own, and stops at the first repeat.
-- `changes` lists exactly what happened, and `replay` accepts an oscillation's `start`.
+- A run always ends, with no panic of its own.
+- An oscillation's `start` was also the state `period` rounds earlier, and no shorter period would do. Earlier states are kept only as 64-bit fingerprints, so if two collided, a run could report a true repeat before it had been all the way round.
 - There's always a dispute, and each driver really chose its preferred path while its fallback was on offer.
+- No driver is missing, and no node that only relays or follows is named. The model traces causes by the same rule as the package, so two more checks do without it: every node that changes depends on a named driver, and two networks side by side have the drivers of both.
+- A node's losers are in the order that their links were added.
+- `rank` sees only loop-free paths of two or more nodes.
+- Texts as nodes and tuples as ranks give the same outcomes as Ints.
 
-The printed reports, `max_rounds`, and leaving relays and followers out of the drivers are tested on examples alone.
+The printed reports and messages, and which node a failure names, are tested on examples alone. A rank of NaN is caught at run time, by a panic.
