@@ -97,3 +97,28 @@ test "a dispute that shares a driver with an earlier one is kept for its other d
   wheels = found.disputes.map(dispute => dispute.drivers.map(driver => driver.node))
   expect wheels == [[1, 2].list(), [2, 3].list()] and found.drivers() == [1, 2, 3]
 }
+
+test "a node isn't blamed for a detour that's over before anyone looks" {
+  // Node 1 goes through node 4 in the middle of a round, but never when node 3 chooses.
+  links = ring_links(1, 3) + [(4, 0), (4, 1), (4, 2), (4, 3)]
+  found = oscillate(links, :one_by_one([3, 4, 1, 2, 4, 1]), path => match path[0] {
+    1 => listed([[1, 2, 0], [1, 4, 0], [1, 0]], path)
+    4 => listed([[4, 3, 0], [4, 2, 0], [4, 0]], path)
+    else => bad_gadget(path)
+  })
+
+  expect changing_nodes(found) == [1, 2, 3, 4] and found.drivers() == [1, 2, 3]
+}
+
+test "nor does such a detour hide a dispute" {
+  // Nodes 4 and 5 disagree, and node 1 follows them for one turn of each round.
+  links = ring_links(1, 3) + [(4, 0), (5, 0), (4, 5), (1, 4)]
+  order: Order<Int> = :in_groups([[3], [2], [4, 5], [1], [4, 5], [1]])
+  found = oscillate(links, order, path => match path[0] {
+    1 => listed([[1, 4, 0], [1, 2, 0], [1, 0]], path)
+    4 | 5 => ring_rank(4, 2, path)
+    else => bad_gadget(path)
+  })
+
+  expect found.drivers().sorted() == [1, 2, 3, 4, 5]
+}
