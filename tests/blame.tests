@@ -2,6 +2,7 @@
 // no others.
 
 import routes { Driver, Network, Oscillation, Outcome, Scenario }
+import ./policies { ring_links, ring_rank }
 import ./worlds { Routes, World }
 
 // One period as the model plays it. For each turn, this has who acts and the routes that they see.
@@ -198,4 +199,39 @@ test "two oscillating worlds side by side have the drivers of both" {
     :oscillating(found) = side_by_side(first, second) else panic("each half oscillates")
     expect found.drivers().sorted() == (first_drivers + second_drivers.map(raised)).sorted()
   }
+}
+
+// Nodes 11 and 12 disagree. Just before any of the world's nodes acts alone, it goes through node
+// 11 for a moment. It's back before another looks, so they all see what they would have anyway.
+fn with_unseen_detours(world: World) -> Outcome<Int> {
+  var links = world.links + ring_links(11, 2), groups = List<List<Int>>()
+  for node in 1..world.size { links.push((node, 11)) }
+  for group in world.groups {
+    if group.size == 1 { groups.extend([[11, 12], group, [11, 12]]) }
+    groups.push(group)
+  }
+
+  groups.extend([[11, 12], [11, 12]])
+  Scenario.new(Network.of(links), 0, :in_groups(groups)).run(
+    path => {
+      if path[0] > 10 { return ring_rank(11, 2, path) }
+      if path[1..] == [11, 0] { return some(-1) }
+      if path.has(11) { none } else { world.rank(path) }
+    },
+    (route, to) => route[0] > 10 or to > 10 or world.share(route, to),
+  )
+}
+
+test "routes that no other node sees make no difference to who's blamed" {
+  set_time_limit(120s)
+  var tried = 0
+  for seed in 0..10_000 {
+    world = World.random(u32(seed))
+    plain = oscillation(world) else continue
+    :oscillating(found) = with_unseen_detours(world) else panic("nodes 11 and 12 never agree")
+    expect found.drivers().sorted() == plain.drivers().sorted() + [11, 12]
+    if world.groups.any(group => group.size == 1) { tried += 1 }
+  }
+
+  expect tried > 300
 }
