@@ -20,5 +20,6 @@
 - While rounds are played, a node chooses again only when a neighbor's route has changed. Its policy is also asked for the losers' reasons and to confirm a repeat, so how often it's asked isn't fixed.
 - A node that's named twice in one group acts once. Activating the destination does nothing.
 - `max_rounds` counts the round that gives the verdict, but not the extra period that's played to confirm a repeat.
+- A route that a node takes and leaves again before a neighbor looks is never the cause of that neighbor's switch.
 - A driver's preference may come from a tie-break, and not from its `rank`. A dispute is left out if all its drivers, with the same paths, are in earlier ones.
 - `replay` refuses a starting route that isn't a loop-free path along links from its node to the destination. It accepts one that's out of date or that the policy would reject.

@@ -1,9 +1,10 @@
 // Finds the preferences that keep an oscillation going.
 //
-// Each time that a node takes or drops a route, that has one cause: a neighbor took or dropped one.
-// An oscillation has no beginning, so tracing causes backward always ends in a loop. Some steps of
-// that loop only pass on what a neighbor did. In the rest, a node had two offers and preferred one,
-// and those nodes are the drivers. Nodes that merely follow are on no loop.
+// If a node holds a route at one time and not at another, that's because a neighbor did the same
+// with a route of its own. An oscillation has no beginning, so tracing those causes backward always
+// ends in a loop. Some steps of that loop only pass on what a neighbor did. In the rest, a node had
+// two offers and preferred one, and those nodes are the drivers. Nodes that merely follow are on no
+// loop.
 
 part of routes
 
@@ -26,29 +27,37 @@ pub fn Oscillation.drivers<N: Key + Copy + Owned>(self) -> List<N> {
   Set.of(@disputes.flat_map(dispute => dispute.drivers.map(driver => driver.node))).keys()
 }
 
-// Half of a change, which is given by its index: taking its new route, or dropping its old one.
-type Event = took(Size) | dropped(Size)
+// A turn, counted from the start of the period.
+type Time = Size
 
-fn Event.slot(self) -> Size {
-  match self {
-    :took(index) => 2 * index
-    :dropped(index) => 2 * index + 1
-  }
+fn Change.time(self, turns_in_round: Size) -> Time { @round * turns_in_round + @turn }
+
+// A change's index. Its time is kept beside it, so that a search doesn't jump all over the period.
+type TimedChange { time: Time, index: Size }
+
+// A node holds a route after one of its activations, and not after another. Whatever it does in
+// between is left out, since the neighbor that asks why only looked at those two.
+type Contrast {
+  // The index of the change in which it took the route.
+  taken: Size,
+  held_at: Time,
+  missed_at: Time,
 }
 
-fn Event.cause_in(self, causes: [Event?]) -> Event {
-  causes[@slot()] else panic("a route that's taken or dropped has a cause")
+// A contrast's cause, by its position among the contrasts.
+type Cause {
+  position: Size,
+  // If the node passed its route over for a better one, this is the change in which it took that.
+  rival: Size?,
 }
-
-// A round, and a turn in it.
-type Time = (Size, Size)
 
 // One period of an oscillation. Time wraps around, so its last turn comes just before its first.
 type Timeline<N: Key + Copy + Owned> {
   changes: [Change<N>],
-  period: Size,
+  turns_in_round: Size,
+  turns_in_period: Size,
   // Only the nodes that change are in these. Each list is in order of time.
-  changes_by_node: Map<N, List<Size>>,
+  changes_by_node: Map<N, List<TimedChange>>,
   turns_by_node: Map<N, List<Size>>,
 }
 
@@ -71,8 +80,12 @@ fn Scenario.disputes(self, changes: [Change<N>], period: Size) -> List<Dispute<N
 }
 
 fn Scenario.timeline(self, changes: [Change<N>], period: Size) -> Timeline<N> {
-  var changes_by_node = Map<N, List<Size>>(), turns_by_node = Map<N, List<Size>>()
-  for index, change in changes { changes_by_node.get_or_insert(change.node, []).push(index) }
+  var changes_by_node = Map<N, List<TimedChange>>(), turns_by_node = Map<N, List<Size>>()
+  for index, change in changes {
+    time = change.time(@turns.size)
+    changes_by_node.get_or_insert(change.node, []).push(TimedChange { time, index })
+  }
+
   for turn, group in @turns {
     for node in group {
       name = @network.nodes[node]
@@ -80,126 +93,131 @@ fn Scenario.timeline(self, changes: [Change<N>], period: Size) -> Timeline<N> {
     }
   }
 
-  Timeline { changes, period, changes_by_node, turns_by_node }
+  Timeline {
+    changes,
+    turns_in_round: @turns.size,
+    turns_in_period: period * @turns.size,
+    changes_by_node,
+    turns_by_node,
+  }
 }
 
 // Returns the drivers around each loop of causes, with each followed by the one that caused it.
 fn Timeline.causal_loops(self) -> List<List<Driver<N>>> {
-  causes = @causes()
+  var contrasts = @switches()
+  causes = @causes(edit contrasts)
   var loops = List<List<Driver<N>>>(), first_reached_from = List<Size?>.filled(causes.size, none)
-  for index, change in @changes {
-    // Every loop has a node that takes a route, so there's no need to start from the drops.
-    var event = Event.took(index)
-    if change.after is none or first_reached_from[event.slot()] is not none { continue }
-
-    while first_reached_from[event.slot()] is none {
-      first_reached_from[event.slot()] = index
-      event = event.cause_in(causes)
+  for start in 0..causes.size {
+    var at = start
+    while first_reached_from[at] is none {
+      first_reached_from[at] = start
+      at = causes[at].position
     }
 
-    if first_reached_from[event.slot()] == index { loops.push(@drivers_around(event, causes)) }
+    if first_reached_from[at] != start { continue }
+    var drivers = List<Driver<N>>(), member = at
+    loop {
+      if causes[member].rival is some(rival) {
+        drivers.push(@driver(rival, contrasts.key_at(member).taken))
+      }
+
+      member = causes[member].position
+      if member == at { break }
+    }
+
+    loops.push(drivers)
   }
 
   loops
 }
 
-// Returns each event's cause, by its slot. Working these out in order of time is several times as
-// fast as doing so along each chain, which jumps all over a long period.
-fn Timeline.causes(self) -> List<Event?> {
-  var causes = List<Event?>()
+// Returns a contrast for each route that's taken or dropped, between that activation and the last.
+fn Timeline.switches(self) -> Set<Contrast> {
+  var contrasts = Set<Contrast>()
   for index, change in @changes {
-    causes.push(if change.after is none { none } else { @cause(:took(index)) })
-    causes.push(if change.before is none { none } else { @cause(:dropped(index)) })
+    now = change.time(@turns_in_round)
+    previous = @activation_before(change.node, now)
+    if change.after is not none {
+      contrasts.add(Contrast { taken: index, held_at: now, missed_at: previous })
+    }
+
+    if change.before is not none {
+      contrasts.add(Contrast {
+        taken: @change_before(change.node, now),
+        held_at: previous,
+        missed_at: now,
+      })
+    }
+  }
+
+  contrasts
+}
+
+// Returns each contrast's cause, and adds the causes that aren't among the contrasts yet. Working
+// these out in order of time is several times as fast as doing so along each chain, which jumps all
+// over a long period.
+fn Timeline.causes(self, edit contrasts: Set<Contrast>) -> List<Cause> {
+  var causes = List<Cause>()
+  while causes.size < contrasts.size {
+    Contrast { taken, held_at, missed_at } = contrasts.key_at(causes.size)
+    if @is_offered(@route(taken), missed_at) {
+      // The node passed its route over, so a better one had come.
+      rival = @change_before(@changes[taken].node, missed_at + 1)
+      cause = @at_next_hop(@route(rival), missed_at, held_at)
+      causes.push(Cause { position: position_in(edit contrasts, cause), rival })
+    } else {
+      cause = @at_next_hop(@route(taken), held_at, missed_at)
+      causes.push(Cause { position: position_in(edit contrasts, cause), rival: none })
+    }
   }
 
   causes
 }
 
-// A step is a choice exactly when a drop causes a take, or a take causes a drop.
-fn Timeline.drivers_around(self, start: Event, causes: [Event?]) -> List<Driver<N>> {
-  var drivers = List<Driver<N>>(), event = start
-  loop {
-    cause = event.cause_in(causes)
-    match (event, cause) {
-      (:took(index), :dropped(_)) => drivers.push(Driver {
-        node: @changes[index].node,
-        preferred: @old_route(index),
-        fallback: @new_route(index),
-      })
-      (:dropped(index), :took(_)) => drivers.push(Driver {
-        node: @changes[index].node,
-        preferred: @new_route(index),
-        fallback: @old_route(index),
-      })
-      (:took(_), :took(_)) | (:dropped(_), :dropped(_)) => {}
-    }
+fn position_in(edit contrasts: Set<Contrast>, contrast: Contrast) -> Size {
+  if contrasts.position(contrast) is some(position) { return position }
+  contrasts.add(contrast)
+  contrasts.size - 1
+}
 
-    if cause == start { return drivers }
-    event = cause
+// The two routes are given by the changes in which they were taken.
+fn Timeline.driver(self, preferred: Size, fallback: Size) -> Driver<N> {
+  Driver { node: @changes[fallback].node, preferred: @route(preferred), fallback: @route(fallback) }
+}
+
+// Says why a path was on offer as one turn began, and not as another did.
+fn Timeline.at_next_hop(self, path: [N], offered_at: Time, missing_at: Time) -> Contrast {
+  Contrast {
+    taken: @change_before(path[1], offered_at),
+    held_at: @activation_before(path[1], offered_at),
+    missed_at: @activation_before(path[1], missing_at),
   }
 }
 
-fn Timeline.cause(self, event: Event) -> Event {
-  match event {
-    // If the node passed this route over last time, it only takes it now because a better one went.
-    :took(index) => {
-      was_passed_over = @is_offered(@new_route(index), @previous_activation(index))
-      if was_passed_over { @withdrawal(index) } else { @arrival(index) }
-    }
-    // If the route is still on offer, the node only drops it because a better one came.
-    :dropped(index) => {
-      is_still_offered = @is_offered(@old_route(index), @time(index))
-      if is_still_offered { @arrival(index) } else { @withdrawal(index) }
-    }
-  }
-}
-
-// Returns the event in which the next hop took the route that this change's new one continues
-// along.
-fn Timeline.arrival(self, index: Size) -> Event {
-  (last, _) = @changes_around(@new_route(index)[1], @time(index))
-    else panic("a new offer comes from a change")
-  :took(last)
-}
-
-// Returns the event in which the next hop dropped the route that this change's old one relied on.
-fn Timeline.withdrawal(self, index: Size) -> Event {
-  (_, next) = @changes_around(@old_route(index)[1], @previous_activation(index))
-    else panic("only a change withdraws an offer")
-  :dropped(next)
+fn Timeline.route(self, taken: Size) -> [N] {
+  @changes[taken].after else panic("a node only passes over a route for another")
 }
 
 // Whether a path that its node holds at some point was on offer as this turn began.
 fn Timeline.is_offered(self, path: [N], time: Time) -> Bool {
-  (last, _) = @changes_around(path[1], time) else return true
-  @changes[last].after is some(route) and route == path[1..]
+  if not @changes_by_node.has(path[1]) { return true }
+  @changes[@change_before(path[1], time)].after is some(route) and route == path[1..]
 }
 
-// Returns a node's last change before this turn and the one after that, or none if it never
-// changes.
-fn Timeline.changes_around(self, node: N, time: Time) -> (Size, Size)? {
-  indexes = try @changes_by_node.get(node)
-  earlier = indexes.partition_point(index => @time(index) < time)
-  (indexes[(earlier - 1).floor_mod(indexes.size)], indexes[earlier % indexes.size])
+// Returns the index of a changing node's last change before this turn.
+fn Timeline.change_before(self, node: N, time: Time) -> Size {
+  own = @changes_by_node[node]
+  earlier = own.partition_point(change => change.time < time)
+  own[(earlier - 1).floor_mod(own.size)].index
 }
 
-// Returns when the node that made this change last chose before it.
-fn Timeline.previous_activation(self, index: Size) -> Time {
-  change = @changes[index]
-  turns = @turns_by_node[change.node]
-  earlier = turns.partition_point(turn => turn < change.turn)
-  if earlier > 0 { return (change.round, turns[earlier - 1]) }
-  ((change.round - 1).floor_mod(@period), turns[turns.size - 1])
-}
-
-fn Timeline.time(self, index: Size) -> Time { (@changes[index].round, @changes[index].turn) }
-
-fn Timeline.new_route(self, index: Size) -> [N] {
-  @changes[index].after else panic("a node only gives up a route that's on offer for another")
-}
-
-fn Timeline.old_route(self, index: Size) -> [N] {
-  @changes[index].before else panic("a node only passes over a route for another")
+// Returns when a changing node last chose before this turn.
+fn Timeline.activation_before(self, node: N, time: Time) -> Time {
+  turns = @turns_by_node[node]
+  now = time % @turns_in_round
+  earlier = turns.partition_point(turn => turn < now)
+  turn = if earlier > 0 { turns[earlier - 1] } else { turns[turns.size - 1] - @turns_in_round }
+  (time - now + turn).floor_mod(@turns_in_period)
 }
 
 // A loop of causes may come by the same fallback several times. This cuts it there, into wheels

@@ -1,6 +1,7 @@
 // Checks on random worlds that an oscillation is blamed on the right nodes: all of its drivers, and
 // no others.
 
+import graph
 import routes { Driver, Network, Oscillation, Outcome, Scenario }
 import ./policies { ring_links, ring_rank }
 import ./worlds { Routes, World }
@@ -8,8 +9,8 @@ import ./worlds { Routes, World }
 // One period as the model plays it. For each turn, this has who acts and the routes that they see.
 data Film { world: World, frames: List<(List<Int>, Routes)> }
 
-// In this turn, the route's node takes it or drops it.
-data Step { time: Int, route: List<Int>, is_taken: Bool }
+// The route's node holds it after one of its activations, and not after another.
+data Question { route: List<Int>, held_at: Int, missed_at: Int }
 
 fn Film.of(world: World, found: Oscillation<Int>) -> Film {
   var routes = copy found.start, frames = List<(List<Int>, Routes)>()
@@ -31,63 +32,63 @@ fn Film.is_offered(self, path: [Int], time: Int) -> Bool {
   @world.offers(@frames[@wrapped(time)].1, path[0]).any(offer => offer == path)
 }
 
-fn Film.steps(self) -> List<Step> {
-  var steps = List<Step>()
+fn Film.activation_before(self, node: Int, time: Int) -> Int {
+  var earlier = time - 1
+  while not @frames[@wrapped(earlier)].0.has(node) { earlier -= 1 }
+  @wrapped(earlier)
+}
+
+// Asks about each route that's taken or dropped.
+fn Film.switches(self) -> List<Question> {
+  var questions = List<Question>()
   for time in 0..@frames.size {
     for node in 0..@world.size {
       before = @held(node, time)
       after = @held(node, time + 1)
       if before == after { continue }
-      if before is some(route) { steps.push(Step { time, route, is_taken: false }) }
-      if after is some(route) { steps.push(Step { time, route, is_taken: true }) }
+      previous = @activation_before(node, time)
+      if before is some(route) {
+        questions.push(Question { route, held_at: previous, missed_at: time })
+      }
+
+      if after is some(route) {
+        questions.push(Question { route, held_at: time, missed_at: previous })
+      }
     }
   }
 
-  steps
+  questions
 }
 
-// Returns the neighbor's step that led to this one, and the preference that did, if any.
-fn Film.cause(self, step: Step) -> (Step, Driver<Int>?) {
-  node = step.route[0]
-  var last_time = step.time - 1
-  while not @frames[@wrapped(last_time)].0.has(node) { last_time -= 1 }
-
-  if step.is_taken {
-    if not @is_offered(step.route, last_time) { return (@arrival(step.route, step.time), none) }
-    preferred = @held(node, step.time) else panic("it passed this route over for another")
-    return (@withdrawal(preferred, last_time), Driver { node, preferred, fallback: step.route })
+// Asks why a path is on offer at one time and not at another.
+fn Film.ask_next_hop(self, path: [Int], offered_at: Int, missing_at: Int) -> Question {
+  expect @is_offered(path, offered_at) and not @is_offered(path, missing_at)
+  Question {
+    route: path[1..],
+    held_at: @activation_before(path[1], offered_at),
+    missed_at: @activation_before(path[1], missing_at),
   }
-
-  if not @is_offered(step.route, step.time) { return (@withdrawal(step.route, last_time), none) }
-  preferred = @held(node, step.time + 1) else panic("it left this route for another")
-  (@arrival(preferred, step.time), Driver { node, preferred, fallback: step.route })
 }
 
-// Winds back from a time when the path is on offer to the step that put it there.
-fn Film.arrival(self, path: [Int], offered_at: Int) -> Step {
-  var time = offered_at
-  while @is_offered(path, time) { time -= 1 }
-  Step { time: @wrapped(time), route: path[1..], is_taken: true }
+// Returns the question about a neighbor that this one leads to, and the preference that does, if
+// any.
+fn Film.cause(self, question: Question) -> (Question, Driver<Int>?) {
+  Question { route, held_at, missed_at } = question
+  if not @is_offered(route, missed_at) { return (@ask_next_hop(route, held_at, missed_at), none) }
+  preferred = @held(route[0], missed_at + 1) else panic("it passed this route over for another")
+  (
+    @ask_next_hop(preferred, missed_at, held_at),
+    Driver { node: route[0], preferred, fallback: route },
+  )
 }
 
-// Winds on from a time when the path is on offer to the step that ended that.
-fn Film.withdrawal(self, path: [Int], offered_at: Int) -> Step {
-  var time = offered_at
-  while @is_offered(path, time + 1) { time += 1 }
-  Step { time: @wrapped(time), route: path[1..], is_taken: false }
-}
-
-// Returns the preference behind each step that's among its own causes.
+// Returns the preference behind each question that leads back to itself.
 fn Film.drivers(self) -> Set<Driver<Int>> {
-  causes = Map.of(@steps(), step => (step, @cause(step)))
   var drivers = Set<Driver<Int>>()
-  for step, (cause, preference) in causes {
+  for question in graph.reachable(@switches(), asked => [@cause(asked).0]) {
+    (cause, preference) = @cause(question)
     driver = preference else continue
-    var earlier = cause
-    for _ in 0..causes.size {
-      if earlier == step { drivers.add(driver) }
-      earlier = causes[earlier].0
-    }
+    if graph.reachable([cause], asked => [@cause(asked).0]).has(question) { drivers.add(driver) }
   }
 
   drivers
@@ -160,6 +161,20 @@ test "so are they in these 10,000 worlds, where overlaps and bystanders are comm
   }
 
   expect overlaps > 20 and followers > 500 and relays > 100
+}
+
+test "and in worlds where nodes act many times between a neighbor's turns" {
+  set_time_limit(120s)
+  var oscillations = 0
+  for seed in 0..10_000 {
+    world = World.random(u32(seed)).with_more_turns()
+    found = oscillation(world) else continue
+    check_against_film(world, found)
+    check_for_harm(found)
+    oscillations += 1
+  }
+
+  expect oscillations > 200
 }
 
 // The second world's nodes are 10 higher, apart from the destination, which the two share.

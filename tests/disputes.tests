@@ -79,7 +79,24 @@ test "separate disputes are each reported once" {
 }
 
 test "a dispute that shares a driver with an earlier one is kept for its other driver" {
-  // Nodes 1 and 2 disagree by way of node 3, which holds on to a stale route through node 4.
+  // This is a ring of three, in which node 3 would also go through node 4 to reach node 1.
+  links = ring_links(1, 3) + [(3, 4), (4, 1)]
+  found = oscillate(links, :all_at_once, path => match path[0] {
+    3 | 4 => listed([[3, 1, 0], [3, 4, 1, 0], [3, 0], [4, 1, 0]], path)
+    else => bad_gadget(path)
+  })
+
+  wheels = found.disputes.map(dispute => dispute.drivers.map(driver => driver.preferred))
+  expected: List<List<List<Int>>> = [
+    [[1, 2, 0], [2, 3, 0], [3, 1, 0]],
+    [[1, 2, 0], [2, 3, 0], [3, 4, 1, 0]],
+  ]
+  expect wheels.sorted() == expected and found.drivers() == [1, 2, 3]
+}
+
+test "a relay isn't blamed for a choice that it undoes before anyone looks" {
+  // Nodes 1 and 2 disagree by way of node 3, which holds on to a stale route through node 4. It has
+  // left that route by the time that node 2 chooses.
   links = [(1, 0), (2, 0), (1, 2), (1, 3), (3, 2), (1, 4), (4, 3)]
   wishes: List<List<Int>> = [
     [1, 2, 0],
@@ -95,7 +112,7 @@ test "a dispute that shares a driver with an earlier one is kept for its other d
   found = oscillate(links, :in_groups([[1, 2, 3], [3, 4], [3]]), path => listed(wishes, path))
 
   wheels = found.disputes.map(dispute => dispute.drivers.map(driver => driver.node))
-  expect wheels == [[1, 2].list(), [2, 3].list()] and found.drivers() == [1, 2, 3]
+  expect wheels == [[1, 2].list()] and found.drivers() == [1, 2]
 }
 
 test "a node isn't blamed for a detour that's over before anyone looks" {

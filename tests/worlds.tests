@@ -51,6 +51,19 @@ pub fn World.random(seed: u32) -> World {
   World { seed, size, links, groups, ranks }
 }
 
+// Returns the same world with up to 20 more turns, each for one or two of its nodes.
+pub fn World.with_more_turns(self) -> World {
+  var rng = random.stream(@seed, -2), groups = copy @groups
+  for _ in 0..rng.between(1, 20) {
+    groups.insert(
+      rng.below(groups.size + 1),
+      List.filled_by(rng.between(1, 2), _ => Int(rng.below(@size))),
+    )
+  }
+
+  World { ..self, groups }
+}
+
 // Returns a number below the limit that depends only on the seed and the key.
 fn World.draw(self, key: [Int], limit: Int) -> Int {
   var rng = random.stream(@seed, key.sum() + 100 * (Int(key.size) + 10 * digits(key)))
