@@ -139,3 +139,17 @@ test "nor does such a detour hide a dispute" {
 
   expect found.drivers().sorted() == [1, 2, 3, 4, 5]
 }
+
+test "a ring is blamed even if another's changes keep arriving along with its own" {
+  // Node 1 has a second fallback, through node 4 of the other ring, which node 3 likes just as
+  // well. So the first ring has nowhere to settle, whatever the second does.
+  links = ring_links(1, 3) + ring_links(4, 3) + [(1, 4)]
+  found = oscillate(links, :one_by_one([3, 2, 1, 4, 5, 6]), path => match path[0] {
+    1 => listed([[1, 2, 0], [1, 4, 0], [1, 0]], path)
+    2 => bad_gadget(path)
+    3 => listed([[3, 1, 0], [3, 1, 4, 0], [3, 0]], path)
+    else => ring_rank(4, 3, path)
+  })
+
+  expect found.drivers().sorted() == [1, 2, 3, 4, 5, 6]
+}
