@@ -2,6 +2,7 @@
 // no others.
 
 import graph
+import random
 import routes { Driver, Network, Oscillation, Outcome, Scenario }
 import ./policies { ring_links, ring_rank }
 import ./worlds { Routes, World }
@@ -246,6 +247,81 @@ test "routes that no other node sees make no difference to who's blamed" {
     :oscillating(found) = with_unseen_detours(world) else panic("nodes 11 and 12 never agree")
     expect found.drivers().sorted() == plain.drivers().sorted() + [11, 12]
     if world.groups.any(group => group.size == 1) { tried += 1 }
+  }
+
+  expect tried > 300
+}
+
+// A ring from node 11 up, beside a world. Node 11 has a second fallback through one of the world's
+// nodes, and the ring likes that as well as the first. So it keeps the rhythm that it has alone.
+data Listener { world: World, size: Size, source: Int, groups: List<List<Int>> }
+
+fn Listener.random(world: World, source: Int) -> Listener {
+  var rng = random.stream(world.seed, -3), groups = copy world.groups
+  size = Size(2 * rng.between(1, 3) + 1)
+  for node in 11..11 + size {
+    at = rng.below(groups.size)
+    if rng.chance(0.5) { groups[at].push(node) } else { groups.insert(at, [node]) }
+  }
+
+  Listener { world, size, source, groups }
+}
+
+fn Listener.rank(self, path: [Int]) -> Int? {
+  if path[0] < 11 {
+    return if path.has(11) { none } else { @world.rank(path) }
+  }
+
+  // The ring ranks a path as if it went straight to the destination where it leaves the ring.
+  rank = try ring_rank(11, @size, path.filter(node => node == 0 or node >= 11))
+  if path[1] == 0 { 2 } else { rank }
+}
+
+fn Listener.run(self) -> Oscillation<Int> {
+  var network = Network<Int>.of(@world.links + ring_links(11, @size) + [(11, @source)])
+  for node in 0..@world.size { network.add_node(node) }
+  outcome = Scenario.new(network, 0, :in_groups(@groups))
+    .run(path => @rank(path), (route, to) => route[0] > 10 or to > 10 or @world.share(route, to))
+  :oscillating(found) = outcome else panic("a ring of odd size never settles")
+  found
+}
+
+// Whether node 11 leaves each of its fallbacks for its favorite while it could have stayed. Only a
+// preference that shows in the repeat can be blamed.
+fn Listener.shows_its_preferences(self, found: Oscillation<Int>) -> Bool {
+  var routes = copy found.start, held = Set<List<Int>>(), left = Set<List<Int>>()
+  for turn in found.changes.chunks_by(change => (change.round, change.turn)) {
+    for change in turn {
+      if change.node == 11 and change.before is some(route) and route[1] != 12 {
+        held.add(route)
+        if change.after == [11, 12, 0] and routes.get(route[1]) == route[1..] { left.add(route) }
+      }
+    }
+
+    for change in turn {
+      if change.after is some(route) {
+        routes[change.node] = route
+      } else {
+        _ = routes.swap_remove(change.node)
+      }
+    }
+  }
+
+  held == left
+}
+
+test "a ring that can't settle is blamed, whatever it hears from another dispute" {
+  set_time_limit(120s)
+  var tried = 0
+  for seed in 0..10_000 {
+    world = World.random(u32(seed))
+    alone = oscillation(world) else continue
+    listener = Listener.random(world, alone.changes[0].node)
+    found = listener.run()
+    expect Set.of(found.drivers().filter(node => node < 11)) == Set.of(alone.drivers())
+    if not listener.shows_its_preferences(found) { continue }
+    expect found.drivers().count(node => node >= 11) == listener.size
+    tried += 1
   }
 
   expect tried > 300
