@@ -21,5 +21,6 @@
 - A node that's named twice in one group acts once. Activating the destination does nothing.
 - `max_rounds` counts the round that gives the verdict, but not the extra period that's played to confirm a repeat.
 - A route that a node takes and leaves again before a neighbor looks is never the cause of that neighbor's switch.
-- A driver's preference may come from a tie-break, and not from its `rank`. A dispute is left out if all its drivers, with the same paths, are in earlier ones.
+- If a node loses its route just as a better one comes, both count as causes of its switch, as long as it chooses between those two routes at some time in the repeat.
+- A driver's preference may come from a tie-break, and not from its `rank`. Each preference that isn't in an earlier dispute is reported in the shortest circle of drivers that it's on.
 - `replay` refuses a starting route that isn't a loop-free path along links from its node to the destination. It accepts one that's out of date or that the policy would reject.

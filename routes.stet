@@ -3,6 +3,7 @@
 
 pub module
 
+import graph { Graph }
 import splitmix
 
 part src/network

@@ -1,10 +1,10 @@
 // Finds the preferences that keep an oscillation going.
 //
 // If a node holds a route at one time and not at another, that's because a neighbor did the same
-// with a route of its own. An oscillation has no beginning, so tracing those causes backward always
-// ends in a loop. Some steps of that loop only pass on what a neighbor did. In the rest, a node had
-// two offers and preferred one, and those nodes are the drivers. Nodes that merely follow are on no
-// loop.
+// with a route of its own: the route was withdrawn, or a better one came, or both. An oscillation
+// has no beginning, so tracing those causes backward always leads into a loop. Some steps of a loop
+// only pass on what a neighbor did. In the rest, a node prefers one route to another, and those
+// nodes are the drivers. Nodes that merely follow are on no loop.
 
 part of routes
 
@@ -35,48 +35,63 @@ fn Change.time(self, turns_in_round: Size) -> Time { @round * turns_in_round + @
 // A change's index. Its time is kept beside it, so that a search doesn't jump all over the period.
 type TimedChange { time: Time, index: Size }
 
-// A node holds a route after one of its activations, and not after another. Whatever it does in
-// between is left out, since the neighbor that asks why only looked at those two.
+// A node holds one route after an activation, and another after a later one. Any that it holds in
+// between are left out, since the neighbor that asks why never saw them.
 type Contrast {
-  // The index of the change in which it took the route.
-  taken: Size,
-  held_at: Time,
-  missed_at: Time,
+  // The index of the change in which it left the earlier route.
+  since: Size,
+  until: Time,
+  // Whether the question is why it gained the later route, or why it lost the earlier one.
+  is_gain: Bool,
 }
 
-// A contrast's cause, by its position among the contrasts.
-type Cause {
-  position: Size,
-  // If the node passed its route over for a better one, this is the change in which it took that.
-  rival: Size?,
-}
+// An activation, and the route that the node held after it.
+type Side<N> { time: Time, route: [N]? }
+
+// Why a node held a route on only one side of a contrast: it was on offer only there, or a better
+// one was on offer on the other side, or both. Each is the position of a neighbor's contrast.
+type Causes { offer: Size?, rival: Size? }
 
 // One period of an oscillation. Time wraps around, so its last turn comes just before its first.
 type Timeline<N: Key + Copy + Owned> {
   changes: [Change<N>],
   turns_in_round: Size,
-  turns_in_period: Size,
+  period: Size,
   // Only the nodes that change are in these. Each list is in order of time.
   changes_by_node: Map<N, List<TimedChange>>,
   turns_by_node: Map<N, List<Size>>,
 }
 
+// Puts each driver in the shortest circle of drivers that it's on, unless it's in an earlier one.
 fn Scenario.disputes(self, changes: [Change<N>], period: Size) -> List<Dispute<N>> {
-  timeline = @timeline(changes, period)
-  var disputes = List<Dispute<N>>(), reported = Set<Driver<N>>()
-  for chain in timeline.causal_loops() {
-    for drivers in simple_wheels(chain) {
-      // A long period goes through the same dispute many times.
-      if drivers.all(driver => reported.has(driver)) { continue }
-      reported.extend(drivers)
+  drivers = @timeline(changes, period).drivers()
+  wants = who_wants_whose_fallback(drivers)
+  var disputes = List<Dispute<N>>(), is_reported = List.filled(drivers.size, false)
+  for start in 0..drivers.size {
+    if is_reported[start] { continue }
+    way_round = wants.shortest_path(start, other => other == start)
+      else panic("a driver is on a loop of drivers")
+    for member in way_round { is_reported[member] = true }
 
-      first = drivers.find_min_by(driver => @network.positions[driver.node])
-        else panic("a wheel has drivers")
-      disputes.push(Dispute { drivers: drivers[first..] + drivers[..first] })
-    }
+    wheel = way_round[1..].map(member => drivers[member])
+    first =
+      wheel.find_min_by(driver => @network.positions[driver.node]) else panic("a wheel has drivers")
+    disputes.push(Dispute { drivers: wheel[first..] + wheel[..first] })
   }
 
   disputes
+}
+
+// Leads from each driver to those whose fallback its preferred path ends with.
+fn who_wants_whose_fallback<N: Key + Copy + Owned>(drivers: [Driver<N>]) -> Graph {
+  var by_fallback = Map<List<N>, List<Int>>()
+  for index, driver in drivers { by_fallback.get_or_insert(driver.fallback, []).push(index) }
+
+  Graph.of(drivers, (edges, driver) => {
+    for hop in 1..driver.preferred.size {
+      if by_fallback.get(driver.preferred[hop..]) is some(others) { edges.add_all(others) }
+    }
+  })
 }
 
 fn Scenario.timeline(self, changes: [Change<N>], period: Size) -> Timeline<N> {
@@ -93,85 +108,61 @@ fn Scenario.timeline(self, changes: [Change<N>], period: Size) -> Timeline<N> {
     }
   }
 
-  Timeline {
-    changes,
-    turns_in_round: @turns.size,
-    turns_in_period: period * @turns.size,
-    changes_by_node,
-    turns_by_node,
-  }
+  Timeline { changes, turns_in_round: @turns.size, period, changes_by_node, turns_by_node }
 }
 
-// Returns the drivers around each loop of causes, with each followed by the one that caused it.
-fn Timeline.causal_loops(self) -> List<List<Driver<N>>> {
+// Returns each preference that's on a loop of causes, once.
+fn Timeline.drivers(self) -> List<Driver<N>> {
   var contrasts = @switches()
-  causes = @causes(edit contrasts)
-  var loops = List<List<Driver<N>>>(), first_reached_from = List<Size?>.filled(causes.size, none)
-  for start in 0..causes.size {
-    var at = start
-    while first_reached_from[at] is none {
-      first_reached_from[at] = start
-      at = causes[at].position
+  all_causes = @causes(edit contrasts)
+  leads_to = Graph.of(all_causes, (edges, causes) => {
+    if causes.offer is some(cause) { edges.add(cause) }
+    if causes.rival is some(cause) { edges.add(cause) }
+  })
+
+  loops = leads_to.strongly_connected_components().labels
+  var drivers = Set<Driver<N>>()
+  for position, causes in all_causes {
+    if causes.rival is some(cause) and loops[cause] == loops[position] {
+      (held, missed) = @sides(contrasts.key_at(position))
+      drivers.add(preference(missed.path(), held.path()))
     }
-
-    if first_reached_from[at] != start { continue }
-    var drivers = List<Driver<N>>(), member = at
-    loop {
-      if causes[member].rival is some(rival) {
-        drivers.push(@driver(rival, contrasts.key_at(member).taken))
-      }
-
-      member = causes[member].position
-      if member == at { break }
-    }
-
-    loops.push(drivers)
   }
 
-  loops
+  drivers.keys()
 }
 
-// Returns a contrast for each route that's taken or dropped, between that activation and the last.
+// Returns a contrast for each route that's taken or dropped.
 fn Timeline.switches(self) -> Set<Contrast> {
   var contrasts = Set<Contrast>()
-  for index, change in @changes {
-    now = change.time(@turns_in_round)
-    previous = @activation_before(change.node, now)
-    if change.after is not none {
-      contrasts.add(Contrast { taken: index, held_at: now, missed_at: previous })
-    }
-
-    if change.before is not none {
-      contrasts.add(Contrast {
-        taken: @change_before(change.node, now),
-        held_at: previous,
-        missed_at: now,
-      })
-    }
+  for since, change in @changes {
+    until = @time(since)
+    if change.after is not none { contrasts.add(Contrast { since, until, is_gain: true }) }
+    if change.before is not none { contrasts.add(Contrast { since, until, is_gain: false }) }
   }
 
   contrasts
 }
 
-// Returns each contrast's cause, and adds the causes that aren't among the contrasts yet. Working
-// these out in order of time is several times as fast as doing so along each chain, which jumps all
-// over a long period.
-fn Timeline.causes(self, edit contrasts: Set<Contrast>) -> List<Cause> {
-  var causes = List<Cause>()
-  while causes.size < contrasts.size {
-    Contrast { taken, held_at, missed_at } = contrasts.key_at(causes.size)
-    if @is_offered(@route(taken), missed_at) {
-      // The node passed its route over, so a better one had come.
-      rival = @change_before(@changes[taken].node, missed_at + 1)
-      cause = @at_next_hop(@route(rival), missed_at, held_at)
-      causes.push(Cause { position: position_in(edit contrasts, cause), rival })
-    } else {
-      cause = @at_next_hop(@route(taken), held_at, missed_at)
-      causes.push(Cause { position: position_in(edit contrasts, cause), rival: none })
+// Returns each contrast's causes, and adds those that aren't among the contrasts yet.
+fn Timeline.causes(self, edit contrasts: Set<Contrast>) -> List<Causes> {
+  var all_causes = List<Causes>(), shown = Map<Driver<N>, Bool>()
+  while all_causes.size < contrasts.size {
+    contrast = contrasts.key_at(all_causes.size)
+    (held, missed) = @sides(contrast)
+    var causes = Causes { offer: none, rival: none }
+    if not @is_offered(held.path(), missed.time) {
+      causes.offer = position_in(edit contrasts, @at_next_hop(held, missed, contrast.is_gain))
     }
+
+    if causes.offer is none or @would_have_won(missed, held, edit shown) {
+      causes.rival = position_in(edit contrasts, @at_next_hop(missed, held, not contrast.is_gain))
+    }
+
+    all_causes.push(causes)
   }
 
-  causes
+  all_causes
 }
 
 fn position_in(edit contrasts: Set<Contrast>, contrast: Contrast) -> Size {
@@ -180,28 +171,73 @@ fn position_in(edit contrasts: Set<Contrast>, contrast: Contrast) -> Size {
   contrasts.size - 1
 }
 
-// The two routes are given by the changes in which they were taken.
-fn Timeline.driver(self, preferred: Size, fallback: Size) -> Driver<N> {
-  Driver { node: @changes[fallback].node, preferred: @route(preferred), fallback: @route(fallback) }
-}
-
-// Says why a path was on offer as one turn began, and not as another did.
-fn Timeline.at_next_hop(self, path: [N], offered_at: Time, missing_at: Time) -> Contrast {
-  Contrast {
-    taken: @change_before(path[1], offered_at),
-    held_at: @activation_before(path[1], offered_at),
-    missed_at: @activation_before(path[1], missing_at),
+// Returns the side with the route that the contrast asks about, and then the other.
+fn Timeline.sides(self, contrast: Contrast) -> (Side<N>, Side<N>) {
+  change = @changes[contrast.since]
+  earlier = Side {
+    time: @activation_before(change.node, @time(contrast.since)),
+    route: @changes[contrast.since].before,
   }
+
+  later = Side { time: contrast.until, route: @route_before(change.node, contrast.until + 1) }
+  if contrast.is_gain { (later, earlier) } else { (earlier, later) }
 }
 
-fn Timeline.route(self, taken: Size) -> [N] {
-  @changes[taken].after else panic("a node only passes over a route for another")
+fn Side.path(self) -> [N] {
+  @route else panic("a node only passes over a route for another")
+}
+
+// Returns the next hop's contrast that explains why a route is on offer on only one of two sides.
+// It begins when the hop last left its earlier route. Beginning where the node saw that route
+// would make the contrasts of a long order grow with the square of its length.
+fn Timeline.at_next_hop(self, offered: Side<N>, other: Side<N>, is_gain: Bool) -> Contrast {
+  hop = offered.path()[1]
+  (earlier, later) = if is_gain { (other.time, offered.time) } else { (offered.time, other.time) }
+  seen = @route_before(hop, earlier)
+  var since = @change_before(hop, later)
+  while @changes[since].before != seen { since = @change_before(hop, @time(since)) }
+  Contrast { since, until: @activation_before(hop, later), is_gain }
+}
+
+// Whether one side's route would have won even if the other's had been on offer with it. That's
+// only known if the node chooses between the two at some time. `shown` keeps those answers.
+fn Timeline.would_have_won(
+  self,
+  side: Side<N>,
+  other: Side<N>,
+  edit shown: Map<Driver<N>, Bool>,
+) -> Bool {
+  rival = side.route else return false
+  if rival[1] == other.path()[1] or @is_offered(rival, other.time) { return false }
+  wish = preference(rival, other.path())
+  shown.get_or_insert_by(wish, () => @is_shown(wish))
+}
+
+// Whether the node ever chooses its preferred path while its fallback is on offer.
+fn Timeline.is_shown(self, wish: Driver<N>) -> Bool {
+  for round in 0..@period {
+    for turn in @turns_by_node[wish.node] {
+      time = round * @turns_in_round + turn
+      held = @route_before(wish.node, time + 1)
+      if held == wish.preferred and @is_offered(wish.fallback, time) { return true }
+    }
+  }
+
+  false
+}
+
+fn preference<N: Copy + Owned>(preferred: [N], fallback: [N]) -> Driver<N> {
+  Driver { node: fallback[0], preferred, fallback }
 }
 
 // Whether a path that its node holds at some point was on offer as this turn began.
 fn Timeline.is_offered(self, path: [N], time: Time) -> Bool {
-  if not @changes_by_node.has(path[1]) { return true }
-  @changes[@change_before(path[1], time)].after is some(route) and route == path[1..]
+  not @changes_by_node.has(path[1]) or @route_before(path[1], time) == path[1..]
+}
+
+// Returns the route that a changing node held as this turn began.
+fn Timeline.route_before(self, node: N, time: Time) -> [N]? {
+  @changes[@change_before(node, time)].after
 }
 
 // Returns the index of a changing node's last change before this turn.
@@ -217,24 +253,7 @@ fn Timeline.activation_before(self, node: N, time: Time) -> Time {
   now = time % @turns_in_round
   earlier = turns.partition_point(turn => turn < now)
   turn = if earlier > 0 { turns[earlier - 1] } else { turns[turns.size - 1] - @turns_in_round }
-  (time - now + turn).floor_mod(@turns_in_period)
+  (time - now + turn).floor_mod(@period * @turns_in_round)
 }
 
-// A loop of causes may come by the same fallback several times. This cuts it there, into wheels
-// that have each fallback once.
-fn simple_wheels<N: Key + Copy + Owned>(chain: [Driver<N>]) -> List<List<Driver<N>>> {
-  var wheels = List<List<Driver<N>>>(), open = List<Driver<N>>(), places = Map<List<N>, Size>()
-  for driver in chain {
-    if places.get(driver.fallback) is some(place) {
-      wheel = open.split_off(place)
-      for member in wheel { _ = places.swap_remove(member.fallback) }
-      wheels.push(wheel)
-    }
-
-    places[driver.fallback] = open.size
-    open.push(driver)
-  }
-
-  wheels.push(open)
-  wheels
-}
+fn Timeline.time(self, index: Size) -> Time { @changes[index].time(@turns_in_round) }

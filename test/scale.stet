@@ -47,6 +47,25 @@ fn rings(sizes: [Int], followers: Size) -> Outcome<Int> {
   }, share_all)
 }
 
+// Three rings of three, whose nodes also accept some paths through the others, in a long and
+// uneven random order. Many switches have two causes, and some nodes rarely look.
+fn tangle(seed: Int, turns: Size) -> Outcome<Int> {
+  var rng = random.new(seed), network = Network<Int>.new()
+  for a in 1..10 {
+    for b in 0..a { network.add_link(a, b) }
+  }
+
+  order = network.nodes + List.filled_by(turns, _ => Int(rng.below(rng.below(10) + 1)))
+  Scenario.new(network, 0, :one_by_one(order)).run(path => {
+    if path.size == 2 { return some(90) }
+    if path.size == 3 and path[1] == (path[0] - 1) / 3 * 3 + path[0] % 3 + 1 { return some(20) }
+    var digits = 0
+    for node in path { digits = digits * 10 + node }
+    var taste = random.stream(seed, digits)
+    if path.size <= 5 and taste.chance(0.1) { taste.below(100) } else { none }
+  }, share_all)
+}
+
 fn check<E>(title: Str, run: fn() -> Outcome<Int> fails E, is_right: fn(Outcome<Int>) -> Bool)
     fails E {
   start = Clock.monotonic()
@@ -78,5 +97,10 @@ fn main() {
     outcome => {
       outcome is :oscillating(o) and o.period == 4_620 and o.disputes.size == 5
     },
+  )
+  check(
+    "tangled rings in an order of 300,000 turns",
+    () => tangle(43, 300_000),
+    outcome => outcome is :oscillating(o) and o.drivers().size == 6,
   )
 }

@@ -11,7 +11,7 @@ import ./worlds { Routes, World }
 data Film { world: World, frames: List<(List<Int>, Routes)> }
 
 // The route's node holds it after one of its activations, and not after another.
-data Question { route: List<Int>, held_at: Int, missed_at: Int }
+data Question { route: List<Int>, held_at: Int, missed_at: Int, is_held_later: Bool }
 
 fn Film.of(world: World, found: Oscillation<Int>) -> Film {
   var routes = copy found.start, frames = List<(List<Int>, Routes)>()
@@ -49,11 +49,11 @@ fn Film.switches(self) -> List<Question> {
       if before == after { continue }
       previous = @activation_before(node, time)
       if before is some(route) {
-        questions.push(Question { route, held_at: previous, missed_at: time })
+        questions.push(Question { route, held_at: previous, missed_at: time, is_held_later: false })
       }
 
       if after is some(route) {
-        questions.push(Question { route, held_at: time, missed_at: previous })
+        questions.push(Question { route, held_at: time, missed_at: previous, is_held_later: true })
       }
     }
   }
@@ -61,35 +61,75 @@ fn Film.switches(self) -> List<Question> {
   questions
 }
 
-// Asks why a path is on offer at one time and not at another.
-fn Film.ask_next_hop(self, path: [Int], offered_at: Int, missing_at: Int) -> Question {
-  expect @is_offered(path, offered_at) and not @is_offered(path, missing_at)
-  Question {
-    route: path[1..],
-    held_at: @activation_before(path[1], offered_at),
-    missed_at: @activation_before(path[1], missing_at),
-  }
+// Winds back from the later time to the last activation that left the node as the earlier one did.
+fn Film.last_like(self, node: Int, earlier: Int, later: Int) -> Int {
+  var time = @activation_before(node, later)
+  while @held(node, time + 1) != @held(node, earlier + 1) { time = @activation_before(node, time) }
+  time
 }
 
-// Returns the question about a neighbor that this one leads to, and the preference that does, if
-// any.
-fn Film.cause(self, question: Question) -> (Question, Driver<Int>?) {
-  Question { route, held_at, missed_at } = question
-  if not @is_offered(route, missed_at) { return (@ask_next_hop(route, held_at, missed_at), none) }
-  preferred = @held(route[0], missed_at + 1) else panic("it passed this route over for another")
+// Asks why a path is on offer at one time and not at another.
+fn Film.ask_next_hop(
+  self,
+  path: [Int],
+  offered_at: Int,
+  missing_at: Int,
+  is_held_later: Bool,
+) -> Question {
+  expect @is_offered(path, offered_at) and not @is_offered(path, missing_at)
+  hop = path[1]
+  var held_at = @activation_before(hop, offered_at), missed_at = @activation_before(hop, missing_at)
+  if is_held_later {
+    missed_at = @last_like(hop, missed_at, held_at)
+  } else {
+    held_at = @last_like(hop, held_at, missed_at)
+  }
+
+  Question { route: path[1..], held_at, missed_at, is_held_later }
+}
+
+// Whether the node ever holds the first path just after it was offered the second.
+fn Film.prefers(self, preferred: [Int], fallback: [Int]) -> Bool {
+  node = preferred[0]
+  for time, (group, _) in @frames {
+    if group.has(node) and @is_offered(fallback, time) and @held(node, time + 1) == preferred {
+      return true
+    }
+  }
+
+  false
+}
+
+// If the node held a better route instead, returns that preference and asks why that route came.
+fn Film.rival(self, question: Question) -> (Question, Driver<Int>)? {
+  Question { route, held_at, missed_at, is_held_later } = question
+  preferred = try @held(route[0], missed_at + 1)
+  if not @prefers(preferred, route) { return none }
   (
-    @ask_next_hop(preferred, missed_at, held_at),
+    @ask_next_hop(preferred, missed_at, held_at, not is_held_later),
     Driver { node: route[0], preferred, fallback: route },
   )
 }
 
-// Returns the preference behind each question that leads back to itself.
+// Returns the questions about neighbors that this one leads to.
+fn Film.causes(self, question: Question) -> List<Question> {
+  Question { route, held_at, missed_at, is_held_later } = question
+  var causes = List<Question>()
+  if not @is_offered(route, missed_at) {
+    causes.push(@ask_next_hop(route, held_at, missed_at, is_held_later))
+  }
+
+  if @rival(question) is some((arrival, _)) { causes.push(arrival) }
+  expect not causes.is_empty()
+  causes
+}
+
+// Returns each preference by which a question leads back to itself.
 fn Film.drivers(self) -> Set<Driver<Int>> {
   var drivers = Set<Driver<Int>>()
-  for question in graph.reachable(@switches(), asked => [@cause(asked).0]) {
-    (cause, preference) = @cause(question)
-    driver = preference else continue
-    if graph.reachable([cause], asked => [@cause(asked).0]).has(question) { drivers.add(driver) }
+  for question in graph.reachable(@switches(), asked => @causes(asked)) {
+    (arrival, driver) = @rival(question) else continue
+    if graph.reachable([arrival], asked => @causes(asked)).has(question) { drivers.add(driver) }
   }
 
   drivers
@@ -286,28 +326,33 @@ fn Listener.run(self) -> Oscillation<Int> {
   found
 }
 
-// Whether node 11 leaves each of its fallbacks for its favorite while it could have stayed. Only a
+// Whether node 11 at some time passes over each fallback that it holds, for its favorite. Only a
 // preference that shows in the repeat can be blamed.
 fn Listener.shows_its_preferences(self, found: Oscillation<Int>) -> Bool {
-  var routes = copy found.start, held = Set<List<Int>>(), left = Set<List<Int>>()
-  for turn in found.changes.chunks_by(change => (change.round, change.turn)) {
-    for change in turn {
-      if change.node == 11 and change.before is some(route) and route[1] != 12 {
-        held.add(route)
-        if change.after == [11, 12, 0] and routes.get(route[1]) == route[1..] { left.add(route) }
+  taken = found.changes.filter(change => change.node == 11).filter_map(change => change.after)
+  var unshown = Set.of(taken.filter(route => route[1] != 12))
+  var routes = copy found.start, done = 0
+  for round in 0..found.period {
+    for turn, group in @groups {
+      if group.has(11) and routes[12] == [12, 0] {
+        unshown.retain(route => routes.get(route[1]) != route[1..])
       }
-    }
 
-    for change in turn {
-      if change.after is some(route) {
-        routes[change.node] = route
-      } else {
-        _ = routes.swap_remove(change.node)
+      while found.changes.get(done) is some(change)
+          and change.round == round
+          and change.turn == turn {
+        if change.after is some(route) {
+          routes[change.node] = route
+        } else {
+          _ = routes.swap_remove(change.node)
+        }
+
+        done += 1
       }
     }
   }
 
-  held == left
+  unshown.is_empty()
 }
 
 test "a ring that can't settle is blamed, whatever it hears from another dispute" {
