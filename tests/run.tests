@@ -81,3 +81,20 @@ test "max_rounds counts the round that gives the verdict" {
   expect pair.run(disagree, share_all, max_rounds: 2) fails OutOfRounds { max_rounds: 2 }
   expect pair.run(disagree, share_all, max_rounds: 3) is :oscillating(_)
 }
+
+test "a state that only has an earlier one's fingerprint isn't a repeat" {
+  // With these nodes on their direct routes, the second round ends with the starting fingerprint.
+  takers = [
+    5, 6, 7, 11, 15, 18, 19, 20, 21, 22, 23, 28, 31, 32, 35, 37, 38, 41, 42, 44, 46, 47, 48, 50, 53,
+    54, 62, 64,
+  ]
+  links = List.filled_by(64, i => (0, i + 1)) + [(1, 2)]
+  found = oscillate(links, :all_at_once, path => if takers.has(path[0]) {
+    some(0)
+  } else {
+    disagree(path)
+  })
+
+  expect found.rounds == 3 and found.period == 2
+  expect found.start[1] == [1, 0]
+}
