@@ -91,6 +91,14 @@ pub fn Scenario.run<N, R: Ordered + Owned>(
       and found.changes == @changes_in_rounds(start, found.period, rank, share)
   }
 
+  // That start really came back: the run was there one period before. None of the rounds until the
+  // last gave a verdict, so no shorter period would do.
+  claim if succeeds and result is :oscillating(found) {
+    found.period <= found.rounds
+      and @state_after(found.rounds - found.period, rank, share)
+        == @network.by_position(found.start)
+  }
+
   // `replay` accepts that start.
   claim if succeeds and result is :oscillating(found) {
     @is_valid_start(found.start)
