@@ -17,9 +17,9 @@
 - Adding a node or a link that's already there changes nothing.
 - A node can't be linked to itself.
 - `share` is asked before the test for a loop, so it may be given a neighbor that's already on the route. If it says no, the reason is `:withheld`.
-- While rounds are played, a node chooses again only when a neighbor's route has changed. Its policy is also asked for the losers' reasons and to confirm a repeat, so how often it's asked isn't fixed.
+- While rounds are played, a node chooses again only when a neighbor's route has changed. Its policy is also asked for the losers' reasons, and while a repeat is confirmed and recorded, so how often it's asked isn't fixed.
 - A node that's named twice in one group acts once. Activating the destination does nothing.
-- `max_rounds` counts the round that gives the verdict, but not the extra period that's played to confirm a repeat.
+- `max_rounds` counts the round that gives the verdict, but not the rounds that are played again to confirm a repeat and record its changes.
 - A route that a node takes and leaves again before a neighbor looks is never the cause of that neighbor's switch.
 - If a node loses its route just as a better one comes, both count as causes of its switch, as long as it chooses between those two routes at some time in the repeat.
 - A driver's preference may come from a tie-break, and not from its `rank`. Each preference that isn't in an earlier dispute is reported in the shortest circle of drivers that it's on.

@@ -40,10 +40,6 @@ spec fn Scenario.fingerprint_of(self, routes: [List<N>?]) -> u64 {
   @network.state_hash(@first_routes()) ^ @network.state_hash(routes)
 }
 
-spec fn History.has(self, round: Int, fingerprint: u64) -> Bool {
-  @rounds_by_fingerprint.get(fingerprint) is some(rounds) and any noted in rounds { noted == round }
-}
-
 // Whether these changes turn one state's hash into the other's.
 spec fn Network.accounts_for(self, changes: [Change<N>], from: [List<N>?], to: [List<N>?]) -> Bool {
   @state_hash(to) == @state_hash(from) ^ @changes_hash(changes)

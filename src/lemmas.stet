@@ -117,6 +117,21 @@ proof fn stable_routes_keep_the_rules<N: Key + Copy + Owned, R: Ordered + Owned>
   best_link_is_best(scenario, node, routes, scenario.network.neighbors[node].size, rank, share)
 }
 
+proof fn simple_routes_are_a_valid_start<N: Key + Copy + Owned>(
+  scenario: Scenario<N>,
+  named: Map<N, List<N>>,
+) {
+  require scenario.are_simple(scenario.network.by_position(named))
+  require every node, _ in named { scenario.network.positions.has(node) }
+  claim scenario.is_valid_start(named)
+
+  prove every node, route in named { scenario.is_simple_route(node, route) } by {
+    position = scenario.network.positions[node]
+    prove scenario.network.nodes[position] == node
+    prove scenario.network.by_position(named)[position] == route
+  }
+}
+
 proof fn positions_tell_routes_apart<N: Key + Copy + Owned>(
   scenario: Scenario<N>,
   a: Map<N, List<N>>,

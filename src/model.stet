@@ -250,21 +250,6 @@ spec fn Scenario.is_stable<N, R: Ordered + Owned>(
     and every node, held in routes { held == @choice(node, routes, rank, share) }
 }
 
-// Whether the nodes leave these routes, and are back on them after `period` rounds.
-spec fn Scenario.is_repeat<N, R: Ordered + Owned>(
-  self,
-  routes: [List<N>?],
-  period: Int,
-  rank: pure fn([N]) -> R?,
-  share: pure fn([N], N) -> Bool,
-) -> Bool {
-  require routes.size == @network.nodes.size
-
-  period > 0
-    and not @is_stable(routes, rank, share)
-    and @after_rounds(routes, period, rank, share) == routes
-}
-
 // Turns the routes in a result into the form that's used here.
 spec fn Network.by_position(self, named: Map<N, List<N>>) -> [List<N>?] {
   claim result.size == @nodes.size

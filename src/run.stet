@@ -105,15 +105,17 @@ pub fn Scenario.run<N, R: Ordered + Owned>(
       and @starting_routes(found.start) == @network.by_position(found.start)
   }
 
-  var state = State.of(@first_routes()), history = History.new(), rounds: Size = 0
+  // Keeping every state would take too much memory, so this keeps a fingerprint of each.
+  var fingerprint: u64 = 0, fingerprints = Set.of([fingerprint])
+  var state = State.of(@first_routes()), rounds: Size = 0
   loop {
     invariant @is_sound(state, rank, share)
     invariant state.routes == @after_rounds(@first_routes(), rounds, rank, share)
     invariant if max_rounds is some(limit) { rounds <= limit }
     invariant @has_no_verdict(rounds, rank, share)
-    invariant history.rounds == rounds and history.fingerprint == @fingerprint_of(state.routes)
+    invariant fingerprint == @fingerprint_of(state.routes)
     invariant every round in 0..rounds + 1 {
-      history.has(round, @fingerprint_of(@state_after(round, rank, share)))
+      fingerprints.has(@fingerprint_of(@state_after(round, rank, share)))
     }
 
     if max_rounds == rounds { fail OutOfRounds { max_rounds: rounds } }
@@ -137,79 +139,50 @@ pub fn Scenario.run<N, R: Ordered + Owned>(
     }
 
     proof a_round_keeps_the_fingerprint(self, rounds - 1, rank, share)
-    periods = history.add_round(@network.fingerprint(changes))
-    prove history.fingerprint == @fingerprint_of(state.routes)
-    for tried, period in periods {
-      invariant every k in 0..tried { not @is_repeat(state.routes, periods[k], rank, share) }
+    fingerprint ^= @network.fingerprint(changes)
+    prove fingerprint == @fingerprint_of(state.routes)
 
-      repeat = @confirm_repeat(state, period, rank, share) else continue
+    // A match only suggests a repeat, since different states can have the same fingerprint.
+    is_new = fingerprints.add(fingerprint)
+    if not is_new and @find_state(state.routes, rounds, rank, share) is some(earlier) {
+      period = Size(rounds - earlier)
+      proof rounds_add_up(self, earlier, period, rank, share)
       start = @network.by_name(state.routes)
+      proof simple_routes_are_a_valid_start(self, start)
+      repeat = @play(edit state, period, rank, share)
       disputes = @disputes(repeat, period)
       return :oscillating(Oscillation { rounds, start, period, changes: repeat, disputes })
     }
 
-    // An earlier state like this one would have been suggested, and confirmed.
-    prove every round in 0..rounds { @state_after(round, rank, share) != state.routes } by {
-      rounds_add_up(self, round, rounds - round, rank, share)
-      prove if @state_after(round, rank, share) == state.routes {
-        history.has(round, history.fingerprint)
-          and periods.has(rounds - round)
-          and @is_repeat(state.routes, rounds - round, rank, share)
-      }
-    }
+    prove every round in 0..rounds { @state_after(round, rank, share) != state.routes }
   }
 }
 
-// Returns the changes of the next `period` rounds, if there are some and they lead back to `start`.
-fn Scenario.confirm_repeat<N, R: Ordered + Owned>(
+// Plays the run again from its beginning, and returns after how many rounds it had these routes, if
+// that was fewer than `limit`.
+fn Scenario.find_state<N, R: Ordered + Owned>(
   self,
-  start: State<N>,
-  period: Size,
+  routes: [List<N>?],
+  limit: Size,
   rank: pure fn([N]) -> R?,
   share: pure fn([N], N) -> Bool,
-) -> List<Change<N>>? {
-  proved require @is_sound(start, rank, share)
-  claim (result is not none) == @is_repeat(start.routes, period, rank, share)
-  claim if result is some(changes) {
-    changes == @changes_in_rounds(start.routes, period, rank, share)
+) -> Size? {
+  claim match result {
+    some(round) => round < limit and @state_after(round, rank, share) == routes
+    none => every round in 0..limit { @state_after(round, rank, share) != routes }
   }
 
-  var state = copy start
-  changes = @play(edit state, period, rank, share)
-  if state.routes == start.routes and not changes.is_empty() { changes } else { none }
-}
+  var state = State.of(@first_routes())
+  for round in 0..limit {
+    invariant @is_sound(state, rank, share)
+    invariant state.routes == @state_after(round, rank, share)
+    invariant every earlier in 0..round { @state_after(earlier, rank, share) != routes }
 
-// Keeping every state would take too much memory, so this keeps a fingerprint of each. A match only
-// suggests a repeat, since different states can have the same fingerprint.
-type History { rounds: Size, fingerprint: u64, rounds_by_fingerprint: Map<u64, List<Size>> }
-
-fn History.new() -> History {
-  var history = History { rounds: 0, fingerprint: 0, rounds_by_fingerprint: Map() }
-  history.rounds_by_fingerprint[0] = [0]
-  history
-}
-
-// Notes a round whose changes have this fingerprint. Returns how many rounds ago the state had the
-// same fingerprint as it has now, for each time that it did, with the latest first.
-fn History.add_round(edit self, difference: u64) -> List<Size> {
-  claim @rounds == old @rounds + 1 and @fingerprint == old @fingerprint ^ difference
-  claim @has(@rounds, @fingerprint)
-  claim every round in 0..@rounds {
-    every fingerprint: u64 {
-      if (old self).has(round, fingerprint) { @has(round, fingerprint) }
-    }
+    if state.routes == routes { return round }
+    _ = @play(edit state, 1, rank, share)
   }
 
-  claim every round in 0..@rounds {
-    if (old self).has(round, @fingerprint) { result.has(@rounds - round) }
-  }
-
-  @rounds += 1
-  @fingerprint ^= difference
-  edit earlier = @rounds_by_fingerprint.get_or_insert(@fingerprint, [])
-  periods = earlier.reversed().map(round => Size(@rounds - round))
-  earlier.push(@rounds)
-  periods
+  none
 }
 
 // A route's hash goes in when it's taken and again when it's dropped, so changes that lead back to
