@@ -113,8 +113,8 @@ fn Scenario.timeline(self, changes: [Change<N>], period: Size) -> Timeline<N> {
 
 // Returns each preference that's on a loop of causes, once.
 fn Timeline.drivers(self) -> List<Driver<N>> {
-  var contrasts = @switches()
-  all_causes = @causes(edit contrasts)
+  var wide = Set<Contrast>()
+  all_causes = @causes(edit wide)
   leads_to = Graph.of(all_causes, (edges, causes) => {
     if causes.offer is some(cause) { edges.add(cause) }
     if causes.rival is some(cause) { edges.add(cause) }
@@ -124,7 +124,7 @@ fn Timeline.drivers(self) -> List<Driver<N>> {
   var drivers = Set<Driver<N>>()
   for position, causes in all_causes {
     if causes.rival is some(cause) and loops[cause] == loops[position] {
-      (held, missed) = @sides(contrasts.key_at(position))
+      (held, missed) = @sides(@contrast_at(position, wide))
       drivers.add(preference(missed.path(), held.path()))
     }
   }
@@ -132,31 +132,21 @@ fn Timeline.drivers(self) -> List<Driver<N>> {
   drivers.keys()
 }
 
-// Returns a contrast for each route that's taken or dropped.
-fn Timeline.switches(self) -> Set<Contrast> {
-  var contrasts = Set<Contrast>()
-  for since, change in @changes {
-    until = @time(since)
-    if change.after is not none { contrasts.add(Contrast { since, until, is_gain: true }) }
-    if change.before is not none { contrasts.add(Contrast { since, until, is_gain: false }) }
-  }
-
-  contrasts
-}
-
-// Returns each contrast's causes, and adds those that aren't among the contrasts yet.
-fn Timeline.causes(self, edit contrasts: Set<Contrast>) -> List<Causes> {
+// Returns each contrast's causes, by its position.
+fn Timeline.causes(self, edit wide: Set<Contrast>) -> List<Causes> {
   var all_causes = List<Causes>(), shown = Map<Driver<N>, Bool>()
-  while all_causes.size < contrasts.size {
-    contrast = contrasts.key_at(all_causes.size)
+  while all_causes.size < 2 * @changes.size + wide.size {
+    contrast = @contrast_at(all_causes.size, wide)
     (held, missed) = @sides(contrast)
     var causes = Causes { offer: none, rival: none }
-    if not @is_offered(held.path(), missed.time) {
-      causes.offer = position_in(edit contrasts, @at_next_hop(held, missed, contrast.is_gain))
-    }
+    if held.route is some(route) {
+      if not @is_offered(route, missed.time) {
+        causes.offer = @position_of(@at_next_hop(held, missed, contrast.is_gain), edit wide)
+      }
 
-    if causes.offer is none or @would_have_won(missed, held, edit shown) {
-      causes.rival = position_in(edit contrasts, @at_next_hop(missed, held, not contrast.is_gain))
+      if causes.offer is none or @would_have_won(missed, held, edit shown) {
+        causes.rival = @position_of(@at_next_hop(missed, held, not contrast.is_gain), edit wide)
+      }
     }
 
     all_causes.push(causes)
@@ -165,10 +155,20 @@ fn Timeline.causes(self, edit contrasts: Set<Contrast>) -> List<Causes> {
   all_causes
 }
 
-fn position_in(edit contrasts: Set<Contrast>, contrast: Contrast) -> Size {
-  if contrasts.position(contrast) is some(position) { return position }
-  contrasts.add(contrast)
-  contrasts.size - 1
+// Each change is two contrasts, a loss and a gain, and those come first. The few that span more
+// than one activation are added to `wide` as they're met.
+fn Timeline.position_of(self, contrast: Contrast, edit wide: Set<Contrast>) -> Size {
+  if contrast.until == @time(contrast.since) {
+    return 2 * contrast.since + if contrast.is_gain { 1 } else { 0 }
+  }
+
+  wide.add(contrast)
+  2 * @changes.size + (wide.position(contrast) else panic("it was just added"))
+}
+
+fn Timeline.contrast_at(self, position: Size, wide: Set<Contrast>) -> Contrast {
+  if position >= 2 * @changes.size { return wide.key_at(position - 2 * @changes.size) }
+  Contrast { since: position / 2, until: @time(position / 2), is_gain: position % 2 == 1 }
 }
 
 // Returns the side with the route that the contrast asks about, and then the other.
