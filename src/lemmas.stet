@@ -124,11 +124,26 @@ proof fn simple_routes_are_a_valid_start<N: Key + Copy + Owned>(
   require scenario.are_simple(scenario.network.by_position(named))
   require every node, _ in named { scenario.network.positions.has(node) }
   claim scenario.is_valid_start(named)
+}
 
-  prove every node, route in named { scenario.is_simple_route(node, route) } by {
-    position = scenario.network.positions[node]
-    prove scenario.network.nodes[position] == node
-    prove scenario.network.by_position(named)[position] == route
+proof fn stable_routes_join_up<N: Key + Copy + Owned, R: Ordered + Owned>(
+  scenario: Scenario<N>,
+  named: Map<N, List<N>>,
+  rank: pure fn([N]) -> R?,
+  share: pure fn([N], N) -> Bool,
+) {
+  spec routes = scenario.network.by_position(named)
+
+  require scenario.is_stable(routes, rank, share), scenario.are_simple(routes)
+  require every node, _ in named { scenario.network.positions.has(node) }
+
+  claim every node, route in named {
+    scenario.is_simple_route(node, route)
+      and (node == scenario.network.nodes[scenario.destination]
+        or scenario.follows_next_hop(node, route, named, rank, share))
+  } by {
+    // Each name has a position, and the rules are known for each position.
+    stable_routes_keep_the_rules(scenario, named, scenario.network.positions[node], rank, share)
   }
 }
 

@@ -61,7 +61,6 @@ pub fn Scenario.replay<N, R: Ordered + Owned>(
   }
 
   prove routes == @starting_routes(start)
-  prove @are_simple(routes)
   proof rounds_keep_routes_simple(self, routes, rounds, rank, share)
   var state = State.of(routes)
   changes = @play(edit state, rounds, rank, share)

@@ -77,6 +77,7 @@ fn Scenario.play<N, R: Ordered + Owned>(
 
   var changes = List<Change<N>>()
   for round in 0..rounds {
+    // The changes so far are the model's. There are none only if the first state was stable.
     invariant changes == @changes_in_rounds(old state.routes, round, rank, share)
     invariant changes.is_empty() == (round == 0 or @is_stable(old state.routes, rank, share))
     invariant if changes.is_empty() { state.routes == old state.routes }

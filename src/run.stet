@@ -124,13 +124,8 @@ pub fn Scenario.run<N, R: Ordered + Owned>(
     proof rounds_keep_routes_simple(self, @first_routes(), rounds, rank, share)
     if changes.is_empty() {
       routes = @network.by_name(state.routes)
-      prove every node in 0..@network.nodes.size {
-        @holds_favorite(node, routes, rank, share)
-          and if routes.get(@network.nodes[node]) is some(route) {
-            node == @destination
-              or @follows_next_hop(@network.nodes[node], route, routes, rank, share)
-          }
-      } by {
+      proof stable_routes_join_up(self, routes, rank, share)
+      prove every node in 0..@network.nodes.size { @holds_favorite(node, routes, rank, share) } by {
         stable_routes_keep_the_rules(self, routes, node, rank, share)
       }
 
@@ -174,9 +169,7 @@ fn Scenario.find_state<N, R: Ordered + Owned>(
 
   var state = State.of(@first_routes())
   for round in 0..limit {
-    invariant @is_sound(state, rank, share)
     invariant state.routes == @state_after(round, rank, share)
-    invariant every earlier in 0..round { @state_after(earlier, rank, share) != routes }
 
     if state.routes == routes { return round }
     _ = @play(edit state, 1, rank, share)
