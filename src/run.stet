@@ -80,6 +80,11 @@ pub fn Scenario.run<N, R: Ordered + Owned>(
       and @is_stable(@network.by_position(found.routes), rank, share)
   }
 
+  // It had them before its last round, which changed nothing.
+  claim if succeeds and result is :settled(found) {
+    @state_after(found.rounds - 1, rank, share) == @network.by_position(found.routes)
+  }
+
   // The run reaches the start of an oscillation, leaves it, and is back there after its period.
   // Its changes are exactly those of that period.
   claim if succeeds and result is :oscillating(found) {
