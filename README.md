@@ -54,7 +54,9 @@ At first only the destination has a route. A run stops at the first round that c
 
 Both have `rounds`, the number that were played. An outcome is about the order that you gave: as above, another order may end differently.
 
-A network of 75,000 nodes and 500,000 links settles in under a second. But the periods of separate disputes multiply, so a hundred nodes can take millions of rounds to repeat, and every change of a period is kept. If you don't trust the policies, call `run(rank, share, max_rounds: 10_000)`, which fails with `OutOfRounds` once it has played that many.
+The disputes are those that keep this repeat going. One dispute can hide another by overruling it, so run again after you mend one.
+
+A network of 75,000 nodes and 500,000 links settles in under a second. But the periods of separate disputes multiply, so a hundred nodes can take millions of rounds to repeat, and every change of a period is kept. If you don't trust the policies, call `run(rank, share, max_rounds: 10_000)`, which fails with `OutOfRounds` once it has played that many. That doesn't limit memory: a thousand nodes that keep switching through a period of 4,620 rounds take 650 MB.
 
 ## What's proved
 These hold for every call that returns or fails. They're proved for every network, order and policy, with Ints as nodes and ranks (proved.stet). Other types use the same code. The proofs don't rule out a panic, or a run that never ends.
@@ -70,13 +72,13 @@ These hold for every call that returns or fails. They're proved for every networ
 - The routes are the ones that activating the nodes in the given order leads to.
 
 **An oscillation**
-- Its `start` is reached by the run and isn't settled, and `period` more rounds lead back to it. That the routes come back is checked on every call, by playing the period.
+- Its `start` is reached by the run and isn't settled. It was also the state `period` rounds earlier, `period` more rounds lead back to it, and no shorter period would do.
 - `changes` lists exactly the switches of that period, in order.
 - `replay` accepts its `start` and `period`, makes the same changes, and ends at `start`.
 - `drivers()` has each node of its `disputes` once, and no others. Finding the disputes is only tested.
 
 **When a run stops**
-- It never plays on after a round that changes nothing, or that ends with the same routes as an earlier one.
+- It stops exactly at the first round that changes nothing, or that ends with the same routes as an earlier one.
 - It fails with `OutOfRounds` only if none of the first `max_rounds` rounds was such a round. An outcome's `rounds` is never more than `max_rounds`.
 
 **A replay**
@@ -86,9 +88,12 @@ These hold for every call that returns or fails. They're proved for every networ
 ## What's only tested
 These are checked on examples, and on thousands of random networks beside a plain model.
 - A run always ends, with no panic of its own.
-- An oscillation's `start` was also the state `period` rounds earlier, and no shorter period would do. Earlier states are kept only as 64-bit fingerprints, so if two collided, a run could report a true repeat before it had been all the way round.
 - There's always a dispute, and each driver really chose its preferred path while its fallback was on offer.
-- No driver is missing, and no node that only relays or follows is named. The model traces causes by the same rule as the package, so two more checks do without it: every node that changes depends on a named driver, and two networks side by side have the drivers of both.
+- A node is named exactly when its preference is on a loop of cause and effect, so none that only relays or follows is. The model traces causes by the same rule as the package, so these checks do without it:
+  - Every node that changes depends on a named driver.
+  - Two networks side by side have the drivers of both.
+  - A route that no other node sees makes no difference to who's named.
+  - A ring that can't settle is still named if another dispute only changes its fallback, as long as the ring is seen to pass that fallback over.
 - A node's losers are in the order that their links were added.
 - `rank` sees only loop-free paths of two or more nodes.
 - Texts as nodes and tuples as ranks give the same outcomes as Ints.

@@ -33,7 +33,7 @@ pub data OutOfRounds { max_rounds: Size }
 // - share(route, neighbor) says whether route[0] offers its route to that neighbor.
 //
 // Every run ends, but the periods of separate disputes multiply, so a hundred nodes can take
-// millions of rounds. Give `max_rounds` if you don't trust the policies.
+// millions of rounds. Give `max_rounds` if you don't trust the policies. It doesn't limit memory.
 pub fn Scenario.run<N, R: Ordered + Owned>(
   self,
   rank: pure fn([N]) -> R?,

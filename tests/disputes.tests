@@ -153,3 +153,17 @@ test "a ring is blamed even if another's changes keep arriving along with its ow
 
   expect found.drivers().sorted() == [1, 2, 3, 4, 5, 6]
 }
+
+test "a ring that another keeps overruling is only blamed once the other is mended" {
+  // Node 1 leaves its own ring whenever node 4 is on its direct route. See NOTES.md's questions.
+  is_mended = each(false, true)
+  links = ring_links(1, 3) + ring_links(4, 3) + [(1, 4)]
+  found = oscillate(links, :one_by_one([1, 2, 3, 4, 5, 6]), path => match path[0] {
+    1 => listed([[1, 4, 0], [1, 2, 0], [1, 0]], path)
+    2 | 3 => bad_gadget(path)
+    5 if is_mended => shortest(path)
+    else => ring_rank(4, 3, path)
+  })
+
+  expect found.drivers() == if is_mended { [1, 2, 3] } else { [4, 5, 6] }
+}
