@@ -1,21 +1,26 @@
 # Notes
 
 ## Open questions about the spec
-- **Can nodes be activated at the same moment?** The spec says only "a given order". Some disputes show only when nodes act at once, so an order may group nodes.
-- **What is "a whole state"?** It's taken to be every node's route and the place in the order. The same routes at another place in the order can go on differently, so states are compared between rounds.
-- **Which nodes "drive" an oscillation?** Those whose choice between two offers is part of a loop of cause and effect. A node that only passes changes on, or only follows them, isn't named.
-- **Should a dispute be named if another keeps overruling it?** Today it isn't, since all its switches trace back to the other. Say that rings 1-2-3 and 4-5-6 each chase themselves, and node 1 likes `1 > 4 > 0` best of all. Only 4, 5 and 6 are named, and the first ring shows once they're mended. Naming every circle of preferences in the repeat would find more of these, but would also blame some that would settle by themselves.
-- **Should there be a limit on work or memory?** `max_rounds` limits only rounds. Every change of a period is kept, at about 250 bytes each. And policies that are chosen to make fingerprints collide can have the run played again after every round, so that its time grows with the square of the rounds. The answer is still right. A limit on changes would bound both, but would refuse some honest networks.
+None.
 
 ## Rules that must always hold
+Rules 1 to 6 hold of a run, and of each step of an outage or a survey, over the links that are up. A step's rounds and states count from its own beginning.
+
 1. In a settled result, every node holds its favorite among the routes actually offered to it.
 2. In a settled result, no route visits a node twice, and each continues along its next hop's own route to the destination.
 3. The reason given for each losing offer is true, and no neighbor is left out or listed twice.
 4. An oscillation is reported only with a repeat that the run reaches, and that can be replayed with the same changes.
 5. A node is blamed for an oscillation only if its own preference helps to keep it going, by being on a loop of cause and effect. Every such node is blamed, and there always are some.
-6. A run stops at the first round that changes nothing or that repeats a state. It fails with `OutOfRounds` only if no such round comes within `max_rounds`.
+6. A run stops at the first round that changes nothing or that repeats a state. It runs out of rounds only if no such round comes within `max_rounds`.
+7. No route in a settled step or in a repeat crosses a link that's down.
+8. A settled step's moved nodes are exactly those whose route differs from the baseline's.
 
 ## Other rules
+- An order may group nodes, which then act at the same moment.
+- A whole state is every node's route and the place in the order, so states are compared between rounds.
+- A node drives an oscillation if its choice between two offers is part of a loop of cause and effect. One that only passes changes on, or only follows them, isn't named.
+- A dispute that another keeps overruling needn't be named. It shows once the other is mended.
+- There's no limit on work or memory. `max_rounds` limits only rounds. Every change of a period is kept, and policies that make fingerprints collide can make the time grow with the square of the rounds.
 - Adding a node or a link that's already there changes nothing.
 - A node can't be linked to itself.
 - `share` is asked before the test for a loop, so it may be given a neighbor that's already on the route. If it says no, the reason is `:withheld`.
@@ -25,4 +30,17 @@
 - A route that a node takes and leaves again before a neighbor looks is never the cause of that neighbor's switch.
 - If a node loses its route just as a better one comes, both count as causes of its switch, as long as it chooses between those two routes at some time in the repeat.
 - A driver's preference may come from a tie-break, and not from its `rank`. Each preference that isn't in an earlier dispute is reported in the shortest circle of drivers that it's on.
-- `replay` refuses a starting route that isn't a loop-free path along links from its node to the destination. It accepts one that's out of date or that the policy would reject.
+- `replay` refuses a starting route that isn't a loop-free path along links from its node to the destination. It accepts one that's out of date, that the policy would reject, or that crosses a link that's down.
+
+### Outages and surveys
+- A link that's down carries no offer either way, so no policy is asked about it. It keeps its place in ties, and its reason comes before all the others.
+- A step begins from the last one's routes, or from its repeat's start, and at the order's first turn. A node holds and offers its old route until it next acts.
+- If the baseline oscillates, no step is played.
+- Only a node that had a route in the baseline can be disconnected or stranded. It's disconnected if no chain of working links joins it to the destination.
+- A settled step is wedged if every link is up and some node has moved. A step that oscillates has no moved nodes, and isn't wedged.
+- Either end of a link may be named first. Taking down a link that's down, bringing up one that's up, or naming one twice in the same list changes nothing.
+- A result names a link the way round that it was first added, and lists links in the order that they were added.
+- Steps are numbered from 0, as rounds and turns are, so a step's number is its index.
+- Steps are checked before anything is played, so a bad one is refused even if the baseline would oscillate or run out of rounds. The first bad step is named, with the pair as the caller wrote it. Within a step, a pair that isn't a link comes before a link that goes both down and up.
+- `max_rounds` applies to the baseline and to each step separately. A survey fails only if its baseline runs out. A step that does is undecided, and ends that link's trial.
+- A survey tries each link from the baseline, whatever the trial before it left. If going down oscillates, coming up begins from the repeat's start.
