@@ -8,6 +8,7 @@ import splitmix
 
 part src/network
 part src/scenario
+part src/links
 part src/choice
 part src/rounds
 part src/replay

@@ -77,6 +77,7 @@ fn Scenario.favorite<N, R: Ordered + Owned>(
         and offered_rank(name, routes[@network.neighbors[node][link]], rank, share) == offer.rank
     }
 
+    if @is_down(node, neighbor) { continue }
     :usable(offer) = appraise(name, routes[neighbor], rank, share) else continue
     if best is some(leader) and not offer.beats(leader) { continue }
     best = offer

@@ -81,7 +81,8 @@ proof fn best_link_is_best<N: Key + Copy + Owned, R: Ordered + Owned>(
   require 0 <= count <= neighbors.size
 
   claim every other in 0..count {
-    if offered_rank(name, routes[neighbors[other]], rank, share) is some(offered) {
+    if not scenario.is_down(node, neighbors[other])
+        and offered_rank(name, routes[neighbors[other]], rank, share) is some(offered) {
       scenario.best_link(node, routes, count, rank, share) is some(link)
         and offered_rank(name, routes[neighbors[link]], rank, share) is some(best)
         and best <= offered

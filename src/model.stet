@@ -47,7 +47,7 @@ spec fn hops<N: Key + Copy + Owned>(held: List<N>?) -> Int {
   if held is some(route) { route.size } else { 0 }
 }
 
-// Which of a node's first `count` links has the best offer.
+// Which of a node's first `count` links has the best offer. One that's down has no offer.
 spec fn Scenario.best_link<N, R: Ordered + Owned>(
   self,
   node: Size,
@@ -61,6 +61,7 @@ spec fn Scenario.best_link<N, R: Ordered + Owned>(
     0 <= count <= @network.neighbors[node].size
   claim if result is some(link) {
     0 <= link < count
+      and not @is_down(node, @network.neighbors[node][link])
       and offered_rank(@network.nodes[node], routes[@network.neighbors[node][link]], rank, share)
         is not none
   }
@@ -68,6 +69,7 @@ spec fn Scenario.best_link<N, R: Ordered + Owned>(
   if count == 0 { return none }
   neighbors = @network.neighbors[node]
   leader = @best_link(node, routes, count - 1, rank, share)
+  if @is_down(node, neighbors[count - 1]) { return leader }
   held = routes[neighbors[count - 1]]
   offered = offered_rank(@network.nodes[node], held, rank, share) else return leader
   link = leader else return count - 1

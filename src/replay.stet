@@ -11,6 +11,9 @@ pub data Replay<N: Key> {
 // This node's route isn't a path along links from it to the destination, or visits a node twice.
 pub data InvalidRoute<N> { node: N }
 
+// A replay was told that this pair is down, but the network has no such link.
+pub data NotALink<N> { pair: (N, N) }
+
 // Gives the nodes the routes in `start`, and plays this many rounds. A node that's left out begins
 // with no route, apart from the destination, so an empty Map replays a run from its beginning.
 pub fn Scenario.replay<N, R: Ordered + Owned>(
@@ -65,6 +68,19 @@ pub fn Scenario.replay<N, R: Ordered + Owned>(
   var state = State.of(routes)
   changes = @play(edit state, rounds, rank, share)
   Replay { changes, end: @network.by_name(state.routes) }
+}
+
+// Like `replay`, but the links in `down` carry no offers. A route in `start` may still cross them.
+pub fn Scenario.replay_with_links_down<N, R: Ordered + Owned>(
+  self,
+  rank: pure fn([N]) -> R?,
+  share: pure fn([N], N) -> Bool,
+  start: Map<N, List<N>>,
+  rounds: Size,
+  down: [(N, N)],
+) -> Replay<N> fails InvalidRoute<N> | NotALink<N> {
+  if @network.first_non_link(down) is some(pair) { fail NotALink { pair } }
+  @with_links_down(down).replay(rank, share, start, rounds)
 }
 
 fn Scenario.is_route(self, node: N, path: [N]) -> Bool {

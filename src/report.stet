@@ -67,6 +67,8 @@ fn route_text<N: Shown>(route: [N]?) -> Text { path_text(route else return "no r
 
 fn path_text<N: Shown>(path: [N]) -> Text { path.map(node => "{node}").join(" > ") }
 
+fn link_text<N: Shown>(link: (N, N)) -> Text { "{link.0} - {link.1}" }
+
 SelfLink<N: Shown> is Shown {
   fn text(self) -> Text { "{@node} can't be linked to itself" }
 }
@@ -84,6 +86,10 @@ InvalidRoute<N: Shown> is Shown {
   fn text(self) -> Text {
     "the route of {@node} isn't a loop-free path along links from it to the destination"
   }
+}
+
+NotALink<N: Shown> is Shown {
+  fn text(self) -> Text { "{link_text(@pair)} isn't a link" }
 }
 
 OutOfRounds is Shown {

@@ -24,6 +24,8 @@ pub type Scenario<N: Key + Copy + Owned> {
   destination: Size,
   // For each turn of a round, the nodes that act in it.
   turns: List<List<Size>>,
+  // The links that carry no offers. There are none in a Scenario that a caller holds.
+  down: Set<LinkKey>,
 }
   claim @destination < @network.nodes.size
   claim every group in @turns {
@@ -41,6 +43,7 @@ pub fn Scenario.new(take network: Network<N>, destination: N, order: Order<N>) -
   }
 
   claim if succeeds { result.network.follows(result.turns, order) }
+  claim if succeeds { result.down.is_empty() }
 
   // It's refused only for a node that's unknown or left out.
   claim succeeds
@@ -77,7 +80,7 @@ pub fn Scenario.new(take network: Network<N>, destination: N, order: Order<N>) -
     if node != target and not is_activated[node] { fail :never_activated(name) }
   }
 
-  Scenario { network, destination: target, turns }
+  Scenario { network, destination: target, turns, down: Set() }
 }
 
 fn Network.position(self, node: N) -> Size fails ScenarioError<N> {

@@ -145,3 +145,16 @@ test "a replay agrees with the model, from no routes or from stale ones" {
     }
   }
 }
+
+test "so does a replay with links down, which the stale routes may cross" {
+  set_time_limit(120s)
+  for seed in 0..1_000 {
+    world = World.random(u32(seed)).with_failures()
+    rounds = Size(seed % 5)
+    start = world.stale_routes()
+    var routes = copy start, changes = List<Change<Int>>()
+    routes[0] = [0]
+    for round in 0..rounds { changes.append(world.play_round(edit routes, round)) }
+    expect world.replay_with_links_down(start, rounds) == Replay { changes, end: routes }
+  }
+}

@@ -2,6 +2,8 @@
 
 pub fn shortest(path: [Int]) -> Int? { path.size }
 
+pub fn all_equal(_path: [Int]) -> Int? { 0 }
+
 pub fn share_all(_route: [Int], _neighbor: Int) -> Bool { true }
 
 // Accepts only these paths, and prefers the earlier ones.
@@ -29,6 +31,9 @@ pub fn ring_rank(first: Int, size: Size, path: [Int]) -> Int? {
 }
 
 pub fn bad_gadget(path: [Int]) -> Int? { ring_rank(1, 3, path) }
+
+// Nodes 2 and 3 are linked to each other, and reach the destination only through node 1.
+pub const lollipop_links: List<(Int, Int)> = [(0, 1), (1, 2), (1, 3), (2, 3)]
 
 // Returns the state in which these routes are held.
 pub fn held(routes: [List<Int>]) -> Map<Int, List<Int>> {

@@ -1,5 +1,5 @@
-import routes { Change, InvalidRoute, Network, Scenario }
-import ./policies { disagree, disagree_links, held, share_all, shortest }
+import routes { Change, InvalidRoute, Network, NotALink, Scenario }
+import ./policies { all_equal, disagree, disagree_links, held, lollipop_links, share_all, shortest }
 
 fn line() -> Network<Int> { Network<Int>.of([(0, 1), (1, 2)]) }
 
@@ -49,4 +49,35 @@ test "a starting route has to be a path from its node to the destination" {
     start = Map.of_pairs([(node, route)])
     expect scenario.replay(shortest, share_all, start, 1) fails InvalidRoute { node }
   }
+}
+
+test "old routes linger after their link goes down" {
+  scenario = Scenario.new(Network.of(lollipop_links), 0, :all_at_once)
+  start = held([[0], [1, 0], [2, 1, 0], [3, 1, 0]])
+  link = each((0, 1), (1, 0))
+  replay = scenario.replay_with_links_down(all_equal, share_all, start, 4, [link])
+  expect replay.end == held([[0]])
+  expect replay.changes == [
+    Change<Int> { round: 0, turn: 0, node: 1, before: [1, 0], after: none },
+    Change<Int> { round: 1, turn: 0, node: 2, before: [2, 1, 0], after: [2, 3, 1, 0] },
+    Change<Int> { round: 1, turn: 0, node: 3, before: [3, 1, 0], after: [3, 2, 1, 0] },
+    Change<Int> { round: 2, turn: 0, node: 2, before: [2, 3, 1, 0], after: none },
+    Change<Int> { round: 2, turn: 0, node: 3, before: [3, 2, 1, 0], after: none },
+  ]
+}
+
+test "only a link can be down" {
+  scenario = Scenario.new(Network.of(lollipop_links), 0, :all_at_once)
+  bad = each((0, 2), (0, 9), (1, 1))
+  expect scenario.replay_with_links_down(all_equal, share_all, Map(), 1, [
+    (0, 1),
+    bad,
+  ]) fails NotALink { pair } and pair == bad
+}
+
+test "a starting route still has to follow links when some are down" {
+  scenario = Scenario.new(Network.of(lollipop_links), 0, :all_at_once)
+  expect scenario.replay_with_links_down(all_equal, share_all, held([[2, 0]]), 1, [
+    (0, 1),
+  ]) fails InvalidRoute { node: 2 }
 }

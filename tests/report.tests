@@ -87,12 +87,17 @@ test "every other failure says what went wrong" {
   _ = Network<Int>.of([(4, 4)]) catch e { messages.push("{e}") }
   _ = Scenario.new(network, 9, :all_at_once) catch e { messages.push("{e}") }
   _ = scenario.replay(shortest, share_all, held([[1, 2]]), 1) catch e { messages.push("{e}") }
+  _ = scenario.replay_with_links_down(shortest, share_all, Map(), 1, [(2, 9)]) catch e {
+    messages.push("{e}")
+  }
+
   _ = scenario.run(shortest, share_all, max_rounds: 1) catch e { messages.push("{e}") }
 
   expect messages == [
     "4 can't be linked to itself",
     "9 isn't in the network",
     "the route of 1 isn't a loop-free path along links from it to the destination",
+    "2 - 9 isn't a link",
     "the routes neither settled nor repeated in max_rounds (1)",
   ]
 }

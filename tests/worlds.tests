@@ -12,6 +12,7 @@ pub data World {
   links: List<(Int, Int)>,
   groups: List<List<Int>>,
   ranks: Int,
+  down: List<(Int, Int)> = [],
 }
 
 pub fn World.random(seed: u32) -> World {
@@ -64,6 +65,14 @@ pub fn World.with_more_turns(self) -> World {
   World { ..self, groups }
 }
 
+// Returns the same world with about a quarter of its links down.
+pub fn World.with_failures(self) -> World {
+  var rng = random.stream(@seed, -4)
+  World { ..self, down: @links.filter(_ => rng.chance(0.25)) }
+}
+
+pub fn joins(links: [(Int, Int)], a: Int, b: Int) -> Bool { links.has((a, b)) or links.has((b, a)) }
+
 // Returns a number below the limit that depends only on the seed and the key.
 fn World.draw(self, key: [Int], limit: Int) -> Int {
   var rng = random.stream(@seed, key.sum() + 100 * (Int(key.size) + 10 * digits(key)))
@@ -99,7 +108,7 @@ fn World.flaw(self, routes: Routes, node: Int, neighbor: Int) -> Reason? {
 // Returns the paths that a node could take, best first.
 pub fn World.offers(self, routes: Routes, node: Int) -> List<List<Int>> {
   @neighbors(node)
-    .filter(neighbor => @flaw(routes, node, neighbor) is none)
+    .filter(neighbor => not joins(@down, node, neighbor) and @flaw(routes, node, neighbor) is none)
     .map(neighbor => [node].list() + routes[neighbor])
     .sorted_by(path => (@rank(path) else panic("it has no flaw"), path.size))
 }
@@ -140,13 +149,23 @@ pub fn World.scenario(self) -> Scenario<Int> {
   Scenario.new(network, 0, :in_groups(@groups))
 }
 
-// These two run the package, and not the model.
+// These run the package, and not the model.
 pub fn World.run(self, max_rounds: Size? = none) -> Outcome<Int> {
   @scenario().run(path => @rank(path), (route, to) => @share(route, to), max_rounds)
 }
 
 pub fn World.replay(self, start: Routes, rounds: Size) -> Replay<Int> {
   @scenario().replay(path => @rank(path), (route, to) => @share(route, to), start, rounds)
+}
+
+pub fn World.replay_with_links_down(self, start: Routes, rounds: Size) -> Replay<Int> {
+  @scenario().replay_with_links_down(
+    path => @rank(path),
+    (route, to) => @share(route, to),
+    start,
+    rounds,
+    @down,
+  )
 }
 
 // Gives some nodes a route along links, with no regard to the policies or to each other's routes.

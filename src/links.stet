@@ -1,0 +1,24 @@
+// Which links are down. Such a link stays in the network, so it keeps its place in ties.
+
+part of routes
+
+// The positions of a link's ends. It's the same whichever end is named first.
+type LinkKey = (Size, Size)
+
+fn link_key(a: Size, b: Size) -> LinkKey { (min(a, b), max(a, b)) }
+
+// Only call this for a pair that's a link.
+fn Network.key_of(self, link: (N, N)) -> LinkKey {
+  link_key(@positions[link.0], @positions[link.1])
+}
+
+fn Network.first_non_link(self, pairs: [(N, N)]) -> (N, N)? {
+  pairs.first_where(pair => not @has_link(pair.0, pair.1))
+}
+
+fn Scenario.is_down(self, a: Size, b: Size) -> Bool { @down.has(link_key(a, b)) }
+
+// Returns the same scenario with these links down, and all the others up.
+fn Scenario.with_links_down(self, links: [(N, N)]) -> Scenario<N> {
+  Scenario { ..self, down: Set.of(links.map(link => @network.key_of(link))) }
+}
