@@ -1,9 +1,18 @@
 test "a state is found only in the rounds that had it" {
   scenario = Scenario.new(Network<Int>.of([(0, 1), (1, 2)]), 0, :all_at_once)
+  first = scenario.first_routes()
   halfway: List<List<Int>?> = [[0], [1, 0], none]
-  expect scenario.find_state(halfway, 2, _ => some(0), (_, _) => true) == 1
-  expect scenario.find_state(halfway, 1, _ => some(0), (_, _) => true) is none
-  expect scenario.find_state(halfway, 2, _ => some(0), (_, _) => false) is none
+  expect scenario.find_state(first, halfway, 2, _ => some(0), (_, _) => true) == 1
+  expect scenario.find_state(first, halfway, 1, _ => some(0), (_, _) => true) is none
+  expect scenario.find_state(first, halfway, 2, _ => some(0), (_, _) => false) is none
+}
+
+test "a run can begin from any routes, and those count as a repeat" {
+  scenario = Scenario.new(Network<Int>.of([(0, 1), (0, 2), (1, 2)]), 0, :all_at_once)
+  first: List<List<Int>?> = [[0], [1, 2, 0], [2, 1, 0]]
+  outcome = scenario.run_from(first, path => some(-path.size), (_, _) => true, none)
+  :oscillating(found) = outcome else panic("each would rather go through the other")
+  expect found.rounds == 2 and found.period == 2 and found.start[1] == [1, 2, 0]
 }
 
 test "a node doesn't choose again until a neighbor has switched" {

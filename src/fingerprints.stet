@@ -33,11 +33,11 @@ spec fn Network.changes_hash(self, changes: [Change<N>]) -> u64 { xor_all(@chang
 
 spec fn Network.state_hash(self, routes: [List<N>?]) -> u64 { xor_all(@route_hashes(routes)) }
 
-// The fingerprint that a run has whenever it's in this state.
-spec fn Scenario.fingerprint_of(self, routes: [List<N>?]) -> u64 {
+// The fingerprint that a run from `first` has whenever it's in this state.
+spec fn Scenario.fingerprint_of(self, first: [List<N>?], routes: [List<N>?]) -> u64 {
   opaque
 
-  @network.state_hash(@first_routes()) ^ @network.state_hash(routes)
+  @network.state_hash(first) ^ @network.state_hash(routes)
 }
 
 // Whether these changes turn one state's hash into the other's.
@@ -151,23 +151,24 @@ proof fn turns_are_accounted_for<N: Key + Copy + Owned, R: Ordered + Owned>(
 
 proof fn a_round_keeps_the_fingerprint<N: Key + Copy + Owned, R: Ordered + Owned>(
   scenario: Scenario<N>,
+  first: [List<N>?],
   round: Int,
   rank: pure fn([N]) -> R?,
   share: pure fn([N], N) -> Bool,
 ) {
-  spec routes = scenario.state_after(round, rank, share)
+  spec routes = scenario.after_rounds(first, round, rank, share)
 
-  require round >= 0
+  require first.size == scenario.network.nodes.size, fit_in_memory(first), round >= 0
 
-  claim scenario.fingerprint_of(scenario.state_after(round + 1, rank, share))
-    == scenario.fingerprint_of(routes)
+  claim scenario.fingerprint_of(first, scenario.after_rounds(first, round + 1, rank, share))
+    == scenario.fingerprint_of(first, routes)
       ^ scenario.network.changes_hash(scenario.changes_in_rounds(routes, 1, rank, share))
 
   turns_are_accounted_for(scenario, routes, scenario.turns.size, rank, share)
   prove scenario.changes_in_rounds(routes, 1, rank, share)
     == scenario.changes_in_turns(routes, 0, scenario.turns.size, rank, share)
   xor_regroups(
-    scenario.network.state_hash(scenario.first_routes()),
+    scenario.network.state_hash(first),
     scenario.network.state_hash(routes),
     scenario.network.changes_hash(scenario.changes_in_rounds(routes, 1, rank, share)),
   )

@@ -29,6 +29,11 @@ spec fn Scenario.are_simple(self, routes: [List<N>?]) -> Bool {
   }
 }
 
+// Whether a run can begin with these routes.
+spec fn Scenario.can_begin_with(self, routes: [List<N>?]) -> Bool {
+  @are_simple(routes) and routes[@destination] == @first_routes()[@destination]
+}
+
 proof fn turns_keep_routes_simple<N: Key + Copy + Owned, R: Ordered + Owned>(
   scenario: Scenario<N>,
   routes: [List<N>?],
@@ -170,14 +175,15 @@ proof fn positions_tell_routes_apart<N: Key + Copy + Owned>(
 
 proof fn rounds_add_up<N: Key + Copy + Owned, R: Ordered + Owned>(
   scenario: Scenario<N>,
-  first: Int,
+  first: [List<N>?],
+  count: Int,
   more: Int,
   rank: pure fn([N]) -> R?,
   share: pure fn([N], N) -> Bool,
 ) {
-  require first >= 0, more >= 0
-  claim scenario.state_after(first + more, rank, share)
-    == scenario.after_rounds(scenario.state_after(first, rank, share), more, rank, share)
+  require first.size == scenario.network.nodes.size, count >= 0, more >= 0
+  claim scenario.after_rounds(first, count + more, rank, share)
+    == scenario.after_rounds(scenario.after_rounds(first, count, rank, share), more, rank, share)
 
-  if more > 0 { rounds_add_up(scenario, first, more - 1, rank, share) }
+  if more > 0 { rounds_add_up(scenario, first, count, more - 1, rank, share) }
 }

@@ -155,16 +155,6 @@ spec fn Scenario.after_rounds<N, R: Ordered + Owned>(
   @after_turns(@after_rounds(routes, count - 1, rank, share), @turns.size, rank, share)
 }
 
-// The routes after a run's first `count` rounds.
-spec fn Scenario.state_after<N, R: Ordered + Owned>(
-  self,
-  count: Int,
-  rank: pure fn([N]) -> R?,
-  share: pure fn([N], N) -> Bool,
-) -> [List<N>?] {
-  @after_rounds(@first_routes(), count, rank, share)
-}
-
 // The nodes of a group that switch when it's activated, each where it's first named.
 spec fn Scenario.movers<N, R: Ordered + Owned>(
   self,

@@ -3,6 +3,90 @@
 
 part of routes
 
+// All that's promised of a run that begins with the routes in `first`.
+spec fn Scenario.is_true_outcome<N, R: Ordered + Owned>(
+  self,
+  outcome: Outcome<N>,
+  first: [List<N>?],
+  rank: pure fn([N]) -> R?,
+  share: pure fn([N], N) -> Bool,
+) -> Bool {
+  match outcome {
+    :settled(found) => {
+      last = @network.by_position(found.routes)
+      @is_true_verdict(found.rounds, none, first, last, rank, share)
+        and @is_true_settlement(found, rank, share)
+    }
+    :oscillating(found) => {
+      last = @network.by_position(found.start)
+      @is_true_verdict(found.rounds, found.period, first, last, rank, share)
+        and @is_true_repeat(found, rank, share)
+    }
+  }
+}
+
+// A run from `first` stops with the routes in `last`, after this many rounds.
+spec fn Scenario.is_true_verdict<N, R: Ordered + Owned>(
+  self,
+  rounds: Int,
+  period: Size?,
+  first: [List<N>?],
+  last: [List<N>?],
+  rank: pure fn([N]) -> R?,
+  share: pure fn([N], N) -> Bool,
+) -> Bool {
+  // It reaches those routes, and never plays on past a verdict.
+  first.size == @network.nodes.size
+    and rounds > 0
+    and last == @after_rounds(first, rounds, rank, share)
+    and @has_no_verdict(first, rounds - 1, rank, share)
+    and match period {
+      // No node would leave them. It had them before its last round, which changed nothing.
+      none =>
+        @is_stable(last, rank, share) and @after_rounds(first, rounds - 1, rank, share) == last
+      // It leaves them, is back after the period, and was there one period before. None of the
+      // rounds until the last gave a verdict, so no shorter period would do.
+      some(length) => not @is_stable(last, rank, share)
+        and 0 < length <= rounds
+        and @after_rounds(last, length, rank, share) == last
+        and @after_rounds(first, rounds - length, rank, share) == last
+    }
+}
+
+spec fn Scenario.is_true_settlement<N, R: Ordered + Owned>(
+  self,
+  found: Settlement<N>,
+  rank: pure fn([N]) -> R?,
+  share: pure fn([N], N) -> Bool,
+) -> Bool {
+  // Every node holds its favorite among the routes that are offered to it.
+  (every node in 0..@network.nodes.size { @holds_favorite(node, found.routes, rank, share) })
+    // No route visits a node twice, and each continues along its next hop's own route.
+    and (every node, route in found.routes {
+      @is_simple_route(node, route)
+        and (node == @network.nodes[@destination]
+          or @follows_next_hop(node, route, found.routes, rank, share))
+    })
+    // Each node's other neighbors are all accounted for, once each and with a true reason.
+    and every node, name in @network.nodes {
+      found.losers.get(name) is some(losers)
+        and @are_true_losers(node, losers, @network.by_position(found.routes), rank, share)
+    }
+}
+
+// The changes are exactly those of one period, and `replay` accepts the start.
+spec fn Scenario.is_true_repeat<N, R: Ordered + Owned>(
+  self,
+  found: Oscillation<N>,
+  rank: pure fn([N]) -> R?,
+  share: pure fn([N], N) -> Bool,
+) -> Bool {
+  start = @network.by_position(found.start)
+  found.changes == @changes_in_rounds(start, found.period, rank, share)
+    and @is_valid_start(found.start)
+    and @starting_routes(found.start) == start
+}
+
 // If anything acceptable is offered to this node, it holds a route that it ranks at least as well.
 spec fn Scenario.holds_favorite<N, R: Ordered + Owned>(
   self,
@@ -117,21 +201,24 @@ spec fn Scenario.is_true_reason<N, R: Ordered + Owned>(
   }
 }
 
-// Each of a run's first `count` rounds changes something, and ends in a state that's new.
+// Each of `count` rounds from `first` changes something, and ends in a state that's new.
 spec fn Scenario.has_no_verdict<N, R: Ordered + Owned>(
   self,
+  first: [List<N>?],
   count: Int,
   rank: pure fn([N]) -> R?,
   share: pure fn([N], N) -> Bool,
 ) -> Bool {
   opaque
 
+  require first.size == @network.nodes.size
+
   (every round in 0..count {
-    not @is_stable(@state_after(round, rank, share), rank, share)
+    not @is_stable(@after_rounds(first, round, rank, share), rank, share)
   })
     and every later in 0..count + 1 {
       every earlier in 0..later {
-        @state_after(earlier, rank, share) != @state_after(later, rank, share)
+        @after_rounds(first, earlier, rank, share) != @after_rounds(first, later, rank, share)
       }
     }
 }

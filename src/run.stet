@@ -40,141 +40,144 @@ pub fn Scenario.run<N, R: Ordered + Owned>(
   share: pure fn([N], N) -> Bool,
   max_rounds: Size? = none,
 ) -> Outcome<N> fails OutOfRounds {
-  // It runs out of rounds only if none of them gave a verdict, and never plays on past one.
   claim if fails {
-    max_rounds is some(limit) and @has_no_verdict(limit, rank, share)
+    max_rounds is some(limit) and @has_no_verdict(@first_routes(), limit, rank, share)
   }
 
-  claim if succeeds {
-    result.rounds() > 0 and @has_no_verdict(result.rounds() - 1, rank, share)
-  }
-
+  claim if succeeds { @is_true_outcome(result, @first_routes(), rank, share) }
   claim if succeeds and max_rounds is some(limit) { result.rounds() <= limit }
   claim if max_rounds is none { succeeds }
 
-  // Every node holds its favorite among the routes that are offered to it.
-  claim if succeeds and result is :settled(found) {
-    every node in 0..@network.nodes.size { @holds_favorite(node, found.routes, rank, share) }
+  @run_from(@first_routes(), rank, share, max_rounds)
+}
+
+// Runs from these routes. No earlier state counts as a repeat.
+fn Scenario.run_from<N, R: Ordered + Owned>(
+  self,
+  first: [List<N>?],
+  rank: pure fn([N]) -> R?,
+  share: pure fn([N], N) -> Bool,
+  max_rounds: Size?,
+) -> Outcome<N> fails OutOfRounds {
+  proved require @can_begin_with(first)
+  claim if fails {
+    max_rounds is some(limit) and @has_no_verdict(first, limit, rank, share)
   }
 
-  // No route visits a node twice, and each continues along its next hop's own route.
-  claim if succeeds and result is :settled(found) {
-    every node, route in found.routes {
-      @is_simple_route(node, route)
-        and (node == @network.nodes[@destination]
-          or @follows_next_hop(node, route, found.routes, rank, share))
-    }
+  claim if succeeds { @is_true_outcome(result, first, rank, share) }
+  claim if succeeds and max_rounds is some(limit) { result.rounds() <= limit }
+
+  var state = State.of(first)
+  Verdict { rounds, period } = @play_to_verdict(edit state, first, rank, share, max_rounds)
+  proof rounds_keep_routes_simple(self, first, rounds, rank, share)
+  if period is some(length) {
+    return :oscillating(@oscillation(edit state, rounds, length, rank, share))
   }
 
-  // Each node's other neighbors are all accounted for, once each and with a true reason.
-  claim if succeeds and result is :settled(found) {
-    every node, name in @network.nodes {
-      found.losers.get(name) is some(losers)
-        and @are_true_losers(node, losers, @network.by_position(found.routes), rank, share)
-    }
+  routes = @network.by_name(state.routes)
+  proof stable_routes_join_up(self, routes, rank, share)
+  prove every node in 0..@network.nodes.size { @holds_favorite(node, routes, rank, share) } by {
+    stable_routes_keep_the_rules(self, routes, node, rank, share)
   }
 
-  // The run reaches the routes that it reports as settled, and no node would leave them.
-  claim if succeeds and result is :settled(found) {
-    @network.by_position(found.routes) == @after_rounds(@first_routes(), found.rounds, rank, share)
-      and @is_stable(@network.by_position(found.routes), rank, share)
+  :settled(Settlement { rounds, routes, losers: @all_losers(state.routes, rank, share) })
+}
+
+// How many rounds a run took, and the period of its repeat. There's no period if it settled.
+type Verdict { rounds: Size, period: Size? }
+
+// Plays on from `state`, whose routes are `first`, until they settle or repeat.
+fn Scenario.play_to_verdict<N, R: Ordered + Owned>(
+  self,
+  edit state: State<N>,
+  first: [List<N>?],
+  rank: pure fn([N]) -> R?,
+  share: pure fn([N], N) -> Bool,
+  max_rounds: Size?,
+) -> Verdict fails OutOfRounds {
+  proved require @is_sound(state, rank, share) and state.routes == first
+  claim @is_sound(state, rank, share)
+  claim if fails {
+    max_rounds is some(limit) and @has_no_verdict(first, limit, rank, share)
   }
 
-  // It had them before its last round, which changed nothing.
-  claim if succeeds and result is :settled(found) {
-    @state_after(found.rounds - 1, rank, share) == @network.by_position(found.routes)
+  claim if succeeds {
+    @is_true_verdict(result.rounds, result.period, first, state.routes, rank, share)
   }
 
-  // The run reaches the start of an oscillation, leaves it, and is back there after its period.
-  // Its changes are exactly those of that period.
-  claim if succeeds and result is :oscillating(found) {
-    start = @network.by_position(found.start)
-    start == @after_rounds(@first_routes(), found.rounds, rank, share)
-      and not @is_stable(start, rank, share)
-      and found.period > 0
-      and @after_rounds(start, found.period, rank, share) == start
-      and found.changes == @changes_in_rounds(start, found.period, rank, share)
-  }
-
-  // That start really came back: the run was there one period before. None of the rounds until the
-  // last gave a verdict, so no shorter period would do.
-  claim if succeeds and result is :oscillating(found) {
-    found.period <= found.rounds
-      and @state_after(found.rounds - found.period, rank, share)
-        == @network.by_position(found.start)
-  }
-
-  // `replay` accepts that start.
-  claim if succeeds and result is :oscillating(found) {
-    @is_valid_start(found.start)
-      and @starting_routes(found.start) == @network.by_position(found.start)
-  }
+  claim if succeeds and max_rounds is some(limit) { result.rounds <= limit }
 
   // Keeping every state would take too much memory, so this keeps a fingerprint of each.
-  var fingerprint: u64 = 0, fingerprints = Set.of([fingerprint])
-  var state = State.of(@first_routes()), rounds: Size = 0
+  var fingerprint: u64 = 0, fingerprints = Set.of([fingerprint]), rounds: Size = 0
   loop {
     invariant @is_sound(state, rank, share)
-    invariant state.routes == @after_rounds(@first_routes(), rounds, rank, share)
+    invariant state.routes == @after_rounds(first, rounds, rank, share)
     invariant if max_rounds is some(limit) { rounds <= limit }
-    invariant @has_no_verdict(rounds, rank, share)
-    invariant fingerprint == @fingerprint_of(state.routes)
+    invariant @has_no_verdict(first, rounds, rank, share)
+    invariant fingerprint == @fingerprint_of(first, state.routes)
     invariant every round in 0..rounds + 1 {
-      fingerprints.has(@fingerprint_of(@state_after(round, rank, share)))
+      fingerprints.has(@fingerprint_of(first, @after_rounds(first, round, rank, share)))
     }
 
     if max_rounds == rounds { fail OutOfRounds { max_rounds: rounds } }
     changes = @play(edit state, 1, rank, share)
     rounds += 1
-    proof rounds_keep_routes_simple(self, @first_routes(), rounds, rank, share)
-    if changes.is_empty() {
-      routes = @network.by_name(state.routes)
-      proof stable_routes_join_up(self, routes, rank, share)
-      prove every node in 0..@network.nodes.size { @holds_favorite(node, routes, rank, share) } by {
-        stable_routes_keep_the_rules(self, routes, node, rank, share)
-      }
+    if changes.is_empty() { return Verdict { rounds, period: none } }
 
-      losers = @all_losers(state.routes, rank, share)
-      return :settled(Settlement { rounds, routes, losers })
-    }
-
-    proof a_round_keeps_the_fingerprint(self, rounds - 1, rank, share)
+    proof a_round_keeps_the_fingerprint(self, first, rounds - 1, rank, share)
     fingerprint ^= @network.fingerprint(changes)
-    prove fingerprint == @fingerprint_of(state.routes)
+    prove fingerprint == @fingerprint_of(first, state.routes)
 
     // A match only suggests a repeat, since different states can have the same fingerprint.
     is_new = fingerprints.add(fingerprint)
-    if not is_new and @find_state(state.routes, rounds, rank, share) is some(earlier) {
+    if not is_new and @find_state(first, state.routes, rounds, rank, share) is some(earlier) {
       period = Size(rounds - earlier)
-      proof rounds_add_up(self, earlier, period, rank, share)
-      start = @network.by_name(state.routes)
-      proof simple_routes_are_a_valid_start(self, start)
-      repeat = @play(edit state, period, rank, share)
-      disputes = @disputes(repeat, period)
-      return :oscillating(Oscillation { rounds, start, period, changes: repeat, disputes })
+      proof rounds_add_up(self, first, earlier, period, rank, share)
+      return Verdict { rounds, period }
     }
 
-    prove every round in 0..rounds { @state_after(round, rank, share) != state.routes }
+    prove every round in 0..rounds { @after_rounds(first, round, rank, share) != state.routes }
   }
+}
+
+// Plays a repeat once more from its start, to record it.
+fn Scenario.oscillation<N, R: Ordered + Owned>(
+  self,
+  edit state: State<N>,
+  rounds: Size,
+  period: Size,
+  rank: pure fn([N]) -> R?,
+  share: pure fn([N], N) -> Bool,
+) -> Oscillation<N> {
+  proved require @is_sound(state, rank, share) and @are_simple(state.routes)
+
+  start = @network.by_name(state.routes)
+  proof simple_routes_are_a_valid_start(self, start)
+  changes = @play(edit state, period, rank, share)
+  disputes = @disputes(changes, period)
+  Oscillation { rounds, start, period, changes, disputes }
 }
 
 // Plays the run again from its beginning, and returns after how many rounds it had these routes, if
 // that was fewer than `limit`.
 fn Scenario.find_state<N, R: Ordered + Owned>(
   self,
+  first: [List<N>?],
   routes: [List<N>?],
   limit: Size,
   rank: pure fn([N]) -> R?,
   share: pure fn([N], N) -> Bool,
 ) -> Size? {
+  proved require first.size == @network.nodes.size
+    and first[@destination] == @first_routes()[@destination]
   claim match result {
-    some(round) => round < limit and @state_after(round, rank, share) == routes
-    none => every round in 0..limit { @state_after(round, rank, share) != routes }
+    some(round) => round < limit and @after_rounds(first, round, rank, share) == routes
+    none => every round in 0..limit { @after_rounds(first, round, rank, share) != routes }
   }
 
-  var state = State.of(@first_routes())
+  var state = State.of(first)
   for round in 0..limit {
-    invariant state.routes == @state_after(round, rank, share)
+    invariant state.routes == @after_rounds(first, round, rank, share)
 
     if state.routes == routes { return round }
     _ = @play(edit state, 1, rank, share)
