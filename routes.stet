@@ -15,6 +15,7 @@ part src/replay
 part src/run
 part src/losers
 part src/disputes
+part src/outage
 part src/report
 part src/rules
 part src/model

@@ -4,6 +4,8 @@ part of routes
 
 // Why a node doesn't route through one of its neighbors. The first of these that applies is given.
 pub type Reason =
+  // An outage has taken the link to the neighbor down.
+  | link_down
   // The neighbor has no route.
   | no_route
   // The neighbor's policy doesn't share its route with this node.

@@ -12,13 +12,19 @@ fn Network.key_of(self, link: (N, N)) -> LinkKey {
   link_key(@positions[link.0], @positions[link.1])
 }
 
+fn Network.keys_of(self, links: [(N, N)]) -> Set<LinkKey> {
+  Set.of(links.map(link => @key_of(link)))
+}
+
 fn Network.first_non_link(self, pairs: [(N, N)]) -> (N, N)? {
   pairs.first_where(pair => not @has_link(pair.0, pair.1))
 }
+
+fn Network.named(self, link: (Size, Size)) -> (N, N) { (@nodes[link.0], @nodes[link.1]) }
 
 fn Scenario.is_down(self, a: Size, b: Size) -> Bool { @down.has(link_key(a, b)) }
 
 // Returns the same scenario with these links down, and all the others up.
 fn Scenario.with_links_down(self, links: [(N, N)]) -> Scenario<N> {
-  Scenario { ..self, down: Set.of(links.map(link => @network.key_of(link))) }
+  Scenario { ..self, down: @network.keys_of(links) }
 }

@@ -65,9 +65,13 @@ fn Scenario.losers<N, R: Ordered + Owned>(
     neighbor = @network.nodes[position]
     if winner is some(held) and held.path[1] == neighbor { continue }
 
-    reason = match appraise(@network.nodes[node], routes[position], rank, share) {
-      :unusable(flaw) => flaw
-      :usable(offer) => offer.why_beaten_by(winner else panic("a settled node takes some offer"))
+    reason: Reason = if @is_down(node, position) {
+      :link_down
+    } else {
+      match appraise(@network.nodes[node], routes[position], rank, share) {
+        :unusable(flaw) => flaw
+        :usable(offer) => offer.why_beaten_by(winner else panic("a settled node takes some offer"))
+      }
     }
 
     prove @is_true_reason(reason, node, link, routes, rank, share)

@@ -9,6 +9,8 @@ pub type Network<N: Key + Copy + Owned> {
   positions: Map<N, Size>,
   // Each node's neighbors, in the order that their links were added.
   neighbors: List<List<Size>>,
+  // Each link once, in the order and the way round that it was first added.
+  links: List<(Size, Size)>,
 }
   claim @neighbors.size == @nodes.size
   claim every position, node in @nodes { @positions.get(node) == position }
@@ -21,10 +23,15 @@ pub type Network<N: Key + Copy + Owned> {
   }
   // No node has the same neighbor twice.
   claim every list in @neighbors { list.all_distinct(neighbor => neighbor) }
+  claim every link in @links {
+    link.0 < @neighbors.size and link.1 < @neighbors.size and @neighbors[link.0].has(link.1)
+  }
 
 pub data SelfLink<N> { node: N }
 
-pub fn Network.new() -> Network<N> { Network { nodes: [], positions: Map(), neighbors: [] } }
+pub fn Network.new() -> Network<N> {
+  Network { nodes: [], positions: Map(), neighbors: [], links: [] }
+}
 
 // Returns the network that has these links, and the nodes at their ends.
 pub fn Network.of(links: [(N, N)]) -> Network<N> fails SelfLink<N> {
@@ -92,6 +99,7 @@ pub fn Network.add_link(edit self, a: N, b: N) fails SelfLink<N> {
   second = @find_or_add(b)
   @neighbors[first].push(second)
   @neighbors[second].push(first)
+  @links.push((first, second))
 }
 
 pub fn Network.has_link(self, a: N, b: N) -> Bool {

@@ -5,6 +5,7 @@ part of routes
 Reason is Shown {
   fn text(self) -> Text {
     match self {
+      :link_down => "the link is down"
       :no_route => "it has no route"
       :withheld => "it doesn't share its route"
       :loops => "its route would loop"
@@ -92,8 +93,24 @@ NotALink<N: Shown> is Shown {
   fn text(self) -> Text { "{link_text(@pair)} isn't a link" }
 }
 
+InvalidStep<N: Shown> is Shown {
+  fn text(self) -> Text {
+    match @flaw {
+      :not_a_link => "step {@step} names {link_text(@pair)}, which isn't a link"
+      :both_down_and_up => "step {@step} takes {link_text(@pair)} both down and up"
+    }
+  }
+}
+
 OutOfRounds is Shown {
   fn text(self) -> Text {
     "the routes neither settled nor repeated in max_rounds ({@max_rounds})"
+  }
+}
+
+OutageOutOfRounds is Shown {
+  fn text(self) -> Text {
+    part = if @step is some(step) { "step {step}" } else { "the baseline" }
+    "in {part}, {OutOfRounds { max_rounds: @max_rounds }}"
   }
 }

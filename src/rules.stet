@@ -99,7 +99,9 @@ spec fn Scenario.holds_favorite<N, R: Ordered + Owned>(
 
   name = @network.nodes[node]
   every neighbor in @network.neighbors[node] {
-    if offered_rank(name, @network.by_position(routes)[neighbor], rank, share) is some(offered) {
+    if not @is_down(node, neighbor)
+        and offered_rank(name, @network.by_position(routes)[neighbor], rank, share)
+          is some(offered) {
       routes.get(name) is some(route) and rank_of(route, rank) is some(held) and held <= offered
     }
   }
@@ -184,6 +186,7 @@ spec fn Scenario.is_true_reason<N, R: Ordered + Owned>(
 
   name = @network.nodes[node]
   links = @network.neighbors[node]
+  if @is_down(node, links[link]) { return reason is :link_down }
   offer = routes[links[link]] else return reason is :no_route
   if not is_shared(offer, name, share) { return reason is :withheld }
   if offer.has(name) { return reason is :loops }
@@ -197,7 +200,7 @@ spec fn Scenario.is_true_reason<N, R: Ordered + Owned>(
     :later_link => held == offered
       and route.size == offer.size + 1
       and any earlier in 0..link { is_next_hop(@network.nodes[links[earlier]], route) }
-    :no_route | :withheld | :loops | :filtered => false
+    :link_down | :no_route | :withheld | :loops | :filtered => false
   }
 }
 

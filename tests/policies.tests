@@ -39,3 +39,26 @@ pub const lollipop_links: List<(Int, Int)> = [(0, 1), (1, 2), (1, 3), (2, 3)]
 pub fn held(routes: [List<Int>]) -> Map<Int, List<Int>> {
   Map.of(routes, route => (route[0], route))
 }
+
+// Once the backup through node 3 has been used, node 2 never goes back. This is known as a wedgie.
+pub const backup_links: List<(Int, Int)> = [(0, 1), (0, 3), (1, 2), (2, 3)]
+
+pub fn backup(path: [Int]) -> Int? {
+  listed([[1, 0], [1, 2, 3, 0], [2, 3, 0], [2, 1, 0], [3, 2, 1, 0], [3, 0]], path)
+}
+
+// BAD GADGET, which is at rest while node 1 can go through node 4.
+pub const dormant_links: List<(Int, Int)> = [
+  (0, 1),
+  (0, 2),
+  (0, 3),
+  (0, 4),
+  (1, 2),
+  (2, 3),
+  (3, 1),
+  (1, 4),
+]
+
+pub fn dormant(path: [Int]) -> Int? {
+  listed([[1, 4, 0], [1, 2, 0], [1, 0], [2, 3, 0], [2, 0], [3, 1, 0], [3, 0], [4, 0]], path)
+}

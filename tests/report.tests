@@ -1,5 +1,5 @@
-import routes { Network, Reason, Scenario }
-import ./policies { disagree, disagree_links, held, listed, share_all, shortest }
+import routes { Network, Reason, Scenario, Step }
+import ./policies { disagree, disagree_links, held, listed, lollipop_links, share_all, shortest }
 
 test "a settlement shows each node's route and losers" {
   scenario = Scenario.new(Network<Int>.of([(0, 1), (0, 2)]), 0, :all_at_once)
@@ -16,6 +16,7 @@ test "a settlement shows each node's route and losers" {
 
 test "each reason has its own words" {
   expect Reason.all.map(reason => "{reason.name}: {reason}").join("\n") == """
+    link_down: the link is down
     no_route: it has no route
     withheld: it doesn't share its route
     loops: its route would loop
@@ -99,5 +100,27 @@ test "every other failure says what went wrong" {
     "the route of 1 isn't a loop-free path along links from it to the destination",
     "2 - 9 isn't a link",
     "the routes neither settled nor repeated in max_rounds (1)",
+  ]
+}
+
+test "an outage's failure names the step" {
+  scenario = Scenario.new(Network.of(lollipop_links), 0, :all_at_once)
+  var messages = List<Text>()
+  for (step, max_rounds) in [
+    (Step<Int> { down: [(0, 2)] }, 3),
+    (Step<Int> { down: [(1, 2)], up: [(2, 1)] }, 3),
+    (Step<Int> { down: [(0, 1)] }, 3),
+    (Step<Int> {}, 2),
+  ] {
+    _ = scenario.outage(shortest, share_all, [Step<Int> {}, step], Size(max_rounds)) catch e {
+      messages.push("{e}")
+    }
+  }
+
+  expect messages == [
+    "step 1 names 0 - 2, which isn't a link",
+    "step 1 takes 2 - 1 both down and up",
+    "in step 1, the routes neither settled nor repeated in max_rounds (3)",
+    "in the baseline, the routes neither settled nor repeated in max_rounds (2)",
   ]
 }

@@ -1,0 +1,100 @@
+// Takes links down and brings them up, step by step, and lets the routes react to each step.
+
+part of routes
+
+// Links that go down and come up at one moment. Either end of a link may be named first.
+pub data Step<N> { down: List<(N, N)> = [], up: List<(N, N)> = [] }
+
+pub type Outage<N: Key> =
+  // The baseline, and a result for each step.
+  | played(Settlement<N>, List<StepResult<N>>)
+  // The baseline oscillates, so no step was played.
+  | oscillating(Oscillation<N>)
+
+pub data StepResult<N: Key> {
+  // Every link that's down during the step, as they were added to the network.
+  down: List<(N, N)>,
+  // Its rounds are counted from the step.
+  outcome: Outcome<N>,
+}
+
+// `step` is an index into the steps, and `pair` is as that step names it.
+pub data InvalidStep<N> { step: Size, pair: (N, N), flaw: StepFlaw }
+pub type StepFlaw = not_a_link | both_down_and_up
+
+// Like OutOfRounds, with the index of the step that ran out. That's none if the baseline did.
+pub data OutageOutOfRounds { step: Size?, max_rounds: Size }
+
+// Runs the scenario for a baseline, and then plays each step from where the last one ended, or from
+// its repeat's start. `max_rounds` applies to the baseline and to each step separately.
+pub fn Scenario.outage<N, R: Ordered + Owned>(
+  self,
+  rank: pure fn([N]) -> R?,
+  share: pure fn([N], N) -> Bool,
+  steps: [Step<N>],
+  max_rounds: Size? = none,
+) -> Outage<N> fails InvalidStep<N> | OutageOutOfRounds {
+  for index, step in steps { @network.check_step(step, index) }
+
+  baseline = match @baseline(rank, share, max_rounds) {
+    :settled(found) => found
+    :oscillating(found) => return :oscillating(found)
+  }
+
+  var results = List<StepResult<N>>(), down = List<(N, N)>()
+  var routes = @network.routes_in(baseline.routes)
+  for index, step in steps {
+    down = @network.down_after(step, down)
+    outcome = @with_links_down(down).run_from(routes, rank, share, max_rounds) catch e {
+      fail OutageOutOfRounds { step: index, max_rounds: e.max_rounds }
+    }
+
+    routes = @network.routes_in(outcome.last_routes())
+    results.push(StepResult { down, outcome })
+  }
+
+  :played(baseline, results)
+}
+
+fn Network.check_step(self, step: Step<N>, index: Size) fails InvalidStep<N> {
+  if (@first_non_link(step.down) else @first_non_link(step.up)) is some(pair) {
+    fail InvalidStep { step: index, pair, flaw: :not_a_link }
+  }
+
+  falling = @keys_of(step.down)
+  if step.up.first_where(link => falling.has(@key_of(link))) is some(pair) {
+    fail InvalidStep { step: index, pair, flaw: :both_down_and_up }
+  }
+}
+
+fn Scenario.baseline<N, R: Ordered + Owned>(
+  self,
+  rank: pure fn([N]) -> R?,
+  share: pure fn([N], N) -> Bool,
+  max_rounds: Size?,
+) -> Outcome<N> fails OutageOutOfRounds {
+  @run(rank, share, max_rounds) catch e {
+    fail OutageOutOfRounds { step: none, max_rounds: e.max_rounds }
+  }
+}
+
+// Returns the links that are down after a step, given those that were down before it.
+fn Network.down_after(self, step: Step<N>, before: [(N, N)]) -> List<(N, N)> {
+  down = @keys_of(before).union(@keys_of(step.down)).difference(@keys_of(step.up))
+  @links.filter(link => down.has(link_key(link.0, link.1))).map(link => @named(link))
+}
+
+// The routes that the next step begins with.
+fn Outcome.last_routes<N: Key>(self) -> read Map<N, List<N>> {
+  match self {
+    :settled(found) => found.routes
+    :oscillating(found) => found.start
+  }
+}
+
+// The opposite of `by_name`.
+fn Network.routes_in(self, named: Map<N, List<N>>) -> List<List<N>?> {
+  claim result == @by_position(named)
+
+  @nodes.map(name => if named.get(name) is some(route) { some(copy route) } else { none })
+}

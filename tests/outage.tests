@@ -1,0 +1,151 @@
+import routes {
+  InvalidStep, Loser, Network, Outage, OutageOutOfRounds, Scenario, Settlement, Step, StepResult,
+}
+import ./policies {
+  all_equal, backup, backup_links, disagree, disagree_links, dormant, dormant_links, held,
+  lollipop_links, share_all,
+}
+
+fn down(a: Int, b: Int) -> Step<Int> { Step { down: [(a, b)] } }
+
+fn up(a: Int, b: Int) -> Step<Int> { Step { up: [(a, b)] } }
+
+fn played(outage: Outage<Int>) -> (Settlement<Int>, List<StepResult<Int>>) {
+  :played(baseline, results) = outage else panic("the baseline should settle")
+  (baseline, results)
+}
+
+fn settled(result: StepResult<Int>) -> Settlement<Int> {
+  :settled(found) = result.outcome else panic("the step should settle")
+  found
+}
+
+fn lollipop() -> Scenario<Int> { Scenario.new(Network.of(lollipop_links), 0, :all_at_once) }
+
+test "a backup sticks" {
+  scenario = Scenario.new(Network.of(backup_links), 0, :one_by_one([1, 2, 3]))
+  steps = [down(0, 1), up(0, 1), down(0, 3), up(0, 3)]
+  (baseline, results) = played(scenario.outage(backup, share_all, steps))
+
+  expect baseline.routes == held([[0], [1, 0], [2, 1, 0], [3, 2, 1, 0]])
+  expect results.map(result => result.down) == [[(0, 1)], [], [(0, 3)], []]
+  expect results.map(result => settled(result).rounds) == [4, 2, 3, 1]
+  expect results.map(result => settled(result).routes) == [
+    held([[0], [1, 2, 3, 0], [2, 3, 0], [3, 0]]),
+    held([[0], [1, 0], [2, 3, 0], [3, 0]]),
+    baseline.routes,
+    baseline.routes,
+  ]
+}
+
+test "a link that comes back has its old place in ties" {
+  scenario = Scenario.new(Network<Int>.of([(0, 1), (0, 2), (1, 3), (2, 3)]), 0, :all_at_once)
+  (baseline, results) = played(scenario.outage(all_equal, share_all, [down(3, 1), up(1, 3)]))
+  expect baseline.routes[3] == [3, 1, 0]
+
+  failed = settled(results[0])
+  expect results[0].down == [(1, 3)] and failed.rounds == 2 and failed.routes[3] == [3, 2, 0]
+  expect failed.losers[1] == [Loser<Int> { neighbor: 3, reason: :link_down }]
+  expect failed.losers[3] == [Loser<Int> { neighbor: 1, reason: :link_down }]
+
+  repaired = settled(results[1])
+  expect repaired.rounds == 2 and repaired.routes == baseline.routes
+  expect repaired.losers[3] == [Loser<Int> { neighbor: 2, reason: :later_link }]
+}
+
+test "nodes are cut off, by policy or by having no link" {
+  scenario = Scenario.new(Network<Int>.of([(0, 1), (0, 2), (1, 2), (1, 3)]), 0, :all_at_once)
+  steps = [down(0, 1), down(1, 3), Step<Int> { up: [(0, 1), (1, 3)] }]
+  (_, results) = played(scenario.outage(all_equal, (route, _) => route[0] != 2, steps))
+
+  expect results.map(result => settled(result).rounds) == [3, 1, 3]
+  expect results[1].down == [(0, 1), (1, 3)]
+  expect settled(results[1]).losers[3] == [Loser<Int> { neighbor: 1, reason: :link_down }]
+}
+
+test "a failure wakes a dispute" {
+  scenario = Scenario.new(Network.of(dormant_links), 0, :one_by_one([4, 1, 2, 3]))
+  (baseline, results) = played(scenario.outage(dormant, share_all, [down(1, 4), up(1, 4)]))
+  expect baseline.routes == held([[0], [1, 4, 0], [2, 3, 0], [3, 0], [4, 0]])
+
+  :oscillating(found) = results[0].outcome else panic("the step should oscillate")
+  expect found.rounds == 5 and found.period == 4 and found.changes.size == 6
+  expect found.drivers() == [1, 2, 3]
+  expect found.start == held([[0], [1, 0], [2, 3, 0], [3, 1, 0], [4, 0]])
+
+  replay = scenario.replay_with_links_down(dormant, share_all, found.start, 4, results[0].down)
+  expect replay.changes == found.changes and replay.end == found.start
+
+  expect settled(results[1]).rounds == 3 and settled(results[1]).routes == baseline.routes
+}
+
+test "a step takes more rounds than the baseline if old routes linger" {
+  (baseline, results) = played(lollipop().outage(all_equal, share_all, [down(0, 1)]))
+  expect baseline.rounds == 3 and settled(results[0]).rounds == 4
+}
+
+test "max_rounds applies to the baseline and to each step, and the failure says which ran out" {
+  steps = [down(2, 3), up(2, 3), down(0, 1)]
+  expect lollipop().outage(all_equal, share_all, steps, max_rounds: 2) fails OutageOutOfRounds {
+    step: none,
+    max_rounds: 2,
+  }
+
+  expect lollipop().outage(all_equal, share_all, steps, max_rounds: 3) fails OutageOutOfRounds {
+    step: some(2),
+    max_rounds: 3,
+  }
+
+  expect lollipop()
+    .outage(all_equal, share_all, steps[2..], max_rounds: 3) fails OutageOutOfRounds {
+      step: some(0),
+      max_rounds: 3,
+    }
+
+  expect lollipop().outage(all_equal, share_all, steps, max_rounds: 4) is :played(_, _)
+}
+
+test "no step is played if the baseline oscillates" {
+  scenario = Scenario.new(Network.of(disagree_links), 0, :all_at_once)
+  :oscillating(found) = scenario.run(disagree, share_all) else panic("it should oscillate")
+  expect scenario.outage(disagree, share_all, [down(1, 2)]) == :oscillating(found)
+}
+
+fn never_asked(_path: [Int]) -> Int? { panic("nothing should be played") }
+
+test "a pair that isn't a link is refused before anything is played" {
+  (a, b) = each((0, 2), (0, 9), (1, 1))
+  steps = [down(0, 1), each(down(a, b), up(a, b)), down(8, 9)]
+  expect lollipop().outage(never_asked, share_all, steps) fails InvalidStep {
+    step: 1,
+    pair,
+    flaw: :not_a_link,
+  } and pair == (a, b)
+}
+
+test "so is a link that one step takes both down and up" {
+  steps = [Step<Int> { down: [(0, 1), (1, 2)], up: [(2, 3), (2, 1)] }]
+  expect lollipop().outage(never_asked, share_all, steps) fails InvalidStep {
+    step: 0,
+    pair: (2, 1),
+    flaw: :both_down_and_up,
+  }
+}
+
+test "no steps give just the baseline" {
+  (baseline, results) = played(lollipop().outage(all_equal, share_all, []))
+  expect lollipop().run(all_equal, share_all) == :settled(baseline) and results.is_empty()
+}
+
+test "a step that changes no link settles at once" {
+  step = each(Step<Int> {}, up(1, 2))
+  (baseline, results) = played(lollipop().outage(all_equal, share_all, [step]))
+  expect settled(results[0]) == Settlement { ..baseline, rounds: 1 }
+}
+
+test "a link that's taken down twice only has to be brought up once" {
+  steps = [Step<Int> { down: [(1, 2), (2, 1)] }, down(1, 2), up(2, 1)]
+  (_, results) = played(lollipop().outage(all_equal, share_all, steps))
+  expect results.map(result => result.down) == [[(1, 2)], [(1, 2)], []]
+  expect settled(results[1]).rounds == 1
+}
