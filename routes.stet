@@ -16,6 +16,7 @@ part src/run
 part src/losers
 part src/disputes
 part src/outage
+part src/impact
 part src/report
 part src/rules
 part src/model

@@ -16,7 +16,15 @@ pub data StepResult<N: Key> {
   down: List<(N, N)>,
   // Its rounds are counted from the step.
   outcome: Outcome<N>,
+  // The rest are as in an Impact. They're empty, or false, if the step oscillates.
+  moved: List<Move<N>> = [],
+  disconnected: List<N> = [],
+  stranded: List<N> = [],
+  is_wedged: Bool = false,
 }
+
+// A node's route in the baseline, and after a step. None means that it has no route.
+pub data Move<N> { node: N, baseline: List<N>?, route: List<N>? }
 
 // `step` is an index into the steps, and `pair` is as that step names it.
 pub data InvalidStep<N> { step: Size, pair: (N, N), flaw: StepFlaw }
@@ -45,12 +53,13 @@ pub fn Scenario.outage<N, R: Ordered + Owned>(
   var routes = @network.routes_in(baseline.routes)
   for index, step in steps {
     down = @network.down_after(step, down)
-    outcome = @with_links_down(down).run_from(routes, rank, share, max_rounds) catch e {
+    scenario = @with_links_down(down)
+    outcome = scenario.run_from(routes, rank, share, max_rounds) catch e {
       fail OutageOutOfRounds { step: index, max_rounds: e.max_rounds }
     }
 
     routes = @network.routes_in(outcome.last_routes())
-    results.push(StepResult { down, outcome })
+    results.push(scenario.step_result(down, outcome, baseline.routes))
   }
 
   :played(baseline, results)
@@ -82,6 +91,20 @@ fn Scenario.baseline<N, R: Ordered + Owned>(
 fn Network.down_after(self, step: Step<N>, before: [(N, N)]) -> List<(N, N)> {
   down = @keys_of(before).union(@keys_of(step.down)).difference(@keys_of(step.up))
   @links.filter(link => down.has(link_key(link.0, link.1))).map(link => @named(link))
+}
+
+fn Scenario.step_result(
+  self,
+  take down: List<(N, N)>,
+  take outcome: Outcome<N>,
+  baseline: Map<N, List<N>>,
+) -> StepResult<N> {
+  :settled(found) = outcome else return StepResult { down, outcome }
+  Impact { moved, disconnected, stranded, is_wedged } =
+    @impact(@network.routes_in(baseline), @network.routes_in(found.routes))
+  moves =
+    moved.map(node => Move { node, baseline: baseline.get(node), route: found.routes.get(node) })
+  StepResult { down, outcome, moved: moves, disconnected, stranded, is_wedged }
 }
 
 // The routes that the next step begins with.

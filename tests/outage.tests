@@ -1,5 +1,6 @@
 import routes {
-  InvalidStep, Loser, Network, Outage, OutageOutOfRounds, Scenario, Settlement, Step, StepResult,
+  InvalidStep, Loser, Move, Network, Outage, OutageOutOfRounds, Scenario, Settlement, Step,
+  StepResult,
 }
 import ./policies {
   all_equal, backup, backup_links, disagree, disagree_links, dormant, dormant_links, held,
@@ -20,6 +21,8 @@ fn settled(result: StepResult<Int>) -> Settlement<Int> {
   found
 }
 
+fn moved(result: StepResult<Int>) -> List<Int> { result.moved.map(move => move.node) }
+
 fn lollipop() -> Scenario<Int> { Scenario.new(Network.of(lollipop_links), 0, :all_at_once) }
 
 test "a backup sticks" {
@@ -36,6 +39,13 @@ test "a backup sticks" {
     baseline.routes,
     baseline.routes,
   ]
+
+  expect results.map(moved) == [[1, 3, 2], [3, 2], [], []]
+  expect results.map(result => result.is_wedged) == [false, true, false, false]
+  expect results[1].moved == [
+    Move<Int> { node: 3, baseline: [3, 2, 1, 0], route: [3, 0] },
+    Move<Int> { node: 2, baseline: [2, 1, 0], route: [2, 3, 0] },
+  ]
 }
 
 test "a link that comes back has its old place in ties" {
@@ -50,6 +60,7 @@ test "a link that comes back has its old place in ties" {
 
   repaired = settled(results[1])
   expect repaired.rounds == 2 and repaired.routes == baseline.routes
+  expect results[1].moved.is_empty()
   expect repaired.losers[3] == [Loser<Int> { neighbor: 2, reason: :later_link }]
 }
 
@@ -59,8 +70,27 @@ test "nodes are cut off, by policy or by having no link" {
   (_, results) = played(scenario.outage(all_equal, (route, _) => route[0] != 2, steps))
 
   expect results.map(result => settled(result).rounds) == [3, 1, 3]
+  expect results.map(moved) == [[1, 3], [1, 3], []]
+  expect results.map(result => result.stranded) == [[1, 3], [1], []]
+  expect results.map(result => result.disconnected) == [[], [3], []]
   expect results[1].down == [(0, 1), (1, 3)]
   expect settled(results[1]).losers[3] == [Loser<Int> { neighbor: 1, reason: :link_down }]
+}
+
+test "gaining a route is a move, and a node that never had one isn't cut off" {
+  // Node 3 only accepts the backup route of node 1, and nodes 8 and 9 are an island.
+  network = Network<Int>.of([(0, 1), (0, 2), (1, 2), (1, 3), (8, 9)])
+  (_, results) = played(
+    Scenario.new(network, 0, :all_at_once)
+      .outage(path => if path == [3, 1, 0] { none } else { some(0) }, share_all, [
+        down(0, 1),
+        down(1, 3),
+      ])
+  )
+
+  expect results[0].moved[1] == Move<Int> { node: 3, baseline: none, route: [3, 1, 2, 0] }
+  expect results.map(moved) == [[1, 3], [1]]
+  expect results.all(result => result.disconnected.is_empty() and result.stranded.is_empty())
 }
 
 test "a failure wakes a dispute" {
@@ -82,6 +112,7 @@ test "a failure wakes a dispute" {
 test "a step takes more rounds than the baseline if old routes linger" {
   (baseline, results) = played(lollipop().outage(all_equal, share_all, [down(0, 1)]))
   expect baseline.rounds == 3 and settled(results[0]).rounds == 4
+  expect results[0].disconnected == [1, 2, 3] and results[0].stranded.is_empty()
 }
 
 test "max_rounds applies to the baseline and to each step, and the failure says which ran out" {
@@ -141,6 +172,7 @@ test "a step that changes no link settles at once" {
   step = each(Step<Int> {}, up(1, 2))
   (baseline, results) = played(lollipop().outage(all_equal, share_all, [step]))
   expect settled(results[0]) == Settlement { ..baseline, rounds: 1 }
+  expect results[0].moved.is_empty() and not results[0].is_wedged
 }
 
 test "a link that's taken down twice only has to be brought up once" {
