@@ -218,6 +218,23 @@ test "and in worlds where nodes act many times between a neighbor's turns" {
   expect oscillations > 200
 }
 
+test "and in the steps of outages, which begin from old routes and have links down" {
+  set_time_limit(120s)
+  var oscillations = 0
+  for seed in 0..5_000 {
+    world = World.random(u32(seed))
+    :played(_, results) = world.outage(world.random_steps()) else continue
+    for result in results {
+      :oscillating(found) = result.outcome else continue
+      check_against_film(World { ..world, down: result.down }, found)
+      check_for_harm(found)
+      oscillations += 1
+    }
+  }
+
+  expect oscillations > 200
+}
+
 // The second world's nodes are 10 higher, apart from the destination, which the two share.
 fn raised(node: Int) -> Int {
   if node == 0 { 0 } else { node + 10 }

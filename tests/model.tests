@@ -1,23 +1,30 @@
 // Compares runs on random worlds with the plain model.
 
 import routes {
-  Change, Dispute, Network, Order, Oscillation, OutOfRounds, Replay, Scenario, Settlement,
+  Change, Dispute, Impact, Network, Order, Oscillation, OutOfRounds, Outcome, Replay, Scenario,
+  Settlement, StepResult,
 }
-import ./worlds { Routes, World }
+import ./worlds { Routes, World, joins }
 
 // Checks the package's run against the model's, and returns whether it oscillates.
 fn check(world: World) -> Bool {
   outcome = world.run()
-
-  var routes = Routes(), states = List<Routes>()
+  var routes = Routes()
   routes[0] = [0]
+  check_outcome(world, edit routes, outcome)
+  outcome is :oscillating(_)
+}
+
+// Runs the model from these routes, and leaves them where it stops.
+fn check_outcome(world: World, edit routes: Routes, outcome: Outcome<Int>) {
+  var states = List<Routes>()
   while not states.has(routes) {
     states.push(routes)
     if world.play_round(edit routes, 0).is_empty() {
       losers =
         Map.of(List.filled_by(world.size, n => Int(n)), node => (node, world.losers(routes, node)))
       expect outcome == :settled(Settlement { rounds: states.size, routes, losers })
-      return false
+      return
     }
   }
 
@@ -29,12 +36,16 @@ fn check(world: World) -> Bool {
   for round in 0..found.period { changes.append(world.play_round(edit routes, round)) }
   expect found.changes == changes
 
-  replay = world.replay(found.start, found.period)
+  replay = if world.down.is_empty() {
+    world.replay(found.start, found.period)
+  } else {
+    world.replay_with_links_down(found.start, found.period)
+  }
+
   expect replay.changes == changes and replay.end == found.start
 
   expect not found.disputes.is_empty()
   for dispute in found.disputes { check_dispute(world, dispute, found) }
-  true
 }
 
 fn check_dispute(world: World, dispute: Dispute<Int>, found: Oscillation<Int>) {
@@ -157,4 +168,65 @@ test "so does a replay with links down, which the stale routes may cross" {
     for round in 0..rounds { changes.append(world.play_round(edit routes, round)) }
     expect world.replay_with_links_down(start, rounds) == Replay { changes, end: routes }
   }
+}
+
+// Checks an outage of random steps against the model's, and returns its results.
+fn check_outage(intact: World) -> List<StepResult<Int>> {
+  steps = intact.random_steps()
+  outage = intact.outage(steps)
+  :played(baseline, results) = outage else {
+    expect outage is :oscillating(found) and intact.run() == :oscillating(found)
+    return []
+  }
+
+  expect intact.run() == :settled(baseline) and results.size == steps.size
+  var world = copy intact, routes = copy baseline.routes
+  for index, result in results {
+    world = world.after(steps[index])
+    expect result.down == world.down
+    first = copy routes
+    check_outcome(world, edit routes, result.outcome)
+    check_for_harm(world, first, result.outcome)
+
+    is_settled = result.outcome is :settled(_)
+    expected = if is_settled { world.impact(baseline.routes, routes) } else { Impact<Int> {} }
+    StepResult { moved, disconnected, stranded, is_wedged, .. } = result
+    expect Impact { moved: moved.map(move => move.node), disconnected, stranded, is_wedged }
+      == expected
+    for move in moved {
+      expect move.baseline == baseline.routes.get(move.node) and move.route == routes.get(move.node)
+    }
+  }
+
+  results
+}
+
+// No route that a step ends with crosses a link that's down, and a replay of the step ends there
+// too.
+fn check_for_harm(world: World, first: Routes, outcome: Outcome<Int>) {
+  (rounds, last, passing) = match outcome {
+    :settled(found) => (found.rounds, found.routes, List<List<Int>>())
+    :oscillating(found) =>
+      (found.rounds, found.start, found.changes.filter_map(change => change.after))
+  }
+
+  for route in last.values() + passing {
+    for hop in 1..route.size { expect not joins(world.down, route[hop - 1], route[hop]) }
+  }
+
+  expect world.replay_with_links_down(first, rounds).end == last
+}
+
+test "an outage agrees with the model" (seed: u32) { _ = check_outage(World.random(seed)) }
+
+test "so do these 5,000, whose steps end in every way" {
+  set_time_limit(120s)
+  var results = List<StepResult<Int>>()
+  for seed in 0..5_000 { results.append(check_outage(World.random(u32(seed)))) }
+
+  expect results.count(result => result.outcome is :oscillating(_)) > 100
+  expect results.count(result => result.is_wedged) > 50
+  expect results.count(result => result.disconnected.size > 0) > 100
+  expect results.count(result => result.stranded.size > 0) > 100
+  expect results.count(result => result.moved.any(move => move.baseline is none)) > 50
 }

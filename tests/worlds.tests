@@ -1,7 +1,7 @@
 // Random worlds, and a slow, plain model of them that shares no code with the package.
 
 import random
-import routes { Change, Loser, Network, Outcome, Reason, Replay, Scenario }
+import routes { Change, Impact, Loser, Network, Outage, Outcome, Reason, Replay, Scenario, Step }
 
 pub type Routes = Map<Int, List<Int>>
 
@@ -71,6 +71,42 @@ pub fn World.with_failures(self) -> World {
   World { ..self, down: @links.filter(_ => rng.chance(0.25)) }
 }
 
+// Returns up to six steps. They name links either way round, and some bring every link up.
+pub fn World.random_steps(self) -> List<Step<Int>> {
+  var rng = random.stream(@seed, -5)
+  List.filled_by(rng.between(1, 6), _ => {
+    var step = Step<Int> {}
+    is_repair = rng.chance(0.3)
+    for (a, b) in @distinct_links() {
+      link = if rng.chance(0.5) { (a, b) } else { (b, a) }
+      if is_repair or rng.chance(0.3) {
+        step.up.push(link)
+      } else if rng.chance(0.3) {
+        step.down.push(link)
+      }
+    }
+
+    step
+  })
+}
+
+pub fn World.after(self, step: Step<Int>) -> World {
+  down = @distinct_links().filter(((a, b)) => {
+    joins(step.down, a, b) or (joins(@down, a, b) and not joins(step.up, a, b))
+  })
+
+  World { ..self, down }
+}
+
+pub fn World.distinct_links(self) -> List<(Int, Int)> {
+  var links = List<(Int, Int)>()
+  for (a, b) in @links {
+    if not joins(links, a, b) { links.push((a, b)) }
+  }
+
+  links
+}
+
 pub fn joins(links: [(Int, Int)], a: Int, b: Int) -> Bool { links.has((a, b)) or links.has((b, a)) }
 
 // Returns a number below the limit that depends only on the seed and the key.
@@ -99,6 +135,7 @@ fn World.neighbors(self, node: Int) -> List<Int> {
 }
 
 fn World.flaw(self, routes: Routes, node: Int, neighbor: Int) -> Reason? {
+  if joins(@down, node, neighbor) { return :link_down }
   route = routes.get(neighbor) else return :no_route
   if not @share(route, node) { return :withheld }
   if route.has(node) { return :loops }
@@ -108,7 +145,7 @@ fn World.flaw(self, routes: Routes, node: Int, neighbor: Int) -> Reason? {
 // Returns the paths that a node could take, best first.
 pub fn World.offers(self, routes: Routes, node: Int) -> List<List<Int>> {
   @neighbors(node)
-    .filter(neighbor => not joins(@down, node, neighbor) and @flaw(routes, node, neighbor) is none)
+    .filter(neighbor => @flaw(routes, node, neighbor) is none)
     .map(neighbor => [node].list() + routes[neighbor])
     .sorted_by(path => (@rank(path) else panic("it has no flaw"), path.size))
 }
@@ -143,6 +180,28 @@ pub fn World.losers(self, routes: Routes, node: Int) -> List<Loser<Int>> {
   })
 }
 
+pub fn World.impact(self, baseline: Routes, routes: Routes) -> Impact<Int> {
+  var joined = [0].list()
+  for _ in 0..@size {
+    for (a, b) in @links {
+      if not joins(@down, a, b) and (joined.has(a) or joined.has(b)) { joined.extend([a, b]) }
+    }
+
+    joined = Set.of(joined).keys()
+  }
+
+  // A node that has no links can't move.
+  nodes = Set.of(@links.flat_map(((a, b)) => [a, b].list())).keys()
+  moved = nodes.filter(node => routes.get(node) != baseline.get(node))
+  lost = nodes.filter(node => baseline.has(node) and not routes.has(node))
+  Impact {
+    moved,
+    disconnected: lost.filter(node => not joined.has(node)),
+    stranded: lost.filter(node => joined.has(node)),
+    is_wedged: @down.is_empty() and moved.size > 0,
+  }
+}
+
 pub fn World.scenario(self) -> Scenario<Int> {
   var network = Network<Int>.of(@links)
   for node in 0..@size { network.add_node(node) }
@@ -152,6 +211,10 @@ pub fn World.scenario(self) -> Scenario<Int> {
 // These run the package, and not the model.
 pub fn World.run(self, max_rounds: Size? = none) -> Outcome<Int> {
   @scenario().run(path => @rank(path), (route, to) => @share(route, to), max_rounds)
+}
+
+pub fn World.outage(self, steps: [Step<Int>], max_rounds: Size? = none) -> Outage<Int> {
+  @scenario().outage(path => @rank(path), (route, to) => @share(route, to), steps, max_rounds)
 }
 
 pub fn World.replay(self, start: Routes, rounds: Size) -> Replay<Int> {
