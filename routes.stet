@@ -17,6 +17,7 @@ part src/losers
 part src/disputes
 part src/outage
 part src/impact
+part src/survey
 part src/report
 part src/rules
 part src/model

@@ -27,6 +27,7 @@ fn Scenario.impact(self, baseline: [List<N>?], routes: [List<N>?]) -> Impact<N> 
   // Most of a survey's steps cut nobody off, and needn't search the whole network.
   if lost.is_empty() { return Impact { moved, is_wedged } }
 
+  // allow(slow-guard): it only checks one start.
   is_joined = @working_links().reached([@destination])
   disconnected = lost.filter(node => not is_joined[node]).map(node => @network.nodes[node])
   stranded = lost.filter(node => is_joined[node]).map(node => @network.nodes[node])

@@ -1,7 +1,7 @@
 // Runs networks of a realistic size and of awkward shapes, checks the outcomes, and prints the
 // times.
 import random
-import routes { Network, Outcome, Scenario }
+import routes { Network, Outcome, Scenario, Survey }
 
 fn share_all(_route: [Int], _neighbor: Int) -> Bool { true }
 
@@ -66,8 +66,25 @@ fn tangle(seed: Int, turns: Size) -> Outcome<Int> {
   }, share_all)
 }
 
-fn check<E>(title: Str, run: fn() -> Outcome<Int> fails E, is_right: fn(Outcome<Int>) -> Bool)
-    fails E {
+// Surveys 2,000 nodes that are joined by 8,000 links, drawn at random.
+fn random_survey() -> Survey<Int> {
+  var rng = random.new(1), links = Set<(Int, Int)>()
+  while links.size < 8_000 {
+    (a, b) = (rng.below(2_000), rng.below(2_000))
+    if a < b { links.add((a, b)) }
+  }
+
+  Scenario.new(Network<Int>.of(links.keys()), 0, :all_at_once).survey(_ => some(0), share_all)
+}
+
+// With shortest paths, every route comes back once its link does.
+fn always_recovers(survey: Survey<Int>) -> Bool {
+  survey is :tried(trials)
+    and trials.size == 8_000
+    and trials.all(trial => trial.up is some(:settled(impact)) and impact.moved.is_empty())
+}
+
+fn check<T: Owned, E>(title: Str, run: fn() -> T fails E, is_right: fn(T) -> Bool) fails E {
   start = Clock.monotonic()
   outcome = run()
   Console.print("{title}: {Clock.monotonic() - start}")
@@ -103,4 +120,8 @@ fn main() {
     () => tangle(43, 300_000),
     outcome => outcome is :oscillating(o) and o.drivers().size == 6,
   )
+
+  start = Clock.monotonic()
+  check("a survey of 8,000 links", random_survey, always_recovers)
+  if Clock.monotonic() - start >= 10s { panic("the survey should take less than 10 seconds") }
 }

@@ -1,7 +1,9 @@
 // Random worlds, and a slow, plain model of them that shares no code with the package.
 
 import random
-import routes { Change, Impact, Loser, Network, Outage, Outcome, Reason, Replay, Scenario, Step }
+import routes {
+  Change, Impact, Loser, Network, Outage, Outcome, Reason, Replay, Scenario, Step, Survey,
+}
 
 pub type Routes = Map<Int, List<Int>>
 
@@ -215,6 +217,10 @@ pub fn World.run(self, max_rounds: Size? = none) -> Outcome<Int> {
 
 pub fn World.outage(self, steps: [Step<Int>], max_rounds: Size? = none) -> Outage<Int> {
   @scenario().outage(path => @rank(path), (route, to) => @share(route, to), steps, max_rounds)
+}
+
+pub fn World.survey(self, max_rounds: Size? = none) -> Survey<Int> {
+  @scenario().survey(path => @rank(path), (route, to) => @share(route, to), max_rounds)
 }
 
 pub fn World.replay(self, start: Routes, rounds: Size) -> Replay<Int> {
