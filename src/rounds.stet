@@ -13,15 +13,17 @@ pub data Change<N> {
   after: List<N>?,
 }
 
-// Both lists are by position.
+// The lists are by position.
 type State<N: Owned> {
   routes: List<List<N>?>,
   // Whether a neighbor has switched since the node last chose. If not, it would only choose the
   // same route again, so its policy isn't asked.
   is_due: List<Bool>,
+  // A hash of each route, for the state's fingerprint.
+  hashes: List<u64>,
 }
 
-// Whether it's safe to skip the nodes that aren't due.
+// Whether it's safe to skip the nodes that aren't due, and the hashes are up to date.
 spec fn Scenario.is_sound<N, R: Ordered + Owned>(
   self,
   state: State<N>,
@@ -30,14 +32,16 @@ spec fn Scenario.is_sound<N, R: Ordered + Owned>(
 ) -> Bool {
   state.routes.size == @network.nodes.size
     and state.is_due.size == state.routes.size
+    and @network.are_hashes_of(state.hashes, state.routes)
     and state.routes[@destination] == @choice(@destination, state.routes, rank, share)
     and every node, held in state.routes {
       state.is_due[node] or held == @choice(node, state.routes, rank, share)
     }
 }
 
-fn State.of(take routes: List<List<N>?>) -> State<N> {
-  State { is_due: List.filled(routes.size, true), routes }
+fn Network.state_of(self, take routes: List<List<N>?>) -> State<N> {
+  hashes = routes.map(held => @hash(held))
+  State { is_due: List.filled(routes.size, true), routes, hashes }
 }
 
 // Before the first round, only the destination has a route.
@@ -155,7 +159,7 @@ fn Scenario.play_turn<N, R: Ordered + Owned>(
   }
 
   prove switches.all_distinct(switch => switch.0)
-  for done, (node, after) in switches {
+  for done, (node, after, hash) in switches {
     invariant changes == old changes + @changes_in_turn(seen, round, turn, rank, share)[..done]
     invariant changes.size == old changes.size + done
     invariant every i, held in state.routes {
@@ -173,6 +177,7 @@ fn Scenario.play_turn<N, R: Ordered + Owned>(
           and every other in @network.neighbors[i] { state.routes[other] == seen[other] })
     }
 
+    state.hashes[node] = hash
     before = replace(edit state.routes[node], after)
     changes.push(Change { round, turn, node: @network.nodes[node], before, after })
     for neighbor in @network.neighbors[node] { state.is_due[neighbor] = true }
@@ -188,24 +193,25 @@ fn Scenario.play_turn<N, R: Ordered + Owned>(
   }
 }
 
-// Returns the nodes of a group that want another route, each once and with that route. No route
-// changes yet, since the whole group has to choose from the same state.
+// Returns the nodes of a group that want another route, each once and with that route and its hash.
+// No route changes yet, since the whole group has to choose from the same state.
 fn Scenario.choose<N, R: Ordered + Owned>(
   self,
   edit state: State<N>,
   group: [Size],
   rank: pure fn([N]) -> R?,
   share: pure fn([N], N) -> Bool,
-) -> List<(Size, List<N>?)> {
+) -> List<(Size, List<N>?, u64)> {
   spec seen = old state.routes
 
   proved require @is_sound(state, rank, share) and every node in group { node < state.routes.size }
-  claim state.routes == seen and state.is_due.size == seen.size
+  claim state.routes == seen and state.is_due.size == seen.size and state.hashes == old state.hashes
   claim result.map(switch => switch.0) == @movers(seen, group, rank, share)
   claim every switch in result {
     group.has(switch.0)
       and switch.1 == @choice(switch.0, seen, rank, share)
       and switch.1 != seen[switch.0]
+      and switch.2 == @network.route_hash(switch.1)
   }
 
   claim every node in group { not state.is_due[node] }
@@ -215,7 +221,7 @@ fn Scenario.choose<N, R: Ordered + Owned>(
       or any switch in result { switch.0 == node }
   }
 
-  var switches = List<(Size, List<N>?)>()
+  var switches = List<(Size, List<N>?, u64)>()
   for done, node in group {
     invariant every i, is_due in state.is_due {
       is_due == (old state.is_due[i] and not group[..done].has(i))
@@ -224,7 +230,10 @@ fn Scenario.choose<N, R: Ordered + Owned>(
     if not state.is_due[node] { continue }
     state.is_due[node] = false
     route = @favorite(node, state.routes, rank, share)
-    if route != state.routes[node] { switches.push((node, route)) }
+    if route != state.routes[node] {
+      hash = @network.hash_of_choice(node, route, state.hashes)
+      switches.push((node, route, hash))
+    }
   }
 
   switches

@@ -67,7 +67,7 @@ fn Scenario.run_from<N, R: Ordered + Owned>(
   claim if succeeds { @is_true_outcome(result, first, rank, share) }
   claim if succeeds and max_rounds is some(limit) { result.rounds() <= limit }
 
-  var state = State.of(first)
+  var state = @network.state_of(first)
   Verdict { rounds, period } = @play_to_verdict(edit state, first, rank, share, max_rounds)
   proof rounds_keep_routes_simple(self, first, rounds, rank, share)
   if period is some(length) {
@@ -108,15 +108,14 @@ fn Scenario.play_to_verdict<N, R: Ordered + Owned>(
   claim if succeeds and max_rounds is some(limit) { result.rounds <= limit }
 
   // Keeping every state would take too much memory, so this keeps a fingerprint of each.
-  var fingerprint: u64 = 0, fingerprints = Set.of([fingerprint]), rounds: Size = 0
+  var fingerprints = Set.of([state.fingerprint()]), rounds: Size = 0
   loop {
     invariant @is_sound(state, rank, share)
     invariant state.routes == @after_rounds(first, rounds, rank, share)
     invariant if max_rounds is some(limit) { rounds <= limit }
     invariant @has_no_verdict(first, rounds, rank, share)
-    invariant fingerprint == @fingerprint_of(first, state.routes)
     invariant every round in 0..rounds + 1 {
-      fingerprints.has(@fingerprint_of(first, @after_rounds(first, round, rank, share)))
+      fingerprints.has(@network.fingerprint_of(@after_rounds(first, round, rank, share)))
     }
 
     if max_rounds == rounds { fail OutOfRounds { max_rounds: rounds } }
@@ -124,12 +123,8 @@ fn Scenario.play_to_verdict<N, R: Ordered + Owned>(
     rounds += 1
     if changes.is_empty() { return Verdict { rounds, period: none } }
 
-    proof a_round_keeps_the_fingerprint(self, first, rounds - 1, rank, share)
-    fingerprint ^= @network.fingerprint(changes)
-    prove fingerprint == @fingerprint_of(first, state.routes)
-
     // A match only suggests a repeat, since different states can have the same fingerprint.
-    is_new = fingerprints.add(fingerprint)
+    is_new = fingerprints.add(state.fingerprint())
     if not is_new and @find_state(first, state.routes, rounds, rank, share) is some(earlier) {
       period = Size(rounds - earlier)
       proof rounds_add_up(self, first, earlier, period, rank, share)
@@ -175,7 +170,7 @@ fn Scenario.find_state<N, R: Ordered + Owned>(
     none => every round in 0..limit { @after_rounds(first, round, rank, share) != routes }
   }
 
-  var state = State.of(first)
+  var state = @network.state_of(first)
   for round in 0..limit {
     invariant state.routes == @after_rounds(first, round, rank, share)
 
@@ -184,31 +179,4 @@ fn Scenario.find_state<N, R: Ordered + Owned>(
   }
 
   none
-}
-
-// A route's hash goes in when it's taken and again when it's dropped, so changes that lead back to
-// where they began have a fingerprint of 0.
-fn Network.fingerprint(self, changes: [Change<N>]) -> u64 {
-  claim result == @changes_hash(changes)
-
-  var fingerprint: u64 = 0
-  for done, change in changes {
-    invariant fingerprint == xor_all(@change_hashes(changes)[..done])
-
-    fingerprint ^= @hash(change.before) ^ @hash(change.after)
-  }
-
-  fingerprint
-}
-
-fn Network.hash(self, held: List<N>?) -> u64 {
-  claim result == @route_hash(held)
-
-  route = held else return 0
-  var hash: u64 = 0
-  for node in route {
-    hash = splitmix.mix(hash +% splitmix.increment +% u64(@positions[node]))
-  }
-
-  hash
 }

@@ -39,9 +39,10 @@ pub fn Scenario.survey<N, R: Ordered + Owned>(
     :oscillating(found) => return :oscillating(found)
   }
 
-  var scenario = copy self, state = State.of(baseline), trials = List<Trial<N>>()
+  at_rest = @network.state_of(baseline)
+  var scenario = copy self, state = copy at_rest, trials = List<Trial<N>>()
   for link in @network.links {
-    state.return_to(baseline)
+    state.return_to(at_rest)
     scenario.set_link(edit state, link, is_down: true)
     down = scenario.finding(edit state, baseline, baseline, rank, share, max_rounds)
 
@@ -59,9 +60,10 @@ pub fn Scenario.survey<N, R: Ordered + Owned>(
 }
 
 // Puts back routes that no node would leave, so none is due. Only those that differ are copied.
-fn State.return_to<N: Key + Copy + Owned>(edit self, stable: [List<N>?]) {
-  for node, held in stable {
+fn State.return_to<N: Key + Copy + Owned>(edit self, stable: State<N>) {
+  for node, held in stable.routes {
     if @routes[node] != held { @routes[node] = held }
+    @hashes[node] = stable.hashes[node]
     @is_due[node] = false
   }
 }

@@ -66,12 +66,14 @@ fn tangle(seed: Int, turns: Size) -> Outcome<Int> {
   }, share_all)
 }
 
-// Surveys 2,000 nodes that are joined by 8,000 links, drawn at random.
-fn random_survey() -> Survey<Int> {
+// Surveys 2,000 nodes that are joined by 8,000 links, drawn at random. The worst draw gives the
+// destination one link. When that fails, old routes wander for about 1,500 rounds.
+fn random_survey(is_worst_draw: Bool) -> Survey<Int> {
   var rng = random.new(1), links = Set<(Int, Int)>()
+  if is_worst_draw { links.add((0, 1)) }
   while links.size < 8_000 {
     (a, b) = (rng.below(2_000), rng.below(2_000))
-    if a < b { links.add((a, b)) }
+    if a < b and (a > 0 or not is_worst_draw) { links.add((a, b)) }
   }
 
   Scenario.new(Network<Int>.of(links.keys()), 0, :all_at_once).survey(_ => some(0), share_all)
@@ -122,6 +124,16 @@ fn main() {
   )
 
   start = Clock.monotonic()
-  check("a survey of 8,000 links", random_survey, always_recovers)
+  check("a survey of 8,000 links", () => random_survey(is_worst_draw: false), always_recovers)
   if Clock.monotonic() - start >= 10s { panic("the survey should take less than 10 seconds") }
+  check(
+    "the same, where one link cuts everyone off",
+    () => random_survey(is_worst_draw: true),
+    survey => {
+      always_recovers(survey)
+        and survey is :tried(trials)
+        and trials[0].down is :settled(impact)
+        and impact.disconnected.size > 1_990
+    },
+  )
 }

@@ -85,10 +85,10 @@ test "max_rounds counts the round that gives the verdict" {
 test "a state that only has an earlier one's fingerprint isn't a repeat" {
   // With these nodes on their direct routes, the second round ends with the starting fingerprint.
   takers = [
-    5, 6, 7, 11, 15, 18, 19, 20, 21, 22, 23, 28, 31, 32, 35, 37, 38, 41, 42, 44, 46, 47, 48, 50, 53,
-    54, 62, 64,
+    4, 7, 9, 10, 11, 14, 17, 21, 22, 23, 25, 26, 29, 30, 31, 32, 35, 36, 37, 39, 40, 41, 42, 44, 45,
+    46, 48, 49, 52, 53, 55, 56, 57, 59, 61, 64, 65, 67,
   ]
-  links = List.filled_by(64, i => (0, i + 1)) + [(1, 2)]
+  links = List.filled_by(67, i => (0, i + 1)) + [(1, 2)]
   found = oscillate(links, :all_at_once, path => if takers.has(path[0]) {
     some(0)
   } else {
