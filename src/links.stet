@@ -22,7 +22,10 @@ fn Network.first_non_link(self, pairs: [(N, N)]) -> (N, N)? {
 
 fn Network.named(self, link: (Size, Size)) -> (N, N) { (@nodes[link.0], @nodes[link.1]) }
 
-fn Scenario.is_down(self, a: Size, b: Size) -> Bool { @down.has(link_key(a, b)) }
+// The first test saves a plain run from looking up every offer's link.
+fn Scenario.is_down(self, a: Size, b: Size) -> Bool {
+  not @down.is_empty() and @down.has(link_key(a, b))
+}
 
 // Returns the same scenario with these links down, and all the others up.
 fn Scenario.with_links_down(self, links: [(N, N)]) -> Scenario<N> {
