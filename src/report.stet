@@ -64,6 +64,44 @@ Driver<N: Shown> is Shown {
   }
 }
 
+Outage<N: Key + Shown> is Shown {
+  fn text(self) -> Text {
+    match self {
+      :oscillating(baseline) => "The baseline oscillates, so no step was played.\n{baseline}"
+      :played(baseline, results) => {
+        var text = "Baseline:\n{baseline}"
+        for index, result in results { text.add("\n\nStep {index}:\n{result}") }
+        text
+      }
+    }
+  }
+}
+
+StepResult<N: Key + Shown> is Shown {
+  fn text(self) -> Text {
+    down = @down.map(link => link_text(link)).join(", ")
+    var text = if @down.is_empty() { "Every link is up." } else { "Links down: {down}" }
+    if @outcome is :settled(_) and @moved.is_empty() { text.add("\nNobody moved.") }
+    if not @moved.is_empty() { text.add("\nMoved from the baseline:") }
+    for move in @moved { text.add("\n  {move}") }
+    if not @disconnected.is_empty() { text.add("\nDisconnected: {nodes_text(@disconnected)}") }
+    if not @stranded.is_empty() { text.add("\nStranded by policy: {nodes_text(@stranded)}") }
+    if @is_wedged {
+      text.add("\nWedged: the baseline's routes haven't come back.")
+    }
+
+    "{text}\n{@outcome}"
+  }
+}
+
+Move<N: Shown> is Shown {
+  fn text(self) -> Text {
+    "{@node} from {route_text<N>(@baseline)} to {route_text<N>(@route)}"
+  }
+}
+
+fn nodes_text<N: Shown>(nodes: [N]) -> Text { nodes.map(node => "{node}").join(", ") }
+
 fn route_text<N: Shown>(route: [N]?) -> Text { path_text(route else return "no route") }
 
 fn path_text<N: Shown>(path: [N]) -> Text { path.map(node => "{node}").join(" > ") }

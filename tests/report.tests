@@ -1,5 +1,8 @@
 import routes { Network, Reason, Scenario, Step }
-import ./policies { disagree, disagree_links, held, listed, lollipop_links, share_all, shortest }
+import ./policies {
+  all_equal, backup, backup_links, disagree, disagree_links, dormant, dormant_links, held, listed,
+  lollipop_links, share_all, shortest,
+}
 
 test "a settlement shows each node's route and losers" {
   scenario = Scenario.new(Network<Int>.of([(0, 1), (0, 2)]), 0, :all_at_once)
@@ -123,4 +126,85 @@ test "an outage's failure names the step" {
     "in step 1, the routes neither settled nor repeated in max_rounds (3)",
     "in the baseline, the routes neither settled nor repeated in max_rounds (2)",
   ]
+}
+
+test "an outage shows its baseline, and for each step who moved and all that a run would" {
+  scenario = Scenario.new(Network<Int>.of([(0, 1), (1, 2)]), 0, :all_at_once)
+  steps = [Step<Int> { down: [(1, 0)] }, Step<Int> { up: [(1, 0)] }]
+  expect "{scenario.outage(all_equal, share_all, steps)}" == """
+    Baseline:
+    Settled after 3 rounds.
+    0: 0
+      not via 1: its route would loop
+    1: 1 > 0
+      not via 2: its route would loop
+    2: 2 > 1 > 0
+
+    Step 0:
+    Links down: 0 - 1
+    Moved from the baseline:
+      1 from 1 > 0 to no route
+      2 from 2 > 1 > 0 to no route
+    Disconnected: 1, 2
+    Settled after 3 rounds.
+    0: 0
+      not via 1: the link is down
+    1: no route
+      not via 0: the link is down
+      not via 2: it has no route
+    2: no route
+      not via 1: it has no route
+
+    Step 1:
+    Every link is up.
+    Nobody moved.
+    Settled after 3 rounds.
+    0: 0
+      not via 1: its route would loop
+    1: 1 > 0
+      not via 2: its route would loop
+    2: 2 > 1 > 0
+    """
+}
+
+test "a step says who's stranded" {
+  scenario = Scenario.new(Network<Int>.of([(0, 1), (0, 2), (1, 2), (1, 3)]), 0, :all_at_once)
+  steps = [Step<Int> { down: [(0, 1), (1, 3)] }]
+  expect "{scenario.outage(all_equal, (route, _) => route[0] != 2, steps)}".contains("""
+    Links down: 0 - 1, 1 - 3
+    Moved from the baseline:
+      1 from 1 > 0 to no route
+      3 from 3 > 1 > 0 to no route
+    Disconnected: 3
+    Stranded by policy: 1
+    Settled after 2 rounds.
+    """)
+}
+
+test "a step says that it's wedged" {
+  scenario = Scenario.new(Network.of(backup_links), 0, :one_by_one([1, 2, 3]))
+  steps = [Step<Int> { down: [(0, 1)] }, Step<Int> { up: [(0, 1)] }]
+  expect "{scenario.outage(backup, share_all, steps)}".contains("""
+    Step 1:
+    Every link is up.
+    Moved from the baseline:
+      3 from 3 > 2 > 1 > 0 to 3 > 0
+      2 from 2 > 1 > 0 to 2 > 3 > 0
+    Wedged: the baseline's routes haven't come back.
+    Settled after 2 rounds.
+    """)
+}
+
+test "a step that oscillates shows its repeat, and doesn't say that nobody moved" {
+  scenario = Scenario.new(Network.of(dormant_links), 0, :one_by_one([4, 1, 2, 3]))
+  expect "{scenario.outage(dormant, share_all, [Step<Int> { down: [(1, 4)] }])}".contains(
+    "Step 0:\nLinks down: 1 - 4\nAfter 5 rounds, this repeats forever:"
+  )
+}
+
+test "a baseline that oscillates is all that's shown" {
+  scenario = Scenario.new(Network.of(disagree_links), 0, :all_at_once)
+  baseline = scenario.run(disagree, share_all)
+  expect "{scenario.outage(disagree, share_all, [Step<Int> {}])}"
+    == "The baseline oscillates, so no step was played.\n{baseline}"
 }
