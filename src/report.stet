@@ -100,6 +100,55 @@ Move<N: Shown> is Shown {
   }
 }
 
+Survey<N: Key + Shown> is Shown {
+  fn text(self) -> Text {
+    match self {
+      :oscillating(baseline) => "The baseline oscillates, so no link was tried.\n{baseline}"
+      :tried(trials) => {
+        var text = "Tried {trials.size.with_noun("link", "links")}.", quiet = 0
+        for trial in trials {
+          if trial.is_quiet() { quiet += 1 } else { text.add("\n{trial}") }
+        }
+
+        left_out = quiet.with_noun("link", "links")
+        "{text}\nLeft out {left_out} where both steps settled with nobody moved."
+      }
+    }
+  }
+}
+
+fn Trial.is_quiet(self) -> Bool { @down.is_quiet() and @up is some(up) and up.is_quiet() }
+
+fn Finding.is_quiet(self) -> Bool { self is :settled(impact) and impact.moved.is_empty() }
+
+Trial<N: Shown> is Shown {
+  fn text(self) -> Text {
+    var text = "{link_text(@link)}\n  down: {@down}"
+    if @up is some(up) { text.add("\n  up: {up}") }
+    text
+  }
+}
+
+Finding<N: Shown> is Shown {
+  fn text(self) -> Text {
+    match self {
+      :settled(impact) => "settled; {impact}"
+      :oscillating(drivers) => "oscillates; driven by {nodes_text(drivers)}"
+      :undecided => "undecided; it ran out of rounds"
+    }
+  }
+}
+
+Impact<N: Shown> is Shown {
+  fn text(self) -> Text {
+    var text = if @moved.is_empty() { "nobody moved" } else { "moved: {nodes_text(@moved)}" }
+    if not @disconnected.is_empty() { text.add("; disconnected: {nodes_text(@disconnected)}") }
+    if not @stranded.is_empty() { text.add("; stranded: {nodes_text(@stranded)}") }
+    if @is_wedged { text.add("; wedged") }
+    text
+  }
+}
+
 fn nodes_text<N: Shown>(nodes: [N]) -> Text { nodes.map(node => "{node}").join(", ") }
 
 fn route_text<N: Shown>(route: [N]?) -> Text { path_text(route else return "no route") }

@@ -207,4 +207,52 @@ test "a baseline that oscillates is all that's shown" {
   baseline = scenario.run(disagree, share_all)
   expect "{scenario.outage(disagree, share_all, [Step<Int> {}])}"
     == "The baseline oscillates, so no step was played.\n{baseline}"
+  expect "{scenario.survey(disagree, share_all)}"
+    == "The baseline oscillates, so no link was tried.\n{baseline}"
+}
+
+test "a survey leaves out the links that moved nobody, and counts them" {
+  scenario = Scenario.new(Network.of(backup_links), 0, :one_by_one([1, 2, 3]))
+  expect "{scenario.survey(backup, share_all)}" == """
+    Tried 4 links.
+    0 - 1
+      down: settled; moved: 1, 3, 2
+      up: settled; moved: 3, 2; wedged
+    1 - 2
+      down: settled; moved: 3, 2
+      up: settled; moved: 3, 2; wedged
+    2 - 3
+      down: settled; moved: 3
+      up: settled; moved: 3, 2; wedged
+    Left out 1 link where both steps settled with nobody moved.
+    """
+}
+
+test "a survey shows who's cut off" {
+  scenario = Scenario.new(Network<Int>.of([(0, 1), (0, 2), (1, 2), (1, 3)]), 0, :all_at_once)
+  expect "{scenario.survey(all_equal, (route, _) => route[0] != 2)}" == """
+    Tried 4 links.
+    0 - 1
+      down: settled; moved: 1, 3; stranded: 1, 3
+      up: settled; nobody moved
+    0 - 2
+      down: settled; moved: 2
+      up: settled; nobody moved
+    1 - 3
+      down: settled; moved: 3; disconnected: 3
+      up: settled; nobody moved
+    Left out 1 link where both steps settled with nobody moved.
+    """
+}
+
+test "a survey shows a step that oscillates or is undecided" {
+  woken = Scenario.new(Network.of(dormant_links), 0, :one_by_one([4, 1, 2, 3]))
+  expect "{woken.survey(dormant, share_all)}".contains(
+    "1 - 4\n  down: oscillates; driven by 1, 2, 3\n  up: settled; nobody moved\n"
+  )
+
+  slow = Scenario.new(Network.of(lollipop_links), 0, :all_at_once)
+  expect "{slow.survey(all_equal, share_all, max_rounds: 3)}".contains(
+    "0 - 1\n  down: undecided; it ran out of rounds\n1 - 2\n"
+  )
 }
