@@ -1,7 +1,7 @@
 // This file is only here for its proofs. Generic code is proved for the types and functions that
 // it's given, so this gives it Int nodes and ranks, and a policy that's looked up in tables. A
 // network has finitely many paths, so any policy can be written that way.
-import ./routes { Network, Order, Oscillation, Outcome, Replay, Scenario }
+import ./routes { Network, Order, Oscillation, Outage, Outcome, Replay, Scenario, Step, Survey }
 
 pub data AnyPolicy { ranks: Map<List<Int>, Int>, audiences: Map<List<Int>, Set<Int>> }
 
@@ -32,6 +32,35 @@ pub fn replay(
   rounds: Size,
 ) -> Replay<Int> {
   given.replay(path => policy.rank(path), (route, to) => policy.share(route, to), start, rounds)
+}
+
+pub fn replay_with_links_down(
+  given: Scenario<Int>,
+  policy: AnyPolicy,
+  start: Map<Int, List<Int>>,
+  rounds: Size,
+  down: [(Int, Int)],
+) -> Replay<Int> {
+  given.replay_with_links_down(
+    path => policy.rank(path),
+    (route, to) => policy.share(route, to),
+    start,
+    rounds,
+    down,
+  )
+}
+
+pub fn outage(
+  given: Scenario<Int>,
+  policy: AnyPolicy,
+  steps: [Step<Int>],
+  max_rounds: Size?,
+) -> Outage<Int> {
+  given.outage(path => policy.rank(path), (route, to) => policy.share(route, to), steps, max_rounds)
+}
+
+pub fn survey(given: Scenario<Int>, policy: AnyPolicy, max_rounds: Size?) -> Survey<Int> {
+  given.survey(path => policy.rank(path), (route, to) => policy.share(route, to), max_rounds)
 }
 
 // Whenever a run reports an oscillation, a replay accepts its start, makes its changes, and ends at

@@ -55,25 +55,30 @@ fn Offer.beats<N, R: Ordered + Owned>(self, other: Offer<N, R>) -> Bool {
   @rank < other.rank or (@rank == other.rank and @path.size < other.path.size)
 }
 
-// Returns the route that a node would take now. Of offers that tie, the earliest link's wins.
+// Returns the route that a node would take now, and its hash. Of offers that tie, the earliest
+// link's wins.
 fn Scenario.favorite<N, R: Ordered + Owned>(
   self,
   node: Size,
   routes: [List<N>?],
+  hashes: [u64],
   rank: pure fn([N]) -> R?,
   share: pure fn([N], N) -> Bool,
-) -> List<N>? {
+) -> (List<N>?, u64) {
   proved require node < routes.size and routes.size == @network.nodes.size
-  claim result == @choice(node, routes, rank, share)
+  proved require @network.are_hashes_of(hashes, routes)
+  claim result.0 == @choice(node, routes, rank, share)
+  claim result.1 == @network.route_hash(result.0)
 
   name = @network.nodes[node]
-  if node == @destination { return [name].list() }
+  if node == @destination { return ([name].list(), hash_with(node, 0)) }
 
-  var best: Offer<N, R>? = none
+  var best: Offer<N, R>? = none, next_hop: Size = 0
   for done, neighbor in @network.neighbors[node] {
     invariant match @best_link(node, routes, done, rank, share) {
       none => best is none
       some(link) => best is some(offer)
+        and next_hop == @network.neighbors[node][link]
         and routes[@network.neighbors[node][link]] is some(route)
         and offer.path == [name] + route
         and offered_rank(name, routes[@network.neighbors[node][link]], rank, share) == offer.rank
@@ -83,8 +88,10 @@ fn Scenario.favorite<N, R: Ordered + Owned>(
     :usable(offer) = appraise(name, routes[neighbor], rank, share) else continue
     if best is some(leader) and not offer.beats(leader) { continue }
     best = offer
+    next_hop = neighbor
   }
 
-  winner = try take best
-  winner.path
+  winner = take best else return (none, 0)
+  prove routes[next_hop] is some(route) and winner.path[1..] == route
+  (winner.path, hash_with(node, hashes[next_hop]))
 }

@@ -33,12 +33,7 @@ fn Network.hash(self, held: List<N>?) -> u64 {
   hash
 }
 
-// Like `hash`, for the route that a node has just chosen from among the routes with these hashes.
-fn Network.hash_of_choice(self, node: Size, chosen: List<N>?, hashes: [u64]) -> u64 {
-  route = chosen else return 0
-  hash_with(node, if route.get(1) is some(next_hop) { hashes[@positions[next_hop]] } else { 0 })
-}
-
+// Returns the hash of a route from this node, given the hash of the rest of it.
 fn hash_with(node: Size, rest: u64) -> u64 { splitmix.mix(rest +% splitmix.increment +% u64(node)) }
 
 spec fn Network.path_hash(self, path: [N]) -> u64 {
@@ -67,4 +62,14 @@ spec fn Network.fingerprint_of(self, routes: [List<N>?]) -> u64 {
   opaque
 
   xor_all(routes.map(held => @route_hash(held)))
+}
+
+proof fn a_fingerprint_is_of_the_routes<N: Key + Copy + Owned>(
+  network: Network<N>,
+  state: State<N>,
+) {
+  require network.are_hashes_of(state.hashes, state.routes)
+  claim xor_all(state.hashes) == network.fingerprint_of(state.routes)
+
+  prove state.hashes == state.routes.map(held => network.route_hash(held))
 }

@@ -31,7 +31,9 @@ spec fn Scenario.are_simple(self, routes: [List<N>?]) -> Bool {
 
 // Whether a run can begin with these routes.
 spec fn Scenario.can_begin_with(self, routes: [List<N>?]) -> Bool {
-  @are_simple(routes) and routes[@destination] == @first_routes()[@destination]
+  @are_simple(routes)
+    and routes[@destination] is some(own)
+    and own == [@network.nodes[@destination]]
 }
 
 proof fn turns_keep_routes_simple<N: Key + Copy + Owned, R: Ordered + Owned>(
@@ -186,4 +188,59 @@ proof fn rounds_add_up<N: Key + Copy + Owned, R: Ordered + Owned>(
     == scenario.after_rounds(scenario.after_rounds(first, count, rank, share), more, rank, share)
 
   if more > 0 { rounds_add_up(scenario, first, count, more - 1, rank, share) }
+}
+
+// Whether the other scenario is this one, apart from whether this link is down.
+spec fn Scenario.differs_only_at(self, other: Scenario<N>, link: (Size, Size)) -> Bool {
+  identical(other.network, @network)
+    and other.destination == @destination
+    and link.0 < @network.nodes.size
+    and link.1 < @network.nodes.size
+    and every a in 0..@network.nodes.size {
+      every b in 0..@network.nodes.size {
+        a == link.0 or a == link.1 or other.is_down(a, b) == @is_down(a, b)
+      }
+    }
+}
+
+// This is why a survey's step only has to wake the two ends of its link.
+proof fn only_the_ends_notice<N: Key + Copy + Owned, R: Ordered + Owned>(
+  a: Scenario<N>,
+  b: Scenario<N>,
+  link: (Size, Size),
+  routes: [List<N>?],
+  rank: pure fn([N]) -> R?,
+  share: pure fn([N], N) -> Bool,
+) {
+  require a.differs_only_at(b, link), routes.size == a.network.nodes.size
+  claim every node in 0..routes.size {
+    if node != link.0 and node != link.1 {
+      a.choice(node, routes, rank, share) == b.choice(node, routes, rank, share)
+    }
+  } by {
+    only_own_links_matter(a, b, node, routes, a.network.neighbors[node].size, rank, share)
+  }
+}
+
+proof fn only_own_links_matter<N: Key + Copy + Owned, R: Ordered + Owned>(
+  a: Scenario<N>,
+  b: Scenario<N>,
+  node: Size,
+  routes: [List<N>?],
+  count: Int,
+  rank: pure fn([N]) -> R?,
+  share: pure fn([N], N) -> Bool,
+) {
+  require identical(a.network, b.network), node < routes.size, routes.size == a.network.nodes.size
+  require 0 <= count <= a.network.neighbors[node].size
+  require every neighbor in a.network.neighbors[node] {
+    a.is_down(node, neighbor) == b.is_down(node, neighbor)
+  }
+
+  claim a.best_link(node, routes, count, rank, share)
+    == b.best_link(node, routes, count, rank, share)
+
+  if count > 0 {
+    only_own_links_matter(a, b, node, routes, count - 1, rank, share)
+  }
 }

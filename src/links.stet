@@ -13,6 +13,10 @@ fn Network.key_of(self, link: (N, N)) -> LinkKey {
 }
 
 fn Network.keys_of(self, links: [(N, N)]) -> Set<LinkKey> {
+  claim every a, first in @nodes {
+    every b, second in @nodes { result.has(link_key(a, b)) == joins(links, first, second) }
+  }
+
   Set.of(links.map(link => @key_of(link)))
 }
 
@@ -30,4 +34,9 @@ fn Scenario.is_down(self, a: Size, b: Size) -> Bool {
 // Returns the same scenario with these links down, and all the others up.
 fn Scenario.with_links_down(self, links: [(N, N)]) -> Scenario<N> {
   Scenario { ..self, down: @network.keys_of(links) }
+}
+
+// Whether one of these pairs names the link between two nodes, either way round.
+spec fn joins<N: Key + Copy + Owned>(pairs: [(N, N)], a: N, b: N) -> Bool {
+  pairs.has((a, b)) or pairs.has((b, a))
 }

@@ -52,6 +52,8 @@ pub fn Scenario.outage<N, R: Ordered + Owned>(
   var results = List<StepResult<N>>(), down = List<(N, N)>()
   var routes = @network.routes_in(baseline.routes)
   for index, step in steps {
+    invariant @can_begin_with(routes)
+
     down = @network.down_after(step, down)
     scenario = @with_links_down(down)
     outcome = scenario.run_from(routes, rank, share, max_rounds) catch e {

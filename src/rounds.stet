@@ -229,11 +229,8 @@ fn Scenario.choose<N, R: Ordered + Owned>(
 
     if not state.is_due[node] { continue }
     state.is_due[node] = false
-    route = @favorite(node, state.routes, rank, share)
-    if route != state.routes[node] {
-      hash = @network.hash_of_choice(node, route, state.hashes)
-      switches.push((node, route, hash))
-    }
+    (route, hash) = @favorite(node, state.routes, state.hashes, rank, share)
+    if route != state.routes[node] { switches.push((node, route, hash)) }
   }
 
   switches

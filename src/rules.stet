@@ -59,6 +59,8 @@ spec fn Scenario.is_true_settlement<N, R: Ordered + Owned>(
   rank: pure fn([N]) -> R?,
   share: pure fn([N], N) -> Bool,
 ) -> Bool {
+  opaque
+
   // Every node holds its favorite among the routes that are offered to it.
   (every node in 0..@network.nodes.size { @holds_favorite(node, found.routes, rank, share) })
     // No route visits a node twice, and each continues along its next hop's own route.
@@ -150,6 +152,8 @@ spec fn Scenario.are_true_losers<N, R: Ordered + Owned>(
   rank: pure fn([N]) -> R?,
   share: pure fn([N], N) -> Bool,
 ) -> Bool {
+  opaque
+
   require node < routes.size, routes.size == @network.nodes.size
 
   links = @network.neighbors[node]

@@ -47,6 +47,7 @@ pub fn Scenario.run<N, R: Ordered + Owned>(
   claim if succeeds { @is_true_outcome(result, @first_routes(), rank, share) }
   claim if succeeds and max_rounds is some(limit) { result.rounds() <= limit }
   claim if max_rounds is none { succeeds }
+  claim if succeeds { @can_begin_with(@network.by_position(result.last_routes())) }
 
   @run_from(@first_routes(), rank, share, max_rounds)
 }
@@ -66,21 +67,15 @@ fn Scenario.run_from<N, R: Ordered + Owned>(
 
   claim if succeeds { @is_true_outcome(result, first, rank, share) }
   claim if succeeds and max_rounds is some(limit) { result.rounds() <= limit }
+  claim if succeeds { @can_begin_with(@network.by_position(result.last_routes())) }
 
   var state = @network.state_of(first)
   Verdict { rounds, period } = @play_to_verdict(edit state, first, rank, share, max_rounds)
   proof rounds_keep_routes_simple(self, first, rounds, rank, share)
-  if period is some(length) {
-    return :oscillating(@oscillation(edit state, rounds, length, rank, share))
+  match period {
+    none => :settled(@settlement(state.routes, rounds, rank, share))
+    some(length) => :oscillating(@oscillation(edit state, rounds, length, rank, share))
   }
-
-  routes = @network.by_name(state.routes)
-  proof stable_routes_join_up(self, routes, rank, share)
-  prove every node in 0..@network.nodes.size { @holds_favorite(node, routes, rank, share) } by {
-    stable_routes_keep_the_rules(self, routes, node, rank, share)
-  }
-
-  :settled(Settlement { rounds, routes, losers: @all_losers(state.routes, rank, share) })
 }
 
 // How many rounds a run took, and the period of its repeat. There's no period if it settled.
@@ -107,6 +102,8 @@ fn Scenario.play_to_verdict<N, R: Ordered + Owned>(
 
   claim if succeeds and max_rounds is some(limit) { result.rounds <= limit }
 
+  proof a_fingerprint_is_of_the_routes(@network, state)
+
   // Keeping every state would take too much memory, so this keeps a fingerprint of each.
   var fingerprints = Set.of([state.fingerprint()]), rounds: Size = 0
   loop {
@@ -123,6 +120,8 @@ fn Scenario.play_to_verdict<N, R: Ordered + Owned>(
     rounds += 1
     if changes.is_empty() { return Verdict { rounds, period: none } }
 
+    proof a_fingerprint_is_of_the_routes(@network, state)
+
     // A match only suggests a repeat, since different states can have the same fingerprint.
     is_new = fingerprints.add(state.fingerprint())
     if not is_new and @find_state(first, state.routes, rounds, rank, share) is some(earlier) {
@@ -135,6 +134,26 @@ fn Scenario.play_to_verdict<N, R: Ordered + Owned>(
   }
 }
 
+fn Scenario.settlement<N, R: Ordered + Owned>(
+  self,
+  stable: [List<N>?],
+  rounds: Size,
+  rank: pure fn([N]) -> R?,
+  share: pure fn([N], N) -> Bool,
+) -> Settlement<N> {
+  proved require @is_stable(stable, rank, share) and @are_simple(stable)
+  claim result.rounds == rounds and @network.by_position(result.routes) == stable
+  claim @is_true_settlement(result, rank, share)
+
+  routes = @network.by_name(stable)
+  proof stable_routes_join_up(self, routes, rank, share)
+  prove every node in 0..@network.nodes.size { @holds_favorite(node, routes, rank, share) } by {
+    stable_routes_keep_the_rules(self, routes, node, rank, share)
+  }
+
+  Settlement { rounds, routes, losers: @all_losers(stable, rank, share) }
+}
+
 // Plays a repeat once more from its start, to record it.
 fn Scenario.oscillation<N, R: Ordered + Owned>(
   self,
@@ -145,6 +164,11 @@ fn Scenario.oscillation<N, R: Ordered + Owned>(
   share: pure fn([N], N) -> Bool,
 ) -> Oscillation<N> {
   proved require @is_sound(state, rank, share) and @are_simple(state.routes)
+  proved require @after_rounds(state.routes, period, rank, share) == state.routes
+  claim @is_sound(state, rank, share) and state.routes == old state.routes
+  claim result.rounds == rounds and result.period == period
+  claim @network.by_position(result.start) == state.routes
+  claim @is_true_repeat(result, rank, share)
 
   start = @network.by_name(state.routes)
   proof simple_routes_are_a_valid_start(self, start)

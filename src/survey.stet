@@ -39,40 +39,73 @@ pub fn Scenario.survey<N, R: Ordered + Owned>(
     :oscillating(found) => return :oscillating(found)
   }
 
+  if not @down.is_empty() { panic("a caller's Scenario has every link up") }
   at_rest = @network.state_of(baseline)
-  var scenario = copy self, state = copy at_rest, trials = List<Trial<N>>()
+  var broken = copy self, state = copy at_rest, trials = List<Trial<N>>()
   for link in @network.links {
+    invariant identical(broken, Scenario { ..self, down: broken.down })
+    invariant state.routes.size == baseline.size
+      and state.is_due.size == baseline.size
+      and state.hashes.size == baseline.size
+
+    broken.down = @network.keys_of([@network.named(link)])
     state.return_to(at_rest)
-    scenario.set_link(edit state, link, is_down: true)
-    down = scenario.finding(edit state, baseline, baseline, rank, share, max_rounds)
-
-    var up: Finding<N>? = none
-    scenario.set_link(edit state, link, is_down: false)
-    if down is not :undecided {
-      first = copy state.routes
-      up = scenario.finding(edit state, first, baseline, rank, share, max_rounds)
-    }
-
-    trials.push(Trial { link: @network.named(link), down, up })
+    trials.push(@trial(broken, link, edit state, baseline, rank, share, max_rounds))
   }
 
   :tried(trials)
 }
 
+// `broken` is this scenario with the link down, and `state` begins with the baseline's routes.
+fn Scenario.trial<N, R: Ordered + Owned>(
+  self,
+  broken: Scenario<N>,
+  link: (Size, Size),
+  edit state: State<N>,
+  baseline: [List<N>?],
+  rank: pure fn([N]) -> R?,
+  share: pure fn([N], N) -> Bool,
+  max_rounds: Size?,
+) -> Trial<N> {
+  proved require @differs_only_at(broken, link)
+  proved require @is_sound(state, rank, share)
+    and state.routes == baseline
+    and @are_simple(baseline)
+  claim state.routes.size == baseline.size and @network.are_hashes_of(state.hashes, state.routes)
+  claim state.is_due.size == baseline.size
+
+  proof only_the_ends_notice(self, broken, link, state.routes, rank, share)
+  state.wake(link)
+  down = broken.finding(edit state, baseline, baseline, rank, share, max_rounds)
+  if down is :undecided { return Trial { link: @network.named(link), down, up: none } }
+
+  proof only_the_ends_notice(self, broken, link, state.routes, rank, share)
+  state.wake(link)
+  first = copy state.routes
+  up = @finding(edit state, first, baseline, rank, share, max_rounds)
+  Trial { link: @network.named(link), down, up }
+}
+
 // Puts back routes that no node would leave, so none is due. Only those that differ are copied.
 fn State.return_to<N: Key + Copy + Owned>(edit self, stable: State<N>) {
+  proved require @routes.size == stable.routes.size and @is_due.size == @routes.size
+  proved require @hashes.size == @routes.size and stable.hashes.size == @routes.size
+  claim @routes == stable.routes and @hashes == stable.hashes and @is_due.size == @routes.size
+
   for node, held in stable.routes {
+    invariant every done in 0..node {
+      @routes[done] == stable.routes[done] and @hashes[done] == stable.hashes[done]
+    }
+
     if @routes[node] != held { @routes[node] = held }
     @hashes[node] = stable.hashes[node]
     @is_due[node] = false
   }
 }
 
-fn Scenario.set_link(edit self, edit state: State<N>, link: (Size, Size), is_down: Bool) {
-  key = link_key(link.0, link.1)
-  if is_down { @down.add(key) } else { @down.swap_remove(key) }
-  state.is_due[link.0] = true
-  state.is_due[link.1] = true
+fn State.wake(edit self, link: (Size, Size)) {
+  @is_due[link.0] = true
+  @is_due[link.1] = true
 }
 
 // Plays one step from `state`, whose routes are `first`.
@@ -85,10 +118,15 @@ fn Scenario.finding<N, R: Ordered + Owned>(
   share: pure fn([N], N) -> Bool,
   max_rounds: Size?,
 ) -> Finding<N> {
+  proved require @is_sound(state, rank, share) and state.routes == first and @are_simple(first)
+  claim @is_sound(state, rank, share)
+  claim result is :undecided or @are_simple(state.routes)
+
   verdict = @play_to_verdict(edit state, first, rank, share, max_rounds) catch _ {
     return :undecided
   }
 
+  proof rounds_keep_routes_simple(self, first, verdict.rounds, rank, share)
   period = verdict.period else return :settled(@impact(baseline, state.routes))
   :oscillating(@oscillation(edit state, verdict.rounds, period, rank, share).drivers())
 }
