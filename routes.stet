@@ -22,4 +22,5 @@ part src/report
 part src/rules
 part src/model
 part src/lemmas
+part src/flushing
 part src/fingerprints

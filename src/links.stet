@@ -40,3 +40,9 @@ fn Scenario.with_links_down(self, links: [(N, N)]) -> Scenario<N> {
 spec fn joins<N: Key + Copy + Owned>(pairs: [(N, N)], a: N, b: N) -> Bool {
   pairs.has((a, b)) or pairs.has((b, a))
 }
+
+spec fn Scenario.is_down_between(self, a: N, b: N) -> Bool {
+  @network.positions.get(a) is some(first)
+    and @network.positions.get(b) is some(second)
+    and @is_down(first, second)
+}

@@ -69,6 +69,7 @@ spec fn Scenario.is_true_settlement<N, R: Ordered + Owned>(
         and (node == @network.nodes[@destination]
           or @follows_next_hop(node, route, found.routes, rank, share))
     })
+    and (every _, route in found.routes { @avoids_down_links(route) })
     // Each node's other neighbors are all accounted for, once each and with a true reason.
     and every node, name in @network.nodes {
       found.losers.get(name) is some(losers)
@@ -76,7 +77,8 @@ spec fn Scenario.is_true_settlement<N, R: Ordered + Owned>(
     }
 }
 
-// The changes are exactly those of one period, and `replay` accepts the start.
+// The changes are exactly those of one period, `replay` accepts the start, and no route in the
+// repeat crosses a link that's down.
 spec fn Scenario.is_true_repeat<N, R: Ordered + Owned>(
   self,
   found: Oscillation<N>,
@@ -87,6 +89,11 @@ spec fn Scenario.is_true_repeat<N, R: Ordered + Owned>(
   found.changes == @changes_in_rounds(start, found.period, rank, share)
     and @is_valid_start(found.start)
     and @starting_routes(found.start) == start
+    and (every _, route in found.start { @avoids_down_links(route) })
+    and every change in found.changes {
+      (if change.before is some(route) { @avoids_down_links(route) })
+        and if change.after is some(route) { @avoids_down_links(route) }
+    }
 }
 
 // If anything acceptable is offered to this node, it holds a route that it ranks at least as well.
@@ -136,6 +143,10 @@ spec fn Scenario.is_simple_route(self, node: N, route: [N]) -> Bool {
     and every j in 0..route.size {
       every i in 0..j { route[i] != route[j] }
     }
+}
+
+spec fn Scenario.avoids_down_links(self, route: [N]) -> Bool {
+  every hop in 1..route.size { not @is_down_between(route[hop - 1], route[hop]) }
 }
 
 // Whether a replay can begin with these routes.

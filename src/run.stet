@@ -142,10 +142,13 @@ fn Scenario.settlement<N, R: Ordered + Owned>(
   share: pure fn([N], N) -> Bool,
 ) -> Settlement<N> {
   proved require @is_stable(stable, rank, share) and @are_simple(stable)
+  proved require @after_rounds(stable, 1, rank, share) == stable
   claim result.rounds == rounds and @network.by_position(result.routes) == stable
   claim @is_true_settlement(result, rank, share)
 
   routes = @network.by_name(stable)
+  proof routes_that_come_back_are_up(self, stable, 1, Size.max_items(), rank, share)
+  prove every _, route in routes { @avoids_down_links(route) }
   proof stable_routes_join_up(self, routes, rank, share)
   prove every node in 0..@network.nodes.size { @holds_favorite(node, routes, rank, share) } by {
     stable_routes_keep_the_rules(self, routes, node, rank, share)
@@ -164,7 +167,7 @@ fn Scenario.oscillation<N, R: Ordered + Owned>(
   share: pure fn([N], N) -> Bool,
 ) -> Oscillation<N> {
   proved require @is_sound(state, rank, share) and @are_simple(state.routes)
-  proved require @after_rounds(state.routes, period, rank, share) == state.routes
+  proved require period > 0 and @after_rounds(state.routes, period, rank, share) == state.routes
   claim @is_sound(state, rank, share) and state.routes == old state.routes
   claim result.rounds == rounds and result.period == period
   claim @network.by_position(result.start) == state.routes
@@ -172,6 +175,9 @@ fn Scenario.oscillation<N, R: Ordered + Owned>(
 
   start = @network.by_name(state.routes)
   proof simple_routes_are_a_valid_start(self, start)
+  proof routes_that_come_back_are_up(self, state.routes, period, Size.max_items(), rank, share)
+  proof changes_in_rounds_are_up(self, state.routes, period, Size.max_items(), rank, share)
+  prove every _, route in start { @avoids_down_links(route) }
   changes = @play(edit state, period, rank, share)
   disputes = @disputes(changes, period)
   Oscillation { rounds, start, period, changes, disputes }
