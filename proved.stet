@@ -90,3 +90,41 @@ fn run_and_replay(
   again = given.replay(rank, share, found.start, found.period) catch _ { return false }
   again.changes == found.changes and again.end == found.start
 }
+
+// The same goes for the repeat of any step, given the links that the step says are down.
+pub fn every_steps_repeat_replays(
+  given: Scenario<Int>,
+  policy: AnyPolicy,
+  steps: [Step<Int>],
+  index: Size,
+) -> Bool {
+  claim result
+
+  outage_and_replay(
+    given,
+    path => policy.rank(path),
+    (route, to) => policy.share(route, to),
+    steps,
+    index,
+  )
+}
+
+fn outage_and_replay(
+  given: Scenario<Int>,
+  rank: pure fn([Int]) -> Int?,
+  share: pure fn([Int], Int) -> Bool,
+  steps: [Step<Int>],
+  index: Size,
+) -> Bool {
+  claim result
+
+  played = given.outage(rank, share, steps) catch _ { return true }
+  :played(_, results) = played else return true
+  step = results.get(index) else return true
+  :oscillating(found) = step.outcome else return true
+  again = given.replay_with_links_down(rank, share, found.start, found.period, step.down) catch _ {
+    return false
+  }
+
+  again.changes == found.changes and again.end == found.start
+}

@@ -20,6 +20,7 @@ part src/impact
 part src/survey
 part src/report
 part src/rules
+part src/step_rules
 part src/model
 part src/lemmas
 part src/flushing

@@ -15,8 +15,18 @@ pub data Impact<N> {
 }
 
 fn Scenario.impact(self, baseline: [List<N>?], routes: [List<N>?]) -> Impact<N> {
+  proved require baseline.size == @network.nodes.size and routes.size == baseline.size
+  claim @is_true_impact(result, baseline, routes)
+
   var moved = List<N>(), lost = List<Size>()
   for node, name in @network.nodes {
+    invariant every i, other in @network.nodes {
+      moved.has(other) == (i < node and routes[i] != baseline[i])
+    }
+
+    invariant every other in moved { @network.nodes.has(other) }
+    invariant moved.all_distinct(other => other)
+
     if routes[node] == baseline[node] { continue }
     moved.push(name)
     if routes[node] is none { lost.push(node) }

@@ -33,6 +33,12 @@ fn Scenario.is_down(self, a: Size, b: Size) -> Bool {
 
 // Returns the same scenario with these links down, and all the others up.
 fn Scenario.with_links_down(self, links: [(N, N)]) -> Scenario<N> {
+  claim identical(result, Scenario { ..self, down: result.down })
+  claim result.down.is_empty() == links.is_empty()
+  claim every a in @network.nodes {
+    every b in @network.nodes { result.is_down_between(a, b) == joins(links, a, b) }
+  }
+
   Scenario { ..self, down: @network.keys_of(links) }
 }
 

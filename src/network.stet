@@ -23,8 +23,14 @@ pub type Network<N: Key + Copy + Owned> {
   }
   // No node has the same neighbor twice.
   claim every list in @neighbors { list.all_distinct(neighbor => neighbor) }
+  // The links are just the pairs of neighbors.
   claim every link in @links {
     link.0 < @neighbors.size and link.1 < @neighbors.size and @neighbors[link.0].has(link.1)
+  }
+  claim every position, list in @neighbors {
+    every neighbor in list {
+      @links.has((position, neighbor)) or @links.has((neighbor, position))
+    }
   }
 
 pub data SelfLink<N> { node: N }

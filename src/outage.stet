@@ -42,7 +42,43 @@ pub fn Scenario.outage<N, R: Ordered + Owned>(
   steps: [Step<N>],
   max_rounds: Size? = none,
 ) -> Outage<N> fails InvalidStep<N> | OutageOutOfRounds {
-  for index, step in steps { @network.check_step(step, index) }
+  claim (fails InvalidStep) == any step in steps { not @network.is_valid_step(step) }
+  claim if fails InvalidStep { step, pair, flaw } {
+    step < steps.size and @network.is_true_flaw(steps[step], pair, flaw)
+  }
+
+  claim if max_rounds is none { never fails OutageOutOfRounds }
+
+  // The baseline is what `run` finds.
+  claim if succeeds and result is :oscillating(found) {
+    @is_true_outcome(:oscillating(found), @first_routes(), rank, share)
+  }
+
+  claim if succeeds and result is :played(baseline, _) {
+    @is_true_outcome(:settled(baseline), @first_routes(), rank, share)
+  }
+
+  // Each step has the right links down, and goes on from where the one before it ended.
+  claim if succeeds and result is :played(baseline, results) {
+    results.size == steps.size and every i, step in results {
+      @network.is_down_after(step.down, steps[i], down_before(i, results))
+        and if @with_links_down(step.down) returns broken {
+          broken.is_true_step(
+            step,
+            routes_before(i, results, baseline.routes),
+            baseline.routes,
+            rank,
+            share,
+          )
+        }
+    }
+  }
+
+  for index, step in steps {
+    invariant every done in 0..index { @network.is_valid_step(steps[done]) }
+
+    @network.check_step(step, index)
+  }
 
   baseline = match @baseline(rank, share, max_rounds) {
     :settled(found) => found
@@ -52,7 +88,21 @@ pub fn Scenario.outage<N, R: Ordered + Owned>(
   var results = List<StepResult<N>>(), down = List<(N, N)>()
   var routes = @network.routes_in(baseline.routes)
   for index, step in steps {
-    invariant @can_begin_with(routes)
+    invariant @can_begin_with(routes) and results.size == index
+    invariant down == down_before(index, results)
+    invariant routes == @network.by_position(routes_before(index, results, baseline.routes))
+    invariant every i, done in results {
+      @network.is_down_after(done.down, steps[i], down_before(i, results))
+        and if @with_links_down(done.down) returns broken {
+          broken.is_true_step(
+            done,
+            routes_before(i, results, baseline.routes),
+            baseline.routes,
+            rank,
+            share,
+          )
+        }
+    }
 
     down = @network.down_after(step, down)
     scenario = @with_links_down(down)
@@ -68,6 +118,11 @@ pub fn Scenario.outage<N, R: Ordered + Owned>(
 }
 
 fn Network.check_step(self, step: Step<N>, index: Size) fails InvalidStep<N> {
+  claim succeeds == @is_valid_step(step)
+  claim if fails problem {
+    problem.step == index and @is_true_flaw(step, problem.pair, problem.flaw)
+  }
+
   if (@first_non_link(step.down) else @first_non_link(step.up)) is some(pair) {
     fail InvalidStep { step: index, pair, flaw: :not_a_link }
   }
@@ -91,6 +146,8 @@ fn Scenario.baseline<N, R: Ordered + Owned>(
 
 // Returns the links that are down after a step, given those that were down before it.
 fn Network.down_after(self, step: Step<N>, before: [(N, N)]) -> List<(N, N)> {
+  claim @is_down_after(result, step, before)
+
   down = @keys_of(before).union(@keys_of(step.down)).difference(@keys_of(step.up))
   @links.filter(link => down.has(link_key(link.0, link.1))).map(link => @named(link))
 }
@@ -101,6 +158,10 @@ fn Scenario.step_result(
   take outcome: Outcome<N>,
   baseline: Map<N, List<N>>,
 ) -> StepResult<N> {
+  proved require @down.is_empty() == down.is_empty()
+  claim identical(result.down, old down) and identical(result.outcome, old outcome)
+  claim @network.has_true_moves(result, baseline)
+
   :settled(found) = outcome else return StepResult { down, outcome }
   Impact { moved, disconnected, stranded, is_wedged } =
     @impact(@network.routes_in(baseline), @network.routes_in(found.routes))

@@ -79,6 +79,17 @@ pub fn Scenario.replay_with_links_down<N, R: Ordered + Owned>(
   rounds: Size,
   down: [(N, N)],
 ) -> Replay<N> fails InvalidRoute<N> | NotALink<N> {
+  claim succeeds
+    == (@is_valid_start(start) and every pair in down { @network.has_link(pair.0, pair.1) })
+
+  // It's a replay of the same scenario with just those links down.
+  claim if succeeds and @with_links_down(down) returns broken {
+    last = broken.after_rounds(@starting_routes(start), rounds, rank, share)
+    result.changes == broken.changes_in_rounds(@starting_routes(start), rounds, rank, share)
+      and @network.by_position(result.end) == last
+      and if last == @network.by_position(start) { result.end == start }
+  }
+
   if @network.first_non_link(down) is some(pair) { fail NotALink { pair } }
   @with_links_down(down).replay(rank, share, start, rounds)
 }

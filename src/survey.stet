@@ -119,6 +119,7 @@ fn Scenario.finding<N, R: Ordered + Owned>(
   max_rounds: Size?,
 ) -> Finding<N> {
   proved require @is_sound(state, rank, share) and state.routes == first and @are_simple(first)
+  proved require baseline.size == first.size
   claim @is_sound(state, rank, share)
   claim result is :undecided or @are_simple(state.routes)
 
