@@ -1,4 +1,4 @@
-// What an outage guarantees of each step, in terms of its result. None of this is compiled.
+// What outages and surveys guarantee of each step. None of this is compiled.
 
 part of routes
 
@@ -93,5 +93,54 @@ spec fn routes_before<N: Key + Copy + Owned>(
   match previous.outcome {
     :settled(found) => found.routes
     :oscillating(found) => found.start
+  }
+}
+
+// A step that begins with the routes in `first` has this finding, and ends with those in `last`.
+spec fn Scenario.is_true_finding<N, R: Ordered + Owned>(
+  self,
+  finding: Finding<N>,
+  first: [List<N>?],
+  last: [List<N>?],
+  baseline: [List<N>?],
+  rank: pure fn([N]) -> R?,
+  share: pure fn([N], N) -> Bool,
+  max_rounds: Size?,
+) -> Bool {
+  opaque
+
+  if finding is :undecided {
+    return first.size == @network.nodes.size
+      and max_rounds is some(limit)
+      and @has_no_verdict(first, limit, rank, share)
+  }
+
+  (if finding is :settled(impact) { @is_true_impact(impact, baseline, last) })
+    and any verdict: Verdict {
+      @is_true_verdict(verdict.rounds, verdict.period, first, last, rank, share)
+        and (verdict.period is none) == (finding is :settled(_))
+        and if max_rounds is some(limit) { verdict.rounds <= limit }
+    }
+}
+
+// Going down is played from the baseline in `broken`, and coming up from wherever that ended.
+spec fn Scenario.is_true_trial<N, R: Ordered + Owned>(
+  self,
+  trial: Trial<N>,
+  broken: Scenario<N>,
+  baseline: [List<N>?],
+  rank: pure fn([N]) -> R?,
+  share: pure fn([N], N) -> Bool,
+  max_rounds: Size?,
+) -> Bool {
+  opaque
+
+  (trial.up is none) == (trial.down is :undecided) and any middle: List<List<N>?> {
+    broken.is_true_finding(trial.down, baseline, middle, baseline, rank, share, max_rounds)
+      and if trial.up is some(up) {
+        any last: List<List<N>?> {
+          @is_true_finding(up, middle, last, baseline, rank, share, max_rounds)
+        }
+      }
   }
 }

@@ -34,6 +34,31 @@ pub fn Scenario.survey<N, R: Ordered + Owned>(
   share: pure fn([N], N) -> Bool,
   max_rounds: Size? = none,
 ) -> Survey<N> fails OutageOutOfRounds {
+  claim if fails problem {
+    problem.step is none
+      and max_rounds is some(limit)
+      and @has_no_verdict(@first_routes(), limit, rank, share)
+  }
+
+  claim if succeeds and result is :oscillating(found) {
+    @is_true_outcome(:oscillating(found), @first_routes(), rank, share)
+  }
+
+  // Every link is tried, from the routes that a run settles on.
+  claim if succeeds and result is :tried(trials) {
+    trials.size == @network.links.size and any baseline: List<List<N>?> {
+      (any rounds: Size {
+        @is_true_verdict(rounds, none, @first_routes(), baseline, rank, share)
+      })
+        and every i, trial in trials {
+          trial.link == @network.named(@network.links[i])
+            and if @with_links_down([trial.link]) returns down {
+              @is_true_trial(trial, down, baseline, rank, share, max_rounds)
+            }
+        }
+    }
+  }
+
   baseline = match @baseline(rank, share, max_rounds) {
     :settled(found) => @network.routes_in(found.routes)
     :oscillating(found) => return :oscillating(found)
@@ -42,7 +67,14 @@ pub fn Scenario.survey<N, R: Ordered + Owned>(
   if not @down.is_empty() { panic("a caller's Scenario has every link up") }
   at_rest = @network.state_of(baseline)
   var broken = copy self, state = copy at_rest, trials = List<Trial<N>>()
-  for link in @network.links {
+  for done, link in @network.links {
+    invariant trials.size == done and every i, trial in trials {
+      trial.link == @network.named(@network.links[i])
+        and if @with_links_down([trial.link]) returns down {
+          @is_true_trial(trial, down, baseline, rank, share, max_rounds)
+        }
+    }
+
     invariant identical(broken, Scenario { ..self, down: broken.down })
     invariant state.routes.size == baseline.size
       and state.is_due.size == baseline.size
@@ -73,6 +105,8 @@ fn Scenario.trial<N, R: Ordered + Owned>(
     and @are_simple(baseline)
   claim state.routes.size == baseline.size and @network.are_hashes_of(state.hashes, state.routes)
   claim state.is_due.size == baseline.size
+  claim result.link == @network.named(link)
+  claim @is_true_trial(result, broken, baseline, rank, share, max_rounds)
 
   proof only_the_ends_notice(self, broken, link, state.routes, rank, share)
   state.wake(link)
@@ -121,6 +155,7 @@ fn Scenario.finding<N, R: Ordered + Owned>(
   proved require @is_sound(state, rank, share) and state.routes == first and @are_simple(first)
   proved require baseline.size == first.size
   claim @is_sound(state, rank, share)
+  claim @is_true_finding(result, first, state.routes, baseline, rank, share, max_rounds)
   claim result is :undecided or @are_simple(state.routes)
 
   verdict = @play_to_verdict(edit state, first, rank, share, max_rounds) catch _ {
