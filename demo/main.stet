@@ -1,6 +1,6 @@
 // Three networks are linked to a hub. They settle while each takes its shortest path, and never
-// do once each would rather go through the next.
-import routes { Network, Scenario }
+// do once each would rather go through the next. Then their links fail.
+import routes { Network, Scenario, Step }
 
 const links: List<(Text, Text)> = [
   ("ash", "hub"),
@@ -51,4 +51,11 @@ fn main() {
 
   Console.print("\n== The same, but cedar stops sharing with birch")
   Console.print("{scenario.run(by_wishes, hide_cedar_from_birch)}")
+
+  Console.print("\n== With shortest paths, ash loses its link to the hub")
+  steps = [Step<Text> { down: [("ash", "hub")] }]
+  Console.print("{scenario.outage(by_length, share_all, steps)}")
+
+  Console.print("\n== Each link fails and comes back, while cedar doesn't share with birch")
+  Console.print("{scenario.survey(by_wishes, hide_cedar_from_birch)}")
 }

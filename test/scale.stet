@@ -1,7 +1,7 @@
 // Runs networks of a realistic size and of awkward shapes, checks the outcomes, and prints the
 // times.
 import random
-import routes { Network, Outcome, Scenario, Survey }
+import routes { Network, Outage, Outcome, Scenario, Step, Survey }
 
 fn share_all(_route: [Int], _neighbor: Int) -> Bool { true }
 
@@ -9,16 +9,26 @@ fn shortest(path: [Int]) -> Int? { path.size }
 
 // Like the Internet, with 75,000 nodes and about 500,000 links. A lower number is a provider of a
 // higher one. Customers' routes come first, and a provider's route is only passed to customers.
-fn internet() -> Outcome<Int> {
+fn internet() -> Scenario<Int> {
   var rng = random.new(1), network = Network<Int>.new()
   for node in 1..75_000 {
     for _ in 0..7 { network.add_link(node, rng.below(rng.below(node) + 1)) }
   }
 
-  Scenario.new(network, 74_999, :all_at_once).run(
-    path => some((path[1] < path[0], path.size)),
-    (route, to) => route.size == 1 or route[1] > route[0] or to > route[0],
-  )
+  Scenario.new(network, 74_999, :all_at_once)
+}
+
+fn customers_first(path: [Int]) -> (Bool, Int)? { (path[1] < path[0], path.size) }
+
+fn share_for_pay(route: [Int], to: Int) -> Bool {
+  route.size == 1 or route[1] > route[0] or to > route[0]
+}
+
+// The destination loses all of its links at once, and then gets them back.
+fn blackout(scenario: Scenario<Int>) -> Outage<Int> {
+  network = scenario.network
+  links = network.nodes.filter(node => network.has_link(node, 74_999)).map(node => (node, 74_999))
+  scenario.outage(customers_first, share_for_pay, [Step { down: links }, Step { up: links }])
 }
 
 // The order is the worst one, so a route advances by one hop in each round.
@@ -94,7 +104,20 @@ fn check<T: Owned, E>(title: Str, run: fn() -> T fails E, is_right: fn(T) -> Boo
 }
 
 fn main() {
-  check("an Internet", internet, outcome => outcome is :settled(s) and s.routes.size == 75_000)
+  check(
+    "an Internet",
+    () => internet().run(customers_first, share_for_pay),
+    outcome => outcome is :settled(s) and s.routes.size == 75_000,
+  )
+  check(
+    "an outage of it",
+    () => blackout(internet()),
+    outage => {
+      outage is :played(_, results)
+        and results[0].disconnected.size == 74_999
+        and not results[1].is_wedged
+    },
+  )
   check(
     "a chain of 3,000",
     () => chain(3_000),
