@@ -48,6 +48,17 @@ pub fn Scenario.outage<N, R: Ordered + Owned>(
   }
 
   claim if max_rounds is none { never fails OutageOutOfRounds }
+  claim if fails OutageOutOfRounds { step: none, .. } {
+    max_rounds is some(limit) and @has_no_verdict(@first_routes(), limit, rank, share)
+  }
+
+  claim if succeeds and max_rounds is some(limit) {
+    match result {
+      :oscillating(found) => found.rounds <= limit
+      :played(baseline, results) => baseline.rounds <= limit
+        and every step in results { step.outcome.rounds() <= limit }
+    }
+  }
 
   // The baseline is what `run` finds.
   claim if succeeds and result is :oscillating(found) {
@@ -89,6 +100,10 @@ pub fn Scenario.outage<N, R: Ordered + Owned>(
   var routes = @network.routes_in(baseline.routes)
   for index, step in steps {
     invariant @can_begin_with(routes) and results.size == index
+    invariant if max_rounds is some(limit) {
+      every done in results { done.outcome.rounds() <= limit }
+    }
+
     invariant down == down_before(index, results)
     invariant routes == @network.by_position(routes_before(index, results, baseline.routes))
     invariant every i, done in results {
