@@ -1,5 +1,5 @@
 # routes
-Works out where routes settle when each node ranks and filters its neighbors' offers by its own policy, as networks do in BGP, and exposes preferences that chase each other forever.
+Works out where routes settle when each node ranks and filters its neighbors' offers by its own policy, as networks do in BGP, and exposes preferences that chase each other forever. It also shows what happens when links fail and come back.
 
 Add it to a program with `stet add DIR you/routes`, where DIR is this folder.
 
@@ -43,7 +43,7 @@ At first only the destination has a route. A run stops at the first round that c
 | `:settled` | |
 |-|-|
 | `routes` | A Map with the route of each node that has one, from that node to the destination |
-| `losers` | For each node, its other neighbors, each with a reason: `:no_route`, `:withheld`, `:loops`, `:filtered`, `:ranked_worse`, `:longer` or `:later_link` |
+| `losers` | For each node, its other neighbors, each with a reason: `:no_route`, `:withheld`, `:loops`, `:filtered`, `:ranked_worse`, `:longer` or `:later_link`. In an outage it can also be `:link_down`, which comes first |
 
 | `:oscillating` | |
 |-|-|
@@ -57,6 +57,45 @@ Both have `rounds`, the number that were played. An outcome is about the order t
 The disputes are those that keep this repeat going. One dispute can hide another by overruling it, so run again after you mend one.
 
 A network of 75,000 nodes and 500,000 links settles in under a second. But the periods of separate disputes multiply, so a hundred nodes can take millions of rounds to repeat, and every change of a period is kept. If you don't trust the policies, call `run(rank, share, max_rounds: 10_000)`, which fails with `OutOfRounds` once it has played that many. That doesn't limit memory: a thousand nodes that keep switching through a period of 4,620 rounds take 650 MB.
+
+## When links fail
+`outage` runs the scenario for a baseline, and then plays your steps. Each takes some links down and brings some up, at one moment.
+
+```stet
+// With `Step` imported too, and the rest as above.
+steps = [Step<Text> { down: [("a", "home")] }, Step<Text> { up: [("a", "home")] }]
+match in_turn.outage(rank, share, steps) {
+  :played(_baseline, results) => {
+    Console.print("{results[0].moved[0]}")  // a from a > home to a > b > home
+    Console.print("{results[1].is_wedged}")  // true: a now stays on a > b > home
+  }
+  :oscillating(_) => Console.print("The baseline oscillates, so no step was played.")
+}
+```
+
+A step goes on from the routes that the last one ended with, or from its repeat's start. No route is erased: a node holds and offers its old one until it next acts.
+
+| Each step's result | |
+|-|-|
+| `down` | The links that are down |
+| `outcome` | All that `run` returns, with rounds counted from the step. The rest are empty or false if it oscillates |
+| `moved` | Each node whose route differs from the baseline's, with both routes, in the network's order of nodes |
+| `disconnected` | Those that lost their route, and that no chain of working links joins to the destination |
+| `stranded` | Those that lost their route by policy alone |
+| `is_wedged` | Every link is up, and yet some node has moved |
+
+Before it plays anything, `outage` fails with `InvalidStep` for a pair that isn't a link, or a link that one step takes both down and up. `max_rounds` applies to the baseline and to each step separately, and `OutageOutOfRounds` says which ran out. Steps are numbered from 0.
+
+To watch a step or its repeat, call `replay_with_links_down(rank, share, start, rounds, down)`. Its starting routes may cross the links that are down. It fails with `NotALink` for a pair that isn't one.
+
+**`survey(rank, share)`** tries every link in the order that they were added, each from the baseline. It returns `:tried(trials)`, or `:oscillating` if the baseline does. A trial has its `link`, and a finding for `down` and for `up`:
+- `:settled(impact)` has `moved`, `disconnected`, `stranded` and `is_wedged`, with no routes.
+- `:oscillating(drivers)` has the nodes that drive it.
+- `:undecided` means that the step ran out of `max_rounds`. If going down did, `up` is none.
+
+Both print as reports. A survey's leaves out the links where both steps settled with nobody moved, and counts them.
+
+A survey of 2,000 nodes and 8,000 random links takes about half a second with Ints as nodes, and 3 seconds with Texts. A step that cuts a well-linked part off from the destination can be slow, since old routes wander there before they die out. If that network's destination has only one link, its failure takes 1,500 rounds, and the survey 5 seconds with Ints. `max_rounds` cuts such a step short.
 
 ## What's proved
 These hold for every call that returns or fails. They're proved for every network, order and policy, with Ints as nodes and ranks (proved.stet). Other types use the same code. The proofs don't rule out a panic, or a run that never ends.
@@ -84,6 +123,21 @@ These hold for every call that returns or fails. They're proved for every networ
 **A replay**
 - It accepts a start exactly when each route in it is a loop-free path along links from its node to the destination. The start may leave out any node, even the destination, and an empty one replays a run from its beginning.
 - Its `changes` and `end` are what activating the nodes in order leads to from there.
+- With links down, the same holds over the links that are up. It then also refuses a pair that isn't a link, and nothing else.
+
+**An outage**
+- It's refused exactly when a step names a pair that isn't a link, or takes a link both down and up. The step and the pair that it names have that flaw.
+- Its baseline is what a run finds, and if that settles there's a result for each step.
+- A step's links are down exactly if it takes them down, or they were down and it doesn't bring them up.
+- Each step begins from where the last one ended. Over the links that are up, it keeps the rules above for a settled result and an oscillation, and it stops at its first round that changes nothing or repeats a state. Its repeat replays with its links down.
+- No route in a settled step, or anywhere in a repeat, crosses a link that's down.
+- A settled step's moved nodes are exactly those whose route differs from the baseline's, each once and with both routes. It's wedged exactly if every link is up and some node moved.
+- Neither the baseline nor a step plays more than `max_rounds`, and the baseline runs out only if it has no verdict by then. That a step does so only then is tested.
+
+**A survey**
+- Every link is tried. Each verdict is the one that activating the nodes leads to, from the baseline with just that link down, and then from there with it up.
+- A step is undecided exactly if it has no verdict within `max_rounds`, and only then is a trial cut short.
+- Its moved nodes, and whether a step is wedged, are exact in the same way as an outage's.
 
 ## What's only tested
 These are checked on examples, and on thousands of random networks beside a plain model.
@@ -95,7 +149,11 @@ These are checked on examples, and on thousands of random networks beside a plai
   - A route that no other node sees makes no difference to who's named.
   - A ring that can't settle is still named if another dispute only changes its fallback, as long as the ring is seen to pass that fallback over.
 - A node's losers are in the order that their links were added.
+- Which nodes are disconnected and which are stranded, and that they and the moved nodes are in the network's order.
+- A survey's trials and a step's links have each link once, in the order that they were added.
+- A survey finds what an outage of each link does, with the same drivers, and runs out of rounds in the same steps.
+- A whole step can be replayed, and ends with the same routes.
 - `rank` sees only loop-free paths of two or more nodes.
-- Texts as nodes and tuples as ranks give the same outcomes as Ints.
+- Texts as nodes and tuples as ranks give a run the same outcomes as Ints.
 
-The printed reports and messages, and which node a failure names, are tested on examples alone. A rank of NaN is caught at run time, by a panic.
+The printed reports and messages, which node a failure names, and that a bad step is refused before anything is played, are tested on examples alone. A rank of NaN is caught at run time, by a panic.
