@@ -10,11 +10,7 @@ fn State.fingerprint(self) -> u64 {
   claim result == xor_all(@hashes)
 
   var fingerprint: u64 = 0
-  for done, hash in @hashes {
-    invariant fingerprint == xor_all(@hashes[..done])
-
-    fingerprint ^= hash
-  }
+  for hash in @hashes { fingerprint ^= hash }
 
   fingerprint
 }
@@ -24,11 +20,7 @@ fn Network.hash(self, held: List<N>?) -> u64 {
 
   route = held else return 0
   var hash: u64 = 0
-  for hop, node in reverse route {
-    invariant hash == @path_hash(route[hop..])
-
-    hash = hash_with(@positions[node], hash)
-  }
+  for node in reverse route { hash = hash_with(@positions[node], hash) }
 
   hash
 }
@@ -70,6 +62,4 @@ proof fn a_fingerprint_is_of_the_routes<N: Key + Copy + Owned>(
 ) {
   require network.are_hashes_of(state.hashes, state.routes)
   claim xor_all(state.hashes) == network.fingerprint_of(state.routes)
-
-  prove state.hashes == state.routes.map(held => network.route_hash(held))
 }

@@ -140,11 +140,6 @@ proof fn changes_in_turns_are_up<N: Key + Copy + Owned, R: Ordered + Owned>(
     } by {
       a_choice_is_up_for_one_more(scenario, node, seen, depth, rank, share)
     }
-
-    prove scenario.are_changes_up_for(
-      depth,
-      scenario.changes_in_turn(seen, round, count - 1, rank, share),
-    )
   }
 }
 

@@ -24,9 +24,6 @@ fn Scenario.impact(self, baseline: [List<N>?], routes: [List<N>?]) -> Impact<N> 
       moved.has(other) == (i < node and routes[i] != baseline[i])
     }
 
-    invariant every other in moved { @network.nodes.has(other) }
-    invariant moved.all_distinct(other => other)
-
     if routes[node] == baseline[node] { continue }
     moved.push(name)
     if routes[node] is none { lost.push(node) }

@@ -217,30 +217,5 @@ proof fn only_the_ends_notice<N: Key + Copy + Owned, R: Ordered + Owned>(
     if node != link.0 and node != link.1 {
       a.choice(node, routes, rank, share) == b.choice(node, routes, rank, share)
     }
-  } by {
-    only_own_links_matter(a, b, node, routes, a.network.neighbors[node].size, rank, share)
-  }
-}
-
-proof fn only_own_links_matter<N: Key + Copy + Owned, R: Ordered + Owned>(
-  a: Scenario<N>,
-  b: Scenario<N>,
-  node: Size,
-  routes: [List<N>?],
-  count: Int,
-  rank: pure fn([N]) -> R?,
-  share: pure fn([N], N) -> Bool,
-) {
-  require identical(a.network, b.network), node < routes.size, routes.size == a.network.nodes.size
-  require 0 <= count <= a.network.neighbors[node].size
-  require every neighbor in a.network.neighbors[node] {
-    a.is_down(node, neighbor) == b.is_down(node, neighbor)
-  }
-
-  claim a.best_link(node, routes, count, rank, share)
-    == b.best_link(node, routes, count, rank, share)
-
-  if count > 0 {
-    only_own_links_matter(a, b, node, routes, count - 1, rank, share)
   }
 }

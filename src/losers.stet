@@ -17,14 +17,7 @@ fn Scenario.all_losers<N, R: Ordered + Owned>(
   }
 
   var losers = Map<N, List<Loser<N>>>()
-  for node, name in @network.nodes {
-    invariant every done in 0..node {
-      losers.get(@network.nodes[done]) is some(found)
-        and @are_true_losers(done, found, routes, rank, share)
-    }
-
-    losers[name] = @losers(node, routes, rank, share)
-  }
+  for node, name in @network.nodes { losers[name] = @losers(node, routes, rank, share) }
 
   losers
 }

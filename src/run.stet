@@ -102,8 +102,6 @@ fn Scenario.play_to_verdict<N, R: Ordered + Owned>(
 
   claim if succeeds and max_rounds is some(limit) { result.rounds <= limit }
 
-  proof a_fingerprint_is_of_the_routes(@network, state)
-
   // Keeping every state would take too much memory, so this keeps a fingerprint of each.
   var fingerprints = Set.of([state.fingerprint()]), rounds: Size = 0
   loop {

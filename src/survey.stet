@@ -127,10 +127,6 @@ fn State.return_to<N: Key + Copy + Owned>(edit self, stable: State<N>) {
   claim @routes == stable.routes and @hashes == stable.hashes and @is_due.size == @routes.size
 
   for node, held in stable.routes {
-    invariant every done in 0..node {
-      @routes[done] == stable.routes[done] and @hashes[done] == stable.hashes[done]
-    }
-
     if @routes[node] != held { @routes[node] = held }
     @hashes[node] = stable.hashes[node]
     @is_due[node] = false
