@@ -1,7 +1,8 @@
 # Notes
 
 ## Open questions about the spec
-None.
+- Should a steady node keep a route that's no longer offered to it? Read to the letter, the ticket says so whenever its best offer ties with that route. But it could then settle on a route that its next hop has left, or that crosses a link that's down, against rules 1, 2 and 7. So it keeps a route only while that very route is still on offer.
+- Is staying put a preference that can be blamed for an oscillation? The ticket doesn't say. It's taken as one more tie-break, so by rule 5 it can. A report may then say both that a steady node prefers A to B, and that it prefers B to A.
 
 ## Rules that must always hold
 Rules 1 to 6 hold of a run, and of each step of an outage or a survey, over the links that are up. A step's rounds and states count from its own beginning.
@@ -14,6 +15,8 @@ Rules 1 to 6 hold of a run, and of each step of an outage or a survey, over the 
 6. A run stops at the first round that changes nothing or that repeats a state. It runs out of rounds only if no such round comes within `max_rounds`.
 7. No route in a settled step or in a repeat crosses a link that's down.
 8. A settled step's moved nodes are exactly those whose route differs from the baseline's.
+9. A node that isn't steady takes its best offer by rank, then length, then the link that was added first, whatever route it holds.
+10. With no node marked steady, every answer is what it was before there were marks.
 
 ## Other rules
 - An order may group nodes, which then act at the same moment.
@@ -27,10 +30,19 @@ Rules 1 to 6 hold of a run, and of each step of an outage or a survey, over the 
 - While rounds are played, a node chooses again only when a neighbor's route has changed. Its policy is also asked for the losers' reasons, and while a repeat is confirmed and recorded, so how often it's asked isn't fixed.
 - A node that's named twice in one group acts once. Activating the destination does nothing.
 - `max_rounds` counts the round that gives the verdict, but not the rounds that are played again to confirm a repeat and record its changes.
-- A route that a node takes and leaves again before a neighbor looks is never the cause of that neighbor's switch.
+- A route that a node takes and leaves again before a neighbor looks is never the cause of that neighbor's switch, unless it left a steady node on the other side of a tie.
 - If a node loses its route just as a better one comes, both count as causes of its switch, as long as it chooses between those two routes at some time in the repeat.
 - A driver's preference may come from a tie-break, and not from its `rank`. Each preference that isn't in an earlier dispute is reported in the shortest circle of drivers that it's on.
 - `replay` refuses a starting route that isn't a loop-free path along links from its node to the destination. It accepts one that's out of date, that the policy would reject, or that crosses a link that's down.
+
+### Steady nodes
+- A steady node keeps its route if that route is still on offer, and no offer beats it in rank or length. Otherwise it chooses as any node does.
+- It keeps a whole route, and not a next hop. If that neighbor offers another path, it's a new offer, and a tie goes to the link that was added first.
+- An offer that ties with a steady node's route loses as `:kept_route` if its link was added earlier than the route's, and as `:later_link` if later.
+- The marks belong to the scenario, so they apply to its runs, replays, outages and surveys. A replay's starting routes count as held.
+- A steady node that stays off its baseline route has moved, and makes the step wedged once every link is up.
+- A mark for a node that isn't in the network is refused, and the first such node is named. Marking a node twice, or marking the destination, changes nothing.
+- An offer that only ties is never by itself the cause of a steady node's leaving its route. Something has to withdraw that route or beat it, if only for a moment.
 
 ### Outages and surveys
 - A link that's down carries no offer either way, so no policy is asked about it. It keeps its place in ties, and its reason comes before all the others.
