@@ -56,7 +56,7 @@ fn Offer.beats<N, R: Ordered + Owned>(self, other: Offer<N, R>) -> Bool {
 }
 
 // Returns the route that a node would take now, and its hash. Of offers that tie, the earliest
-// link's wins.
+// link's wins, unless the node stays put.
 fn Scenario.favorite<N, R: Ordered + Owned>(
   self,
   node: Size,
@@ -92,6 +92,29 @@ fn Scenario.favorite<N, R: Ordered + Owned>(
   }
 
   winner = take best else return (none, 0)
+  if @stays_put(node, winner, routes, rank, share) { return (routes[node], hashes[node]) }
+
   prove routes[next_hop] is some(route) and winner.path[1..] == route
   (winner.path, hash_with(node, hashes[next_hop]))
+}
+
+// Whether the node is steady, and its best offer only ties with the route that it holds. That route
+// has to be on offer still, or the node could settle on one that no longer leads anywhere.
+fn Scenario.stays_put<N, R: Ordered + Owned>(
+  self,
+  node: Size,
+  best: Offer<N, R>,
+  routes: [List<N>?],
+  rank: pure fn([N]) -> R?,
+  share: pure fn([N], N) -> Bool,
+) -> Bool {
+  if not @steady.has(node) { return false }
+  held = routes[node] else return false
+  for neighbor in @network.neighbors[node] {
+    if routes[neighbor] != held[1..] or @is_down(node, neighbor) { continue }
+    :usable(offer) = appraise(@network.nodes[node], routes[neighbor], rank, share) else continue
+    if offer.path == held and not best.beats(offer) { return true }
+  }
+
+  false
 }

@@ -13,17 +13,19 @@ pub type Order<N> =
   | in_groups(List<List<N>>)
 
 pub type ScenarioError<N> =
-  // The destination or the order names a node that isn't in the network.
+  // The destination, the order or a steady mark names a node that isn't in the network.
   | unknown_node(N)
   // The order leaves this node out, so a run could stop while it still wanted to switch.
   | never_activated(N)
 
-// A network, the node that everyone wants to reach, and an order of activation.
+// A network, the node that everyone wants to reach, an order of activation, and who's steady.
 pub type Scenario<N: Key + Copy + Owned> {
   pub readonly network: Network<N>,
   destination: Size,
   // For each turn of a round, the nodes that act in it.
   turns: List<List<Size>>,
+  // The nodes that stay put on a tie.
+  steady: Set<Size>,
   // The links that carry no offers. There are none in a Scenario that a caller holds.
   down: Set<LinkKey>,
 }
@@ -35,8 +37,14 @@ pub type Scenario<N: Key + Copy + Owned> {
     node == @destination or any group in @turns { group.has(node) }
   }
 
-pub fn Scenario.new(take network: Network<N>, destination: N, order: Order<N>) -> Scenario<N>
-    fails ScenarioError<N> {
+// A node in `steady` keeps its route for as long as that's on offer, unless another beats it in
+// rank or length.
+pub fn Scenario.new(
+  take network: Network<N>,
+  destination: N,
+  order: Order<N>,
+  steady: [N] = [],
+) -> Scenario<N> fails ScenarioError<N> {
   claim if succeeds {
     identical(result.network, old network)
       and result.network.nodes[result.destination] == destination
@@ -44,11 +52,15 @@ pub fn Scenario.new(take network: Network<N>, destination: N, order: Order<N>) -
 
   claim if succeeds { result.network.follows(result.turns, order) }
   claim if succeeds { result.down.is_empty() }
+  claim if succeeds {
+    every node, name in result.network.nodes { result.steady.has(node) == steady.has(name) }
+  }
 
   // It's refused only for a node that's unknown or left out.
   claim succeeds
     == ((old network).nodes.has(destination)
       and (old network).knows_all(order)
+      and (every node in steady { (old network).nodes.has(node) })
       and every node in (old network).nodes { node == destination or order.activates(node) })
 
   target = network.position(destination)
@@ -80,7 +92,8 @@ pub fn Scenario.new(take network: Network<N>, destination: N, order: Order<N>) -
     if node != target and not is_activated[node] { fail :never_activated(name) }
   }
 
-  Scenario { network, destination: target, turns, down: Set() }
+  marked = Set.of(steady.map(node => network.position(node)))
+  Scenario { network, destination: target, turns, steady: marked, down: Set() }
 }
 
 fn Network.position(self, node: N) -> Size fails ScenarioError<N> {

@@ -1,0 +1,138 @@
+// Nodes that stay put on a tie.
+
+import routes {
+  Change, Finding, Impact, Move, Network, Order, Outcome, Scenario, Settlement, Step, StepResult,
+}
+import ./policies { all_equal, held, listed, share_all }
+
+const square_links: List<(Int, Int)> = [(0, 1), (0, 2), (1, 3), (2, 3)]
+
+fn square(order: Order<Int>, steady: [Int], more_links: [(Int, Int)] = []) -> Scenario<Int> {
+  Scenario.new(Network.of(square_links + more_links), 0, order, steady)
+}
+
+fn settled(outcome: Outcome<Int>) -> Settlement<Int> {
+  :settled(found) = outcome else panic("it should settle")
+  found
+}
+
+fn step_results(scenario: Scenario<Int>, steps: [Step<Int>]) -> List<StepResult<Int>> {
+  :played(_, results) = scenario.outage(all_equal, share_all, steps) else panic("it should settle")
+  results
+}
+
+// Accepts every path, and likes this one best.
+fn favoring(favorite: [Int], path: [Int]) -> Int? {
+  if path == favorite { -1 } else { 0 }
+}
+
+test "the older route stays" {
+  marked = settled(square(:one_by_one([2, 3, 1]), [3]).run(all_equal, share_all))
+  expect marked.rounds == 2 and marked.routes[3] == [3, 2, 0]
+
+  plain = settled(square(:one_by_one([2, 3, 1]), []).run(all_equal, share_all))
+  expect plain.rounds == 3 and plain.routes[3] == [3, 1, 0]
+}
+
+test "a tie between two new offers goes to the earlier link" {
+  found = settled(square(:all_at_once, [3]).run(all_equal, share_all))
+  expect found.rounds == 3 and found.routes[3] == [3, 1, 0]
+}
+
+test "a better offer still wins" {
+  scenario = square(:one_by_one([2, 3, 1]), [3])
+  found = settled(scenario.run(path => favoring([3, 1, 0], path), share_all))
+  expect found.rounds == 3 and found.routes[3] == [3, 1, 0]
+}
+
+test "a replay's starting routes count as held" {
+  start = held([[0], [1, 0], [2, 0], [3, 2, 0]])
+  marked = square(:all_at_once, [3]).replay(all_equal, share_all, start, 1)
+  expect marked.changes.is_empty() and marked.end == start
+
+  expect square(:all_at_once, []).replay(all_equal, share_all, start, 1).changes
+    == [Change<Int> { round: 0, turn: 0, node: 3, before: [3, 2, 0], after: [3, 1, 0] }]
+  expect square(:all_at_once, [3], [(0, 3)]).replay(all_equal, share_all, start, 1).changes
+    == [Change<Int> { round: 0, turn: 0, node: 3, before: [3, 2, 0], after: [3, 0] }]
+}
+
+test "traffic doesn't return after a repair" {
+  steps = [
+    Step<Int> { down: [(1, 3), (2, 3)] },
+    Step<Int> { up: [(2, 3)] },
+    Step<Int> { up: [(1, 3)] },
+  ]
+  results = step_results(square(:all_at_once, [3]), steps)
+  expect results[0].disconnected == [3]
+  expect results[1].outcome is :settled(found)
+    and found.rounds == 2
+    and found.routes[3] == [3, 2, 0]
+  expect settled(results[2].outcome).rounds == 1 and results[2].is_wedged
+  expect results[2].moved == [Move<Int> { node: 3, baseline: [3, 1, 0], route: [3, 2, 0] }]
+
+  plain = step_results(square(:all_at_once, []), steps)[2]
+  expect settled(plain.outcome).rounds == 2 and plain.moved.is_empty() and not plain.is_wedged
+}
+
+test "a survey doesn't move a steady node for a tie" {
+  (steady, moved): (List<Int>, List<Int>) = each(([3], [1]), ([], [1, 3]))
+  scenario = square(:one_by_one([4, 1, 2, 3]), steady, [(0, 4), (1, 4)])
+  baseline = settled(scenario.run(path => favoring([1, 4, 0], path), share_all))
+  expect baseline.routes == held([[0], [1, 4, 0], [2, 0], [3, 2, 0], [4, 0]])
+
+  survey = scenario.survey(path => favoring([1, 4, 0], path), share_all)
+  :tried(trials) = survey else panic("the baseline should settle")
+  expect trials[5].link == (1, 4) and trials[5].down == :settled(Impact { moved })
+  expect trials[5].up == some(Finding<Int>.settled(Impact {}))
+}
+
+const tied_ring_links: List<(Int, Int)> = [(0, 1), (0, 2), (0, 4), (1, 2), (2, 3), (1, 3), (3, 4)]
+
+fn tied_ring(path: [Int]) -> Int? {
+  if path == [3, 1, 0] or path == [3, 4, 0] { return 0 }
+  listed([[1, 2, 0], [1, 0], [2, 3, 4, 0], [2, 0], [4, 0]], path)
+}
+
+test "staying put ends a dispute that a tie kept going" {
+  network = Network.of(tied_ring_links)
+  order: Order<Int> = :one_by_one([4, 3, 2, 1])
+  marked = settled(Scenario.new(network, 0, order, steady: [3]).run(tied_ring, share_all))
+  expect marked.rounds == 2
+  expect marked.routes == held([[0], [1, 0], [2, 3, 4, 0], [3, 4, 0], [4, 0]])
+
+  plain = Scenario.new(network, 0, order).run(tied_ring, share_all)
+  :oscillating(found) = plain else panic("it should oscillate")
+  expect found.rounds == 3 and found.period == 2 and found.drivers() == [1, 2, 3]
+}
+
+test "a mark has to be for a node in the network" {
+  expect square(:all_at_once, [9]) fails :unknown_node(9)
+  expect square(:all_at_once, [3, 9, 8]) fails :unknown_node(9)
+}
+
+test "marking a node twice, or marking the destination, changes nothing" {
+  expect square(:one_by_one([2, 3, 1]), [3, 3, 0]).run(all_equal, share_all)
+    == square(:one_by_one([2, 3, 1]), [3]).run(all_equal, share_all)
+}
+
+test "a steady node leaves a route whose link is down, here or further on" {
+  link = each((1, 3), (0, 1))
+  results = step_results(square(:all_at_once, [3]), [Step<Int> { down: [link] }])
+  expect settled(results[0].outcome).routes[3] == [3, 2, 0]
+}
+
+test "it also leaves one that's withheld, or that its own policy rejects" {
+  scenario = square(:all_at_once, [3])
+  start = held([[1, 0], [2, 0], [3, 2, 0]])
+  expect scenario.replay(all_equal, (route, _) => route[0] != 2, start, 1).end[3] == [3, 1, 0]
+
+  replay = scenario.replay(path => if path[1] == 2 { none } else { some(0) }, share_all, start, 1)
+  expect replay.end[3] == [3, 1, 0]
+}
+
+test "another path through the same next hop is a new offer" {
+  network = Network<Int>.of([(0, 4), (0, 5), (1, 4), (2, 4), (2, 5), (1, 3), (2, 3)])
+  start = held([[4, 0], [5, 0], [1, 4, 0], [2, 4, 0], [3, 2, 5, 0]])
+  replay = Scenario.new(network, 0, :all_at_once, [3]).replay(all_equal, share_all, start, 1)
+  expect replay.end[3] == [3, 1, 4, 0]
+}
