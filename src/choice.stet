@@ -20,6 +20,8 @@ pub type Reason =
   | longer
   // They have the same rank and length, and the link to this neighbor was added later.
   | later_link
+  // They have the same rank and length, and this link was added earlier, but the node is steady.
+  | kept_route
 
 type Offer<N: Owned, R: Owned> { path: List<N>, rank: R }
 type Appraisal<N: Owned, R: Owned> = usable(Offer<N, R>) | unusable(Reason)

@@ -36,7 +36,7 @@ fn Scenario.losers<N, R: Ordered + Owned>(
 
   proof best_link_is_best(self, node, routes, links.size, rank, share)
   winner = as_offer(routes[node], rank)
-  var losers = List<Loser<N>>()
+  var losers = List<Loser<N>>(), is_later_link = false
   for link, position in @network.neighbors[node] {
     invariant every done in 0..link {
       is_next_hop(@network.nodes[links[done]], routes[node])
@@ -56,14 +56,18 @@ fn Scenario.losers<N, R: Ordered + Owned>(
     }
 
     neighbor = @network.nodes[position]
-    if winner is some(held) and held.path[1] == neighbor { continue }
+    if winner is some(held) and held.path[1] == neighbor {
+      is_later_link = true
+      continue
+    }
 
     reason: Reason = if @is_down(node, position) {
       :link_down
     } else {
       match appraise(@network.nodes[node], routes[position], rank, share) {
         :unusable(flaw) => flaw
-        :usable(offer) => offer.why_beaten_by(winner else panic("a settled node takes some offer"))
+        :usable(offer) =>
+          offer.why_beaten_by(winner else panic("a settled node takes some offer"), is_later_link)
       }
     }
 
@@ -81,12 +85,18 @@ fn as_offer<N: Copy + Owned, R: Owned>(held: List<N>?, rank: pure fn([N]) -> R?)
   Offer { path, rank: rank(path) else panic("a settled node only holds a path that it ranks") }
 }
 
-fn Offer.why_beaten_by<N, R: Ordered + Owned>(self, winner: Offer<N, R>) -> Reason {
+fn Offer.why_beaten_by<N, R: Ordered + Owned>(
+  self,
+  winner: Offer<N, R>,
+  is_later_link: Bool,
+) -> Reason {
   if winner.rank < @rank {
     :ranked_worse
   } else if winner.path.size < @path.size {
     :longer
-  } else {
+  } else if is_later_link {
     :later_link
+  } else {
+    :kept_route
   }
 }

@@ -215,6 +215,10 @@ spec fn Scenario.is_true_reason<N, R: Ordered + Owned>(
     :later_link => held == offered
       and route.size == offer.size + 1
       and any earlier in 0..link { is_next_hop(@network.nodes[links[earlier]], route) }
+    :kept_route => held == offered
+      and route.size == offer.size + 1
+      and @steady.has(node)
+      and any later in link + 1..links.size { is_next_hop(@network.nodes[links[later]], route) }
     :link_down | :no_route | :withheld | :loops | :filtered => false
   }
 }

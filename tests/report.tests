@@ -27,6 +27,7 @@ test "each reason has its own words" {
     ranked_worse: the path is ranked worse
     longer: the path ties in rank, but is longer
     later_link: the path ties in rank and length, but the link was added later
+    kept_route: the path ties in rank and length, but the node keeps the route it had
     """
 }
 

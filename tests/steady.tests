@@ -1,7 +1,8 @@
 // Nodes that stay put on a tie.
 
 import routes {
-  Change, Finding, Impact, Move, Network, Order, Outcome, Scenario, Settlement, Step, StepResult,
+  Change, Finding, Impact, Loser, Move, Network, Order, Outcome, Scenario, Settlement, Step,
+  StepResult,
 }
 import ./policies { all_equal, held, listed, share_all }
 
@@ -29,6 +30,7 @@ fn favoring(favorite: [Int], path: [Int]) -> Int? {
 test "the older route stays" {
   marked = settled(square(:one_by_one([2, 3, 1]), [3]).run(all_equal, share_all))
   expect marked.rounds == 2 and marked.routes[3] == [3, 2, 0]
+  expect marked.losers[3] == [Loser<Int> { neighbor: 1, reason: :kept_route }]
 
   plain = settled(square(:one_by_one([2, 3, 1]), []).run(all_equal, share_all))
   expect plain.rounds == 3 and plain.routes[3] == [3, 1, 0]
@@ -37,6 +39,17 @@ test "the older route stays" {
 test "a tie between two new offers goes to the earlier link" {
   found = settled(square(:all_at_once, [3]).run(all_equal, share_all))
   expect found.rounds == 3 and found.routes[3] == [3, 1, 0]
+  expect found.losers[3] == [Loser<Int> { neighbor: 2, reason: :later_link }]
+}
+
+test "only a tie on an earlier link loses to the route that was kept" {
+  // Node 3 hears from node 2 first. Its earlier links are to 1, 4 and 5, and its later one to 6.
+  links = [(0, 1), (0, 2), (0, 4), (0, 6), (5, 6), (1, 3), (4, 3), (5, 3), (2, 3), (6, 3)]
+  scenario = Scenario.new(Network.of(links), 0, :one_by_one([2, 3, 1, 4, 6, 5]), steady: [3])
+  found = settled(scenario.run(path => some(if path[1] == 4 { 1 } else { 0 }), share_all))
+  expect found.routes[3] == [3, 2, 0]
+  expect found.losers[3].map(loser => loser.reason)
+    == [:kept_route, :ranked_worse, :longer, :later_link]
 }
 
 test "a better offer still wins" {
