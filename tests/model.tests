@@ -230,3 +230,35 @@ test "so do these 5,000, whose steps end in every way" {
   expect results.count(result => result.stranded.size > 0) > 100
   expect results.count(result => result.moved.any(move => move.baseline is none)) > 50
 }
+
+// Returns a world's outage, once that, its run and a replay have been checked against the model.
+fn check_all(world: World) -> List<StepResult<Int>> {
+  _ = check(world)
+
+  broken = world.with_failures()
+  start = world.stale_routes()
+  var routes = copy start
+  routes[0] = [0]
+  changes = broken.play_round(edit routes, 0)
+  expect broken.replay_with_links_down(start, 1) == Replay { changes, end: routes }
+
+  check_outage(world)
+}
+
+test "with steady nodes, a run, a replay and an outage agree with the model" (seed: u32) {
+  _ = check_all(World.random_with_ties(seed))
+}
+
+test "so do these 3,000, where routes are often kept" {
+  set_time_limit(120s)
+  var results = List<StepResult<Int>>()
+  for seed in 0..3_000 { results.append(check_all(World.random_with_ties(u32(seed)))) }
+
+  expect results.count(result => result.outcome is :oscillating(_)) > 100
+  expect results.count(result => result.is_wedged and keeps_a_route(result.outcome)) > 100
+}
+
+fn keeps_a_route(outcome: Outcome<Int>) -> Bool {
+  outcome is :settled(found)
+    and found.losers.any((_, losers) => losers.any(loser => loser.reason is :kept_route))
+}

@@ -106,3 +106,15 @@ test "a survey of a random world finds what an outage of each link does, with or
   expect trials.count(trial => trial.up is some(:oscillating(_))) > 50
   expect trials.count(trial => trial.up is some(:settled(impact)) and impact.is_wedged) > 50
 }
+
+test "so does a survey with steady nodes" {
+  set_time_limit(120s)
+  var trials = List<Trial<Int>>()
+  for seed in 0..1_000 {
+    world = World.random_with_ties(u32(seed))
+    if world.run() is :settled(_) { trials.append(check_survey(world, none)) }
+  }
+
+  expect trials.count(trial => trial.down is :oscillating(_)) > 50
+  expect trials.count(trial => trial.up is some(:settled(impact)) and impact.is_wedged) > 500
+}

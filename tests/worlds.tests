@@ -15,6 +15,9 @@ pub data World {
   groups: List<List<Int>>,
   ranks: Int,
   down: List<(Int, Int)> = [],
+  steady: List<Int> = [],
+  // These rank every path that they accept the same.
+  indifferent: List<Int> = [],
 }
 
 pub fn World.random(seed: u32) -> World {
@@ -73,6 +76,40 @@ pub fn World.with_failures(self) -> World {
   World { ..self, down: @links.filter(_ => rng.chance(0.25)) }
 }
 
+// Returns the same world with about half of its nodes steady.
+pub fn World.with_marks(self) -> World {
+  var rng = random.stream(@seed, -6)
+  World { ..self, steady: List.filled_by(@size, node => Int(node)).filter(_ => rng.chance(0.5)) }
+}
+
+// Returns the same world with two more nodes, which are steady and indifferent. Ties are otherwise
+// rare in a world that oscillates. They have no link to the destination, which they'd never leave.
+pub fn World.with_steady_relays(self) -> World {
+  var rng = random.stream(@seed, -7), world = copy self
+  for relay in @size..@size + 2 {
+    for other in 1..relay {
+      if rng.chance(0.7) {
+        world.links.insert(rng.below(world.links.size + 1), (relay, other))
+      }
+    }
+
+    for _ in 0..rng.between(1, 3) {
+      at = rng.below(world.groups.size)
+      if rng.chance(0.5) { world.groups[at].push(relay) } else { world.groups.insert(at, [relay]) }
+    }
+
+    world.size += 1
+    world.steady.push(relay)
+    world.indifferent.push(relay)
+  }
+
+  world
+}
+
+pub fn World.random_with_ties(seed: u32) -> World {
+  World.random(seed).with_marks().with_steady_relays()
+}
+
 // Returns up to six steps. They name links either way round, and some bring every link up.
 pub fn World.random_steps(self) -> List<Step<Int>> {
   var rng = random.stream(@seed, -5)
@@ -127,6 +164,7 @@ fn digits(key: [Int]) -> Int {
 pub fn World.rank(self, path: [Int]) -> Int? {
   if path.size < 2 or Set.of(path).size < path.size { panic("rank was promised a loop-free path") }
   if @draw(path + [8], 10) == 0 { return none }
+  if @indifferent.has(path[0]) { return 0 }
   @draw(path, @ranks) + if path.size == 2 { @ranks / 2 } else { 0 }
 }
 
@@ -144,12 +182,17 @@ fn World.flaw(self, routes: Routes, node: Int, neighbor: Int) -> Reason? {
   if @rank([node].list() + route) is none { :filtered } else { none }
 }
 
-// Returns the paths that a node could take, best first.
+pub fn World.is_tie(self, a: [Int], b: [Int]) -> Bool { @rank(a) == @rank(b) and a.size == b.size }
+
+// Returns the paths that a node could take, best first. A steady node's own route wins a tie.
 pub fn World.offers(self, routes: Routes, node: Int) -> List<List<Int>> {
   @neighbors(node)
     .filter(neighbor => @flaw(routes, node, neighbor) is none)
     .map(neighbor => [node].list() + routes[neighbor])
-    .sorted_by(path => (@rank(path) else panic("it has no flaw"), path.size))
+    .sorted_by(path => {
+      is_kept = @steady.has(node) and routes.get(node) == path
+      (@rank(path) else panic("it has no flaw"), path.size, not is_kept)
+    })
 }
 
 pub fn World.play_turn(self, edit routes: Routes, round: Size, turn: Size) -> List<Change<Int>> {
@@ -178,7 +221,10 @@ pub fn World.losers(self, routes: Routes, node: Int) -> List<Loser<Int>> {
     if @flaw(routes, node, neighbor) is some(reason) { return Loser { neighbor, reason } }
     path = [node].list() + routes[neighbor]
     if @rank(path) != @rank(routes[node]) { return Loser { neighbor, reason: :ranked_worse } }
-    Loser { neighbor, reason: if path.size != routes[node].size { :longer } else { :later_link } }
+    if path.size != routes[node].size { return Loser { neighbor, reason: :longer } }
+    first = @neighbors(node).first_where(other => other == neighbor or other == routes[node][1])
+    is_kept = @steady.has(node) and first == neighbor
+    Loser { neighbor, reason: if is_kept { :kept_route } else { :later_link } }
   })
 }
 
@@ -207,7 +253,7 @@ pub fn World.impact(self, baseline: Routes, routes: Routes) -> Impact<Int> {
 pub fn World.scenario(self) -> Scenario<Int> {
   var network = Network<Int>.of(@links)
   for node in 0..@size { network.add_node(node) }
-  Scenario.new(network, 0, :in_groups(@groups))
+  Scenario.new(network, 0, :in_groups(@groups), @steady)
 }
 
 // These run the package, and not the model.
