@@ -5,6 +5,9 @@
 // has no beginning, so tracing those causes backward always leads into a loop. Some steps of a loop
 // only pass on what a neighbor did. In the rest, a node prefers one route to another, and those
 // nodes are the drivers. Nodes that merely follow are on no loop.
+//
+// A steady node can hold different routes at two times though it's offered the same, if they tie.
+// The cause is then whatever took it off the earlier one in between.
 
 part of routes
 
@@ -50,21 +53,32 @@ type Side<N> { time: Time, route: [N]? }
 
 // Why a node held a route on only one side of a contrast: it was on offer only there, or a better
 // one was on offer on the other side, or both. Each is the position of a neighbor's contrast.
-type Causes { offer: Size?, rival: Size? }
+type Causes {
+  offer: Size?,
+  rival: Size?,
+  // If a steady node could have stayed put, this is a shorter contrast of its own.
+  meanwhile: Size?,
+}
 
 // One period of an oscillation. Time wraps around, so its last turn comes just before its first.
 type Timeline<N: Key + Copy + Owned> {
   changes: [Change<N>],
   turns_in_round: Size,
   period: Size,
+  steady: Set<N>,
   // Only the nodes that change are in these. Each list is in order of time.
   changes_by_node: Map<N, List<TimedChange>>,
   turns_by_node: Map<N, List<Size>>,
 }
 
 // Puts each driver in the shortest circle of drivers that it's on, unless it's in an earlier one.
-fn Scenario.disputes(self, changes: [Change<N>], period: Size) -> List<Dispute<N>> {
-  drivers = @timeline(changes, period).drivers()
+fn Scenario.disputes<N, R: Ordered + Owned>(
+  self,
+  changes: [Change<N>],
+  period: Size,
+  rank: pure fn([N]) -> R?,
+) -> List<Dispute<N>> {
+  drivers = @timeline(changes, period).drivers(rank)
   wants = who_wants_whose_fallback(drivers)
   var disputes = List<Dispute<N>>(), is_reported = List.filled(drivers.size, false)
   for start in 0..drivers.size {
@@ -108,16 +122,18 @@ fn Scenario.timeline(self, changes: [Change<N>], period: Size) -> Timeline<N> {
     }
   }
 
-  Timeline { changes, turns_in_round: @turns.size, period, changes_by_node, turns_by_node }
+  steady = Set.of(@steady.map(node => @network.nodes[node]))
+  Timeline { changes, turns_in_round: @turns.size, period, steady, changes_by_node, turns_by_node }
 }
 
 // Returns each preference that's on a loop of causes, once.
-fn Timeline.drivers(self) -> List<Driver<N>> {
+fn Timeline.drivers<N, R: Ordered + Owned>(self, rank: pure fn([N]) -> R?) -> List<Driver<N>> {
   var wide = Set<Contrast>()
-  all_causes = @causes(edit wide)
+  all_causes = @causes(edit wide, rank)
   leads_to = Graph.of(all_causes, (edges, causes) => {
     if causes.offer is some(cause) { edges.add(cause) }
     if causes.rival is some(cause) { edges.add(cause) }
+    if causes.meanwhile is some(cause) { edges.add(cause) }
   })
 
   loops = leads_to.strongly_connected_components().labels
@@ -133,19 +149,38 @@ fn Timeline.drivers(self) -> List<Driver<N>> {
 }
 
 // Returns each contrast's causes, by its position.
-fn Timeline.causes(self, edit wide: Set<Contrast>) -> List<Causes> {
+fn Timeline.causes<N, R: Ordered + Owned>(
+  self,
+  edit wide: Set<Contrast>,
+  rank: pure fn([N]) -> R?,
+) -> List<Causes> {
   var all_causes = List<Causes>(), shown = Map<Driver<N>, Bool>()
   while all_causes.size < 2 * @changes.size + wide.size {
     contrast = @contrast_at(all_causes.size, wide)
     (held, missed) = @sides(contrast)
-    var causes = Causes { offer: none, rival: none }
+    var causes = Causes { offer: none, rival: none, meanwhile: none }
     if held.route is some(route) {
       if not @is_offered(route, missed.time) {
         causes.offer = @position_of(@at_next_hop(held, missed, contrast.is_gain), edit wide)
       }
 
-      if causes.offer is none or @would_have_won(missed, held, edit shown) {
+      is_tie = @is_steady_tie(route, missed.route, rank)
+      has_rival = if causes.offer is none {
+        // In a tie, the other route may have been on offer on both sides too.
+        not (is_tie and @is_offered(missed.path(), held.time))
+      } else {
+        // If a steady node went straight from this route to a tie, only the withdrawal moved it.
+        would_have_stayed =
+          is_tie and not contrast.is_gain and @changes[contrast.since].after == missed.route
+        not would_have_stayed and @would_have_won(missed, held, edit shown)
+      }
+
+      if has_rival {
         causes.rival = @position_of(@at_next_hop(missed, held, not contrast.is_gain), edit wide)
+      }
+
+      if is_tie and @meanwhile(contrast) is some(shorter) {
+        causes.meanwhile = @position_of(shorter, edit wide)
       }
     }
 
@@ -197,6 +232,32 @@ fn Timeline.at_next_hop(self, offered: Side<N>, other: Side<N>, is_gain: Bool) -
   var since = @change_before(hop, later)
   while @changes[since].before != seen { since = @change_before(hop, @time(since)) }
   Contrast { since, until: @activation_before(hop, later), is_gain }
+}
+
+// Whether a steady node holds these two routes, and they have the same rank and length.
+fn Timeline.is_steady_tie<N, R: Ordered + Owned>(
+  self,
+  route: [N],
+  other: [N]?,
+  rank: pure fn([N]) -> R?,
+) -> Bool {
+  @steady.has(route[0])
+    and other is some(path)
+    and path.size == route.size
+    and rank(path) == rank(route)
+}
+
+// If a tie's earlier route is still on offer at its end, the node would have kept that but for
+// something in between. This narrows the search for it: first to when the node took the later
+// route, and then to the one switch in which it gained or lost the route that's asked about.
+fn Timeline.meanwhile(self, contrast: Contrast) -> Contrast? {
+  left = @changes[contrast.since]
+  if not @is_offered(try left.before, contrast.until) { return none }
+
+  taken = @change_before(left.node, contrast.until + 1)
+  if @time(taken) != contrast.until { return Contrast { ..contrast, until: @time(taken) } }
+  switch = if contrast.is_gain { taken } else { contrast.since }
+  Contrast { ..contrast, since: switch, until: @time(switch) }
 }
 
 // Whether one side's route would have won even if the other's had been on offer with it. That's

@@ -100,18 +100,63 @@ fn Film.prefers(self, preferred: [Int], fallback: [Int]) -> Bool {
   false
 }
 
+// Whether a steady node holds a route instead that only ties with the one that's asked about.
+fn Film.is_steady_tie(self, question: Question) -> Bool {
+  Question { route, missed_at, .. } = question
+  other = @held(route[0], missed_at + 1) else return false
+  @world.steady.has(route[0]) and @world.is_tie(route, other)
+}
+
 // If the node held a better route instead, returns that preference and asks why that route came.
 fn Film.rival(self, question: Question) -> (Question, Driver<Int>)? {
   Question { route, held_at, missed_at, is_held_later } = question
   preferred = try @held(route[0], missed_at + 1)
   if not @prefers(preferred, route) { return none }
+  if @is_steady_tie(question) {
+    // A tie can keep the node from a route, but can't take it off one.
+    if @is_offered(preferred, held_at) { return none }
+    is_withdrawn = not is_held_later and not @is_offered(route, missed_at)
+    if is_withdrawn and @held(route[0], @leaving(question) + 1) == preferred { return none }
+  }
+
   (
     @ask_next_hop(preferred, missed_at, held_at, not is_held_later),
     Driver { node: route[0], preferred, fallback: route },
   )
 }
 
-// Returns the questions about neighbors that this one leads to.
+// If a steady node could have kept its earlier route at the later time, asks about less time.
+fn Film.meanwhile(self, question: Question) -> Question? {
+  Question { route, held_at, missed_at, is_held_later } = question
+  node = route[0]
+  (earlier, later) = if is_held_later { (missed_at, held_at) } else { (held_at, missed_at) }
+  if not @is_steady_tie(question) or not @is_offered(try @held(node, earlier + 1), later) {
+    return none
+  }
+
+  previous = @activation_before(node, later)
+  if @held(node, later) == @held(node, later + 1) {
+    var taken = previous
+    while @held(node, taken) == @held(node, taken + 1) { taken = @activation_before(node, taken) }
+    return if is_held_later {
+      Question { ..question, held_at: taken }
+    } else {
+      Question { ..question, missed_at: taken }
+    }
+  }
+
+  Question { ..question, missed_at: if is_held_later { previous } else { @leaving(question) } }
+}
+
+// Returns when the node left a route that it's asked why it lost.
+fn Film.leaving(self, question: Question) -> Int {
+  Question { route, missed_at, .. } = question
+  var time = missed_at
+  while @held(route[0], time) != route { time = @activation_before(route[0], time) }
+  time
+}
+
+// Returns the questions that this one leads to.
 fn Film.causes(self, question: Question) -> List<Question> {
   Question { route, held_at, missed_at, is_held_later } = question
   var causes = List<Question>()
@@ -120,6 +165,7 @@ fn Film.causes(self, question: Question) -> List<Question> {
   }
 
   if @rival(question) is some((arrival, _)) { causes.push(arrival) }
+  if @meanwhile(question) is some(narrower) { causes.push(narrower) }
   expect not causes.is_empty()
   causes
 }
@@ -285,7 +331,7 @@ fn with_unseen_detours(world: World) -> Outcome<Int> {
   }
 
   groups.extend([[11, 12], [11, 12]])
-  Scenario.new(Network.of(links), 0, :in_groups(groups)).run(
+  Scenario.new(Network.of(links), 0, :in_groups(groups), world.steady).run(
     path => {
       if path[0] > 10 { return ring_rank(11, 2, path) }
       if path[1..] == [11, 0] { return some(-1) }
@@ -387,4 +433,89 @@ test "a ring that can't settle is blamed, whatever it hears from another dispute
   }
 
   expect tried > 300
+}
+
+test "with steady nodes too, the drivers are those that the model finds" (seed: u32) {
+  world = World.random_with_ties(seed)
+  found = oscillation(world) else return
+  check_against_film(world, found)
+  check_for_harm(found)
+}
+
+fn is_tie_break(world: World, driver: Driver<Int>) -> Bool {
+  world.steady.has(driver.node) and world.is_tie(driver.preferred, driver.fallback)
+}
+
+test "so are they in these 10,000 worlds, where steady nodes often switch between ties" {
+  set_time_limit(120s)
+  var ties = 0
+  for seed in 0..10_000 {
+    world = World.random_with_ties(u32(seed))
+    found = oscillation(world) else continue
+    check_against_film(world, found)
+    check_for_harm(found)
+    for change in found.changes {
+      if world.steady.has(change.node) and change.before is some(a) and change.after is some(b) {
+        if world.is_tie(a, b) { ties += 1 }
+      }
+    }
+  }
+
+  expect ties > 400
+}
+
+test "and in these rare ones, where a steady node is seen on both sides of a tie that's on offer" {
+  seed: u32 = each(63_383, 92_833, 139_223, 157_671, 175_195, 181_785, 183_691, 186_003, 188_947)
+  world = World.random_with_ties(seed).with_more_turns()
+  found = oscillation(world) else panic("it should oscillate")
+  check_against_film(world, found)
+  check_for_harm(found)
+
+  film = Film.of(world, found)
+  questions = graph.reachable(film.switches(), asked => film.causes(asked))
+  expect questions.any(question => film.meanwhile(question) is not none)
+}
+
+test "staying put can keep a dispute going, and is then blamed" {
+  world = World.random_with_ties(90_418)
+  expect World { ..world, steady: [] }.run() is :settled(_)
+
+  found = oscillation(world) else panic("it should oscillate")
+  check_against_film(world, found)
+  expect found.disputes.any(dispute => dispute.drivers.any(driver => is_tie_break(world, driver)))
+}
+
+// A node that comes back from a detour before each turn never has a route to keep. This makes no
+// use of the rule about causes either.
+test "a steady node that's always knocked off its route is blamed as if it weren't steady" {
+  set_time_limit(120s)
+
+  // In the first five, a tie comes just as the route that it replaces is withdrawn.
+  var ties = 0
+  for seed in [24_227, 54_122, 84_275, 104_166, 109_616] + List.filled_by(10_000, n => Int(n)) {
+    tied = World.random_with_ties(u32(seed))
+    groups = tied.groups.flat_map(group => group.map(node => [node].list()))
+    world = World { ..tied, groups }
+    plain = oscillation(World { ..world, steady: [] }) else continue
+    :oscillating(found) = with_unseen_detours(world) else panic("nodes 11 and 12 never agree")
+    expect found.drivers().sorted() == plain.drivers().sorted() + [11, 12]
+    listed = plain.disputes.flat_map(dispute => dispute.drivers)
+    if listed.any(driver => is_tie_break(world, driver)) { ties += 1 }
+  }
+
+  expect ties > 20
+}
+
+test "marks make no difference if no two paths tie, even to who's blamed" {
+  set_time_limit(120s)
+  for seed in 0..2_000 {
+    world = World.random_with_ties(u32(seed))
+    outcomes = [world, World { ..world, steady: [] }].map(
+      version => version.scenario().run(
+        path => world.rank(path).map(rank => (rank, copy path)),
+        (route, to) => world.share(route, to),
+      )
+    )
+    expect outcomes[0] == outcomes[1]
+  }
 }

@@ -4,7 +4,7 @@ import routes {
   Change, Finding, Impact, Loser, Move, Network, Order, Outcome, Scenario, Settlement, Step,
   StepResult,
 }
-import ./policies { all_equal, held, listed, share_all }
+import ./policies { all_equal, held, listed, ring_links, ring_rank, share_all }
 
 const square_links: List<(Int, Int)> = [(0, 1), (0, 2), (1, 3), (2, 3)]
 
@@ -148,4 +148,40 @@ test "another path through the same next hop is a new offer" {
   start = held([[4, 0], [5, 0], [1, 4, 0], [2, 4, 0], [3, 2, 5, 0]])
   replay = Scenario.new(network, 0, :all_at_once, [3]).replay(all_equal, share_all, start, 1)
   expect replay.end[3] == [3, 1, 4, 0]
+}
+
+test "a steady node that only follows other disputes isn't blamed, whichever tie it's seen on" {
+  // Nodes 1 and 2 disagree, and so do 5 and 6. Node 3 ties between going through 1 and through 4,
+  // and node 7 only looks while both are on offer. In between, node 3 is knocked off each of them.
+  links = ring_links(1, 2) + ring_links(5, 2) + [(0, 4), (3, 1), (3, 4), (3, 5), (3, 7)]
+  to_first: List<List<Int>> = [[4], [1, 2], [5, 6], [3], [5, 6], [3], [7]]
+  to_second: List<List<Int>> = [[1, 2], [3], [1, 2], [3], [7], [1, 2]]
+  scenario = Scenario.new(Network.of(links), 0, :in_groups(to_first + to_second), steady: [3])
+  outcome = scenario.run(
+    path => match path[0] {
+      1 | 2 => ring_rank(1, 2, path)
+      5 | 6 => ring_rank(5, 2, path)
+      3 => if path.size == 3 { favoring([3, 5, 0], path) } else { none }
+      else => all_equal(path)
+    },
+    share_all,
+  )
+
+  :oscillating(found) = outcome else panic("it should oscillate")
+  expect found.changes.filter(change => change.node == 7).filter_map(change => change.after)
+    == [[7, 3, 1, 0], [7, 3, 4, 0]]
+  expect found.drivers().sorted() == [1, 2, 5, 6]
+}
+
+test "a tie keeps its dispute going if another keeps knocking the steady node off its route" {
+  // Nodes 5 and 6 disagree, and node 3 follows them for one turn of each round.
+  links = tied_ring_links + ring_links(5, 2) + [(3, 5)]
+  order: Order<Int> = :in_groups([[4], [5, 6], [3], [5, 6], [3], [2], [1]])
+  outcome = Scenario.new(Network.of(links), 0, order, steady: [3]).run(path => {
+    if path == [3, 5, 0] { return some(-1) }
+    if path[0] >= 5 { ring_rank(5, 2, path) } else { tied_ring(path) }
+  }, share_all)
+
+  :oscillating(found) = outcome else panic("it should oscillate")
+  expect found.drivers().sorted() == [1, 2, 3, 5, 6]
 }
