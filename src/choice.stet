@@ -2,6 +2,8 @@
 
 part of routes
 
+import hint
+
 // Why a node doesn't route through one of its neighbors. The first of these that applies is given.
 pub type Reason =
   // An outage has taken the link to the neighbor down.
@@ -94,15 +96,17 @@ fn Scenario.favorite<N, R: Ordered + Owned>(
   }
 
   winner = take best else return (none, 0)
-  if @stays_put(node, winner, routes, rank, share) { return (routes[node], hashes[node]) }
+  if @steady.has(node) and @only_ties(node, winner, routes, rank, share) {
+    return (routes[node], hashes[node])
+  }
 
   prove routes[next_hop] is some(route) and winner.path[1..] == route
   (winner.path, hash_with(node, hashes[next_hop]))
 }
 
-// Whether the node is steady, and its best offer only ties with the route that it holds. That route
-// has to be on offer still, or the node could settle on one that no longer leads anywhere.
-fn Scenario.stays_put<N, R: Ordered + Owned>(
+// Whether a node's best offer only ties with the route that it holds. That route has to be on offer
+// still, or a steady node could settle on one that no longer leads anywhere.
+fn Scenario.only_ties<N, R: Ordered + Owned>(
   self,
   node: Size,
   best: Offer<N, R>,
@@ -110,7 +114,7 @@ fn Scenario.stays_put<N, R: Ordered + Owned>(
   rank: pure fn([N]) -> R?,
   share: pure fn([N], N) -> Bool,
 ) -> Bool {
-  if not @steady.has(node) { return false }
+  hint.no_inline()  // Inlined, this slows down the rounds of a run that has no marks.
   held = routes[node] else return false
   for neighbor in @network.neighbors[node] {
     if routes[neighbor] != held[1..] or @is_down(node, neighbor) { continue }

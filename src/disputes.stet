@@ -128,18 +128,21 @@ fn Scenario.timeline(self, changes: [Change<N>], period: Size) -> Timeline<N> {
 
 // Returns each preference that's on a loop of causes, once.
 fn Timeline.drivers<N, R: Ordered + Owned>(self, rank: pure fn([N]) -> R?) -> List<Driver<N>> {
-  var wide = Set<Contrast>()
-  all_causes = @causes(edit wide, rank)
-  leads_to = Graph.of(all_causes, (edges, causes) => {
-    if causes.offer is some(cause) { edges.add(cause) }
-    if causes.rival is some(cause) { edges.add(cause) }
-    if causes.meanwhile is some(cause) { edges.add(cause) }
-  })
+  var wide = Set<Contrast>(), shown = Map<Driver<N>, Bool>()
+  var leads_to = Graph.new(), rivals = List<Size?>()
+  while rivals.size < 2 * @changes.size + wide.size {
+    causes = @causes(@contrast_at(rivals.size, wide), edit wide, edit shown, rank)
+    if causes.offer is some(cause) { leads_to.add(cause) }
+    if causes.rival is some(cause) { leads_to.add(cause) }
+    if causes.meanwhile is some(cause) { leads_to.add(cause) }
+    leads_to.end_node()
+    rivals.push(causes.rival)
+  }
 
   loops = leads_to.strongly_connected_components().labels
   var drivers = Set<Driver<N>>()
-  for position, causes in all_causes {
-    if causes.rival is some(cause) and loops[cause] == loops[position] {
+  for position, rival in rivals {
+    if rival is some(cause) and loops[cause] == loops[position] {
       (held, missed) = @sides(@contrast_at(position, wide))
       drivers.add(preference(missed.path(), held.path()))
     }
@@ -148,46 +151,40 @@ fn Timeline.drivers<N, R: Ordered + Owned>(self, rank: pure fn([N]) -> R?) -> Li
   drivers.keys()
 }
 
-// Returns each contrast's causes, by its position.
 fn Timeline.causes<N, R: Ordered + Owned>(
   self,
+  contrast: Contrast,
   edit wide: Set<Contrast>,
+  edit shown: Map<Driver<N>, Bool>,
   rank: pure fn([N]) -> R?,
-) -> List<Causes> {
-  var all_causes = List<Causes>(), shown = Map<Driver<N>, Bool>()
-  while all_causes.size < 2 * @changes.size + wide.size {
-    contrast = @contrast_at(all_causes.size, wide)
-    (held, missed) = @sides(contrast)
-    var causes = Causes { offer: none, rival: none, meanwhile: none }
-    if held.route is some(route) {
-      if not @is_offered(route, missed.time) {
-        causes.offer = @position_of(@at_next_hop(held, missed, contrast.is_gain), edit wide)
-      }
-
-      is_tie = @is_steady_tie(route, missed.route, rank)
-      has_rival = if causes.offer is none {
-        // In a tie, the other route may have been on offer on both sides too.
-        not (is_tie and @is_offered(missed.path(), held.time))
-      } else {
-        // If a steady node went straight from this route to a tie, only the withdrawal moved it.
-        would_have_stayed =
-          is_tie and not contrast.is_gain and @changes[contrast.since].after == missed.route
-        not would_have_stayed and @would_have_won(missed, held, edit shown)
-      }
-
-      if has_rival {
-        causes.rival = @position_of(@at_next_hop(missed, held, not contrast.is_gain), edit wide)
-      }
-
-      if is_tie and @meanwhile(contrast) is some(shorter) {
-        causes.meanwhile = @position_of(shorter, edit wide)
-      }
-    }
-
-    all_causes.push(causes)
+) -> Causes {
+  (held, missed) = @sides(contrast)
+  var causes = Causes { offer: none, rival: none, meanwhile: none }
+  route = held.route else return causes
+  if not @is_offered(route, missed.time) {
+    causes.offer = @position_of(@at_next_hop(held, missed, contrast.is_gain), edit wide)
   }
 
-  all_causes
+  is_tie = @is_steady_tie(route, missed.route, rank)
+  has_rival = if causes.offer is none {
+    // In a tie, the other route may have been on offer on both sides too.
+    not (is_tie and @is_offered(missed.path(), held.time))
+  } else {
+    // If a steady node went straight from this route to a tie, only the withdrawal moved it.
+    would_have_stayed =
+      is_tie and not contrast.is_gain and @changes[contrast.since].after == missed.route
+    not would_have_stayed and @would_have_won(missed, held, edit shown)
+  }
+
+  if has_rival {
+    causes.rival = @position_of(@at_next_hop(missed, held, not contrast.is_gain), edit wide)
+  }
+
+  if is_tie and @meanwhile(contrast) is some(shorter) {
+    causes.meanwhile = @position_of(shorter, edit wide)
+  }
+
+  causes
 }
 
 // Each change is two contrasts, a loss and a gain, and those come first. The few that span more
