@@ -15,8 +15,13 @@ pub fn network(links: [(Int, Int)]) -> Network<Int> { Network.of(links) }
 
 pub fn add_node(edit given: Network<Int>, node: Int) { given.add_node(node) }
 
-pub fn scenario(given: Network<Int>, destination: Int, order: Order<Int>) -> Scenario<Int> {
-  Scenario.new(given, destination, order)
+pub fn scenario(
+  given: Network<Int>,
+  destination: Int,
+  order: Order<Int>,
+  steady: [Int],
+) -> Scenario<Int> {
+  Scenario.new(given, destination, order, steady)
 }
 
 pub fn run(given: Scenario<Int>, policy: AnyPolicy, max_rounds: Size?) -> Outcome<Int> {

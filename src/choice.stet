@@ -96,6 +96,7 @@ fn Scenario.favorite<N, R: Ordered + Owned>(
   }
 
   winner = take best else return (none, 0)
+  proof best_link_is_best(self, node, routes, @network.neighbors[node].size, rank, share)
   if @steady.has(node) and @only_ties(node, winner, routes, rank, share) {
     return (routes[node], hashes[node])
   }
@@ -114,6 +115,15 @@ fn Scenario.only_ties<N, R: Ordered + Owned>(
   rank: pure fn([N]) -> R?,
   share: pure fn([N], N) -> Bool,
 ) -> Bool {
+  spec name = @network.nodes[node]
+
+  proved require node < routes.size and routes.size == @network.nodes.size
+  claim result == any neighbor in @network.neighbors[node] {
+    @offers_held_route(neighbor, node, routes, rank, share)
+      and offered_rank(name, routes[neighbor], rank, share) is some(own)
+      and (own < best.rank or (own == best.rank and hops(routes[neighbor]) < best.path.size))
+  }
+
   hint.no_inline()  // Inlined, this slows down the rounds of a run that has no marks.
   held = routes[node] else return false
   for neighbor in @network.neighbors[node] {

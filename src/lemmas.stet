@@ -23,6 +23,32 @@ proof fn only_neighbors_matter<N: Key + Copy + Owned, R: Ordered + Owned>(
   }
 }
 
+// A steady node's own route matters too, but having just switched gives it no cause to switch
+// again.
+proof fn a_choice_stands<N: Key + Copy + Owned, R: Ordered + Owned>(
+  scenario: Scenario<N>,
+  node: Size,
+  before: [List<N>?],
+  after: [List<N>?],
+  rank: pure fn([N]) -> R?,
+  share: pure fn([N], N) -> Bool,
+) {
+  require node < before.size, before.size == scenario.network.nodes.size, after.size == before.size
+  require every neighbor in scenario.network.neighbors[node] { after[neighbor] == before[neighbor] }
+  require after[node] == before[node] or after[node] == scenario.choice(node, before, rank, share)
+  claim scenario.choice(node, after, rank, share) == scenario.choice(node, before, rank, share)
+
+  only_neighbors_matter(
+    scenario,
+    node,
+    after,
+    before,
+    scenario.network.neighbors[node].size,
+    rank,
+    share,
+  )
+}
+
 spec fn Scenario.are_simple(self, routes: [List<N>?]) -> Bool {
   routes.size == @network.nodes.size and every node, held in routes {
     if held is some(route) { @is_simple_route(@network.nodes[node], route) }
@@ -34,6 +60,19 @@ spec fn Scenario.can_begin_with(self, routes: [List<N>?]) -> Bool {
   @are_simple(routes)
     and routes[@destination] is some(own)
     and own == [@network.nodes[@destination]]
+}
+
+proof fn a_choice_is_simple<N: Key + Copy + Owned, R: Ordered + Owned>(
+  scenario: Scenario<N>,
+  node: Size,
+  routes: [List<N>?],
+  rank: pure fn([N]) -> R?,
+  share: pure fn([N], N) -> Bool,
+) {
+  require scenario.are_simple(routes), node < routes.size
+  claim if scenario.choice(node, routes, rank, share) is some(route) {
+    scenario.is_simple_route(scenario.network.nodes[node], route)
+  }
 }
 
 proof fn turns_keep_routes_simple<N: Key + Copy + Owned, R: Ordered + Owned>(
@@ -48,6 +87,14 @@ proof fn turns_keep_routes_simple<N: Key + Copy + Owned, R: Ordered + Owned>(
 
   if count > 0 {
     turns_keep_routes_simple(scenario, routes, count - 1, rank, share)
+    seen = scenario.after_turns(routes, count - 1, rank, share)
+    prove every node, name in scenario.network.nodes {
+      if scenario.choice(node, seen, rank, share) is some(route) {
+        scenario.is_simple_route(name, route)
+      }
+    } by {
+      a_choice_is_simple(scenario, node, seen, rank, share)
+    }
   }
 }
 
@@ -194,6 +241,7 @@ proof fn rounds_add_up<N: Key + Copy + Owned, R: Ordered + Owned>(
 spec fn Scenario.differs_only_at(self, other: Scenario<N>, link: (Size, Size)) -> Bool {
   identical(other.network, @network)
     and other.destination == @destination
+    and identical(other.steady, @steady)
     and link.0 < @network.nodes.size
     and link.1 < @network.nodes.size
     and every a in 0..@network.nodes.size {

@@ -43,6 +43,8 @@ fn Scenario.losers<N, R: Ordered + Owned>(
         or any loser in losers { loser.neighbor == @network.nodes[links[done]] }
     }
 
+    invariant is_later_link
+      == any done in 0..link { is_next_hop(@network.nodes[links[done]], routes[node]) }
     invariant losers.all_distinct(loser => loser.neighbor)
     invariant every loser in losers {
       every later in link..links.size { loser.neighbor != @network.nodes[links[later]] }

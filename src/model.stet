@@ -80,6 +80,45 @@ spec fn Scenario.best_link<N, R: Ordered + Owned>(
   if is_better { count - 1 } else { leader }
 }
 
+// Whether this neighbor offers the node the very route that it holds, and the node accepts it.
+spec fn Scenario.offers_held_route<N, R: Ordered + Owned>(
+  self,
+  neighbor: Size,
+  node: Size,
+  routes: [List<N>?],
+  rank: pure fn([N]) -> R?,
+  share: pure fn([N], N) -> Bool,
+) -> Bool {
+  require node < routes.size, neighbor < routes.size, routes.size == @network.nodes.size
+
+  not @is_down(node, neighbor)
+    and offered_rank(@network.nodes[node], routes[neighbor], rank, share) is not none
+    and routes[neighbor] is some(rest)
+    and routes[node] is some(held)
+    and held == [@network.nodes[node]] + rest
+}
+
+// Whether the node is steady, is still offered its route, and has a best offer that ties with that.
+spec fn Scenario.stays_put<N, R: Ordered + Owned>(
+  self,
+  node: Size,
+  routes: [List<N>?],
+  rank: pure fn([N]) -> R?,
+  share: pure fn([N], N) -> Bool,
+) -> Bool {
+  require node < routes.size, routes.size == @network.nodes.size
+
+  name = @network.nodes[node]
+  neighbors = @network.neighbors[node]
+  link = @best_link(node, routes, neighbors.size, rank, share) else return false
+  best = routes[neighbors[link]]
+  @steady.has(node) and any neighbor in neighbors {
+    @offers_held_route(neighbor, node, routes, rank, share)
+      and offered_rank(name, routes[neighbor], rank, share) == offered_rank(name, best, rank, share)
+      and hops(routes[neighbor]) == hops(best)
+  }
+}
+
 // The route that a node takes if it's activated.
 spec fn Scenario.choice<N, R: Ordered + Owned>(
   self,
@@ -92,6 +131,7 @@ spec fn Scenario.choice<N, R: Ordered + Owned>(
   claim if result is some(route) { route.size <= Size.max_items() }
 
   if node == @destination { return [@network.nodes[node]] }
+  if @stays_put(node, routes, rank, share) { return routes[node] }
   link = try @best_link(node, routes, @network.neighbors[node].size, rank, share)
   route = try routes[@network.neighbors[node][link]]
   [@network.nodes[node]] + route

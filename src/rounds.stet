@@ -189,7 +189,7 @@ fn Scenario.play_turn<N, R: Ordered + Owned>(
       @choice(i, state.routes, rank, share) == @choice(i, seen, rank, share)
     }
   } by {
-    only_neighbors_matter(self, i, state.routes, seen, @network.neighbors[i].size, rank, share)
+    a_choice_stands(self, i, seen, state.routes, rank, share)
   }
 }
 
