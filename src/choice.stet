@@ -73,6 +73,12 @@ fn Scenario.favorite<N, R: Ordered + Owned>(
   proved require @network.are_hashes_of(hashes, routes)
   claim result.0 == @choice(node, routes, rank, share)
   claim result.1 == @network.route_hash(result.0)
+  claim if node != @destination {
+    @takes_best_offer(node, result.0, routes, rank, share)
+      and if @steady.has(node) { @only_leaves_for_better(node, result.0, routes, rank, share) }
+  } by {
+    a_choice_keeps_the_rules(self, node, routes, rank, share)
+  }
 
   name = @network.nodes[node]
   if node == @destination { return ([name].list(), hash_with(node, 0)) }

@@ -152,6 +152,26 @@ proof fn best_link_is_best<N: Key + Copy + Owned, R: Ordered + Owned>(
   }
 }
 
+proof fn a_choice_keeps_the_rules<N: Key + Copy + Owned, R: Ordered + Owned>(
+  scenario: Scenario<N>,
+  node: Size,
+  routes: [List<N>?],
+  rank: pure fn([N]) -> R?,
+  share: pure fn([N], N) -> Bool,
+) {
+  spec chosen = scenario.choice(node, routes, rank, share)
+
+  require node < routes.size, routes.size == scenario.network.nodes.size
+  require node != scenario.destination
+
+  claim scenario.takes_best_offer(node, chosen, routes, rank, share)
+  claim if scenario.steady.has(node) {
+    scenario.only_leaves_for_better(node, chosen, routes, rank, share)
+  }
+
+  best_link_is_best(scenario, node, routes, scenario.network.neighbors[node].size, rank, share)
+}
+
 proof fn stable_routes_keep_the_rules<N: Key + Copy + Owned, R: Ordered + Owned>(
   scenario: Scenario<N>,
   named: Map<N, List<N>>,

@@ -116,6 +116,69 @@ spec fn Scenario.holds_favorite<N, R: Ordered + Owned>(
   }
 }
 
+// The node takes one of its offers, if it has any, and none beats that in rank or length. Nor does
+// an earlier link's tie with it, unless the node is steady and holds that route already.
+spec fn Scenario.takes_best_offer<N, R: Ordered + Owned>(
+  self,
+  node: Size,
+  chosen: List<N>?,
+  routes: [List<N>?],
+  rank: pure fn([N]) -> R?,
+  share: pure fn([N], N) -> Bool,
+) -> Bool {
+  opaque
+
+  require node < routes.size, routes.size == @network.nodes.size
+
+  name = @network.nodes[node]
+  links = @network.neighbors[node]
+  route = chosen else return every neighbor in links {
+    @is_down(node, neighbor) or offered_rank(name, routes[neighbor], rank, share) is none
+  }
+
+  is_kept = @steady.has(node) and chosen == routes[node]
+  any taken, hop in links {
+    not @is_down(node, hop)
+      and routes[hop] is some(rest)
+      and route == [name] + rest
+      and offered_rank(name, routes[hop], rank, share) is some(best)
+      and every link, other in links {
+        if not @is_down(node, other)
+            and offered_rank(name, routes[other], rank, share) is some(offered) {
+          best <= offered
+            and if best == offered {
+              rest.size < hops(routes[other])
+                or (rest.size == hops(routes[other]) and (is_kept or taken <= link))
+            }
+        }
+      }
+  }
+}
+
+// If the node's route is still on offer, it only switches to one that's ranked better or shorter.
+spec fn Scenario.only_leaves_for_better<N, R: Ordered + Owned>(
+  self,
+  node: Size,
+  chosen: List<N>?,
+  routes: [List<N>?],
+  rank: pure fn([N]) -> R?,
+  share: pure fn([N], N) -> Bool,
+) -> Bool {
+  opaque
+
+  require node < routes.size, routes.size == @network.nodes.size
+
+  held = routes[node] else return true
+  every neighbor in @network.neighbors[node] {
+    if chosen != routes[node] and @offers_held_route(neighbor, node, routes, rank, share) {
+      chosen is some(route)
+        and rank_of(route, rank) is some(after)
+        and rank_of(held, rank) is some(before)
+        and (after < before or (after == before and route.size < held.size))
+    }
+  }
+}
+
 // The node is linked to its next hop, and the rest of its route is the one that the hop holds and
 // shares with it. The node's own policy accepts the route.
 spec fn Scenario.follows_next_hop<N, R: Ordered + Owned>(
