@@ -9,13 +9,13 @@ fn shortest(path: [Int]) -> Int? { path.size }
 
 // Like the Internet, with 75,000 nodes and about 500,000 links. A lower number is a provider of a
 // higher one. Customers' routes come first, and a provider's route is only passed to customers.
-fn internet() -> Scenario<Int> {
+fn internet(are_all_steady: Bool = false) -> Scenario<Int> {
   var rng = random.new(1), network = Network<Int>.new()
   for node in 1..75_000 {
     for _ in 0..7 { network.add_link(node, rng.below(rng.below(node) + 1)) }
   }
 
-  Scenario.new(network, 74_999, :all_at_once)
+  Scenario.new(network, 74_999, :all_at_once, if are_all_steady { network.nodes } else { [] })
 }
 
 fn customers_first(path: [Int]) -> (Bool, Int)? { (path[1] < path[0], path.size) }
@@ -78,7 +78,7 @@ fn tangle(seed: Int, turns: Size) -> Outcome<Int> {
 
 // Surveys 2,000 nodes that are joined by 8,000 links, drawn at random. The worst draw gives the
 // destination one link. When that fails, old routes wander for about 1,500 rounds.
-fn random_survey(is_worst_draw: Bool) -> Survey<Int> {
+fn random_survey(is_worst_draw: Bool, are_all_steady: Bool = false) -> Survey<Int> {
   var rng = random.new(1), links = Set<(Int, Int)>()
   if is_worst_draw { links.add((0, 1)) }
   while links.size < 8_000 {
@@ -86,7 +86,9 @@ fn random_survey(is_worst_draw: Bool) -> Survey<Int> {
     if a < b and (a > 0 or not is_worst_draw) { links.add((a, b)) }
   }
 
-  Scenario.new(Network<Int>.of(links.keys()), 0, :all_at_once).survey(_ => some(0), share_all)
+  network = Network<Int>.of(links.keys())
+  steady = if are_all_steady { network.nodes } else { [] }
+  Scenario.new(network, 0, :all_at_once, steady).survey(_ => some(0), share_all)
 }
 
 // With shortest paths, every route comes back once its link does.
@@ -116,6 +118,16 @@ fn main() {
       outage is :played(_, results)
         and results[0].disconnected.size == 74_999
         and not results[1].is_wedged
+    },
+  )
+  check(
+    "the same, with every node steady",
+    () => blackout(internet(are_all_steady: true)),
+    outage => {
+      outage is :played(_, results)
+        and results[0].disconnected.size == 74_999
+        and results[1].outcome is :settled(s)
+        and s.routes.size == 75_000
     },
   )
   check(
@@ -157,6 +169,14 @@ fn main() {
         and survey is :tried(trials)
         and trials[0].down is :settled(impact)
         and impact.disconnected.size > 1_990
+    },
+  )
+  check(
+    "the ordinary survey, with every node steady",
+    () => random_survey(is_worst_draw: false, are_all_steady: true),
+    survey => {
+      survey is :tried(trials)
+        and trials.count(trial => trial.up is some(:settled(impact)) and impact.is_wedged) > 500
     },
   )
 }
