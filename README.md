@@ -36,6 +36,7 @@ An outcome also prints as a full report, with `"{outcome}"`. `stet run demo/main
 - **A network.** Use `Network.of(links)`, or `Network.new()` with `add_link` and `add_node`. Links go both ways. A node's name can be any key, such as a Text or an Int.
 - **An order:** `:one_by_one(nodes)`, `:all_at_once` or `:in_groups(groups)`. Nodes that act at once all choose from the same state. One pass through the order is a round, and rounds repeat. `Scenario.new` fails if the order leaves out a node other than the destination, or names an unknown one.
 - **`rank` and `share`,** as functions or closures with no effects. `rank` sees only loop-free paths of two or more nodes, and can return anything ordered, such as a tuple. A NaN panics. Ties go to the shorter path, and then to the link that was added first.
+- **Steady nodes,** if you have any: `Scenario.new(network, "home", order, steady: ["a"])`. See below.
 
 ## What `run` returns
 At first only the destination has a route. A run stops at the first round that changes nothing, or that ends with the same routes as an earlier one.
@@ -43,7 +44,7 @@ At first only the destination has a route. A run stops at the first round that c
 | `:settled` | |
 |-|-|
 | `routes` | A Map with the route of each node that has one, from that node to the destination |
-| `losers` | For each node, its other neighbors, each with a reason: `:no_route`, `:withheld`, `:loops`, `:filtered`, `:ranked_worse`, `:longer` or `:later_link`. In an outage it can also be `:link_down`, which comes first |
+| `losers` | For each node, its other neighbors, each with a reason: `:no_route`, `:withheld`, `:loops`, `:filtered`, `:ranked_worse`, `:longer`, `:later_link`, or at a steady node `:kept_route`. In an outage it can also be `:link_down`, which comes first |
 
 | `:oscillating` | |
 |-|-|
@@ -97,17 +98,41 @@ Both print as reports. A survey's leaves out the links where both steps settled 
 
 A survey of 2,000 nodes and 8,000 random links takes about half a second with Ints as nodes, and 3 seconds with Texts. A step that cuts a well-linked part off from the destination can be slow, since old routes wander there before they die out. If that network's destination has only one link, its failure takes 1,500 rounds, and the survey 5 seconds with Ints. `max_rounds` cuts such a step short.
 
+## Nodes that stay put on a tie
+Many real routers don't switch to a route that's no better than the one they have. Mark those as steady.
+
+```stet
+square = Network<Text>.of([("a", "home"), ("b", "home"), ("c", "a"), ("c", "b")])
+scenario = Scenario.new(square, "home", :one_by_one(["b", "c", "a"]), steady: ["c"])
+if scenario.run(rank, share) is :settled(found) {
+  Console.print(found.routes["c"].join(" > "))  // c > b > home, which came first
+  Console.print(found.losers["c"][0].reason.name)  // kept_route
+}
+```
+
+A steady node keeps its route while that's still on offer and no other beats it in rank or length. Otherwise it chooses as any node does, so a tie among new offers goes to the link that was added first. An offer that ties with its route loses as `:kept_route` if that link was added earlier, and as `:later_link` if not.
+
+The marks apply to the scenario's runs, replays, outages and surveys, and a replay's starting routes count as held. A steady node that doesn't go back after a repair has moved, and the step is wedged. `Scenario.new` fails with `:unknown_node` for a mark that isn't in the network. Marking a node twice, or marking the destination, changes nothing.
+
+Staying put can end a dispute, and now and then it keeps one going. It counts as a preference, so a driver's `preferred` path may be one that it only kept on a tie.
+
 ## What's proved
-These hold for every call that returns or fails. They're proved for every network, order and policy, with Ints as nodes and ranks (proved.stet). Other types use the same code. The proofs don't rule out a panic, or a run that never ends.
+These hold for every call that returns or fails. They're proved for every network, order, policy and set of steady nodes, with Ints as nodes and ranks (proved.stet). Other types use the same code. The proofs don't rule out a panic, or a run that never ends.
 
 **What you give it**
 - A network has just the links that were added. Each node has each of its neighbors once, in the order that their links first came.
-- `Scenario.new` fails exactly when the destination or the order names an unknown node, or the order leaves out a node other than the destination.
+- `Scenario.new` fails exactly when the destination, the order or a mark names an unknown node, or the order leaves out a node other than the destination.
+- A node is steady exactly if it's marked.
+
+**When a node acts**
+- It takes one of its usable offers, if it has any, and none beats that in rank or length.
+- Of those that tie, it takes the earliest link's, unless it's steady and already holds one of them.
+- A steady node whose route is still on offer only leaves it for one that's ranked better, or ranked the same and shorter.
 
 **A settled result**
 - No node is offered a usable path that it ranks better than its route, and a node that's offered one has a route.
 - No route visits a node twice. Each ends at the destination, and continues along the route that its next hop holds and shares with it.
-- A node's losers are its neighbors but its next hop, each once and with a true reason.
+- A node's losers are its neighbors but its next hop, each once and with a true reason. Only a steady node gives `:kept_route`.
 - The routes are the ones that activating the nodes in the given order leads to.
 
 **An oscillation**
@@ -145,15 +170,17 @@ These are checked on examples, and on thousands of random networks beside a plai
 - There's always a dispute, and each driver really chose its preferred path while its fallback was on offer.
 - A node is named exactly when its preference is on a loop of cause and effect, so none that only relays or follows is. The model traces causes by the same rule as the package, so these checks do without it:
   - Every node that changes depends on a named driver.
-  - Two networks side by side have the drivers of both.
-  - A route that no other node sees makes no difference to who's named.
-  - A ring that can't settle is still named if another dispute only changes its fallback, as long as the ring is seen to pass that fallback over.
+  - Marks make no difference to any of a run's answers if no two paths tie.
+  - A steady node that's knocked off its route before each of its turns is named as if it weren't steady.
+  - With no marks, two networks side by side have the drivers of both.
+  - With no marks, a route that no other node sees makes no difference to who's named.
+  - With no marks, a ring that can't settle is still named if another dispute only changes its fallback, as long as the ring is seen to pass that fallback over.
 - A node's losers are in the order that their links were added.
 - Which nodes are disconnected and which are stranded, and that they and the moved nodes are in the network's order.
 - A survey's trials and a step's links have each link once, in the order that they were added.
 - A survey finds what an outage of each link does, with the same drivers, and runs out of rounds in the same steps.
 - A whole step can be replayed, and ends with the same routes.
 - `rank` sees only loop-free paths of two or more nodes.
-- Texts as nodes and tuples as ranks give a run the same outcomes as Ints.
+- Texts as nodes and tuples as ranks give a run with no marks the same outcomes as Ints.
 
 The printed reports and messages, which node a failure names, and that a bad step is refused before anything is played, are tested on examples alone. A rank of NaN is caught at run time, by a panic.
