@@ -138,6 +138,7 @@ proof fn changes_in_turns_are_up<N: Key + Copy + Owned, R: Ordered + Owned>(
     prove every node in 0..seen.size {
       scenario.is_up_for(depth, scenario.choice(node, seen, rank, share))
     } by {
+      // Even a route that's kept is on offer, so its first hop is up.
       a_choice_is_up_for_one_more(scenario, node, seen, depth, rank, share)
     }
   }

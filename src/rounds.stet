@@ -81,9 +81,13 @@ fn Scenario.play<N, R: Ordered + Owned>(
 
   var changes = List<Change<N>>()
   for round in 0..rounds {
-    // The changes so far are the model's. There are none only if the first state was stable.
+    // The changes so far are the model's.
     invariant changes == @changes_in_rounds(old state.routes, round, rank, share)
+
+    // There are none only if the first state was stable.
     invariant changes.is_empty() == (round == 0 or @is_stable(old state.routes, rank, share))
+
+    // In that case no route has moved.
     invariant if changes.is_empty() { state.routes == old state.routes }
 
     @play_round(edit state, edit changes, round, rank, share)

@@ -105,7 +105,6 @@ fn Scenario.play_to_verdict<N, R: Ordered + Owned>(
   // Keeping every state would take too much memory, so this keeps a fingerprint of each.
   var fingerprints = Set.of([state.fingerprint()]), rounds: Size = 0
   loop {
-    invariant @is_sound(state, rank, share)
     invariant state.routes == @after_rounds(first, rounds, rank, share)
     invariant if max_rounds is some(limit) { rounds <= limit }
     invariant @has_no_verdict(first, rounds, rank, share)

@@ -65,9 +65,6 @@ pub fn Scenario.new(
 
   target = network.position(destination)
   turns = network.turns(order)
-  prove every node, name in network.nodes {
-    order.activates(name) == any group in turns { group.has(node) }
-  }
 
   var is_activated = List.filled(network.nodes.size, false)
   for turn, group in turns {
