@@ -2,8 +2,6 @@
 
 part of routes
 
-import hint
-
 // Why a node doesn't route through one of its neighbors. The first of these that applies is given.
 pub type Reason =
   // An outage has taken the link to the neighbor down.
@@ -130,7 +128,6 @@ fn Scenario.only_ties<N, R: Ordered + Owned>(
       and (own < best.rank or (own == best.rank and hops(routes[neighbor]) < best.path.size))
   }
 
-  hint.no_inline()  // Inlined, this slows down the rounds of a run that has no marks.
   held = routes[node] else return false
   for neighbor in @network.neighbors[node] {
     if routes[neighbor] != held[1..] or @is_down(node, neighbor) { continue }

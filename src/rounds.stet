@@ -128,7 +128,9 @@ fn Scenario.play_round<N, R: Ordered + Owned>(
   }
 }
 
-fn Scenario.play_turn<N, R: Ordered + Owned>(
+// This and `choose` are inline because most turns of a long order have nobody due, and a call would
+// double their cost.
+inline fn Scenario.play_turn<N, R: Ordered + Owned>(
   self,
   edit state: State<N>,
   edit changes: List<Change<N>>,
@@ -199,7 +201,7 @@ fn Scenario.play_turn<N, R: Ordered + Owned>(
 
 // Returns the nodes of a group that want another route, each once and with that route and its hash.
 // No route changes yet, since the whole group has to choose from the same state.
-fn Scenario.choose<N, R: Ordered + Owned>(
+inline fn Scenario.choose<N, R: Ordered + Owned>(
   self,
   edit state: State<N>,
   group: [Size],
