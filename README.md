@@ -117,7 +117,9 @@ The marks apply to the scenario's runs, replays, outages and surveys, and a repl
 Staying put can end a dispute, and now and then it keeps one going. It counts as a preference, so a driver's `preferred` path may be one that it only kept on a tie.
 
 ## What's proved
-These hold for every call that returns or fails. They're proved for every network, order, policy and set of steady nodes, with Ints as nodes and ranks (proved.stet). Other types use the same code. The proofs don't rule out a panic, or a run that never ends.
+These hold for every call that returns or fails. They're proved for every network, order, policy and set of steady nodes, with Ints as nodes and ranks (proved.stet). Other types use the same code. The proofs don't rule out a panic or a run that never ends, and say nothing of time or memory.
+
+Which nodes are blamed for an oscillation isn't proved, in a run, an outage or a survey. Nor is which nodes are disconnected or stranded. Both are only tested.
 
 **What you give it**
 - A network has just the links that were added. Each node has each of its neighbors once, in the order that their links first came.
@@ -125,9 +127,9 @@ These hold for every call that returns or fails. They're proved for every networ
 - A node is steady exactly if it's marked.
 
 **When a node acts**
-- It takes one of its usable offers, if it has any, and none beats that in rank or length.
+- It takes its best usable offer, by rank and then by length, or has no route if there's none. An offer is usable if it's shared, doesn't loop, and has a rank.
 - Of those that tie, it takes the earliest link's, unless it's steady and already holds one of them.
-- A steady node whose route is still on offer only leaves it for one that's ranked better, or ranked the same and shorter.
+- A steady node whose whole route is still a usable offer only leaves it for one that's ranked better, or ranked the same and shorter.
 
 **A settled result**
 - No node is offered a usable path that it ranks better than its route, and a node that's offered one has a route.
@@ -139,7 +141,7 @@ These hold for every call that returns or fails. They're proved for every networ
 - Its `start` is reached by the run and isn't settled. It was also the state `period` rounds earlier, `period` more rounds lead back to it, and no shorter period would do.
 - `changes` lists exactly the switches of that period, in order.
 - `replay` accepts its `start` and `period`, makes the same changes, and ends at `start`.
-- `drivers()` has each node of its `disputes` once, and no others. Finding the disputes is only tested.
+- `drivers()` has each node of its `disputes` once, and no others.
 
 **When a run stops**
 - It stops exactly at the first round that changes nothing, or that ends with the same routes as an earlier one.
@@ -148,21 +150,22 @@ These hold for every call that returns or fails. They're proved for every networ
 **A replay**
 - It accepts a start exactly when each route in it is a loop-free path along links from its node to the destination. The start may leave out any node, even the destination, and an empty one replays a run from its beginning.
 - Its `changes` and `end` are what activating the nodes in order leads to from there.
-- With links down, the same holds over the links that are up. It then also refuses a pair that isn't a link, and nothing else.
+- With links down, it accepts the same starts, even those that cross such a link, and plays over the links that are up. It refuses to take down a pair that isn't a link.
 
 **An outage**
 - It's refused exactly when a step names a pair that isn't a link, or takes a link both down and up. The step and the pair that it names have that flaw.
 - Its baseline is what a run finds, and if that settles there's a result for each step.
-- A step's links are down exactly if it takes them down, or they were down and it doesn't bring them up.
+- A link is down in a step exactly if that step takes it down, or it was down and the step doesn't bring it up.
 - Each step begins from where the last one ended. Over the links that are up, it keeps the rules above for a settled result and an oscillation, and it stops at its first round that changes nothing or repeats a state. Its repeat replays with its links down.
 - No route in a settled step, or anywhere in a repeat, crosses a link that's down.
 - A settled step's moved nodes are exactly those whose route differs from the baseline's, each once and with both routes. It's wedged exactly if every link is up and some node moved.
-- Neither the baseline nor a step plays more than `max_rounds`, and the baseline runs out only if it has no verdict by then. That a step does so only then is tested.
+- The `rounds` of the baseline and of each step are never more than `max_rounds`.
+- The baseline runs out of rounds only if it hasn't settled or repeated by then. For a step, that's only tested.
 
 **A survey**
-- Every link is tried. Each verdict is the one that activating the nodes leads to, from the baseline with just that link down, and then from there with it up.
-- A step is undecided exactly if it has no verdict within `max_rounds`, and only then is a trial cut short.
-- Its moved nodes, and whether a step is wedged, are exact in the same way as an outage's.
+- If the baseline settles, every link is tried: from the baseline with just that link down, and then from there with it up.
+- A step is reported as settled or oscillating just as activating the nodes turns out. It's undecided exactly if it neither settles nor repeats within `max_rounds`, and only then is a trial cut short.
+- A settled step's moved nodes are exactly those whose route differs from the baseline's. It's wedged exactly if the link is back up and some node moved.
 
 ## What's only tested
 These are checked on examples, and on thousands of random networks beside a plain model.
