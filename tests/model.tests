@@ -188,8 +188,8 @@ fn check_outage(intact: World) -> List<StepResult<Int>> {
     check_outcome(world, edit routes, result.outcome)
     check_for_harm(world, first, result.outcome)
 
-    is_settled = result.outcome is :settled(_)
-    expected = if is_settled { world.impact(baseline.routes, routes) } else { Impact<Int> {} }
+    period: Size = if result.outcome is :oscillating(found) { found.period } else { 0 }
+    expected = world.impact(baseline.routes, world.states(routes, period))
     StepResult { moved, disconnected, stranded, is_wedged, .. } = result
     expect Impact { moved: moved.map(move => move.node), disconnected, stranded, is_wedged }
       == expected
@@ -229,6 +229,10 @@ test "so do these 5,000, whose steps end in every way" {
   expect results.count(result => result.disconnected.size > 0) > 100
   expect results.count(result => result.stranded.size > 0) > 100
   expect results.count(result => result.moved.any(move => move.baseline is none)) > 50
+
+  results.retain(result => result.outcome is :oscillating(_))
+  expect results.count(result => result.disconnected.size > 0) > 5
+  expect results.count(result => result.stranded.size > 0) > 5
 }
 
 // Returns a world's outage, once that, its run and a replay have been checked against the model.

@@ -228,7 +228,21 @@ pub fn World.losers(self, routes: Routes, node: Int) -> List<Loser<Int>> {
   })
 }
 
-pub fn World.impact(self, baseline: Routes, routes: Routes) -> Impact<Int> {
+// Returns these routes, and those after each turn of so many rounds from them.
+pub fn World.states(self, start: Routes, rounds: Size) -> List<Routes> {
+  var routes = copy start, states = [start].list()
+  for round in 0..rounds {
+    for turn in 0..@groups.size {
+      _ = @play_turn(edit routes, round, turn)
+      states.push(routes)
+    }
+  }
+
+  states
+}
+
+// `states` has all that a step ends in: the one that it settles on, or every one of its repeat.
+pub fn World.impact(self, baseline: Routes, states: [Routes]) -> Impact<Int> {
   var joined = [0].list()
   for _ in 0..@size {
     for (a, b) in @links {
@@ -240,8 +254,8 @@ pub fn World.impact(self, baseline: Routes, routes: Routes) -> Impact<Int> {
 
   // A node that has no links can't move.
   nodes = Set.of(@links.flat_map(((a, b)) => [a, b].list())).keys()
-  moved = nodes.filter(node => routes.get(node) != baseline.get(node))
-  lost = nodes.filter(node => baseline.has(node) and not routes.has(node))
+  moved = nodes.filter(node => states.size == 1 and states[0].get(node) != baseline.get(node))
+  lost = nodes.filter(node => baseline.has(node) and not states.any(routes => routes.has(node)))
   Impact {
     moved,
     disconnected: lost.filter(node => not joined.has(node)),
