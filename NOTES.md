@@ -17,6 +17,7 @@ Rules 1 to 6 hold of a run, and of each step of an outage or a survey, over the 
 8. A settled step's moved nodes are exactly those whose route differs from the baseline's.
 9. A node that isn't steady takes its best offer by rank, then length, then the link that was added first, whatever route it holds.
 10. With no node marked steady, every answer is what it was before there were marks.
+11. A step lists a node as disconnected or stranded exactly when it had a route in the baseline, and has none once the step settles or at any time in its repeat.
 
 ## Other rules
 - An order may group nodes, which then act at the same moment.
@@ -48,7 +49,7 @@ Rules 1 to 6 hold of a run, and of each step of an outage or a survey, over the 
 - A link that's down carries no offer either way, so no policy is asked about it. It keeps its place in ties, and its reason comes before all the others.
 - A step begins from the last one's routes, or from its repeat's start, and at the order's first turn. A node holds and offers its old route until it next acts.
 - If the baseline oscillates, no step is played.
-- Only a node that had a route in the baseline can be disconnected or stranded. It's disconnected if no chain of working links joins it to the destination.
+- A node that rule 11 lists is disconnected if no chain of working links joins it to the destination, and otherwise it's stranded.
 - A settled step is wedged if every link is up and some node has moved. A step that oscillates has no moved nodes, and isn't wedged.
 - Either end of a link may be named first. Taking down a link that's down, bringing up one that's up, or naming one twice in the same list changes nothing.
 - A result names a link the way round that it was first added, and lists links in the order that they were added.

@@ -79,11 +79,13 @@ A step goes on from the routes that the last one ended with, or from its repeat'
 | Each step's result | |
 |-|-|
 | `down` | The links that are down |
-| `outcome` | All that `run` returns, with rounds counted from the step. The rest are empty or false if it oscillates |
+| `outcome` | All that `run` returns, with rounds counted from the step. |
 | `moved` | Each node whose route differs from the baseline's, with both routes, in the network's order of nodes |
 | `disconnected` | Those that lost their route, and that no chain of working links joins to the destination |
 | `stranded` | Those that lost their route by policy alone |
 | `is_wedged` | Every link is up, and yet some node has moved |
+
+A step that oscillates has no moved nodes, and isn't wedged. It lists a node as disconnected or stranded if that has no route at any time in the repeat.
 
 Before it plays anything, `outage` fails with `InvalidStep` for a pair that isn't a link, or a link that one step takes both down and up. `max_rounds` applies to the baseline and to each step separately, and `OutageOutOfRounds` says which ran out. Steps are numbered from 0.
 
@@ -91,7 +93,7 @@ To watch a step or its repeat, call `replay_with_links_down(rank, share, start, 
 
 **`survey(rank, share)`** tries every link in the order that they were added, each from the baseline. It returns `:tried(trials)`, or `:oscillating` if the baseline does. A trial has its `link`, and a finding for `down` and for `up`:
 - `:settled(impact)` has `moved`, `disconnected`, `stranded` and `is_wedged`, with no routes.
-- `:oscillating(drivers)` has the nodes that drive it.
+- `:oscillating(unrest)` has `drivers`, `disconnected` and `stranded`.
 - `:undecided` means that the step ran out of `max_rounds`. If going down did, `up` is none.
 
 Both print as reports. A survey's leaves out the links where both steps settled with nobody moved, and counts them.

@@ -16,7 +16,8 @@ pub data StepResult<N: Key> {
   down: List<(N, N)>,
   // Its rounds are counted from the step.
   outcome: Outcome<N>,
-  // The rest are as in an Impact. They're empty, or false, if the step oscillates.
+  // The rest are as in an Impact. If the step oscillates, nobody has moved and it isn't wedged, and
+  // a node has only lost its route if it has none at any time in the repeat.
   moved: List<Move<N>> = [],
   disconnected: List<N> = [],
   stranded: List<N> = [],
@@ -177,12 +178,24 @@ fn Scenario.step_result(
   claim identical(result.down, old down) and identical(result.outcome, old outcome)
   claim @network.has_true_moves(result, baseline)
 
-  :settled(found) = outcome else return StepResult { down, outcome }
-  Impact { moved, disconnected, stranded, is_wedged } =
-    @impact(@network.routes_in(baseline), @network.routes_in(found.routes))
-  moves =
-    moved.map(node => Move { node, baseline: baseline.get(node), route: found.routes.get(node) })
-  StepResult { down, outcome, moved: moves, disconnected, stranded, is_wedged }
+  before = @network.routes_in(baseline)
+  after = @network.routes_in(outcome.last_routes())
+  match outcome {
+    :settled(found) => {
+      Impact { moved, disconnected, stranded, is_wedged } = @impact(before, after)
+      moves = moved.map(node => Move {
+        node,
+        baseline: baseline.get(node),
+        route: found.routes.get(node),
+      })
+
+      StepResult { down, outcome, moved: moves, disconnected, stranded, is_wedged }
+    }
+    :oscillating(found) => {
+      (disconnected, stranded) = @losses(before, after, found.changes)
+      StepResult { down, outcome, disconnected, stranded }
+    }
+  }
 }
 
 // The routes that the next step begins with.

@@ -134,7 +134,7 @@ Finding<N: Shown> is Shown {
   fn text(self) -> Text {
     match self {
       :settled(impact) => "settled; {impact}"
-      :oscillating(drivers) => "oscillates; driven by {nodes_text(drivers)}"
+      :oscillating(unrest) => "oscillates; {unrest}"
       :undecided => "undecided; it ran out of rounds"
     }
   }
@@ -143,11 +143,23 @@ Finding<N: Shown> is Shown {
 Impact<N: Shown> is Shown {
   fn text(self) -> Text {
     var text = if @moved.is_empty() { "nobody moved" } else { "moved: {nodes_text(@moved)}" }
-    if not @disconnected.is_empty() { text.add("; disconnected: {nodes_text(@disconnected)}") }
-    if not @stranded.is_empty() { text.add("; stranded: {nodes_text(@stranded)}") }
+    text.add(losses_text(@disconnected, @stranded))
     if @is_wedged { text.add("; wedged") }
     text
   }
+}
+
+Unrest<N: Shown> is Shown {
+  fn text(self) -> Text {
+    "driven by {nodes_text(@drivers)}{losses_text(@disconnected, @stranded)}"
+  }
+}
+
+fn losses_text<N: Shown>(disconnected: [N], stranded: [N]) -> Text {
+  var text = ""
+  if not disconnected.is_empty() { text.add("; disconnected: {nodes_text(disconnected)}") }
+  if not stranded.is_empty() { text.add("; stranded: {nodes_text(stranded)}") }
+  text
 }
 
 fn nodes_text<N: Shown>(nodes: [N]) -> Text { nodes.map(node => "{node}").join(", ") }

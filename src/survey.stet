@@ -21,8 +21,7 @@ pub data Trial<N> {
 // How one step of a trial ended.
 pub type Finding<N> =
   | settled(Impact<N>)
-  // These nodes drive it.
-  | oscillating(List<N>)
+  | oscillating(Unrest<N>)
   // It ran out of rounds.
   | undecided
 
@@ -160,5 +159,7 @@ fn Scenario.finding<N, R: Ordered + Owned>(
 
   proof rounds_keep_routes_simple(self, first, verdict.rounds, rank, share)
   period = verdict.period else return :settled(@impact(baseline, state.routes))
-  :oscillating(@oscillation(edit state, verdict.rounds, period, rank, share).drivers())
+  found = @oscillation(edit state, verdict.rounds, period, rank, share)
+  (disconnected, stranded) = @losses(baseline, state.routes, found.changes)
+  :oscillating(Unrest { drivers: found.drivers(), disconnected, stranded })
 }

@@ -229,10 +229,18 @@ test "so do these 5,000, whose steps end in every way" {
   expect results.count(result => result.disconnected.size > 0) > 100
   expect results.count(result => result.stranded.size > 0) > 100
   expect results.count(result => result.moved.any(move => move.baseline is none)) > 50
+}
+
+test "and these 5,000, whose steps often cut nodes off while they oscillate" {
+  set_time_limit(120s)
+  var results = List<StepResult<Int>>()
+  for seed in 0..5_000 {
+    results.append(check_outage(World.random(u32(seed)).with_stubs()))
+  }
 
   results.retain(result => result.outcome is :oscillating(_))
-  expect results.count(result => result.disconnected.size > 0) > 5
-  expect results.count(result => result.stranded.size > 0) > 5
+  expect results.count(result => result.disconnected.size > 0) > 20
+  expect results.count(result => result.stranded.size > 0) > 20
 }
 
 // Returns a world's outage, once that, its run and a replay have been checked against the model.

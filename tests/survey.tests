@@ -1,4 +1,4 @@
-import routes { Finding, Impact, Network, OutageOutOfRounds, Scenario, Step, Survey, Trial }
+import routes { Finding, Impact, Network, OutageOutOfRounds, Scenario, Step, Survey, Trial, Unrest }
 import ./policies {
   all_equal, backup, backup_links, disagree, disagree_links, dormant, dormant_links, lollipop_links,
   share_all,
@@ -34,7 +34,7 @@ test "each link is tried once, as it was first added" {
 test "a step that oscillates names its drivers, and the link still comes back" {
   scenario = Scenario.new(Network.of(dormant_links), 0, :one_by_one([4, 1, 2, 3]))
   expect tried(scenario.survey(dormant, share_all)).last()
-    == Trial<Int> { link: (1, 4), down: :oscillating([1, 2, 3]), up: moves([]) }
+    == Trial<Int> { link: (1, 4), down: :oscillating(Unrest { drivers: [1, 2, 3] }), up: moves([]) }
 }
 
 test "a step that runs out of rounds is undecided, and the survey goes on" {
@@ -68,7 +68,11 @@ fn last_finding(world: World, steps: [Step<Int>], max_rounds: Size?) -> Finding<
   :played(_, results) = outage else panic("the baseline should settle")
   last = results[steps.size - 1]
   match last.outcome {
-    :oscillating(found) => :oscillating(found.drivers())
+    :oscillating(found) => :oscillating(Unrest {
+      drivers: found.drivers(),
+      disconnected: last.disconnected,
+      stranded: last.stranded,
+    })
     :settled(_) => :settled(Impact {
       moved: last.moved.map(move => move.node),
       disconnected: last.disconnected,
@@ -117,4 +121,15 @@ test "so does a survey with steady nodes" {
 
   expect trials.count(trial => trial.down is :oscillating(_)) > 50
   expect trials.count(trial => trial.up is some(:settled(impact)) and impact.is_wedged) > 500
+}
+
+test "and one with nodes that are easily cut off" {
+  set_time_limit(120s)
+  var trials = List<Trial<Int>>()
+  for seed in 0..2_000 {
+    world = World.random(u32(seed)).with_stubs()
+    if world.run() is :settled(_) { trials.append(check_survey(world, none)) }
+  }
+
+  expect trials.count(trial => trial.down is :oscillating(found) and found.stranded.size > 0) > 5
 }

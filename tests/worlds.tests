@@ -18,6 +18,8 @@ pub data World {
   steady: List<Int> = [],
   // These rank every path that they accept the same.
   indifferent: List<Int> = [],
+  // These reject about half of the paths that others would accept.
+  picky: List<Int> = [],
 }
 
 pub fn World.random(seed: u32) -> World {
@@ -106,6 +108,20 @@ pub fn World.with_steady_relays(self) -> World {
   world
 }
 
+// Returns the same world with two more nodes, which are picky and have one link each. Few nodes are
+// otherwise cut off in a step that oscillates.
+pub fn World.with_stubs(self) -> World {
+  var rng = random.stream(@seed, -8), world = copy self
+  for stub in @size..@size + 2 {
+    world.links.insert(rng.below(world.links.size + 1), (stub, rng.below(stub)))
+    world.groups[rng.below(world.groups.size)].push(stub)
+    world.size += 1
+    world.picky.push(stub)
+  }
+
+  world
+}
+
 pub fn World.random_with_ties(seed: u32) -> World {
   World.random(seed).with_marks().with_steady_relays()
 }
@@ -164,6 +180,7 @@ fn digits(key: [Int]) -> Int {
 pub fn World.rank(self, path: [Int]) -> Int? {
   if path.size < 2 or Set.of(path).size < path.size { panic("rank was promised a loop-free path") }
   if @draw(path + [8], 10) == 0 { return none }
+  if @picky.has(path[0]) and @draw(path + [7], 2) == 0 { return none }
   if @indifferent.has(path[0]) { return 0 }
   @draw(path, @ranks) + if path.size == 2 { @ranks / 2 } else { 0 }
 }
