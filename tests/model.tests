@@ -1,9 +1,10 @@
 // Compares runs on random worlds with the plain model.
 
 import routes {
-  Change, Dispute, Impact, Network, Order, Oscillation, OutOfRounds, Outcome, Replay, Scenario,
-  Settlement, StepResult,
+  Change, Dispute, Driver, Impact, Network, Order, Oscillation, OutOfRounds, Outcome, Replay,
+  Scenario, Reason, Settlement, StepResult,
 }
+import ./policies { held }
 import ./worlds { Routes, World, joins }
 
 // Checks the package's run against the model's, and returns whether it oscillates.
@@ -59,7 +60,33 @@ fn check_dispute(world: World, dispute: Dispute<Int>, found: Oscillation<Int>) {
     }
 
     expect is_ever_chosen_over(world, driver.preferred, driver.fallback, found)
+    check_reason(world, driver)
   }
+}
+
+// Returns what a settled node would say of the fallback, if it held the preferred path.
+fn settled_reason(world: World, driver: Driver<Int>) -> Reason {
+  hop = driver.fallback[1]
+  routes = held([driver.preferred, driver.fallback[1..].list()])
+  loser = world.losers(routes, driver.node).first_where(loser => loser.neighbor == hop)
+    else panic("two offers have different next hops")
+  loser.reason
+}
+
+fn check_reason(world: World, driver: Driver<Int>) {
+  reason = settled_reason(world, driver)
+  (_, remark) = "{driver}".cut('(')
+  expect remark == match reason {
+    :ranked_worse => none
+    :longer => some("they tie in rank, but it's shorter)")
+    :later_link => some("they tie in rank and length, but its link was added first)")
+    :kept_route => some("they tie in rank and length, but it's the route that the node had)")
+    else => panic("a fallback is a usable offer")
+  }
+
+  // A line with no remark sends the user to `rank`, so that has to be where the preference is.
+  (preferred, fallback) = (world.rank(driver.preferred), world.rank(driver.fallback))
+  expect (remark is none) == (preferred is some(a) and fallback is some(b) and a < b)
 }
 
 // Whether at some activation both paths are on offer, and the first is the best of all.
@@ -273,4 +300,19 @@ test "so do these 3,000, where routes are often kept" {
 fn keeps_a_route(outcome: Outcome<Int>) -> Bool {
   outcome is :settled(found)
     and found.losers.any((_, losers) => losers.any(loser => loser.reason is :kept_route))
+}
+
+test "drivers are given each of the four reasons, as a settled node would give them" {
+  set_time_limit(120s)
+  var reasons = Set<Reason>()
+  for seed in List.filled_by(10_000, n => Int(n)) + [90_418] {
+    world = World.random_with_ties(u32(seed))
+    :oscillating(found) = world.run() else continue
+    for driver in found.disputes.flat_map(dispute => dispute.drivers) {
+      check_reason(world, driver)
+      reasons.add(settled_reason(world, driver))
+    }
+  }
+
+  expect reasons == Set<Reason>.of([:ranked_worse, :longer, :later_link, :kept_route])
 }
