@@ -1,8 +1,7 @@
 # Notes
 
 ## Open questions about the spec
-- Should a steady node keep a route that's no longer offered to it? Read to the letter, the ticket says so whenever its best offer ties with that route. But it could then settle on a route that its next hop has left, or that crosses a link that's down, against rules 1, 2 and 7. So it keeps a route only while that very route is still on offer.
-- Is staying put a preference that can be blamed for an oscillation? The ticket doesn't say. It's taken as one more tie-break, so by rule 5 it can. A report may then say both that a steady node prefers A to B, and that it prefers B to A.
+None.
 
 ## Rules that must always hold
 Rules 1 to 6 hold of a run, and of each step of an outage or a survey, over the links that are up. A step's rounds and states count from its own beginning.
@@ -18,6 +17,7 @@ Rules 1 to 6 hold of a run, and of each step of an outage or a survey, over the 
 9. A node that isn't steady takes its best offer by rank, then length, then the link that was added first, whatever route it holds.
 10. With no node marked steady, every answer is what it was before there were marks.
 11. A step lists a node as disconnected or stranded exactly when it had a route in the baseline, and has none once the step settles or at any time in its repeat.
+12. The reason given for each driver's preference is true.
 
 ## Other rules
 - An order may group nodes, which then act at the same moment.
@@ -38,11 +38,12 @@ Rules 1 to 6 hold of a run, and of each step of an outage or a survey, over the 
 
 ### Steady nodes
 - A steady node keeps its route if that route is still on offer, and no offer beats it in rank or length. Otherwise it chooses as any node does.
-- It keeps a whole route, and not a next hop. If that neighbor offers another path, it's a new offer, and a tie goes to the link that was added first.
+- It keeps a whole route, and not a next hop, and only while that very route is on offer. If that neighbor offers another path, it's a new offer, and a tie goes to the link that was added first.
 - An offer that ties with a steady node's route loses as `:kept_route` if its link was added earlier than the route's, and as `:later_link` if later.
 - The marks belong to the scenario, so they apply to its runs, replays, outages and surveys. A replay's starting routes count as held.
 - A steady node that stays off its baseline route has moved, and makes the step wedged once every link is up.
 - A mark for a node that isn't in the network is refused, and the first such node is named. Marking a node twice, or marking the destination, changes nothing.
+- Staying put is a tie-break, and can be blamed for an oscillation. So a report may say that a steady node prefers A to B and also B to A, each with its reason.
 - An offer that only ties is never by itself the cause of a steady node's leaving its route. Something has to withdraw that route or beat it, if only for a moment.
 
 ### Outages and surveys

@@ -50,10 +50,12 @@ At first only the destination has a route. A run stops at the first round that c
 |-|-|
 | `start`, `period` | The routes that come back, and after how many rounds. `replay` takes these |
 | `changes` | Every switch in one period, in order |
-| `disputes` | Circles of drivers. Each driver prefers a path that depends on the next one's fallback |
+| `disputes` | Circles of drivers. Each driver prefers a path that depends on the next one's fallback, and has the `reason` that its own fallback lost |
 | `drivers()` | The nodes in those disputes, without any that only relay or follow the changes |
 
 Both have `rounds`, the number that were played. An outcome is about the order that you gave: as above, another order may end differently.
+
+A driver's reason is the one that a settled node would give if it held the preferred path and was offered the fallback: `:ranked_worse`, or for a tie in rank `:longer`, `:later_link` or `:kept_route`. The report says when the two paths tie.
 
 The disputes are those that keep this repeat going. One dispute can hide another by overruling it, so run again after you mend one.
 
@@ -116,7 +118,7 @@ A steady node keeps its route while that's still on offer and no other beats it 
 
 The marks apply to the scenario's runs, replays, outages and surveys, and a replay's starting routes count as held. A steady node that doesn't go back after a repair has moved, and the step is wedged. `Scenario.new` fails with `:unknown_node` for a mark that isn't in the network. Marking a node twice, or marking the destination, changes nothing.
 
-Staying put can end a dispute, and now and then it keeps one going. It counts as a preference, so a driver's `preferred` path may be one that it only kept on a tie.
+Staying put can end a dispute, and now and then it keeps one going. It counts as a preference, so a driver's `preferred` path may be one that it only kept on a tie, as its reason then says.
 
 ## What's proved
 These hold for every call that returns or fails. They're proved for every network, order, policy and set of steady nodes, with Ints as nodes and ranks (proved.stet). Other types use the same code. The proofs don't rule out a panic or a run that never ends, and say nothing of time or memory.
@@ -172,7 +174,7 @@ Which nodes are blamed for an oscillation isn't proved, in a run, an outage or a
 ## What's only tested
 These are checked on examples, and on thousands of random networks beside a plain model.
 - A run always ends, with no panic of its own.
-- There's always a dispute, and each driver really chose its preferred path while its fallback was on offer.
+- There's always a dispute, and each driver really chose its preferred path while its fallback was on offer, for the reason that it gives.
 - A node is named exactly when its preference is on a loop of cause and effect, so none that only relays or follows is. The model traces causes by the same rule as the package, so these checks do without it:
   - Every node that changes depends on a named driver.
   - Marks make no difference to any of a run's answers if no two paths tie.

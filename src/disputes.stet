@@ -12,7 +12,16 @@
 part of routes
 
 // A node that was offered both of these paths at once, and holds each at some point in the repeat.
-pub data Driver<N> { node: N, preferred: List<N>, fallback: List<N> }
+pub data Driver<N> {
+  node: N,
+  preferred: List<N>,
+  fallback: List<N>,
+  // Why the fallback lost, as a settled node would give it: `:ranked_worse`, `:longer`,
+  // `:later_link` or `:kept_route`.
+  reason: Reason,
+}
+
+type Preference<N> { preferred: List<N>, fallback: List<N> }
 
 // Preferences that chase each other, which are also known as a dispute wheel. Each driver's
 // preferred path ends with the next driver's fallback, and the last one's ends with the first's.
@@ -78,7 +87,7 @@ fn Scenario.disputes<N, R: Ordered + Owned>(
   period: Size,
   rank: pure fn([N]) -> R?,
 ) -> List<Dispute<N>> {
-  drivers = @timeline(changes, period).drivers(rank)
+  drivers = @timeline(changes, period).preferences(rank).map(wish => @driver(wish, rank))
   wants = who_wants_whose_fallback(drivers)
   var disputes = List<Dispute<N>>(), is_reported = List.filled(drivers.size, false)
   for start in 0..drivers.size {
@@ -94,6 +103,28 @@ fn Scenario.disputes<N, R: Ordered + Owned>(
   }
 
   disputes
+}
+
+fn Scenario.driver<N, R: Ordered + Owned>(
+  self,
+  wish: Preference<N>,
+  rank: pure fn([N]) -> R?,
+) -> Driver<N> {
+  Preference { preferred, fallback } = wish
+  winner = as_offer(preferred, rank) else panic("a driver's paths were both offers")
+  loser = as_offer(fallback, rank) else panic("a driver's paths were both offers")
+  is_later_link = @network.first_link(preferred) < @network.first_link(fallback)
+  Driver {
+    node: preferred[0],
+    preferred,
+    fallback,
+    reason: loser.why_beaten_by(winner, is_later_link),
+  }
+}
+
+// Returns where a path's first link comes among those of its node.
+fn Network.first_link(self, path: [N]) -> Size {
+  @neighbors[@positions[path[0]]].find(@positions[path[1]]) else panic("a route goes along links")
 }
 
 // Leads from each driver to those whose fallback its preferred path ends with.
@@ -127,8 +158,11 @@ fn Scenario.timeline(self, changes: [Change<N>], period: Size) -> Timeline<N> {
 }
 
 // Returns each preference that's on a loop of causes, once.
-fn Timeline.drivers<N, R: Ordered + Owned>(self, rank: pure fn([N]) -> R?) -> List<Driver<N>> {
-  var wide = Set<Contrast>(), shown = Map<Driver<N>, Bool>()
+fn Timeline.preferences<N, R: Ordered + Owned>(
+  self,
+  rank: pure fn([N]) -> R?,
+) -> List<Preference<N>> {
+  var wide = Set<Contrast>(), shown = Map<Preference<N>, Bool>()
   var leads_to = Graph.new(), rivals = List<Size?>()
   while rivals.size < 2 * @changes.size + wide.size {
     causes = @causes(@contrast_at(rivals.size, wide), edit wide, edit shown, rank)
@@ -140,22 +174,22 @@ fn Timeline.drivers<N, R: Ordered + Owned>(self, rank: pure fn([N]) -> R?) -> Li
   }
 
   loops = leads_to.strongly_connected_components().labels
-  var drivers = Set<Driver<N>>()
+  var preferences = Set<Preference<N>>()
   for position, rival in rivals {
     if rival is some(cause) and loops[cause] == loops[position] {
       (held, missed) = @sides(@contrast_at(position, wide))
-      drivers.add(preference(missed.path(), held.path()))
+      preferences.add(Preference { preferred: missed.path(), fallback: held.path() })
     }
   }
 
-  drivers.keys()
+  preferences.keys()
 }
 
 fn Timeline.causes<N, R: Ordered + Owned>(
   self,
   contrast: Contrast,
   edit wide: Set<Contrast>,
-  edit shown: Map<Driver<N>, Bool>,
+  edit shown: Map<Preference<N>, Bool>,
   rank: pure fn([N]) -> R?,
 ) -> Causes {
   (held, missed) = @sides(contrast)
@@ -263,29 +297,26 @@ fn Timeline.would_have_won(
   self,
   side: Side<N>,
   other: Side<N>,
-  edit shown: Map<Driver<N>, Bool>,
+  edit shown: Map<Preference<N>, Bool>,
 ) -> Bool {
   rival = side.route else return false
   if rival[1] == other.path()[1] or @is_offered(rival, other.time) { return false }
-  wish = preference(rival, other.path())
+  wish = Preference<N> { preferred: rival, fallback: other.path() }
   shown.get_or_insert_by(wish, () => @is_shown(wish))
 }
 
 // Whether the node ever chooses its preferred path while its fallback is on offer.
-fn Timeline.is_shown(self, wish: Driver<N>) -> Bool {
+fn Timeline.is_shown(self, wish: Preference<N>) -> Bool {
+  node = wish.preferred[0]
   for round in 0..@period {
-    for turn in @turns_by_node[wish.node] {
+    for turn in @turns_by_node[node] {
       time = round * @turns_in_round + turn
-      held = @route_before(wish.node, time + 1)
+      held = @route_before(node, time + 1)
       if held == wish.preferred and @is_offered(wish.fallback, time) { return true }
     }
   }
 
   false
-}
-
-fn preference<N: Copy + Owned>(preferred: [N], fallback: [N]) -> Driver<N> {
-  Driver { node: fallback[0], preferred, fallback }
 }
 
 // Whether a path that its node holds at some point was on offer as this turn began.

@@ -61,7 +61,13 @@ Change<N: Shown> is Shown {
 
 Driver<N: Shown> is Shown {
   fn text(self) -> Text {
-    "{@node} prefers {path_text(@preferred)} to {path_text(@fallback)}"
+    choice = "{@node} prefers {path_text(@preferred)} to {path_text(@fallback)}"
+    match @reason {
+      :longer => "{choice} (they tie in rank, but it's shorter)"
+      :later_link => "{choice} (they tie in rank and length, but its link was added first)"
+      :kept_route => "{choice} (they tie in rank and length, but it's the route that the node had)"
+      :ranked_worse | :link_down | :no_route | :withheld | :loops | :filtered => choice
+    }
   }
 }
 

@@ -119,10 +119,7 @@ fn Film.rival(self, question: Question) -> (Question, Driver<Int>)? {
     if is_withdrawn and @held(route[0], @leaving(question) + 1) == preferred { return none }
   }
 
-  (
-    @ask_next_hop(preferred, missed_at, held_at, not is_held_later),
-    Driver { node: route[0], preferred, fallback: route },
-  )
+  (@ask_next_hop(preferred, missed_at, held_at, not is_held_later), @world.driver(preferred, route))
 }
 
 // If a steady node could have kept its earlier route at the later time, asks about less time.

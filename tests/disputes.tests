@@ -20,9 +20,9 @@ fn changing_nodes(found: Oscillation<Int>) -> List<Int> {
 test "a ring is one dispute, in which each node wants the next one's fallback" {
   order: Order<Int> = each(:all_at_once, :one_by_one([1, 2, 3]), :one_by_one([3, 2, 1]))
   drivers: List<Driver<Int>> = [
-    Driver<Int> { node: 1, preferred: [1, 2, 0], fallback: [1, 0] },
-    Driver<Int> { node: 2, preferred: [2, 3, 0], fallback: [2, 0] },
-    Driver<Int> { node: 3, preferred: [3, 1, 0], fallback: [3, 0] },
+    Driver<Int> { node: 1, preferred: [1, 2, 0], fallback: [1, 0], reason: :ranked_worse },
+    Driver<Int> { node: 2, preferred: [2, 3, 0], fallback: [2, 0], reason: :ranked_worse },
+    Driver<Int> { node: 3, preferred: [3, 1, 0], fallback: [3, 0], reason: :ranked_worse },
   ]
   expect oscillate(ring_links(1, 3), order, bad_gadget).disputes == [Dispute { drivers }]
 }

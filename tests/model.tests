@@ -4,7 +4,6 @@ import routes {
   Change, Dispute, Driver, Impact, Network, Order, Oscillation, OutOfRounds, Outcome, Replay,
   Scenario, Reason, Settlement, StepResult,
 }
-import ./policies { held }
 import ./worlds { Routes, World, joins }
 
 // Checks the package's run against the model's, and returns whether it oscillates.
@@ -64,19 +63,10 @@ fn check_dispute(world: World, dispute: Dispute<Int>, found: Oscillation<Int>) {
   }
 }
 
-// Returns what a settled node would say of the fallback, if it held the preferred path.
-fn settled_reason(world: World, driver: Driver<Int>) -> Reason {
-  hop = driver.fallback[1]
-  routes = held([driver.preferred, driver.fallback[1..].list()])
-  loser = world.losers(routes, driver.node).first_where(loser => loser.neighbor == hop)
-    else panic("two offers have different next hops")
-  loser.reason
-}
-
 fn check_reason(world: World, driver: Driver<Int>) {
-  reason = settled_reason(world, driver)
+  expect driver == world.driver(driver.preferred, driver.fallback)
   (_, remark) = "{driver}".cut('(')
-  expect remark == match reason {
+  expect remark == match driver.reason {
     :ranked_worse => none
     :longer => some("they tie in rank, but it's shorter)")
     :later_link => some("they tie in rank and length, but its link was added first)")
@@ -310,7 +300,7 @@ test "drivers are given each of the four reasons, as a settled node would give t
     :oscillating(found) = world.run() else continue
     for driver in found.disputes.flat_map(dispute => dispute.drivers) {
       check_reason(world, driver)
-      reasons.add(settled_reason(world, driver))
+      reasons.add(driver.reason)
     }
   }
 

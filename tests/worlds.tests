@@ -2,7 +2,7 @@
 
 import random
 import routes {
-  Change, Impact, Loser, Network, Outage, Outcome, Reason, Replay, Scenario, Step, Survey,
+  Change, Driver, Impact, Loser, Network, Outage, Outcome, Reason, Replay, Scenario, Step, Survey,
 }
 
 pub type Routes = Map<Int, List<Int>>
@@ -243,6 +243,17 @@ pub fn World.losers(self, routes: Routes, node: Int) -> List<Loser<Int>> {
     is_kept = @steady.has(node) and first == neighbor
     Loser { neighbor, reason: if is_kept { :kept_route } else { :later_link } }
   })
+}
+
+// Its reason is what a settled node would say of the fallback, if it held the preferred path.
+pub fn World.driver(self, preferred: [Int], fallback: [Int]) -> Driver<Int> {
+  (node, hop) = (preferred[0], fallback[1])
+  var routes = Routes()
+  routes[node] = preferred
+  routes[hop] = fallback[1..]
+  loser = @losers(routes, node).first_where(loser => loser.neighbor == hop)
+    else panic("two offers have different next hops")
+  Driver { node, preferred, fallback, reason: loser.reason }
 }
 
 // Returns these routes, and those after each turn of so many rounds from them.
