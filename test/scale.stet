@@ -2,6 +2,7 @@
 // times.
 import random
 import routes { Network, Outage, Outcome, Scenario, Step, Survey }
+import ./common/shapes
 
 fn share_all(_route: [Int], _neighbor: Int) -> Bool { true }
 
@@ -76,6 +77,17 @@ fn tangle(seed: Int, turns: Size) -> Outcome<Int> {
   }, share_all)
 }
 
+// 50 nodes with arbitrary tastes, which all act at once. A few seeds give very long periods.
+fn long_repeat(seed: Int, names_both_ends: Bool) -> Outcome<Int> {
+  links = shapes.sparse_links(seed, 50)
+  ends = links.flat_map(((a, b)) => [a, b].list())
+  Scenario.new(
+    Network.of(links),
+    0,
+    if names_both_ends { :in_groups([ends]) } else { :all_at_once },
+  ).run(shapes.arbitrary, share_all, max_rounds: 10_000)
+}
+
 // Surveys 2,000 nodes that are joined by 8,000 links, drawn at random. The worst draw gives the
 // destination one link. When that fails, old routes wander for about 1,500 rounds.
 fn random_survey(is_worst_draw: Bool, are_all_steady: Bool = false) -> Survey<Int> {
@@ -98,11 +110,18 @@ fn always_recovers(survey: Survey<Int>) -> Bool {
     and trials.all(trial => trial.up is some(:settled(impact)) and impact.moved.is_empty())
 }
 
-fn check<T: Owned, E>(title: Str, run: fn() -> T fails E, is_right: fn(T) -> Bool) fails E {
+fn check<T: Owned, E>(
+  title: Str,
+  run: fn() -> T fails E,
+  is_right: fn(T) -> Bool,
+  limit: Duration? = none,
+) fails E {
   start = Clock.monotonic()
   outcome = run()
-  Console.print("{title}: {Clock.monotonic() - start}")
+  time = Clock.monotonic() - start
+  Console.print("{title}: {time}")
   if not is_right(outcome) { panic("the outcome is wrong") }
+  if limit is some(most) and time >= most { panic("it took too long") }
 }
 
 fn main() {
@@ -158,9 +177,31 @@ fn main() {
     outcome => outcome is :oscillating(o) and o.drivers().size == 6,
   )
 
-  start = Clock.monotonic()
-  check("a survey of 8,000 links", () => random_survey(is_worst_draw: false), always_recovers)
-  if Clock.monotonic() - start >= 10s { panic("the survey should take less than 10 seconds") }
+  check(
+    "a repeat of 7,653 rounds",
+    () => long_repeat(858, names_both_ends: false),
+    outcome => {
+      outcome is :oscillating(o)
+        and (o.rounds, o.period, o.changes.size) == (8_608, 7_653, 339_115)
+        and (o.drivers().size, o.disputes.size) == (49, 4_139)
+    },
+    limit: 20s,
+  )
+  check(
+    "one of 2,509, with and without nodes named again in a group",
+    () => (long_repeat(21, names_both_ends: false), long_repeat(21, names_both_ends: true)),
+    ((plain, again)) => [plain, again].all(outcome => {
+      outcome is :oscillating(o) and o.period == 2_509 and o.disputes.size == 917
+    }),
+    limit: 10s,
+  )
+
+  check(
+    "a survey of 8,000 links",
+    () => random_survey(is_worst_draw: false),
+    always_recovers,
+    limit: 10s,
+  )
   check(
     "the same, where one link cuts everyone off",
     () => random_survey(is_worst_draw: true),
