@@ -80,6 +80,9 @@ type Timeline<N: Key + Copy + Owned> {
   turns_by_node: Map<N, List<Size>>,
 }
 
+// What `Timeline.choices` gives for each node and neighbor that it has been asked about.
+type Choices<N: Key> = Map<(N, N), Set<Preference<N>>>
+
 // Puts each driver in the shortest circle of drivers that it's on, unless it's in an earlier one.
 fn Scenario.disputes<N, R: Ordered + Owned>(
   self,
@@ -162,7 +165,7 @@ fn Timeline.preferences<N, R: Ordered + Owned>(
   self,
   rank: pure fn([N]) -> R?,
 ) -> List<Preference<N>> {
-  var wide = Set<Contrast>(), shown = Map<Preference<N>, Bool>()
+  var wide = Set<Contrast>(), shown = Choices<N>()
   var leads_to = Graph.new(), rivals = List<Size?>()
   while rivals.size < 2 * @changes.size + wide.size {
     causes = @causes(@contrast_at(rivals.size, wide), edit wide, edit shown, rank)
@@ -189,7 +192,7 @@ fn Timeline.causes<N, R: Ordered + Owned>(
   self,
   contrast: Contrast,
   edit wide: Set<Contrast>,
-  edit shown: Map<Preference<N>, Bool>,
+  edit shown: Choices<N>,
   rank: pure fn([N]) -> R?,
 ) -> Causes {
   (held, missed) = @sides(contrast)
@@ -293,30 +296,29 @@ fn Timeline.meanwhile(self, contrast: Contrast) -> Contrast? {
 
 // Whether one side's route would have won even if the other's had been on offer with it. That's
 // only known if the node chooses between the two at some time. `shown` keeps those answers.
-fn Timeline.would_have_won(
-  self,
-  side: Side<N>,
-  other: Side<N>,
-  edit shown: Map<Preference<N>, Bool>,
-) -> Bool {
+fn Timeline.would_have_won(self, side: Side<N>, other: Side<N>, edit shown: Choices<N>) -> Bool {
   rival = side.route else return false
   if rival[1] == other.path()[1] or @is_offered(rival, other.time) { return false }
-  wish = Preference<N> { preferred: rival, fallback: other.path() }
-  shown.get_or_insert_by(wish, () => @is_shown(wish))
+  (node, hop) = (rival[0], other.path()[1])
+  choices = shown.get_or_insert_by((node, hop), () => @choices(node, hop))
+  choices.has(Preference { preferred: rival, fallback: other.path() })
 }
 
-// Whether the node ever chooses its preferred path while its fallback is on offer.
-fn Timeline.is_shown(self, wish: Preference<N>) -> Bool {
-  node = wish.preferred[0]
-  for round in 0..@period {
-    for turn in @turns_by_node[node] {
-      time = round * @turns_in_round + turn
-      held = @route_before(node, time + 1)
-      if held == wish.preferred and @is_offered(wish.fallback, time) { return true }
-    }
+// Returns each route that a node chooses, with each path that it could have through this hop at the
+// time. A new pair can only come when the node changes, or at its first turn after the hop does, so
+// the rest of the period needn't be looked at.
+fn Timeline.choices(self, node: N, hop: N) -> Set<Preference<N>> {
+  times = @changes_by_node[node].map(change => change.time)
+    + @changes_by_node[hop].map(change => @activation_after(node, change.time))
+  var choices = Set<Preference<N>>()
+  for time in times {
+    preferred = @route_before(node, time + 1) else continue
+    if preferred[1] == hop { continue }
+    rest = @route_before(hop, time) else continue
+    choices.add(Preference { preferred, fallback: prepended(node, rest) })
   }
 
-  false
+  choices
 }
 
 // Whether a path that its node holds at some point was on offer as this turn began.
@@ -343,6 +345,14 @@ fn Timeline.activation_before(self, node: N, time: Time) -> Time {
   earlier = turns.partition_point(turn => turn < now)
   turn = if earlier > 0 { turns[earlier - 1] } else { turns[turns.size - 1] - @turns_in_round }
   (time - now + turn).floor_mod(@period * @turns_in_round)
+}
+
+// Returns when a changing node next chooses after this turn.
+fn Timeline.activation_after(self, node: N, time: Time) -> Time {
+  turns = @turns_by_node[node]
+  now = time % @turns_in_round
+  turn = turns.get(turns.partition_point(turn => turn <= now)) else (turns[0] + @turns_in_round)
+  (time - now + turn) % (@period * @turns_in_round)
 }
 
 fn Timeline.time(self, index: Size) -> Time { @changes[index].time(@turns_in_round) }
