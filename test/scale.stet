@@ -1,22 +1,22 @@
 // Runs networks of a realistic size and of awkward shapes, checks the outcomes, and prints the
 // times.
 import random
-import routes { Network, Outage, Outcome, Scenario, Step, Survey }
+import routes { Finding, Impact, Network, Outage, Outcome, Scenario, Step, Survey, Trial }
 import ./common/shapes
 
 fn share_all(_route: [Int], _neighbor: Int) -> Bool { true }
 
 fn shortest(path: [Int]) -> Int? { path.size }
 
-// Like the Internet, with 75,000 nodes and about 500,000 links. A lower number is a provider of a
-// higher one. Customers' routes come first, and a provider's route is only passed to customers.
-fn internet(are_all_steady: Bool = false) -> Scenario<Int> {
+// Like the Internet, which has 75,000 nodes and about 500,000 links. A lower number is a provider
+// of a higher one. Customers' routes come first, and a provider's is only passed to customers.
+fn internet(size: Size = 75_000, are_all_steady: Bool = false) -> Scenario<Int> {
   var rng = random.new(1), network = Network<Int>.new()
-  for node in 1..75_000 {
+  for node in 1..size {
     for _ in 0..7 { network.add_link(node, rng.below(rng.below(node) + 1)) }
   }
 
-  Scenario.new(network, 74_999, :all_at_once, if are_all_steady { network.nodes } else { [] })
+  Scenario.new(network, size - 1, :all_at_once, if are_all_steady { network.nodes } else { [] })
 }
 
 fn customers_first(path: [Int]) -> (Bool, Int)? { (path[1] < path[0], path.size) }
@@ -110,6 +110,28 @@ fn always_recovers(survey: Survey<Int>) -> Bool {
     and trials.all(trial => trial.up is some(:settled(impact)) and impact.moved.is_empty())
 }
 
+fn tried<N: Key + Copy + Owned>(survey: Survey<N>) -> List<Trial<N>> {
+  :tried(trials) = survey else panic("the baseline should settle")
+  trials
+}
+
+fn impact<N: Copy + Owned>(finding: Finding<N>?) -> Impact<N> {
+  if finding is some(:settled(found)) { found } else { panic("every step should settle") }
+}
+
+// Returns how many links there are, how many of them move nobody, and how many nodes have moved in
+// all once they're down, and once they're back up.
+fn totals<N: Key + Copy + Owned>(survey: Survey<N>) -> (Int, Int, Int, Int) {
+  moves =
+    tried(survey).map(trial => (impact<N>(trial.down).moved.size, impact(trial.up).moved.size))
+  (
+    moves.size,
+    moves.count(pair => pair == (0, 0)),
+    moves.sum(pair => Int(pair.0)),
+    moves.sum(pair => Int(pair.1)),
+  )
+}
+
 fn check<T: Owned, E>(
   title: Str,
   run: fn() -> T fails E,
@@ -148,6 +170,18 @@ fn main() {
         and results[1].outcome is :settled(s)
         and s.routes.size == 75_000
     },
+  )
+  check(
+    "a survey of one with 24,000 nodes",
+    () => internet(24_000).survey(customers_first, share_for_pay),
+    survey => totals(survey) == (167_642, 143_643, 107_816, 0),
+    limit: 20s,
+  )
+  check(
+    "and of the whole one",
+    () => internet().survey(customers_first, share_for_pay),
+    survey => totals(survey) is (524_588, 449_589, _, 0),
+    limit: 60s,
   )
   check(
     "a chain of 3,000",
