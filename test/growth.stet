@@ -1,6 +1,6 @@
 // Checks that a job's time stays in proportion to the routes that change in it. Each is timed
 // beside another that has about as much to do, so the speed of the machine doesn't matter.
-import routes { Network, Order, Scenario }
+import routes { Network, Order, Scenario, Survey, Trial }
 import ./common/shapes
 
 fn share_all(_route: [Int], _neighbor: Int) -> Bool { true }
@@ -42,10 +42,50 @@ fn check_repeats(title: Str, order_of: fn([Int]) -> Order<Int>) {
   check_ratio("repeats, {title}", reporting, playing, 10)
 }
 
+// The nodes of each piece below are in a hundred of their own, apart from the destination.
+fn local_taste(path: [Int]) -> Int? { shapes.arbitrary(path.map(node => node % 100)) }
+
+fn survey(links: [(Int, Int)], order_of: fn([Int]) -> Order<Int>) -> Survey<Int> {
+  network = Network<Int>.of(links)
+  Scenario.new(network, 0, order_of(network.nodes)).survey(local_taste, share_all)
+}
+
+// A step of a survey takes no time for the nodes that it doesn't reach, however it ends. So small
+// networks that only share their destination take as long to survey together as apart.
+fn check_surveys(title: Str, order_of: fn([Int]) -> Order<Int>) {
+  var links = List<(Int, Int)>(), expected = List<Trial<Int>>(), apart = 0s
+  for seed in 0..2_000 {
+    piece = (shapes.sparse_links(seed, 9) + [(9, 8)]).map(((a, b)) => {
+      (a + 100 * seed, if b == 0 { 0 } else { b + 100 * seed })
+    })
+
+    (found, time) = timed(() => survey(piece, order_of))
+    :tried(trials) = found else continue
+    links.extend(piece)
+    expected.extend(trials)
+    apart += time
+  }
+
+  if expected.count(trial => trial.down is :oscillating(_)) < 100
+      or expected.count(trial => trial.down is :settled(it) and not it.disconnected.is_empty())
+        < 100
+      or expected.count(trial => trial.down is :settled(it) and not it.stranded.is_empty()) < 100 {
+    panic("steps should end in every way")
+  }
+
+  (found, together) = timed(() => survey(links, order_of))
+  if found != :tried(expected) { panic("the pieces should have the same trials together") }
+  check_ratio("surveys, {title}", together, apart, 3)
+}
+
 fn main() {
   check_repeats("all at once", _ => :all_at_once)
   check_repeats("twice a round", nodes => :in_groups([nodes, nodes]))
   check_repeats("with each node named ten times in one group", nodes => {
     :in_groups([nodes.flat_map(node => List.filled(10, node))])
   })
+
+  check_surveys("all at once", _ => :all_at_once)
+  check_surveys("one by one", nodes => :one_by_one(nodes))
+  check_surveys("there and back", nodes => :one_by_one(nodes + nodes.reversed()))
 }
