@@ -3,6 +3,7 @@
 
 pub module
 
+import bitset { BitSet }
 import graph { Graph }
 import splitmix
 
@@ -10,6 +11,7 @@ part src/network
 part src/scenario
 part src/links
 part src/choice
+part src/agenda
 part src/rounds
 part src/replay
 part src/run

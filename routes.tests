@@ -17,7 +17,7 @@ test "a run can begin from any routes, and those count as a repeat" {
 
 test "a node doesn't choose again until a neighbor has switched" {
   scenario = Scenario.new(Network<Int>.of([(0, 1), (0, 2), (2, 3), (3, 4)]), 0, :all_at_once)
-  var state = scenario.network.state_of(scenario.first_routes())
+  var state = scenario.state_of(scenario.first_routes())
   _ = scenario.play(edit state, 1, _ => some(0), (_, _) => true)
 
   // The route is still on its way to node 4, but nothing more happens next to node 1.

@@ -65,7 +65,7 @@ pub fn Scenario.replay<N, R: Ordered + Owned>(
 
   prove routes == @starting_routes(start)
   proof rounds_keep_routes_simple(self, routes, rounds, rank, share)
-  var state = @network.state_of(routes)
+  var state = @state_of(routes)
   changes = @play(edit state, rounds, rank, share)
   Replay { changes, end: @network.by_name(state.routes) }
 }

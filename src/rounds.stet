@@ -16,32 +16,41 @@ pub data Change<N> {
 // The lists are by position.
 type State<N: Owned> {
   routes: List<List<N>?>,
-  // Whether a neighbor has switched since the node last chose. If not, it would only choose the
-  // same route again, so its policy isn't asked.
-  is_due: List<Bool>,
+  agenda: Agenda,
   // A hash of each route, for the state's fingerprint.
   hashes: List<u64>,
 }
 
-// Whether it's safe to skip the nodes that aren't due, and the hashes are up to date.
+// Whether a round can begin from this state.
 spec fn Scenario.is_sound<N, R: Ordered + Owned>(
   self,
   state: State<N>,
   rank: pure fn([N]) -> R?,
   share: pure fn([N], N) -> Bool,
 ) -> Bool {
+  @is_consistent(state, rank, share) and state.agenda.turn == 0
+}
+
+// Whether it's safe to skip the nodes that aren't due, and the hashes are up to date.
+spec fn Scenario.is_consistent<N, R: Ordered + Owned>(
+  self,
+  state: State<N>,
+  rank: pure fn([N]) -> R?,
+  share: pure fn([N], N) -> Bool,
+) -> Bool {
   state.routes.size == @network.nodes.size
-    and state.is_due.size == state.routes.size
+    and state.agenda.is_due.size == state.routes.size
+    and state.agenda.timetable.lays_out(@turns)
     and @network.are_hashes_of(state.hashes, state.routes)
     and state.routes[@destination] == @choice(@destination, state.routes, rank, share)
     and every node, held in state.routes {
-      state.is_due[node] or held == @choice(node, state.routes, rank, share)
+      state.agenda.is_due[node] or held == @choice(node, state.routes, rank, share)
     }
 }
 
-fn Network.state_of(self, take routes: List<List<N>?>) -> State<N> {
-  hashes = routes.map(held => @hash(held))
-  State { is_due: List.filled(routes.size, true), routes, hashes }
+fn Scenario.state_of(self, take routes: List<List<N>?>) -> State<N> {
+  hashes = routes.map(held => @network.hash(held))
+  State { routes, agenda: Agenda.new(Timetable.of(@turns, @network.nodes.size)), hashes }
 }
 
 // Before the first round, only the destination has a route.
@@ -116,21 +125,21 @@ fn Scenario.play_round<N, R: Ordered + Owned>(
     changes.size > old changes.size
   }
 
-  for turn in 0..@turns.size {
+  while state.agenda.next_turn() is some(turn) {
     invariant if @is_stable(first, rank, share) { changes.size == old changes.size }
     invariant if changes.size == old changes.size {
-      state.routes == first and every earlier in 0..turn {
+      state.routes == first and every earlier in 0..state.agenda.turn {
         every node in @turns[earlier] { first[node] == @choice(node, first, rank, share) }
       }
     }
 
     @play_turn(edit state, edit changes, round, turn, rank, share)
   }
+
+  state.agenda.end_round()
 }
 
-// This and `choose` are inline because most turns of a long order have nobody due, and a call would
-// double their cost.
-inline fn Scenario.play_turn<N, R: Ordered + Owned>(
+fn Scenario.play_turn<N, R: Ordered + Owned>(
   self,
   edit state: State<N>,
   edit changes: List<Change<N>>,
@@ -141,8 +150,9 @@ inline fn Scenario.play_turn<N, R: Ordered + Owned>(
 ) {
   spec seen = old state.routes
 
-  proved require @is_sound(state, rank, share) and turn < @turns.size
-  claim @is_sound(state, rank, share)
+  proved require @is_consistent(state, rank, share) and turn < @turns.size
+  proved require state.agenda.is_idle_until(turn)
+  claim @is_consistent(state, rank, share) and state.agenda.turn == turn + 1
   claim state.routes == @after_turn(seen, @turns[turn], rank, share)
   claim changes == old changes + @changes_in_turn(seen, round, turn, rank, share)
   claim if every node in @turns[turn] { seen[node] == @choice(node, seen, rank, share) } {
@@ -151,8 +161,8 @@ inline fn Scenario.play_turn<N, R: Ordered + Owned>(
     changes.size > old changes.size
   }
 
-  switches = @choose(edit state, @turns[turn], rank, share)
-  spec was_due = state.is_due
+  switches = @choose(edit state, turn, rank, share)
+  spec was_due = state.agenda.is_due
   prove @changes_in_turn(seen, round, turn, rank, share).size == switches.size
   prove every k, switch in switches {
     @changes_in_turn(seen, round, turn, rank, share)[k] == Change {
@@ -177,7 +187,7 @@ inline fn Scenario.play_turn<N, R: Ordered + Owned>(
         }
     }
 
-    invariant every i, is_due in state.is_due {
+    invariant every i, is_due in state.agenda.is_due {
       is_due
         or (not was_due[i]
           and every other in @network.neighbors[i] { state.routes[other] == seen[other] })
@@ -186,11 +196,11 @@ inline fn Scenario.play_turn<N, R: Ordered + Owned>(
     state.hashes[node] = hash
     before = replace(edit state.routes[node], after)
     changes.push(Change { round, turn, node: @network.nodes[node], before, after })
-    for neighbor in @network.neighbors[node] { state.is_due[neighbor] = true }
+    for neighbor in @network.neighbors[node] { state.agenda.wake(neighbor) }
   }
 
   // A node that isn't due has seen no neighbor switch, so its choice still stands.
-  prove every i, is_due in state.is_due {
+  prove every i, is_due in state.agenda.is_due {
     if not is_due {
       @choice(i, state.routes, rank, share) == @choice(i, seen, rank, share)
     }
@@ -199,19 +209,24 @@ inline fn Scenario.play_turn<N, R: Ordered + Owned>(
   }
 }
 
-// Returns the nodes of a group that want another route, each once and with that route and its hash.
+// Returns the nodes of a turn that want another route, each once and with that route and its hash.
 // No route changes yet, since the whole group has to choose from the same state.
-inline fn Scenario.choose<N, R: Ordered + Owned>(
+fn Scenario.choose<N, R: Ordered + Owned>(
   self,
   edit state: State<N>,
-  group: [Size],
+  turn: Size,
   rank: pure fn([N]) -> R?,
   share: pure fn([N], N) -> Bool,
 ) -> List<(Size, List<N>?, u64)> {
   spec seen = old state.routes
+  spec group = @turns[turn]
 
-  proved require @is_sound(state, rank, share) and every node in group { node < state.routes.size }
-  claim state.routes == seen and state.is_due.size == seen.size and state.hashes == old state.hashes
+  proved require @is_consistent(state, rank, share) and turn < @turns.size
+  proved require state.agenda.is_idle_until(turn)
+  claim state.agenda.turn == turn + 1
+  claim state.routes == seen
+    and state.agenda.is_due.size == seen.size
+    and state.hashes == old state.hashes
   claim result.map(switch => switch.0) == @movers(seen, group, rank, share)
   claim every switch in result {
     group.has(switch.0)
@@ -220,21 +235,15 @@ inline fn Scenario.choose<N, R: Ordered + Owned>(
       and switch.2 == @network.route_hash(switch.1)
   }
 
-  claim every node in group { not state.is_due[node] }
-  claim every node, is_due in state.is_due {
+  claim every node in group { not state.agenda.is_due[node] }
+  claim every node, is_due in state.agenda.is_due {
     is_due
       or seen[node] == @choice(node, seen, rank, share)
       or any switch in result { switch.0 == node }
   }
 
   var switches = List<(Size, List<N>?, u64)>()
-  for done, node in group {
-    invariant every i, is_due in state.is_due {
-      is_due == (old state.is_due[i] and not group[..done].has(i))
-    }
-
-    if not state.is_due[node] { continue }
-    state.is_due[node] = false
+  for node in state.agenda.take_turn(turn) {
     (route, hash) = @favorite(node, state.routes, state.hashes, rank, share)
     if route != state.routes[node] { switches.push((node, route, hash)) }
   }

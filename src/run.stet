@@ -69,7 +69,7 @@ fn Scenario.run_from<N, R: Ordered + Owned>(
   claim if succeeds and max_rounds is some(limit) { result.rounds() <= limit }
   claim if succeeds { @can_begin_with(@network.by_position(result.last_routes())) }
 
-  var state = @network.state_of(first)
+  var state = @state_of(first)
   Verdict { rounds, period } = @play_to_verdict(edit state, first, rank, share, max_rounds)
   proof rounds_keep_routes_simple(self, first, rounds, rank, share)
   match period {
@@ -197,7 +197,7 @@ fn Scenario.find_state<N, R: Ordered + Owned>(
     none => every round in 0..limit { @after_rounds(first, round, rank, share) != routes }
   }
 
-  var state = @network.state_of(first)
+  var state = @state_of(first)
   for round in 0..limit {
     invariant state.routes == @after_rounds(first, round, rank, share)
 

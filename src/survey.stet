@@ -64,7 +64,7 @@ pub fn Scenario.survey<N, R: Ordered + Owned>(
   }
 
   if not @down.is_empty() { panic("a caller's Scenario has every link up") }
-  at_rest = @network.state_of(baseline)
+  at_rest = @state_of(baseline)
   var broken = copy self, state = copy at_rest, trials = List<Trial<N>>()
   for done, link in @network.links {
     invariant trials.size == done and every i, trial in trials {
@@ -76,7 +76,7 @@ pub fn Scenario.survey<N, R: Ordered + Owned>(
 
     invariant identical(broken, Scenario { ..self, down: broken.down })
     invariant state.routes.size == baseline.size
-      and state.is_due.size == baseline.size
+      and state.agenda.is_due.size == baseline.size
       and state.hashes.size == baseline.size
 
     broken.down = @network.keys_of([@network.named(link)])
@@ -103,7 +103,7 @@ fn Scenario.trial<N, R: Ordered + Owned>(
     and state.routes == baseline
     and @are_simple(baseline)
   claim state.routes.size == baseline.size and @network.are_hashes_of(state.hashes, state.routes)
-  claim state.is_due.size == baseline.size
+  claim state.agenda.is_due.size == baseline.size
   claim result.link == @network.named(link)
   claim @is_true_trial(result, broken, baseline, rank, share, max_rounds)
 
@@ -119,22 +119,22 @@ fn Scenario.trial<N, R: Ordered + Owned>(
   Trial { link: @network.named(link), down, up }
 }
 
-// Puts back routes that no node would leave, so none is due. Only those that differ are copied.
+// Puts back routes that no node would leave, so none has to be woken. Only those that differ are
+// copied.
 fn State.return_to<N: Key + Copy + Owned>(edit self, stable: State<N>) {
-  proved require @routes.size == stable.routes.size and @is_due.size == @routes.size
+  proved require @routes.size == stable.routes.size
   proved require @hashes.size == @routes.size and stable.hashes.size == @routes.size
-  claim @routes == stable.routes and @hashes == stable.hashes and @is_due.size == @routes.size
+  claim @routes == stable.routes and @hashes == stable.hashes
 
   for node, held in stable.routes {
     if @routes[node] != held { @routes[node] = held }
     @hashes[node] = stable.hashes[node]
-    @is_due[node] = false
   }
 }
 
 fn State.wake(edit self, link: (Size, Size)) {
-  @is_due[link.0] = true
-  @is_due[link.1] = true
+  @agenda.wake(link.0)
+  @agenda.wake(link.1)
 }
 
 // Plays one step from `state`, whose routes are `first`.

@@ -115,6 +115,15 @@ test "so do these 2,000, among which both outcomes are common" {
   expect 200 < oscillations < 1_800
 }
 
+test "and these 2,000, whose orders are long and have turns for nobody" {
+  set_time_limit(120s)
+  for seed in 0..2_000 {
+    var world = World.random(u32(seed)).with_more_turns()
+    world.groups.insert(seed % (world.groups.size + 1), [])
+    _ = check(world)
+  }
+}
+
 // The proofs and the model both have Ints as nodes and ranks, and the model has only groups.
 test "Texts as nodes, tuples as ranks and each kind of order give the same report" {
   set_time_limit(120s)
