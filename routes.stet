@@ -12,6 +12,7 @@ part src/scenario
 part src/links
 part src/choice
 part src/agenda
+part src/state
 part src/rounds
 part src/replay
 part src/run

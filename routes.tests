@@ -1,10 +1,14 @@
-test "a state is found only in the rounds that had it" {
+test "a state is found only in the rounds that had it, and is left as it was" {
+  // The routes stop changing after two rounds.
+  (rounds, expected): (Size, Size?) = each((0, none), (1, none), (2, none), (3, 2), (5, 2))
   scenario = Scenario.new(Network<Int>.of([(0, 1), (1, 2)]), 0, :all_at_once)
-  first = scenario.first_routes()
-  halfway: List<List<Int>?> = [[0], [1, 0], none]
-  expect scenario.find_state(first, halfway, 2, _ => some(0), (_, _) => true) == 1
-  expect scenario.find_state(first, halfway, 1, _ => some(0), (_, _) => true) is none
-  expect scenario.find_state(first, halfway, 2, _ => some(0), (_, _) => false) is none
+  var state = scenario.state_of(scenario.first_routes())
+  start = state.snapshot()
+  _ = scenario.play(edit state, rounds, _ => some(0), (_, _) => true)
+
+  routes = copy state.routes
+  expect scenario.find_state(edit state, start, rounds, _ => some(0), (_, _) => true) == expected
+  expect state.routes == routes
 }
 
 test "a run can begin from any routes, and those count as a repeat" {

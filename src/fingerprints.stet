@@ -6,11 +6,11 @@
 
 part of routes
 
-fn State.fingerprint(self) -> u64 {
-  claim result == xor_all(@hashes)
+fn combined(hashes: [u64]) -> u64 {
+  claim result == xor_all(hashes)
 
   var fingerprint: u64 = 0
-  for hash in @hashes { fingerprint ^= hash }
+  for hash in hashes { fingerprint ^= hash }
 
   fingerprint
 }

@@ -13,46 +13,6 @@ pub data Change<N> {
   after: List<N>?,
 }
 
-// The lists are by position.
-type State<N: Owned> {
-  routes: List<List<N>?>,
-  agenda: Agenda,
-  // A hash of each route, for the state's fingerprint.
-  hashes: List<u64>,
-}
-
-// Whether a round can begin from this state.
-spec fn Scenario.is_sound<N, R: Ordered + Owned>(
-  self,
-  state: State<N>,
-  rank: pure fn([N]) -> R?,
-  share: pure fn([N], N) -> Bool,
-) -> Bool {
-  @is_consistent(state, rank, share) and state.agenda.turn == 0
-}
-
-// Whether it's safe to skip the nodes that aren't due, and the hashes are up to date.
-spec fn Scenario.is_consistent<N, R: Ordered + Owned>(
-  self,
-  state: State<N>,
-  rank: pure fn([N]) -> R?,
-  share: pure fn([N], N) -> Bool,
-) -> Bool {
-  state.routes.size == @network.nodes.size
-    and state.agenda.is_due.size == state.routes.size
-    and state.agenda.timetable.lays_out(@turns)
-    and @network.are_hashes_of(state.hashes, state.routes)
-    and state.routes[@destination] == @choice(@destination, state.routes, rank, share)
-    and every node, held in state.routes {
-      state.agenda.is_due[node] or held == @choice(node, state.routes, rank, share)
-    }
-}
-
-fn Scenario.state_of(self, take routes: List<List<N>?>) -> State<N> {
-  hashes = routes.map(held => @network.hash(held))
-  State { routes, agenda: Agenda.new(Timetable.of(@turns, @network.nodes.size)), hashes }
-}
-
 // Before the first round, only the destination has a route.
 fn Scenario.first_routes(self) -> List<List<N>?> {
   claim result.size == @network.nodes.size
@@ -193,10 +153,8 @@ fn Scenario.play_turn<N, R: Ordered + Owned>(
           and every other in @network.neighbors[i] { state.routes[other] == seen[other] })
     }
 
-    state.hashes[node] = hash
-    before = replace(edit state.routes[node], after)
+    before = @switch(edit state, node, after, hash)
     changes.push(Change { round, turn, node: @network.nodes[node], before, after })
-    for neighbor in @network.neighbors[node] { state.agenda.wake(neighbor) }
   }
 
   // A node that isn't due has seen no neighbor switch, so its choice still stands.

@@ -55,12 +55,14 @@ pub fn Scenario.run<N, R: Ordered + Owned>(
 // Runs from these routes. No earlier state counts as a repeat.
 fn Scenario.run_from<N, R: Ordered + Owned>(
   self,
-  first: [List<N>?],
+  take routes: List<List<N>?>,
   rank: pure fn([N]) -> R?,
   share: pure fn([N], N) -> Bool,
   max_rounds: Size?,
 ) -> Outcome<N> fails OutOfRounds {
-  proved require @can_begin_with(first)
+  spec first = old routes
+
+  proved require @can_begin_with(routes)
   claim if fails {
     max_rounds is some(limit) and @has_no_verdict(first, limit, rank, share)
   }
@@ -69,8 +71,8 @@ fn Scenario.run_from<N, R: Ordered + Owned>(
   claim if succeeds and max_rounds is some(limit) { result.rounds() <= limit }
   claim if succeeds { @can_begin_with(@network.by_position(result.last_routes())) }
 
-  var state = @state_of(first)
-  Verdict { rounds, period } = @play_to_verdict(edit state, first, rank, share, max_rounds)
+  var state = @state_of(routes)
+  Verdict { rounds, period } = @play_to_verdict(edit state, rank, share, max_rounds)
   proof rounds_keep_routes_simple(self, first, rounds, rank, share)
   match period {
     none => :settled(@settlement(state.routes, rounds, rank, share))
@@ -81,16 +83,17 @@ fn Scenario.run_from<N, R: Ordered + Owned>(
 // How many rounds a run took, and the period of its repeat. There's no period if it settled.
 type Verdict { rounds: Size, period: Size? }
 
-// Plays on from `state`, whose routes are `first`, until they settle or repeat.
+// Plays on from `state` until its routes settle or repeat.
 fn Scenario.play_to_verdict<N, R: Ordered + Owned>(
   self,
   edit state: State<N>,
-  first: [List<N>?],
   rank: pure fn([N]) -> R?,
   share: pure fn([N], N) -> Bool,
   max_rounds: Size?,
 ) -> Verdict fails OutOfRounds {
-  proved require @is_sound(state, rank, share) and state.routes == first
+  spec first = old state.routes
+
+  proved require @is_sound(state, rank, share)
   claim @is_sound(state, rank, share)
   claim if fails {
     max_rounds is some(limit) and @has_no_verdict(first, limit, rank, share)
@@ -102,8 +105,10 @@ fn Scenario.play_to_verdict<N, R: Ordered + Owned>(
 
   claim if succeeds and max_rounds is some(limit) { result.rounds <= limit }
 
+  start = state.snapshot()
+
   // Keeping every state would take too much memory, so this keeps a fingerprint of each.
-  var fingerprints = Set.of([state.fingerprint()]), rounds: Size = 0
+  var fingerprints = Set.of([state.fingerprint]), rounds: Size = 0
   loop {
     invariant state.routes == @after_rounds(first, rounds, rank, share)
     invariant if max_rounds is some(limit) { rounds <= limit }
@@ -120,8 +125,8 @@ fn Scenario.play_to_verdict<N, R: Ordered + Owned>(
     proof a_fingerprint_is_of_the_routes(@network, state)
 
     // A match only suggests a repeat, since different states can have the same fingerprint.
-    is_new = fingerprints.add(state.fingerprint())
-    if not is_new and @find_state(first, state.routes, rounds, rank, share) is some(earlier) {
+    is_new = fingerprints.add(state.fingerprint)
+    if not is_new and @find_state(edit state, start, rounds, rank, share) is some(earlier) {
       period = Size(rounds - earlier)
       proof rounds_add_up(self, first, earlier, period, rank, share)
       return Verdict { rounds, period }
@@ -180,28 +185,31 @@ fn Scenario.oscillation<N, R: Ordered + Owned>(
   Oscillation { rounds, start, period, changes, disputes }
 }
 
-// Plays the run again from its beginning, and returns after how many rounds it had these routes, if
-// that was fewer than `limit`.
+// Plays the last `limit` rounds again from `start`, and returns after how many of them the routes
+// were as they are now, if that was fewer than all. Either way, it ends with those routes.
 fn Scenario.find_state<N, R: Ordered + Owned>(
   self,
-  first: [List<N>?],
-  routes: [List<N>?],
+  edit state: State<N>,
+  start: Snapshot<N>,
   limit: Size,
   rank: pure fn([N]) -> R?,
   share: pure fn([N], N) -> Bool,
 ) -> Size? {
-  proved require first.size == @network.nodes.size
-    and first[@destination] == @first_routes()[@destination]
+  spec first = overlaid(old state.origin, start)
+  spec routes = old state.routes
+
+  proved require @is_sound(state, rank, share)
   claim match result {
     some(round) => round < limit and @after_rounds(first, round, rank, share) == routes
     none => every round in 0..limit { @after_rounds(first, round, rank, share) != routes }
   }
 
-  var state = @state_of(first)
+  now = state.snapshot()
+  @restore(edit state, start)
   for round in 0..limit {
     invariant state.routes == @after_rounds(first, round, rank, share)
 
-    if state.routes == routes { return round }
+    if state.is_at(now) { return round }
     _ = @play(edit state, 1, rank, share)
   }
 

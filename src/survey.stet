@@ -58,14 +58,14 @@ pub fn Scenario.survey<N, R: Ordered + Owned>(
     }
   }
 
-  baseline = match @baseline(rank, share, max_rounds) {
+  settled = match @baseline(rank, share, max_rounds) {
     :settled(found) => @network.routes_in(found.routes)
     :oscillating(found) => return :oscillating(found)
   }
 
   if not @down.is_empty() { panic("a caller's Scenario has every link up") }
-  at_rest = @state_of(baseline)
-  var broken = copy self, state = copy at_rest, trials = List<Trial<N>>()
+  spec baseline = settled
+  var broken = copy self, state = @state_of(settled), trials = List<Trial<N>>()
   for done, link in @network.links {
     invariant trials.size == done and every i, trial in trials {
       trial.link == @network.named(@network.links[i])
@@ -75,61 +75,46 @@ pub fn Scenario.survey<N, R: Ordered + Owned>(
     }
 
     invariant identical(broken, Scenario { ..self, down: broken.down })
-    invariant state.routes.size == baseline.size
-      and state.agenda.is_due.size == baseline.size
-      and state.hashes.size == baseline.size
+    invariant @is_sound(state, rank, share)
+      and state.routes == baseline
+      and state.origin == baseline
 
     broken.down = @network.keys_of([@network.named(link)])
-    state.return_to(at_rest)
-    trials.push(@trial(broken, link, edit state, baseline, rank, share, max_rounds))
+    trials.push(@trial(broken, link, edit state, rank, share, max_rounds))
+    @restore(edit state, Map())
   }
 
   :tried(trials)
 }
 
-// `broken` is this scenario with the link down, and `state` begins with the baseline's routes.
+// `broken` is this scenario with the link down. The state begins at its origin, the baseline.
 fn Scenario.trial<N, R: Ordered + Owned>(
   self,
   broken: Scenario<N>,
   link: (Size, Size),
   edit state: State<N>,
-  baseline: [List<N>?],
   rank: pure fn([N]) -> R?,
   share: pure fn([N], N) -> Bool,
   max_rounds: Size?,
 ) -> Trial<N> {
+  spec baseline = old state.origin
+
   proved require @differs_only_at(broken, link)
   proved require @is_sound(state, rank, share)
-    and state.routes == baseline
-    and @are_simple(baseline)
-  claim state.routes.size == baseline.size and @network.are_hashes_of(state.hashes, state.routes)
-  claim state.agenda.is_due.size == baseline.size
+    and state.routes == state.origin
+    and @are_simple(state.routes)
+  claim @is_sound(state, rank, share)
   claim result.link == @network.named(link)
   claim @is_true_trial(result, broken, baseline, rank, share, max_rounds)
 
   proof only_the_ends_notice(self, broken, link, state.routes, rank, share)
   state.wake(link)
-  down = broken.finding(edit state, baseline, baseline, rank, share, max_rounds)
-  if down is :undecided { return Trial { link: @network.named(link), down, up: none } }
+  down = broken.finding(edit state, rank, share, max_rounds)
 
   proof only_the_ends_notice(self, broken, link, state.routes, rank, share)
   state.wake(link)
-  first = copy state.routes
-  up = @finding(edit state, first, baseline, rank, share, max_rounds)
-  Trial { link: @network.named(link), down, up }
-}
-
-// Puts back routes that no node would leave, so none has to be woken. Only those that differ are
-// copied.
-fn State.return_to<N: Key + Copy + Owned>(edit self, stable: State<N>) {
-  proved require @routes.size == stable.routes.size
-  proved require @hashes.size == @routes.size and stable.hashes.size == @routes.size
-  claim @routes == stable.routes and @hashes == stable.hashes
-
-  for node, held in stable.routes {
-    if @routes[node] != held { @routes[node] = held }
-    @hashes[node] = stable.hashes[node]
-  }
+  if down is :undecided { return Trial { link: @network.named(link), down, up: none } }
+  Trial { link: @network.named(link), down, up: @finding(edit state, rank, share, max_rounds) }
 }
 
 fn State.wake(edit self, link: (Size, Size)) {
@@ -137,29 +122,26 @@ fn State.wake(edit self, link: (Size, Size)) {
   @agenda.wake(link.1)
 }
 
-// Plays one step from `state`, whose routes are `first`.
+// Plays one step from `state`, whose origin is the baseline.
 fn Scenario.finding<N, R: Ordered + Owned>(
   self,
   edit state: State<N>,
-  first: [List<N>?],
-  baseline: [List<N>?],
   rank: pure fn([N]) -> R?,
   share: pure fn([N], N) -> Bool,
   max_rounds: Size?,
 ) -> Finding<N> {
-  proved require @is_sound(state, rank, share) and state.routes == first and @are_simple(first)
-  proved require baseline.size == first.size
+  spec first = old state.routes
+
+  proved require @is_sound(state, rank, share) and @are_simple(state.routes)
   claim @is_sound(state, rank, share)
-  claim @is_true_finding(result, first, state.routes, baseline, rank, share, max_rounds)
+  claim @is_true_finding(result, first, state.routes, state.origin, rank, share, max_rounds)
   claim result is :undecided or @are_simple(state.routes)
 
-  verdict = @play_to_verdict(edit state, first, rank, share, max_rounds) catch _ {
-    return :undecided
-  }
+  verdict = @play_to_verdict(edit state, rank, share, max_rounds) catch _ { return :undecided }
 
   proof rounds_keep_routes_simple(self, first, verdict.rounds, rank, share)
-  period = verdict.period else return :settled(@impact(baseline, state.routes))
+  period = verdict.period else return :settled(@impact(state.origin, state.routes))
   found = @oscillation(edit state, verdict.rounds, period, rank, share)
-  (disconnected, stranded) = @losses(baseline, state.routes, found.changes)
+  (disconnected, stranded) = @losses(state.origin, state.routes, found.changes)
   :oscillating(Unrest { drivers: found.drivers(), disconnected, stranded })
 }

@@ -1,0 +1,126 @@
+// The routes as rounds are played. A survey plays a million small steps on one large state, so
+// nothing here but `state_of` takes time for a node that hasn't switched.
+
+part of routes
+
+// The lists are by position.
+type State<N: Owned> {
+  routes: List<List<N>?>,
+  // The routes that it began with. Only the nodes in `touched` can have others.
+  origin: List<List<N>?>,
+  touched: Set<Size>,
+  // A hash of each route, and all of those in one.
+  hashes: List<u64>,
+  fingerprint: u64,
+  agenda: Agenda,
+}
+
+// The routes at some moment. A node that's left out has the one from the state's origin.
+type Snapshot<N> = Map<Size, List<N>?>
+
+fn Scenario.state_of(self, take routes: List<List<N>?>) -> State<N> {
+  proved require routes.size == @network.nodes.size
+  claim @is_up_to_date(result) and result.routes == old routes and result.origin == old routes
+  claim result.agenda.turn == 0 and every is_due in result.agenda.is_due { is_due }
+
+  hashes = routes.map(held => @network.hash(held))
+  agenda = Agenda.new(Timetable.of(@turns, routes.size))
+  State { routes, origin: routes, touched: Set(), hashes, fingerprint: combined(hashes), agenda }
+}
+
+// Gives a node another route, and wakes its neighbors. Returns the route that it had.
+fn Scenario.switch(
+  self,
+  edit state: State<N>,
+  node: Size,
+  take route: List<N>?,
+  hash: u64,
+) -> List<N>? {
+  proved require @is_up_to_date(state) and node < state.routes.size
+  proved require hash == @network.route_hash(route)
+  claim @is_up_to_date(state) and state.agenda.turn == old state.agenda.turn
+  claim result == old state.routes[node]
+  claim state.routes == (old state.routes).with_item_at(node, old route)
+  claim every i, is_due in state.agenda.is_due {
+    is_due == (old state.agenda.is_due[i] or @network.neighbors[node].has(i))
+  }
+
+  for neighbor in @network.neighbors[node] { state.agenda.wake(neighbor) }
+  state.touched.add(node)
+  state.fingerprint ^= state.hashes[node] ^ hash
+  state.hashes[node] = hash
+  replace(edit state.routes[node], route)
+}
+
+// Gives a node a route that it didn't choose, so it has to choose again too.
+fn Scenario.impose(self, edit state: State<N>, node: Size, take route: List<N>?) {
+  if state.routes[node] == route { return }
+  hash = @network.hash(route)
+  _ = @switch(edit state, node, route, hash)
+  state.agenda.wake(node)
+}
+
+fn State.snapshot<N: Copy + Owned>(self) -> Snapshot<N> {
+  Map.of(@touched.keys(), node => (node, @routes[node]))
+}
+
+fn State.is_at<N: Key + Owned>(self, snapshot: Snapshot<N>) -> Bool {
+  snapshot.all((node, route) => @routes[node] == route)
+    and @touched.all(node => snapshot.has(node) or @routes[node] == @origin[node])
+}
+
+fn Scenario.restore(self, edit state: State<N>, snapshot: Snapshot<N>) {
+  for node in state.touched.keys() {
+    if not snapshot.has(node) { @impose(edit state, node, state.origin[node]) }
+  }
+
+  for node, route in snapshot { @impose(edit state, node, route) }
+  state.touched = Set.of(snapshot.keys())
+}
+
+// Whether a round can begin from this state.
+spec fn Scenario.is_sound<N, R: Ordered + Owned>(
+  self,
+  state: State<N>,
+  rank: pure fn([N]) -> R?,
+  share: pure fn([N], N) -> Bool,
+) -> Bool {
+  @is_consistent(state, rank, share) and state.agenda.turn == 0
+}
+
+// Whether it's safe to skip the nodes that aren't due.
+spec fn Scenario.is_consistent<N, R: Ordered + Owned>(
+  self,
+  state: State<N>,
+  rank: pure fn([N]) -> R?,
+  share: pure fn([N], N) -> Bool,
+) -> Bool {
+  @is_up_to_date(state)
+    and state.routes[@destination] == @choice(@destination, state.routes, rank, share)
+    and every node, held in state.routes {
+      state.agenda.is_due[node] or held == @choice(node, state.routes, rank, share)
+    }
+}
+
+// Whether the rest of the state agrees with its routes, and with the scenario.
+spec fn Scenario.is_up_to_date(self, state: State<N>) -> Bool {
+  state.routes.size == @network.nodes.size
+    and state.origin.size == state.routes.size
+    and (every node in state.touched { node < state.routes.size })
+    and (every node, held in state.routes { state.touched.has(node) or held == state.origin[node] })
+    and @network.are_hashes_of(state.hashes, state.routes)
+    and state.fingerprint == xor_all(state.hashes)
+    and state.agenda.is_due.size == state.routes.size
+    and state.agenda.timetable.lays_out(@turns)
+}
+
+spec fn overlaid<N: Key + Copy + Owned>(origin: [List<N>?], snapshot: Snapshot<N>) -> [List<N>?] {
+  claim result.size == origin.size
+  claim every node, held in result {
+    held == if snapshot.has(node) { snapshot[node] } else { origin[node] }
+  }
+
+  last = origin.last() else return []
+  node = origin.size - 1
+  overlaid(origin[..node], snapshot) + [if snapshot.has(node) { snapshot[node] } else { last }]
+}
