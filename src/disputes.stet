@@ -36,7 +36,11 @@ pub fn Oscillation.drivers<N: Key + Copy + Owned>(self) -> List<N> {
     }
   }
 
-  Set.of(@disputes.flat_map(dispute => dispute.drivers.map(driver => driver.node))).keys()
+  drivers_in(@disputes)
+}
+
+fn drivers_in<N: Key + Copy + Owned>(disputes: [Dispute<N>]) -> List<N> {
+  Set.of(disputes.flat_map(dispute => dispute.drivers.map(driver => driver.node))).keys()
 }
 
 // A turn, counted from the start of the period.
@@ -74,8 +78,8 @@ type Timeline<N: Key + Copy + Owned> {
   changes: [Change<N>],
   turns_in_round: Size,
   period: Size,
-  steady: Set<N>,
   // Only the nodes that change are in these. Each list is in order of time.
+  steady: Set<N>,
   changes_by_node: Map<N, List<TimedChange>>,
   turns_by_node: Map<N, List<Size>>,
 }
@@ -86,11 +90,12 @@ type Choices<N: Key> = Map<(N, N), Set<Preference<N>>>
 // Puts each driver in the shortest circle of drivers that it's on, unless it's in an earlier one.
 fn Scenario.disputes<N, R: Ordered + Owned>(
   self,
+  timetable: Timetable,
   changes: [Change<N>],
   period: Size,
   rank: pure fn([N]) -> R?,
 ) -> List<Dispute<N>> {
-  drivers = @timeline(changes, period).preferences(rank).map(wish => @driver(wish, rank))
+  drivers = @timeline(timetable, changes, period).preferences(rank).map(wish => @driver(wish, rank))
   wants = who_wants_whose_fallback(drivers)
   var disputes = List<Dispute<N>>(), is_reported = List.filled(drivers.size, false)
   for start in 0..drivers.size {
@@ -142,21 +147,25 @@ fn who_wants_whose_fallback<N: Key + Copy + Owned>(drivers: [Driver<N>]) -> Grap
   })
 }
 
-fn Scenario.timeline(self, changes: [Change<N>], period: Size) -> Timeline<N> {
+fn Scenario.timeline(
+  self,
+  timetable: Timetable,
+  changes: [Change<N>],
+  period: Size,
+) -> Timeline<N> {
   var changes_by_node = Map<N, List<TimedChange>>(), turns_by_node = Map<N, List<Size>>()
   for index, change in changes {
     time = change.time(@turns.size)
     changes_by_node.get_or_insert(change.node, []).push(TimedChange { time, index })
   }
 
-  for turn, group in @turns {
-    for node in group {
-      name = @network.nodes[node]
-      if changes_by_node.has(name) { turns_by_node.get_or_insert(name, []).push(turn) }
-    }
+  var steady = Set<N>()
+  for name, _ in changes_by_node {
+    node = @network.positions[name]
+    turns_by_node[name] = timetable.turns_of(node)
+    if @steady.has(node) { steady.add(name) }
   }
 
-  steady = Set.of(@steady.map(node => @network.nodes[node]))
   Timeline { changes, turns_in_round: @turns.size, period, steady, changes_by_node, turns_by_node }
 }
 

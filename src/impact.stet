@@ -22,20 +22,13 @@ pub data Unrest<N> {
   stranded: List<N> = [],
 }
 
-fn Scenario.impact(self, baseline: [List<N>?], routes: [List<N>?]) -> Impact<N> {
-  proved require baseline.size == @network.nodes.size and routes.size == baseline.size
+// `suspects` has every node whose route may differ from the baseline's, once and in order.
+fn Scenario.impact(self, suspects: [Size], baseline: [List<N>?], routes: [List<N>?]) -> Impact<N> {
+  proved require @covers_moves(suspects, baseline, routes)
   claim @is_true_impact(result, baseline, routes)
 
-  var moved = List<N>()
-  for node, name in @network.nodes {
-    invariant every i, other in @network.nodes {
-      moved.has(other) == (i < node and routes[i] != baseline[i])
-    }
-
-    if routes[node] != baseline[node] { moved.push(name) }
-  }
-
-  (disconnected, stranded) = @losses(baseline, routes, [])
+  moved = @network.names(suspects.filter(node => routes[node] != baseline[node]))
+  (disconnected, stranded) = @losses(suspects, baseline, routes, [])
   Impact { moved, disconnected, stranded, is_wedged: @down.is_empty() and not moved.is_empty() }
 }
 
@@ -43,32 +36,61 @@ fn Scenario.impact(self, baseline: [List<N>?], routes: [List<N>?]) -> Impact<N> 
 // repeats these changes. A settled step has no changes.
 fn Scenario.losses(
   self,
+  suspects: [Size],
   baseline: [List<N>?],
   routes: [List<N>?],
   changes: [Change<N>],
 ) -> (List<N>, List<N>) {
   // A node that begins with no route and then changes has one for a time.
-  changing = Set.of(changes.map(change => change.node))
-  var lost = List<Size>()
-  for node, name in @network.nodes {
-    if baseline[node] is none or routes[node] is not none { continue }
-    if not changing.has(name) { lost.push(node) }
+  var changing = Set<N>()
+  for change in changes { changing.add(change.node) }
+
+  var disconnected = List<N>(), stranded = List<N>(), is_joined = Map<Size, Bool>()
+  for node in suspects {
+    name = @network.nodes[node]
+    if baseline[node] is none or routes[node] is not none or changing.has(name) { continue }
+    if not is_joined.has(node) {
+      // By now no route crosses a link that's down, so any node that has one is joined.
+      (met, has_way_out) =
+        @explore(node, other => routes[other] is not none or is_joined.get(other) == true)
+      for other in met { is_joined[other] = has_way_out }
+    }
+
+    if is_joined[node] { stranded.push(name) } else { disconnected.push(name) }
   }
 
-  // Most of a survey's steps cut nobody off, and needn't search the whole network.
-  if lost.is_empty() { return ([], []) }
-
-  // allow(slow-guard): it only checks one start.
-  is_joined = @working_links().reached([@destination])
-  disconnected = lost.filter(node => not is_joined[node]).map(node => @network.nodes[node])
-  stranded = lost.filter(node => is_joined[node]).map(node => @network.nodes[node])
   (disconnected, stranded)
 }
 
-fn Scenario.working_links(self) -> Graph {
-  Graph.filled_by(@network.nodes.size, (edges, node) => {
+// Searches along working links, until it comes to a way out or has met every node that it can.
+// Returns the nodes that it met before that, and whether it found a way out.
+fn Scenario.explore(self, start: Size, is_way_out: fn(Size) -> Bool) -> (Set<Size>, Bool) {
+  var met = Set.of([start]), done = 0
+  while done < met.size {
+    node = met.key_at(done)
     for neighbor in @network.neighbors[node] {
-      if not @is_down(node, neighbor) { edges.add(neighbor) }
+      if @is_down(node, neighbor) or met.has(neighbor) { continue }
+      if is_way_out(neighbor) { return (met, true) }
+      met.add(neighbor)
     }
-  })
+
+    done += 1
+  }
+
+  (met, false)
+}
+
+fn Network.names(self, positions: [Size]) -> List<N> { positions.map(node => @nodes[node]) }
+
+spec fn Scenario.covers_moves(
+  self,
+  suspects: [Size],
+  baseline: [List<N>?],
+  routes: [List<N>?],
+) -> Bool {
+  baseline.size == @network.nodes.size
+    and routes.size == baseline.size
+    and suspects.all_distinct(node => node)
+    and (every node in suspects { node < routes.size })
+    and every node, held in routes { suspects.has(node) or held == baseline[node] }
 }

@@ -178,11 +178,12 @@ fn Scenario.step_result(
   claim identical(result.down, old down) and identical(result.outcome, old outcome)
   claim @network.has_true_moves(result, baseline)
 
+  everyone = List.filled_by(@network.nodes.size, node => Size(node))
   before = @network.routes_in(baseline)
   after = @network.routes_in(outcome.last_routes())
   match outcome {
     :settled(found) => {
-      Impact { moved, disconnected, stranded, is_wedged } = @impact(before, after)
+      Impact { moved, disconnected, stranded, is_wedged } = @impact(everyone, before, after)
       moves = moved.map(node => Move {
         node,
         baseline: baseline.get(node),
@@ -192,7 +193,7 @@ fn Scenario.step_result(
       StepResult { down, outcome, moved: moves, disconnected, stranded, is_wedged }
     }
     :oscillating(found) => {
-      (disconnected, stranded) = @losses(before, after, found.changes)
+      (disconnected, stranded) = @losses(everyone, before, after, found.changes)
       StepResult { down, outcome, disconnected, stranded }
     }
   }

@@ -1,7 +1,7 @@
 // Tries each link by itself: down, and then up.
 //
 // Most links matter to few nodes. So one state is kept throughout, a step wakes only the two ends
-// of its link, and no losers are worked out.
+// of its link, and no losers are worked out. Nothing in a trial may visit every node.
 
 part of routes
 
@@ -140,8 +140,11 @@ fn Scenario.finding<N, R: Ordered + Owned>(
   verdict = @play_to_verdict(edit state, rank, share, max_rounds) catch _ { return :undecided }
 
   proof rounds_keep_routes_simple(self, first, verdict.rounds, rank, share)
-  period = verdict.period else return :settled(@impact(state.origin, state.routes))
-  found = @oscillation(edit state, verdict.rounds, period, rank, share)
-  (disconnected, stranded) = @losses(state.origin, state.routes, found.changes)
-  :oscillating(Unrest { drivers: found.drivers(), disconnected, stranded })
+  suspects = state.touched.keys().sorted()
+  period = verdict.period else return :settled(@impact(suspects, state.origin, state.routes))
+
+  changes = @play(edit state, period, rank, share)
+  drivers = drivers_in(@disputes(state.agenda.timetable, changes, period, rank))
+  (disconnected, stranded) = @losses(suspects, state.origin, state.routes, changes)
+  :oscillating(Unrest { drivers, disconnected, stranded })
 }
