@@ -91,16 +91,20 @@ fn long_repeat(seed: Int, names_both_ends: Bool) -> Outcome<Int> {
 // Surveys 2,000 nodes that are joined by 8,000 links, drawn at random. The worst draw gives the
 // destination one link. When that fails, old routes wander for about 1,500 rounds.
 fn random_survey(is_worst_draw: Bool, are_all_steady: Bool = false) -> Survey<Int> {
-  var rng = random.new(1), links = Set<(Int, Int)>()
-  if is_worst_draw { links.add((0, 1)) }
-  while links.size < 8_000 {
-    (a, b) = (rng.below(2_000), rng.below(2_000))
-    if a < b and (a > 0 or not is_worst_draw) { links.add((a, b)) }
-  }
-
-  network = Network<Int>.of(links.keys())
+  network = Network<Int>.of(shapes.random_links(1, 2_000, is_worst_draw))
   steady = if are_all_steady { network.nodes } else { [] }
   Scenario.new(network, 0, :all_at_once, steady).survey(_ => some(0), share_all)
+}
+
+// The worst draw, with the names that a planner would give its nodes.
+fn named_survey() -> Survey<Text> {
+  network = Network<Text>.of(shapes.named(shapes.random_links(1, 2_000, has_one_way_in: true)))
+  Scenario.new(network, "AS0", :all_at_once).survey(_ => some(0), (_, _) => true)
+}
+
+fn is_worst_draws_answer<N: Key + Copy + Owned>(survey: Survey<N>) -> Bool {
+  totals(survey) == (8_000, 6_002, 10_587, 0)
+    and tried(survey).sum(trial => Int(impact<N>(trial.down).disconnected.size)) == 2_006
 }
 
 // With shortest paths, every route comes back once its link does.
@@ -241,10 +245,17 @@ fn main() {
     () => random_survey(is_worst_draw: true),
     survey => {
       always_recovers(survey)
+        and is_worst_draws_answer(survey)
         and survey is :tried(trials)
         and trials[0].down is :settled(impact)
         and impact.disconnected.size > 1_990
     },
+  )
+  check(
+    "and that with names",
+    () => named_survey() catch _ { panic("its input is valid") },
+    survey => is_worst_draws_answer(survey),
+    limit: 5s,
   )
   check(
     "the ordinary survey, with every node steady",

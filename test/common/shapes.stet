@@ -12,6 +12,22 @@ pub fn sparse_links(seed: Int, size: Size) -> List<(Int, Int)> {
   links
 }
 
+// Four links for each node, drawn at random. With `has_one_way_in`, node 0 has only the first.
+pub fn random_links(seed: Int, size: Size, has_one_way_in: Bool) -> List<(Int, Int)> {
+  var rng = random.new(seed), links = Set<(Int, Int)>()
+  if has_one_way_in { links.add((0, 1)) }
+  while links.size < 4 * size {
+    (a, b) = (rng.below(size), rng.below(size))
+    if a < b and (a > 0 or not has_one_way_in) { links.add((a, b)) }
+  }
+
+  links.keys()
+}
+
+pub fn named(links: [(Int, Int)]) -> List<(Text, Text)> {
+  links.map(((a, b)) => ("AS{a}", "AS{b}"))
+}
+
 // An arbitrary taste in paths of up to seven nodes.
 pub fn arbitrary(path: [Int]) -> Int? {
   if path.size > 7 { return none }
