@@ -78,6 +78,20 @@ fn check_surveys(title: Str, order_of: fn([Int]) -> Order<Int>) {
   check_ratio("surveys, {title}", together, apart, 3)
 }
 
+// A link that cuts off a well-linked part of the network doesn't make a survey slow, wherever it
+// is. The yardstick has a second link beside it, so that no old route can wander.
+fn check_cuts(title: Str, core_size: Size, max_rounds: Size?) {
+  part = shapes.random_links(core_size, 1_000, has_one_way_in: true)
+    .map(((a, b)) => (if a == 0 { core_size - 1 } else { a + core_size }, b + core_size))
+  links = shapes.sparse_links(1, core_size) + part
+  times = [links, links + [(core_size - 1, core_size + 2)]].map(version => {
+    scenario = Scenario.new(Network<Text>.of(shapes.named(version)), "AS0", :all_at_once)
+    timed(() => scenario.survey(_ => some(0), (_, _) => true, max_rounds)).1
+  })
+
+  check_ratio("a cut {title}", times[0], times[1], 3)
+}
+
 fn main() {
   check_repeats("all at once", _ => :all_at_once)
   check_repeats("twice a round", nodes => :in_groups([nodes, nodes]))
@@ -88,4 +102,9 @@ fn main() {
   check_surveys("all at once", _ => :all_at_once)
   check_surveys("one by one", nodes => :one_by_one(nodes))
   check_surveys("there and back", nodes => :one_by_one(nodes + nodes.reversed()))
+
+  check_cuts("next to the destination", 1, none) catch _ { panic("its input is valid") }
+  check_cuts("further out, with a limit on rounds", 200, 10_000) catch _ {
+    panic("its input is valid")
+  }
 }
