@@ -23,38 +23,46 @@ pub type Reason =
   // They have the same rank and length, and this link was added earlier, but the node is steady.
   | kept_route
 
-type Offer<N: Owned, R: Owned> { path: List<N>, rank: R }
-type Appraisal<N: Owned, R: Owned> = usable(Offer<N, R>) | unusable(Reason)
+// A path's rank, and the number of nodes on it.
+type Offer<R: Owned> { rank: R, size: Size }
+type Appraisal<R: Owned> = usable(Offer<R>) | unusable(Reason)
 
 // Returns what a node could get by way of a neighbor that holds this route.
+//
+// `rank` needs the whole path in one list, and copying every name on it would cost far more than
+// all the rest. So the node is put at the front of the neighbor's own route, for just that call.
 fn appraise<N: Key + Copy + Owned, R: Ordered + Owned>(
   node: N,
-  neighbors_route: List<N>?,
+  edit neighbors_route: List<N>?,
   rank: pure fn([N]) -> R?,
   share: pure fn([N], N) -> Bool,
-) -> Appraisal<N, R> {
-  route = neighbors_route else return :unusable(:no_route)
+) -> Appraisal<R> {
+  claim identical(neighbors_route, old neighbors_route)
+
+  edit route = neighbors_route else return :unusable(:no_route)
   if not share(route, node) { return :unusable(:withheld) }
   if route.has(node) { return :unusable(:loops) }
 
-  path = prepended(node, route)
-  ranked = rank(path) else return :unusable(:filtered)
+  route.insert(0, node)
+  answer = rank(route)
+  route.remove(0)
+  ranked = take answer else return :unusable(:filtered)
 
   // A NaN is neither better nor worse than anything, so the node would have no favorite.
   if ranked != ranked { panic("a path's rank can't be NaN") }
-  :usable(Offer { path, rank: ranked })
+  :usable(Offer { rank: ranked, size: route.size + 1 })
 }
 
 fn prepended<N: Copy + Owned>(node: N, route: [N]) -> List<N> {
   var path = List<N>()
-  path.reserve(route.size + 1)
+  path.reserve(route.size + 2)  // `appraise` needs room for one more.
   path.push(node)
   path.extend(route)
   path
 }
 
-fn Offer.beats<N, R: Ordered + Owned>(self, other: Offer<N, R>) -> Bool {
-  @rank < other.rank or (@rank == other.rank and @path.size < other.path.size)
+fn Offer.beats<R: Ordered + Owned>(self, other: Offer<R>) -> Bool {
+  @rank < other.rank or (@rank == other.rank and @size < other.size)
 }
 
 // Returns the route that a node would take now, and its hash. Of offers that tie, the earliest
@@ -62,13 +70,14 @@ fn Offer.beats<N, R: Ordered + Owned>(self, other: Offer<N, R>) -> Bool {
 fn Scenario.favorite<N, R: Ordered + Owned>(
   self,
   node: Size,
-  routes: [List<N>?],
+  edit routes: [List<N>?],
   hashes: [u64],
   rank: pure fn([N]) -> R?,
   share: pure fn([N], N) -> Bool,
 ) -> (List<N>?, u64) {
   proved require node < routes.size and routes.size == @network.nodes.size
   proved require @network.are_hashes_of(hashes, routes)
+  claim identical(routes, old routes)
   claim result.0 == @choice(node, routes, rank, share)
   claim result.1 == @network.route_hash(result.0)
   claim if node != @destination {
@@ -81,32 +90,37 @@ fn Scenario.favorite<N, R: Ordered + Owned>(
   name = @network.nodes[node]
   if node == @destination { return ([name].list(), hash_with(node, 0)) }
 
-  var best: Offer<N, R>? = none, next_hop: Size = 0
-  for done, neighbor in @network.neighbors[node] {
-    invariant match @best_link(node, routes, done, rank, share) {
-      none => best is none
-      some(link) => best is some(offer)
-        and next_hop == @network.neighbors[node][link]
-        and routes[@network.neighbors[node][link]] is some(route)
-        and offer.path == [name] + route
-        and offered_rank(name, routes[@network.neighbors[node][link]], rank, share) == offer.rank
-    }
-
-    if @is_down(node, neighbor) { continue }
-    :usable(offer) = appraise(name, routes[neighbor], rank, share) else continue
-    if best is some(leader) and not offer.beats(leader) { continue }
-    best = offer
-    next_hop = neighbor
-  }
-
-  winner = take best else return (none, 0)
+  (next_hop, winner) = @best_offer(node, edit routes, rank, share) else return (none, 0)
   proof best_link_is_best(self, node, routes, @network.neighbors[node].size, rank, share)
-  if @steady.has(node) and @only_ties(node, winner, routes, rank, share) {
+  if @steady.has(node) and @only_ties(node, winner, edit routes, rank, share) {
     return (routes[node], hashes[node])
   }
 
-  prove routes[next_hop] is some(route) and winner.path[1..] == route
-  (winner.path, hash_with(node, hashes[next_hop]))
+  route = routes[next_hop] else panic("an offer is of a route")
+  (prepended(name, route), hash_with(node, hashes[next_hop]))
+}
+
+// Returns the neighbor that has the best offer, or the earliest of those that tie, and that offer.
+fn Scenario.best_offer<N, R: Ordered + Owned>(
+  self,
+  node: Size,
+  edit routes: [List<N>?],
+  rank: pure fn([N]) -> R?,
+  share: pure fn([N], N) -> Bool,
+) -> (Size, Offer<R>)? {
+  proved require node < routes.size and routes.size == @network.nodes.size
+  claim identical(routes, old routes)
+
+  var best: (Size, Offer<R>)? = none
+  for neighbor in @network.neighbors[node] {
+    if @is_down(node, neighbor) { continue }
+    :usable(offer) =
+      appraise(@network.nodes[node], edit routes[neighbor], rank, share) else continue
+    if best is some((_, leader)) and not offer.beats(leader) { continue }
+    best = (neighbor, offer)
+  }
+
+  best
 }
 
 // Whether a node's best offer only ties with the route that it holds. That route has to be on offer
@@ -114,25 +128,32 @@ fn Scenario.favorite<N, R: Ordered + Owned>(
 fn Scenario.only_ties<N, R: Ordered + Owned>(
   self,
   node: Size,
-  best: Offer<N, R>,
-  routes: [List<N>?],
+  best: Offer<R>,
+  edit routes: [List<N>?],
   rank: pure fn([N]) -> R?,
   share: pure fn([N], N) -> Bool,
 ) -> Bool {
   spec name = @network.nodes[node]
 
   proved require node < routes.size and routes.size == @network.nodes.size
+  claim identical(routes, old routes)
   claim result == any neighbor in @network.neighbors[node] {
     @offers_held_route(neighbor, node, routes, rank, share)
       and offered_rank(name, routes[neighbor], rank, share) is some(own)
-      and (own < best.rank or (own == best.rank and hops(routes[neighbor]) < best.path.size))
+      and (own < best.rank or (own == best.rank and hops(routes[neighbor]) < best.size))
   }
 
-  held = routes[node] else return false
   for neighbor in @network.neighbors[node] {
-    if routes[neighbor] != held[1..] or @is_down(node, neighbor) { continue }
-    :usable(offer) = appraise(@network.nodes[node], routes[neighbor], rank, share) else continue
-    if offer.path == held and not best.beats(offer) { return true }
+    held = routes[node] else return false
+    if routes[neighbor] != held[1..]
+        or held[0] != @network.nodes[node]
+        or @is_down(node, neighbor) {
+      continue
+    }
+
+    :usable(offer) =
+      appraise(@network.nodes[node], edit routes[neighbor], rank, share) else continue
+    if not best.beats(offer) { return true }
   }
 
   false

@@ -7,17 +7,18 @@ pub data Loser<N> { neighbor: N, reason: Reason }
 
 fn Scenario.all_losers<N, R: Ordered + Owned>(
   self,
-  routes: [List<N>?],
+  edit routes: [List<N>?],
   rank: pure fn([N]) -> R?,
   share: pure fn([N], N) -> Bool,
 ) -> Map<N, List<Loser<N>>> {
   proved require @is_stable(routes, rank, share) and @are_simple(routes)
+  claim identical(routes, old routes)
   claim every node, name in @network.nodes {
     result.get(name) is some(found) and @are_true_losers(node, found, routes, rank, share)
   }
 
   var losers = Map<N, List<Loser<N>>>()
-  for node, name in @network.nodes { losers[name] = @losers(node, routes, rank, share) }
+  for node, name in @network.nodes { losers[name] = @losers(node, edit routes, rank, share) }
 
   losers
 }
@@ -25,13 +26,14 @@ fn Scenario.all_losers<N, R: Ordered + Owned>(
 fn Scenario.losers<N, R: Ordered + Owned>(
   self,
   node: Size,
-  routes: [List<N>?],
+  edit routes: [List<N>?],
   rank: pure fn([N]) -> R?,
   share: pure fn([N], N) -> Bool,
 ) -> List<Loser<N>> {
   spec links = @network.neighbors[node]
 
   proved require @is_stable(routes, rank, share) and @are_simple(routes) and node < routes.size
+  claim identical(routes, old routes)
   claim @are_true_losers(node, result, routes, rank, share)
 
   proof best_link_is_best(self, node, routes, links.size, rank, share)
@@ -58,7 +60,7 @@ fn Scenario.losers<N, R: Ordered + Owned>(
     }
 
     neighbor = @network.nodes[position]
-    if winner is some(held) and held.path[1] == neighbor {
+    if routes[node] is some(held) and held.get(1) == neighbor {
       is_later_link = true
       continue
     }
@@ -66,7 +68,7 @@ fn Scenario.losers<N, R: Ordered + Owned>(
     reason: Reason = if @is_down(node, position) {
       :link_down
     } else {
-      match appraise(@network.nodes[node], routes[position], rank, share) {
+      match appraise(@network.nodes[node], edit routes[position], rank, share) {
         :unusable(flaw) => flaw
         :usable(offer) =>
           offer.why_beaten_by(winner else panic("a settled node takes some offer"), is_later_link)
@@ -81,20 +83,16 @@ fn Scenario.losers<N, R: Ordered + Owned>(
 }
 
 // Returns the offer that a node took. The destination's route wasn't one, and is never ranked.
-fn as_offer<N: Copy + Owned, R: Owned>(held: List<N>?, rank: pure fn([N]) -> R?) -> Offer<N, R>? {
+fn as_offer<N: Copy + Owned, R: Owned>(held: List<N>?, rank: pure fn([N]) -> R?) -> Offer<R>? {
   path = try held
   if path.size < 2 { return none }
-  Offer { path, rank: rank(path) else panic("a settled node only holds a path that it ranks") }
+  Offer { rank: rank(path) else panic("a node only holds a path that it ranks"), size: path.size }
 }
 
-fn Offer.why_beaten_by<N, R: Ordered + Owned>(
-  self,
-  winner: Offer<N, R>,
-  is_later_link: Bool,
-) -> Reason {
+fn Offer.why_beaten_by<R: Ordered + Owned>(self, winner: Offer<R>, is_later_link: Bool) -> Reason {
   if winner.rank < @rank {
     :ranked_worse
-  } else if winner.path.size < @path.size {
+  } else if winner.size < @size {
     :longer
   } else if is_later_link {
     :later_link

@@ -59,112 +59,100 @@ fn Scenario.play<N, R: Ordered + Owned>(
     // In that case no route has moved.
     invariant if changes.is_empty() { state.routes == old state.routes }
 
-    @play_round(edit state, edit changes, round, rank, share)
+    _ = @play_round(edit state, edit changes, round, rank, share)
   }
 
   changes
 }
 
+// Plays one round, and returns whether anything changed. It keeps no record, which would copy each
+// route that's taken.
+fn Scenario.advance<N, R: Ordered + Owned>(
+  self,
+  edit state: State<N>,
+  rank: pure fn([N]) -> R?,
+  share: pure fn([N], N) -> Bool,
+) -> Bool {
+  proved require @is_sound(state, rank, share)
+  claim @is_sound(state, rank, share)
+  claim state.routes == @after_rounds(old state.routes, 1, rank, share)
+  claim result == not @is_stable(old state.routes, rank, share)
+  claim result or state.routes == old state.routes
+
+  var unrecorded = List<Change<N>>()
+  @play_round(edit state, edit unrecorded, none, rank, share)
+}
+
+// Returns whether anything changed. If the round is given a number, its changes are recorded.
 fn Scenario.play_round<N, R: Ordered + Owned>(
   self,
   edit state: State<N>,
   edit changes: List<Change<N>>,
-  round: Size,
+  round: Size?,
   rank: pure fn([N]) -> R?,
   share: pure fn([N], N) -> Bool,
-) {
+) -> Bool {
   spec first = old state.routes
 
   proved require @is_sound(state, rank, share)
   claim @is_sound(state, rank, share)
   claim state.routes == @after_turns(first, @turns.size, rank, share)
-  claim changes == old changes + @changes_in_turns(first, round, @turns.size, rank, share)
-  claim if @is_stable(first, rank, share) {
-    changes.size == old changes.size and state.routes == first
-  } else {
-    changes.size > old changes.size
+  claim result == not @is_stable(first, rank, share)
+  claim result or state.routes == first
+  claim if round is some(number) {
+    changes == old changes + @changes_in_turns(first, number, @turns.size, rank, share)
+      and result == (changes.size > old changes.size)
   }
 
+  var has_changed = false
   while state.agenda.next_turn() is some(turn) {
-    invariant if @is_stable(first, rank, share) { changes.size == old changes.size }
-    invariant if changes.size == old changes.size {
-      state.routes == first and every earlier in 0..state.agenda.turn {
+    invariant if @is_stable(first, rank, share) { not has_changed }
+    invariant has_changed
+      or (state.routes == first and every earlier in 0..state.agenda.turn {
         every node in @turns[earlier] { first[node] == @choice(node, first, rank, share) }
-      }
-    }
+      })
 
-    @play_turn(edit state, edit changes, round, turn, rank, share)
+    if @play_turn(edit state, edit changes, round, turn, rank, share) { has_changed = true }
   }
 
   state.agenda.end_round()
+  has_changed
 }
 
 fn Scenario.play_turn<N, R: Ordered + Owned>(
   self,
   edit state: State<N>,
   edit changes: List<Change<N>>,
-  round: Size,
+  round: Size?,
   turn: Size,
   rank: pure fn([N]) -> R?,
   share: pure fn([N], N) -> Bool,
-) {
+) -> Bool {
   spec seen = old state.routes
 
   proved require @is_consistent(state, rank, share) and turn < @turns.size
   proved require state.agenda.is_idle_until(turn)
   claim @is_consistent(state, rank, share) and state.agenda.turn == turn + 1
   claim state.routes == @after_turn(seen, @turns[turn], rank, share)
-  claim changes == old changes + @changes_in_turn(seen, round, turn, rank, share)
-  claim if every node in @turns[turn] { seen[node] == @choice(node, seen, rank, share) } {
-    changes.size == old changes.size and state.routes == seen
-  } else {
-    changes.size > old changes.size
+  claim result == any node in @turns[turn] { seen[node] != @choice(node, seen, rank, share) }
+  claim result or state.routes == seen
+  claim if round is some(number) {
+    changes == old changes + @changes_in_turn(seen, number, turn, rank, share)
+      and result == (changes.size > old changes.size)
   }
 
   switches = @choose(edit state, turn, rank, share)
-  spec was_due = state.agenda.is_due
-  prove @changes_in_turn(seen, round, turn, rank, share).size == switches.size
-  prove every k, switch in switches {
-    @changes_in_turn(seen, round, turn, rank, share)[k] == Change {
-      round,
-      turn,
-      node: @network.nodes[switch.0],
-      before: seen[switch.0],
-      after: switch.1,
+  has_changed = not switches.is_empty()
+  for (node, after, hash) in take switches {
+    if round is some(number) {
+      before = @switch(edit state, node, after, hash)
+      changes.push(Change { round: number, turn, node: @network.nodes[node], before, after })
+    } else {
+      _ = @switch(edit state, node, after, hash)
     }
   }
 
-  prove switches.all_distinct(switch => switch.0)
-  for done, (node, after, hash) in switches {
-    invariant changes == old changes + @changes_in_turn(seen, round, turn, rank, share)[..done]
-    invariant changes.size == old changes.size + done
-    invariant every i, held in state.routes {
-      held
-        == if any k in 0..done { switches[k].0 == i } {
-          @choice(i, seen, rank, share)
-        } else {
-          seen[i]
-        }
-    }
-
-    invariant every i, is_due in state.agenda.is_due {
-      is_due
-        or (not was_due[i]
-          and every other in @network.neighbors[i] { state.routes[other] == seen[other] })
-    }
-
-    before = @switch(edit state, node, after, hash)
-    changes.push(Change { round, turn, node: @network.nodes[node], before, after })
-  }
-
-  // A node that isn't due has seen no neighbor switch, so its choice still stands.
-  prove every i, is_due in state.agenda.is_due {
-    if not is_due {
-      @choice(i, state.routes, rank, share) == @choice(i, seen, rank, share)
-    }
-  } by {
-    a_choice_stands(self, i, seen, state.routes, rank, share)
-  }
+  has_changed
 }
 
 // Returns the nodes of a turn that want another route, each once and with that route and its hash.
@@ -202,7 +190,7 @@ fn Scenario.choose<N, R: Ordered + Owned>(
 
   var switches = List<(Size, List<N>?, u64)>()
   for node in state.agenda.take_turn(turn) {
-    (route, hash) = @favorite(node, state.routes, state.hashes, rank, share)
+    (route, hash) = @favorite(node, edit state.routes, state.hashes, rank, share)
     if route != state.routes[node] { switches.push((node, route, hash)) }
   }
 

@@ -75,7 +75,7 @@ fn Scenario.run_from<N, R: Ordered + Owned>(
   Verdict { rounds, period } = @play_to_verdict(edit state, rank, share, max_rounds)
   proof rounds_keep_routes_simple(self, first, rounds, rank, share)
   match period {
-    none => :settled(@settlement(state.routes, rounds, rank, share))
+    none => :settled(@settlement(edit state.routes, rounds, rank, share))
     some(length) => :oscillating(@oscillation(edit state, rounds, length, rank, share))
   }
 }
@@ -118,9 +118,9 @@ fn Scenario.play_to_verdict<N, R: Ordered + Owned>(
     }
 
     if max_rounds == rounds { fail OutOfRounds { max_rounds: rounds } }
-    changes = @play(edit state, 1, rank, share)
+    has_changed = @advance(edit state, rank, share)
     rounds += 1
-    if changes.is_empty() { return Verdict { rounds, period: none } }
+    if not has_changed { return Verdict { rounds, period: none } }
 
     proof a_fingerprint_is_of_the_routes(@network, state)
 
@@ -138,14 +138,14 @@ fn Scenario.play_to_verdict<N, R: Ordered + Owned>(
 
 fn Scenario.settlement<N, R: Ordered + Owned>(
   self,
-  stable: [List<N>?],
+  edit stable: [List<N>?],
   rounds: Size,
   rank: pure fn([N]) -> R?,
   share: pure fn([N], N) -> Bool,
 ) -> Settlement<N> {
   proved require @is_stable(stable, rank, share) and @are_simple(stable)
   proved require @after_rounds(stable, 1, rank, share) == stable
-  claim result.rounds == rounds and @network.by_position(result.routes) == stable
+  claim result.rounds == rounds and @network.by_position(result.routes) == old stable
   claim @is_true_settlement(result, rank, share)
 
   routes = @network.by_name(stable)
@@ -156,7 +156,7 @@ fn Scenario.settlement<N, R: Ordered + Owned>(
     stable_routes_keep_the_rules(self, routes, node, rank, share)
   }
 
-  Settlement { rounds, routes, losers: @all_losers(stable, rank, share) }
+  Settlement { rounds, routes, losers: @all_losers(edit stable, rank, share) }
 }
 
 // Plays a repeat once more from its start, to record it.
@@ -210,7 +210,7 @@ fn Scenario.find_state<N, R: Ordered + Owned>(
     invariant state.routes == @after_rounds(first, round, rank, share)
 
     if state.is_at(now) { return round }
-    _ = @play(edit state, 1, rank, share)
+    _ = @advance(edit state, rank, share)
   }
 
   none
