@@ -20,6 +20,7 @@ part src/losers
 part src/disputes
 part src/outage
 part src/impact
+part src/cuts
 part src/survey
 part src/report
 part src/rules

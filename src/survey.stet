@@ -109,7 +109,15 @@ fn Scenario.trial<N, R: Ordered + Owned>(
 
   proof only_the_ends_notice(self, broken, link, state.routes, rank, share)
   state.wake(link)
-  down = broken.finding(edit state, rank, share, max_rounds)
+
+  // Old routes are gone within a round for each node that's cut off, and one more round shows that.
+  // With a lower limit, only playing the step can tell whether it's undecided.
+  down: Finding<N> = if broken.cut_off_by(link, state.origin) is some(part)
+      and not (max_rounds is some(limit) and limit <= part.size) {
+    :settled(broken.abandon(edit state, part))
+  } else {
+    broken.finding(edit state, rank, share, max_rounds)
+  }
 
   proof only_the_ends_notice(self, broken, link, state.routes, rank, share)
   state.wake(link)

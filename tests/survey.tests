@@ -133,3 +133,16 @@ test "and one with nodes that are easily cut off" {
 
   expect trials.count(trial => trial.down is :oscillating(found) and found.stranded.size > 0) > 5
 }
+
+test "a step that cuts nodes off is undecided just when an outage runs out, whatever the limit" {
+  set_time_limit(120s)
+  var trials = List<Trial<Int>>()
+  for seed in 0..600 {
+    world = World.random(u32(seed)).with_marks().with_stubs()
+    :settled(baseline) = world.run() else continue
+    for limit in baseline.rounds..baseline.rounds + 4 { trials.append(check_survey(world, limit)) }
+  }
+
+  expect trials.count(trial => trial.down is :undecided) > 50
+  expect trials.count(trial => trial.down is :settled(impact) and impact.disconnected.size > 2) > 50
+}
