@@ -28,4 +28,5 @@ part src/step_rules
 part src/model
 part src/lemmas
 part src/flushing
+part src/wandering
 part src/fingerprints

@@ -126,8 +126,20 @@ fn Agenda.take_turn(edit self, turn: Size) -> List<Size> {
   claim @turn == turn + 1 and result == due_among(group, old @is_due)
   claim every node, is_due in @is_due { is_due == (old @is_due[node] and not group.has(node)) }
 
+  spec start = @timetable.starts[turn]
+  proof booked_where_first_due(self, turn)
   var due = List<Size>(), from = @timetable.starts[turn]
   while @booked.first_from(from) is some(slot) and slot < @timetable.starts[turn + 1] {
+    invariant start <= from <= start + group.size
+    invariant due == due_among(group[..from - start], old @is_due)
+    invariant @is_due.size == old @is_due.size
+      and every node, is_due in @is_due { is_due == (old @is_due[node] and not due.has(node)) }
+    invariant every other: Size {
+      @booked.has(other) == ((old @booked).has(other) and not (start <= other < from))
+    }
+
+    proof nobody_new_is_due(group, old @is_due, from - start, slot - start)
+    prove group[..slot + 1 - start][..slot - start] == group[..slot - start]
     node = @timetable.nodes[slot]
     @booked.remove(slot)
     @is_due[node] = false
@@ -135,6 +147,8 @@ fn Agenda.take_turn(edit self, turn: Size) -> List<Size> {
     from = slot + 1
   }
 
+  proof nobody_new_is_due(group, old @is_due, from - start, group.size)
+  prove due == due_among(group, old @is_due)
   @turn = turn + 1
   due
 }
@@ -182,5 +196,24 @@ spec fn Timetable.is_next_slot(self, next: Size, node: Size, from: Size) -> Bool
     if other == node {
       if from <= next { slot < from or next <= slot } else { next <= slot < from }
     }
+  }
+}
+
+proof fn booked_where_first_due(agenda: Agenda, turn: Size) {
+  require turn + 1 < agenda.timetable.starts.size, agenda.is_idle_until(turn)
+  claim every i, node in agenda.timetable.group(turn) {
+    agenda.booked.has(agenda.timetable.starts[turn] + i)
+      == (agenda.is_due[node] and not agenda.timetable.group(turn)[..i].has(node))
+  }
+}
+
+proof fn nobody_new_is_due(group: [Size], is_due: [Bool], from: Int, to: Int) {
+  require 0 <= from <= to <= group.size
+  require every i in from..to { is_due.get(group[i]) != true or group[..i].has(group[i]) }
+  claim due_among(group[..to], is_due) == due_among(group[..from], is_due)
+
+  if from < to {
+    nobody_new_is_due(group, is_due, from, to - 1)
+    prove group[..to][..to - 1] == group[..to - 1]
   }
 }

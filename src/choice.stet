@@ -97,7 +97,9 @@ fn Scenario.favorite<N, R: Ordered + Owned>(
   }
 
   route = routes[next_hop] else panic("an offer is of a route")
-  (prepended(name, route), hash_with(node, hashes[next_hop]))
+  path = prepended(name, route)
+  prove path == [name] + route and path[1..] == route
+  (path, hash_with(node, hashes[next_hop]))
 }
 
 // Returns the neighbor that has the best offer, or the earliest of those that tie, and that offer.
@@ -110,9 +112,13 @@ fn Scenario.best_offer<N, R: Ordered + Owned>(
 ) -> (Size, Offer<R>)? {
   proved require node < routes.size and routes.size == @network.nodes.size
   claim identical(routes, old routes)
+  claim @is_best_offer(result, node, old routes, @network.neighbors[node].size, rank, share)
 
   var best: (Size, Offer<R>)? = none
-  for neighbor in @network.neighbors[node] {
+  for done, neighbor in @network.neighbors[node] {
+    invariant identical(routes, old routes)
+    invariant @is_best_offer(best, node, old routes, done, rank, share)
+
     if @is_down(node, neighbor) { continue }
     :usable(offer) =
       appraise(@network.nodes[node], edit routes[neighbor], rank, share) else continue
@@ -121,6 +127,27 @@ fn Scenario.best_offer<N, R: Ordered + Owned>(
   }
 
   best
+}
+
+// Whether this is the best offer on a node's first `count` links.
+spec fn Scenario.is_best_offer<N, R: Ordered + Owned>(
+  self,
+  best: (Size, Offer<R>)?,
+  node: Size,
+  routes: [List<N>?],
+  count: Int,
+  rank: pure fn([N]) -> R?,
+  share: pure fn([N], N) -> Bool,
+) -> Bool {
+  require node < routes.size,
+    routes.size == @network.nodes.size,
+    0 <= count <= @network.neighbors[node].size
+
+  link = @best_link(node, routes, count, rank, share) else return best is none
+  best is some((hop, offer))
+    and hop == @network.neighbors[node][link]
+    and offered_rank(@network.nodes[node], routes[hop], rank, share) == offer.rank
+    and offer.size == hops(routes[hop]) + 1
 }
 
 // Whether a node's best offer only ties with the route that it holds. That route has to be on offer
@@ -144,6 +171,8 @@ fn Scenario.only_ties<N, R: Ordered + Owned>(
   }
 
   for neighbor in @network.neighbors[node] {
+    invariant identical(routes, old routes)
+
     held = routes[node] else return false
     if routes[neighbor] != held[1..]
         or held[0] != @network.nodes[node]

@@ -63,3 +63,17 @@ proof fn a_fingerprint_is_of_the_routes<N: Key + Copy + Owned>(
   require network.are_hashes_of(state.hashes, state.routes)
   claim xor_all(state.hashes) == network.fingerprint_of(state.routes)
 }
+
+// This is why a switch can update the fingerprint in one step.
+proof fn one_hash_changes(hashes: [u64], node: Int, hash: u64) {
+  require 0 <= node < hashes.size
+  claim xor_all(hashes.with_item_at(node, hash)) == xor_all(hashes) ^ (hashes[node] ^ hash)
+
+  last = hashes.size - 1
+  if node < last {
+    one_hash_changes(hashes[..last], node, hash)
+    prove hashes.with_item_at(node, hash)[..last] == hashes[..last].with_item_at(node, hash)
+  } else {
+    prove hashes.with_item_at(node, hash)[..last] == hashes[..last]
+  }
+}

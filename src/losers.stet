@@ -40,6 +40,7 @@ fn Scenario.losers<N, R: Ordered + Owned>(
   winner = as_offer(routes[node], rank)
   var losers = List<Loser<N>>(), is_later_link = false
   for link, position in @network.neighbors[node] {
+    invariant identical(routes, old routes)
     invariant every done in 0..link {
       is_next_hop(@network.nodes[links[done]], routes[node])
         or any loser in losers { loser.neighbor == @network.nodes[links[done]] }

@@ -41,23 +41,12 @@ fn Scenario.play<N, R: Ordered + Owned>(
   claim @is_sound(state, rank, share)
   claim state.routes == @after_rounds(old state.routes, rounds, rank, share)
   claim result == @changes_in_rounds(old state.routes, rounds, rank, share)
-  claim if rounds > 0 {
-    result.is_empty() == @is_stable(old state.routes, rank, share)
-  }
-
-  claim if result.is_empty() { state.routes == old state.routes }
-  claim if rounds == 0 { result.is_empty() }
 
   var changes = List<Change<N>>()
   for round in 0..rounds {
-    // The changes so far are the model's.
+    invariant @is_sound(state, rank, share)
+    invariant state.routes == @after_rounds(old state.routes, round, rank, share)
     invariant changes == @changes_in_rounds(old state.routes, round, rank, share)
-
-    // There are none only if the first state was stable.
-    invariant changes.is_empty() == (round == 0 or @is_stable(old state.routes, rank, share))
-
-    // In that case no route has moved.
-    invariant if changes.is_empty() { state.routes == old state.routes }
 
     _ = @play_round(edit state, edit changes, round, rank, share)
   }
@@ -101,20 +90,37 @@ fn Scenario.play_round<N, R: Ordered + Owned>(
   claim result or state.routes == first
   claim if round is some(number) {
     changes == old changes + @changes_in_turns(first, number, @turns.size, rank, share)
-      and result == (changes.size > old changes.size)
   }
 
   var has_changed = false
   while state.agenda.next_turn() is some(turn) {
+    invariant @is_consistent(state, rank, share)
+    invariant state.routes == @after_turns(first, state.agenda.turn, rank, share)
+    invariant if round is some(number) {
+      changes == old changes + @changes_in_turns(first, number, state.agenda.turn, rank, share)
+    }
+
     invariant if @is_stable(first, rank, share) { not has_changed }
     invariant has_changed
       or (state.routes == first and every earlier in 0..state.agenda.turn {
-        every node in @turns[earlier] { first[node] == @choice(node, first, rank, share) }
+        @is_content(@turns[earlier], first, rank, share)
       })
 
+    proof idle_turns_are_content(self, state, turn, rank, share)
+    proof idle_turns_change_nothing(self, first, round else 0, state.agenda.turn, turn, rank, share)
     if @play_turn(edit state, edit changes, round, turn, rank, share) { has_changed = true }
   }
 
+  proof idle_turns_are_content(self, state, @turns.size, rank, share)
+  proof idle_turns_change_nothing(
+    self,
+    first,
+    round else 0,
+    state.agenda.turn,
+    @turns.size,
+    rank,
+    share,
+  )
   state.agenda.end_round()
   has_changed
 }
@@ -134,22 +140,61 @@ fn Scenario.play_turn<N, R: Ordered + Owned>(
   proved require state.agenda.is_idle_until(turn)
   claim @is_consistent(state, rank, share) and state.agenda.turn == turn + 1
   claim state.routes == @after_turn(seen, @turns[turn], rank, share)
-  claim result == any node in @turns[turn] { seen[node] != @choice(node, seen, rank, share) }
+  claim result == not @is_content(@turns[turn], seen, rank, share)
   claim result or state.routes == seen
   claim if round is some(number) {
     changes == old changes + @changes_in_turn(seen, number, turn, rank, share)
-      and result == (changes.size > old changes.size)
   }
 
   switches = @choose(edit state, turn, rank, share)
   has_changed = not switches.is_empty()
-  for (node, after, hash) in take switches {
+  spec all = switches
+  spec was_due = state.agenda.is_due
+  prove @changes_in_turn(seen, round else 0, turn, rank, share).size == all.size
+  prove every k, switch in all {
+    @changes_in_turn(seen, round else 0, turn, rank, share)[k] == Change {
+      round: round else 0,
+      turn,
+      node: @network.nodes[switch.0],
+      before: seen[switch.0],
+      after: switch.1,
+    }
+  }
+
+  prove all.all_distinct(switch => switch.0)
+  prove has_changed == not @is_content(@turns[turn], seen, rank, share)
+  for done, (node, after, hash) in take switches {
+    invariant @is_up_to_date(state) and state.agenda.turn == turn + 1
+    invariant if round is not none {
+      changes == old changes + @changes_in_turn(seen, round else 0, turn, rank, share)[..done]
+    }
+
+    invariant every i, held in state.routes {
+      held
+        == if any k in 0..done { all[k].0 == i } { @choice(i, seen, rank, share) } else { seen[i] }
+    }
+
+    invariant every i, is_due in state.agenda.is_due {
+      is_due
+        or (not was_due[i]
+          and every other in @network.neighbors[i] { state.routes[other] == seen[other] })
+    }
+
     if round is some(number) {
       before = @switch(edit state, node, after, hash)
       changes.push(Change { round: number, turn, node: @network.nodes[node], before, after })
     } else {
       _ = @switch(edit state, node, after, hash)
     }
+  }
+
+  // A node that isn't due has seen no neighbor switch, so its choice still stands.
+  prove every i, is_due in state.agenda.is_due {
+    if not is_due {
+      @choice(i, state.routes, rank, share) == @choice(i, seen, rank, share)
+    }
+  } by {
+    a_choice_stands(self, i, seen, state.routes, rank, share)
   }
 
   has_changed
@@ -169,10 +214,7 @@ fn Scenario.choose<N, R: Ordered + Owned>(
 
   proved require @is_consistent(state, rank, share) and turn < @turns.size
   proved require state.agenda.is_idle_until(turn)
-  claim state.agenda.turn == turn + 1
-  claim state.routes == seen
-    and state.agenda.is_due.size == seen.size
-    and state.hashes == old state.hashes
+  claim @is_up_to_date(state) and state.agenda.turn == turn + 1 and state.routes == seen
   claim result.map(switch => switch.0) == @movers(seen, group, rank, share)
   claim every switch in result {
     group.has(switch.0)
@@ -189,9 +231,25 @@ fn Scenario.choose<N, R: Ordered + Owned>(
   }
 
   var switches = List<(Size, List<N>?, u64)>()
-  for node in state.agenda.take_turn(turn) {
+  proof only_the_due_move(self, seen, group, state.agenda.is_due, rank, share)
+  due = state.agenda.take_turn(turn)
+  for done, node in due {
+    invariant identical(state.routes, seen)
+    invariant switches.map(switch => switch.0) == @movers(seen, due[..done], rank, share)
+    invariant every switch in switches {
+      switch.0 < seen.size
+        and switch.1 == @choice(switch.0, seen, rank, share)
+        and switch.2 == @network.route_hash(switch.1)
+    }
+
+    prove due[..done + 1][..done] == due[..done] and not due[..done].has(node)
     (route, hash) = @favorite(node, edit state.routes, state.hashes, rank, share)
     if route != state.routes[node] { switches.push((node, route, hash)) }
+  }
+
+  prove switches.map(switch => switch.0) == @movers(seen, group, rank, share)
+  prove every node in @movers(seen, group, rank, share) {
+    any switch in switches { switch.0 == node }
   }
 
   switches

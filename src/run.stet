@@ -110,6 +110,7 @@ fn Scenario.play_to_verdict<N, R: Ordered + Owned>(
   // Keeping every state would take too much memory, so this keeps a fingerprint of each.
   var fingerprints = Set.of([state.fingerprint]), rounds: Size = 0
   loop {
+    invariant @is_sound(state, rank, share)
     invariant state.routes == @after_rounds(first, rounds, rank, share)
     invariant if max_rounds is some(limit) { rounds <= limit }
     invariant @has_no_verdict(first, rounds, rank, share)
@@ -198,7 +199,10 @@ fn Scenario.find_state<N, R: Ordered + Owned>(
   spec first = overlaid(old state.origin, start)
   spec routes = old state.routes
 
-  proved require @is_sound(state, rank, share)
+  proved require @is_sound(state, rank, share) and state.fits(start)
+  proved require first[@destination] == routes[@destination]
+    and @after_rounds(first, limit, rank, share) == routes
+  claim @is_sound(state, rank, share) and state.routes == routes
   claim match result {
     some(round) => round < limit and @after_rounds(first, round, rank, share) == routes
     none => every round in 0..limit { @after_rounds(first, round, rank, share) != routes }
@@ -206,7 +210,9 @@ fn Scenario.find_state<N, R: Ordered + Owned>(
 
   now = state.snapshot()
   @restore(edit state, start)
+  proof waking_keeps_a_state_sound(self, old state, state, rank, share)
   for round in 0..limit {
+    invariant @is_sound(state, rank, share)
     invariant state.routes == @after_rounds(first, round, rank, share)
 
     if state.is_at(now) { return round }

@@ -47,6 +47,7 @@ fn Scenario.switch(
 
   for neighbor in @network.neighbors[node] { state.agenda.wake(neighbor) }
   state.touched.add(node)
+  proof one_hash_changes(state.hashes, node, hash)
   state.fingerprint ^= state.hashes[node] ^ hash
   state.hashes[node] = hash
   replace(edit state.routes[node], route)
@@ -54,27 +55,59 @@ fn Scenario.switch(
 
 // Gives a node a route that it didn't choose, so it has to choose again too.
 fn Scenario.impose(self, edit state: State<N>, node: Size, take route: List<N>?) {
+  proved require @is_up_to_date(state) and node < state.routes.size
+  claim @is_up_to_date(state) and @has_woken_enough(old state, state)
+  claim state.routes == (old state.routes).with_item_at(node, old route)
+
   if state.routes[node] == route { return }
   hash = @network.hash(route)
   _ = @switch(edit state, node, route, hash)
   state.agenda.wake(node)
 }
 
-fn State.snapshot<N: Copy + Owned>(self) -> Snapshot<N> {
+// Returns every node whose route may differ from the origin's, in order.
+fn State.suspects(self) -> List<Size> {
+  claim result.all_distinct(node => node)
+  claim every node: Size { result.has(node) == @touched.has(node) }
+
+  @touched.keys().sorted()
+}
+
+fn State.snapshot<N: Key + Copy + Owned>(self) -> Snapshot<N> {
+  proved require @knows_who_switched()
+  claim @fits(result) and overlaid(@origin, result) == @routes
+
   Map.of(@touched.keys(), node => (node, @routes[node]))
 }
 
-fn State.is_at<N: Key + Owned>(self, snapshot: Snapshot<N>) -> Bool {
+fn State.is_at<N: Key + Copy + Owned>(self, snapshot: Snapshot<N>) -> Bool {
+  proved require @knows_who_switched() and @fits(snapshot)
+  claim result == (@routes == overlaid(@origin, snapshot))
+
   snapshot.all((node, route) => @routes[node] == route)
     and @touched.all(node => snapshot.has(node) or @routes[node] == @origin[node])
 }
 
 fn Scenario.restore(self, edit state: State<N>, snapshot: Snapshot<N>) {
-  for node in state.touched.keys() {
-    if not snapshot.has(node) { @impose(edit state, node, state.origin[node]) }
+  proved require @is_up_to_date(state) and state.fits(snapshot)
+  claim @is_up_to_date(state) and @has_woken_enough(old state, state)
+  claim state.routes == overlaid(state.origin, snapshot)
+
+  nodes = state.touched.keys() + snapshot.keys()
+  for done, node in nodes {
+    invariant @is_up_to_date(state) and @has_woken_enough(old state, state)
+    invariant every i, held in state.routes {
+      held
+        == if nodes[..done].has(i) {
+          overlaid(state.origin, snapshot)[i]
+        } else {
+          old state.routes[i]
+        }
+    }
+
+    @impose(edit state, node, if snapshot.has(node) { snapshot[node] } else { state.origin[node] })
   }
 
-  for node, route in snapshot { @impose(edit state, node, route) }
   state.touched = Set.of(snapshot.keys())
 }
 
@@ -105,15 +138,42 @@ spec fn Scenario.is_consistent<N, R: Ordered + Owned>(
 // Whether the rest of the state agrees with its routes, and with the scenario.
 spec fn Scenario.is_up_to_date(self, state: State<N>) -> Bool {
   state.routes.size == @network.nodes.size
-    and state.origin.size == state.routes.size
-    and (every node in state.touched { node < state.routes.size })
-    and (every node, held in state.routes { state.touched.has(node) or held == state.origin[node] })
+    and state.knows_who_switched()
     and @network.are_hashes_of(state.hashes, state.routes)
     and state.fingerprint == xor_all(state.hashes)
     and state.agenda.is_due.size == state.routes.size
     and state.agenda.timetable.lays_out(@turns)
 }
 
+spec fn State.knows_who_switched<N: Key + Copy + Owned>(self) -> Bool {
+  @origin.size == @routes.size
+    and (every node in @touched { node < @routes.size })
+    and every node, held in @routes { @touched.has(node) or held == @origin[node] }
+}
+
+// Whether each node that isn't due in the later state has had no cause to choose again since the
+// earlier.
+spec fn Scenario.has_woken_enough(self, earlier: State<N>, later: State<N>) -> Bool {
+  earlier.routes.size == @network.nodes.size
+    and later.routes.size == earlier.routes.size
+    and earlier.agenda.is_due.size == earlier.routes.size
+    and later.agenda.is_due.size == earlier.routes.size
+    and later.agenda.turn == earlier.agenda.turn
+    and every node, is_due in later.agenda.is_due {
+      is_due
+        or (not earlier.agenda.is_due[node]
+          and later.routes[node] == earlier.routes[node]
+          and every other in @network.neighbors[node] {
+            later.routes[other] == earlier.routes[other]
+          })
+    }
+}
+
+spec fn State.fits(self, snapshot: Snapshot<N>) -> Bool {
+  every node, _ in snapshot { node < @routes.size }
+}
+
+// All the routes of a snapshot.
 spec fn overlaid<N: Key + Copy + Owned>(origin: [List<N>?], snapshot: Snapshot<N>) -> [List<N>?] {
   claim result.size == origin.size
   claim every node, held in result {

@@ -81,7 +81,9 @@ pub fn Scenario.survey<N, R: Ordered + Owned>(
 
     broken.down = @network.keys_of([@network.named(link)])
     trials.push(@trial(broken, link, edit state, rank, share, max_rounds))
+    spec tried = state
     @restore(edit state, Map())
+    proof waking_keeps_a_state_sound(self, tried, state, rank, share)
   }
 
   :tried(trials)
@@ -99,25 +101,17 @@ fn Scenario.trial<N, R: Ordered + Owned>(
 ) -> Trial<N> {
   spec baseline = old state.origin
 
-  proved require @differs_only_at(broken, link)
-  proved require @is_sound(state, rank, share)
-    and state.routes == state.origin
-    and @are_simple(state.routes)
+  proved require @differs_only_at(broken, link) and broken.has_only_down(link)
+  proved require identical(broken, Scenario { ..self, down: broken.down }) and @down.is_empty()
+  proved require @is_sound(state, rank, share) and state.routes == state.origin
+  proved require @are_simple(state.routes) and @is_stable(state.routes, rank, share)
   claim @is_sound(state, rank, share)
   claim result.link == @network.named(link)
   claim @is_true_trial(result, broken, baseline, rank, share, max_rounds)
 
   proof only_the_ends_notice(self, broken, link, state.routes, rank, share)
   state.wake(link)
-
-  // Old routes are gone within a round for each node that's cut off, and one more round shows that.
-  // With a lower limit, only playing the step can tell whether it's undecided.
-  down: Finding<N> = if broken.cut_off_by(link, state.origin) is some(part)
-      and not (max_rounds is some(limit) and limit <= part.size) {
-    :settled(broken.abandon(edit state, part))
-  } else {
-    broken.finding(edit state, rank, share, max_rounds)
-  }
+  down = @failure(broken, link, edit state, rank, share, max_rounds)
 
   proof only_the_ends_notice(self, broken, link, state.routes, rank, share)
   state.wake(link)
@@ -125,7 +119,45 @@ fn Scenario.trial<N, R: Ordered + Owned>(
   Trial { link: @network.named(link), down, up: @finding(edit state, rank, share, max_rounds) }
 }
 
+// A trial's first step, which takes the link down.
+fn Scenario.failure<N, R: Ordered + Owned>(
+  self,
+  broken: Scenario<N>,
+  link: (Size, Size),
+  edit state: State<N>,
+  rank: pure fn([N]) -> R?,
+  share: pure fn([N], N) -> Bool,
+  max_rounds: Size?,
+) -> Finding<N> {
+  spec baseline = old state.routes
+
+  proved require broken.has_only_down(link) and broken.is_sound(state, rank, share)
+  proved require identical(broken, Scenario { ..self, down: broken.down }) and @down.is_empty()
+  proved require state.routes == state.origin
+    and broken.are_simple(state.routes)
+    and @is_stable(state.routes, rank, share)
+  claim broken.is_sound(state, rank, share)
+  claim broken.is_true_finding(result, baseline, state.routes, baseline, rank, share, max_rounds)
+  claim result is :undecided or broken.are_simple(state.routes)
+
+  part = broken.cut_off_by(link, state.routes)
+    else return broken.finding(edit state, rank, share, max_rounds)
+
+  // Old routes are gone within a round for each node that's cut off, and one more round shows that.
+  // With a lower limit, only playing the step can tell whether it's undecided.
+  if max_rounds is some(limit) and limit <= part.size {
+    return broken.finding(edit state, rank, share, max_rounds)
+  }
+
+  impact = broken.abandon(edit state, part)
+  proof waking_keeps_a_state_sound(broken, old state, state, rank, share)
+  proof a_cut_settles(self, broken, part, baseline, state.routes, rank, share)
+  :settled(impact)
+}
+
 fn State.wake(edit self, link: (Size, Size)) {
+  proved require link.0 < @agenda.is_due.size and link.1 < @agenda.is_due.size
+
   @agenda.wake(link.0)
   @agenda.wake(link.1)
 }
@@ -148,7 +180,7 @@ fn Scenario.finding<N, R: Ordered + Owned>(
   verdict = @play_to_verdict(edit state, rank, share, max_rounds) catch _ { return :undecided }
 
   proof rounds_keep_routes_simple(self, first, verdict.rounds, rank, share)
-  suspects = state.touched.keys().sorted()
+  suspects = state.suspects()
   period = verdict.period else return :settled(@impact(suspects, state.origin, state.routes))
 
   changes = @play(edit state, period, rank, share)
