@@ -42,13 +42,28 @@ fn Scenario.losses(
   changes: [Change<N>],
 ) -> (List<N>, List<N>) {
   proved require @covers_moves(suspects, baseline, routes)
+  claim @network.are_true_losses(result, baseline, routes, changes)
 
   // A node that begins with no route and then changes has one for a time.
   var changing = Set<N>()
   for change in changes { changing.add(change.node) }
+  prove every name: N {
+    changing.has(name) == any change in changes { change.node == name }
+  }
 
   var disconnected = List<N>(), stranded = List<N>(), is_joined = Map<Size, Bool>()
-  for node in suspects {
+  for done, node in suspects {
+    invariant every i, other in @network.nodes {
+      (disconnected.has(other) or stranded.has(other))
+        == (suspects[..done].has(i)
+          and baseline[i] is not none
+          and routes[i] is none
+          and not changing.has(other))
+    }
+
+    invariant every other in disconnected { @network.nodes.has(other) and not stranded.has(other) }
+    invariant every other in stranded { @network.nodes.has(other) }
+
     name = @network.nodes[node]
     if baseline[node] is none or routes[node] is not none or changing.has(name) { continue }
     if not is_joined.has(node) {

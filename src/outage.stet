@@ -176,7 +176,7 @@ fn Scenario.step_result(
 ) -> StepResult<N> {
   proved require @down.is_empty() == down.is_empty()
   claim identical(result.down, old down) and identical(result.outcome, old outcome)
-  claim @network.has_true_moves(result, baseline)
+  claim @network.has_true_moves(result, baseline) and @network.has_true_losses(result, baseline)
 
   everyone = List.filled_by(@network.nodes.size, node => Size(node))
   before = @network.routes_in(baseline)

@@ -42,6 +42,7 @@ spec fn Scenario.is_true_step<N, R: Ordered + Owned>(
 
   @is_true_outcome(result.outcome, @network.by_position(first), rank, share)
     and @network.has_true_moves(result, baseline)
+    and @network.has_true_losses(result, baseline)
 }
 
 spec fn Network.has_true_moves(self, result: StepResult<N>, baseline: Map<N, List<N>>) -> Bool {
@@ -61,6 +62,42 @@ spec fn Network.has_true_moves(self, result: StepResult<N>, baseline: Map<N, Lis
     and result.is_wedged == (result.down.is_empty() and not result.moved.is_empty())
 }
 
+spec fn Network.has_true_losses(self, result: StepResult<N>, baseline: Map<N, List<N>>) -> Bool {
+  opaque
+
+  lists = (result.disconnected, result.stranded)
+  match result.outcome {
+    :settled(found) =>
+      @are_true_losses(lists, @by_position(baseline), @by_position(found.routes), [])
+    :oscillating(found) =>
+      @are_true_losses(lists, @by_position(baseline), @by_position(found.start), found.changes)
+  }
+}
+
+// A node is in one of the two lists exactly if it had a route in the baseline, has none in
+// `routes`, and makes none of the changes that follow. It's never in both.
+spec fn Network.are_true_losses(
+  self,
+  lists: (List<N>, List<N>),
+  baseline: [List<N>?],
+  routes: [List<N>?],
+  changes: [Change<N>],
+) -> Bool {
+  opaque
+
+  (disconnected, stranded) = lists
+  baseline.size == @nodes.size
+    and routes.size == baseline.size
+    and (every node, name in @nodes {
+      (disconnected.has(name) or stranded.has(name))
+        == (baseline[node] is not none
+          and routes[node] is none
+          and every change in changes { change.node != name })
+    })
+    and (every name in disconnected { @nodes.has(name) and not stranded.has(name) })
+    and every name in stranded { @nodes.has(name) }
+}
+
 // The moved nodes are exactly those whose route differs from the baseline's, each once.
 spec fn Scenario.is_true_impact(
   self,
@@ -76,6 +113,7 @@ spec fn Scenario.is_true_impact(
     and (every name in impact.moved { @network.nodes.has(name) })
     and impact.moved.all_distinct(name => name)
     and impact.is_wedged == (@down.is_empty() and not impact.moved.is_empty())
+    and @network.are_true_losses((impact.disconnected, impact.stranded), baseline, routes, [])
 }
 
 // The links that were down just before the step with this index.
@@ -119,7 +157,16 @@ spec fn Scenario.is_true_finding<N, R: Ordered + Owned>(
     and any verdict: Verdict {
       @is_true_verdict(verdict.rounds, verdict.period, first, last, rank, share)
         and (verdict.period is none) == (finding is :settled(_))
-        and if max_rounds is some(limit) { verdict.rounds <= limit }
+        and (if max_rounds is some(limit) { verdict.rounds <= limit })
+        and if finding is :oscillating(unrest) and verdict.period is some(period) {
+          fit_in_memory(last)
+            and @network.are_true_losses(
+              (unrest.disconnected, unrest.stranded),
+              baseline,
+              last,
+              @changes_in_rounds(last, period, rank, share),
+            )
+        }
     }
 }
 
