@@ -67,7 +67,7 @@ fn Timetable.turns_of(self, node: Size) -> List<Size> {
 }
 
 type Agenda {
-  timetable: Timetable,
+  timetable: Frozen<Timetable>,
   // Whether a neighbor has switched since the node last chose. If not, it would only choose the
   // same route again, so its policy isn't asked.
   is_due: List<Bool>,
@@ -91,7 +91,7 @@ type Agenda {
   }
 
 // At first every node is due.
-fn Agenda.new(take timetable: Timetable) -> Agenda {
+fn Agenda.new(take timetable: Frozen<Timetable>) -> Agenda {
   claim identical(result.timetable, old timetable) and result.turn == 0
   claim every is_due in result.is_due { is_due }
 

@@ -90,12 +90,11 @@ type Choices<N: Key> = Map<(N, N), Set<Preference<N>>>
 // Puts each driver in the shortest circle of drivers that it's on, unless it's in an earlier one.
 fn Scenario.disputes<N, R: Ordered + Owned>(
   self,
-  timetable: Timetable,
   changes: [Change<N>],
   period: Size,
   rank: pure fn([N]) -> R?,
 ) -> List<Dispute<N>> {
-  drivers = @timeline(timetable, changes, period).preferences(rank).map(wish => @driver(wish, rank))
+  drivers = @timeline(changes, period).preferences(rank).map(wish => @driver(wish, rank))
   wants = who_wants_whose_fallback(drivers)
   var disputes = List<Dispute<N>>(), is_reported = List.filled(drivers.size, false)
   for start in 0..drivers.size {
@@ -147,12 +146,7 @@ fn who_wants_whose_fallback<N: Key + Copy + Owned>(drivers: [Driver<N>]) -> Grap
   })
 }
 
-fn Scenario.timeline(
-  self,
-  timetable: Timetable,
-  changes: [Change<N>],
-  period: Size,
-) -> Timeline<N> {
+fn Scenario.timeline(self, changes: [Change<N>], period: Size) -> Timeline<N> {
   var changes_by_node = Map<N, List<TimedChange>>(), turns_by_node = Map<N, List<Size>>()
   for index, change in changes {
     time = change.time(@turns.size)
@@ -162,7 +156,7 @@ fn Scenario.timeline(
   var steady = Set<N>()
   for name, _ in changes_by_node {
     node = @network.positions[name]
-    turns_by_node[name] = timetable.turns_of(node)
+    turns_by_node[name] = @agenda.timetable.turns_of(node)
     if @steady.has(node) { steady.add(name) }
   }
 

@@ -182,7 +182,7 @@ fn Scenario.oscillation<N, R: Ordered + Owned>(
   proof changes_in_rounds_are_up(self, state.routes, period, Size.max_items(), rank, share)
   prove every _, route in start { @avoids_down_links(route) }
   changes = @play(edit state, period, rank, share)
-  disputes = @disputes(state.agenda.timetable, changes, period, rank)
+  disputes = @disputes(changes, period, rank)
   Oscillation { rounds, start, period, changes, disputes }
 }
 

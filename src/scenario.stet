@@ -24,6 +24,8 @@ pub type Scenario<N: Key + Copy + Owned> {
   destination: Size,
   // For each turn of a round, the nodes that act in it.
   turns: List<List<Size>>,
+  // The agenda that each run begins with.
+  agenda: Agenda,
   // The nodes that stay put on a tie.
   steady: Set<Size>,
   // The links that carry no offers. There are none in a Scenario that a caller holds.
@@ -33,6 +35,8 @@ pub type Scenario<N: Key + Copy + Owned> {
   claim every group in @turns {
     every node in group { node < @network.nodes.size }
   }
+  claim @agenda.timetable.lays_out(@turns) and @agenda.is_due.size == @network.nodes.size
+  claim @agenda.turn == 0 and every is_due in @agenda.is_due { is_due }
   claim every node in 0..@network.nodes.size {
     node == @destination or any group in @turns { group.has(node) }
   }
@@ -90,7 +94,8 @@ pub fn Scenario.new(
   }
 
   marked = Set.of(steady.map(node => network.position(node)))
-  Scenario { network, destination: target, turns, steady: marked, down: Set() }
+  agenda = Agenda.new(Frozen.of(Timetable.of(turns, network.nodes.size)))
+  Scenario { network, destination: target, turns, agenda, steady: marked, down: Set() }
 }
 
 fn Network.position(self, node: N) -> Size fails ScenarioError<N> {

@@ -24,8 +24,14 @@ fn Scenario.state_of(self, take routes: List<List<N>?>) -> State<N> {
   claim result.agenda.turn == 0 and every is_due in result.agenda.is_due { is_due }
 
   hashes = routes.map(held => @network.hash(held))
-  agenda = Agenda.new(Timetable.of(@turns, routes.size))
-  State { routes, origin: routes, touched: Set(), hashes, fingerprint: combined(hashes), agenda }
+  State {
+    routes,
+    origin: routes,
+    touched: Set(),
+    hashes,
+    fingerprint: combined(hashes),
+    agenda: @agenda,
+  }
 }
 
 // Gives a node another route, and wakes its neighbors. Returns the route that it had.

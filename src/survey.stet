@@ -184,7 +184,7 @@ fn Scenario.finding<N, R: Ordered + Owned>(
   period = verdict.period else return :settled(@impact(suspects, state.origin, state.routes))
 
   changes = @play(edit state, period, rank, share)
-  drivers = drivers_in(@disputes(state.agenda.timetable, changes, period, rank))
+  drivers = drivers_in(@disputes(changes, period, rank))
   (disconnected, stranded) = @losses(suspects, state.origin, state.routes, changes)
   :oscillating(Unrest { drivers, disconnected, stranded })
 }
