@@ -65,8 +65,8 @@ fn Offer.beats<R: Ordered + Owned>(self, other: Offer<R>) -> Bool {
   @rank < other.rank or (@rank == other.rank and @size < other.size)
 }
 
-// Returns the route that a node would take now, and its hash. Of offers that tie, the earliest
-// link's wins, unless the node stays put.
+// Returns the route that a node would switch to now, and its hash, or none if its favorite is the
+// one that it holds. Of offers that tie, the earliest link's wins, unless the node stays put.
 fn Scenario.favorite<N, R: Ordered + Owned>(
   self,
   node: Size,
@@ -74,31 +74,33 @@ fn Scenario.favorite<N, R: Ordered + Owned>(
   hashes: [u64],
   rank: pure fn([N]) -> R?,
   share: pure fn([N], N) -> Bool,
-) -> (List<N>?, u64) {
-  proved require node < routes.size and routes.size == @network.nodes.size
+) -> (List<N>?, u64)? {
+  spec chosen = @choice(node, old routes, rank, share)
+
+  proved require node < routes.size and routes.size == @network.nodes.size and node != @destination
   proved require @network.are_hashes_of(hashes, routes)
   claim identical(routes, old routes)
-  claim result.0 == @choice(node, routes, rank, share)
-  claim result.1 == @network.route_hash(result.0)
-  claim if node != @destination {
-    @takes_best_offer(node, result.0, routes, rank, share)
-      and if @steady.has(node) { @only_leaves_for_better(node, result.0, routes, rank, share) }
-  } by {
+  claim (result is none) == (chosen == routes[node])
+  claim if result is some((route, hash)) { route == chosen and hash == @network.route_hash(route) }
+  claim @takes_best_offer(node, chosen, routes, rank, share)
+      and if @steady.has(node) { @only_leaves_for_better(node, chosen, routes, rank, share) } by {
     a_choice_keeps_the_rules(self, node, routes, rank, share)
   }
 
-  name = @network.nodes[node]
-  if node == @destination { return ([name].list(), hash_with(node, 0)) }
-
-  (next_hop, winner) = @best_offer(node, edit routes, rank, share) else return (none, 0)
-  proof best_link_is_best(self, node, routes, @network.neighbors[node].size, rank, share)
-  if @steady.has(node) and @only_ties(node, winner, edit routes, rank, share) {
-    return (routes[node], hashes[node])
+  (next_hop, winner) = @best_offer(node, edit routes, rank, share) else {
+    return if routes[node] is none { none } else { some((none, 0)) }
   }
 
+  proof best_link_is_best(self, node, routes, @network.neighbors[node].size, rank, share)
+  if @steady.has(node) and @only_ties(node, winner, edit routes, rank, share) { return none }
+
+  name = @network.nodes[node]
   route = routes[next_hop] else panic("an offer is of a route")
+  prove chosen == [name] + route
+  if routes[node] is some(held) and held[1..] == route and held[0] == name { return none }
   path = prepended(name, route)
   prove path == [name] + route and path[1..] == route
+  prove hash_with(node, hashes[next_hop]) == @network.route_hash(path)
   (path, hash_with(node, hashes[next_hop]))
 }
 

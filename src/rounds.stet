@@ -243,8 +243,9 @@ fn Scenario.choose<N, R: Ordered + Owned>(
     }
 
     prove due[..done + 1][..done] == due[..done] and not due[..done].has(node)
-    (route, hash) = @favorite(node, edit state.routes, state.hashes, rank, share)
-    if route != state.routes[node] { switches.push((node, route, hash)) }
+    if node == @destination { continue }
+    (route, hash) = @favorite(node, edit state.routes, state.hashes, rank, share) else continue
+    switches.push((node, route, hash))
   }
 
   prove switches.map(switch => switch.0) == @movers(seen, group, rank, share)
