@@ -58,3 +58,4 @@ Rules 1 to 6 hold of a run, and of each step of an outage or a survey, over the 
 - Steps are checked before anything is played, so a bad one is refused even if the baseline would oscillate or run out of rounds. The first bad step is named, with the pair as the caller wrote it. Within a step, a pair that isn't a link comes before a link that goes both down and up.
 - `max_rounds` applies to the baseline and to each step separately. A survey fails only if its baseline runs out. A step that does is undecided, and ends that link's trial.
 - A survey tries each link from the baseline, whatever the trial before it left. If going down oscillates, coming up begins from the repeat's start.
+- A survey needn't play a step whose link disconnects some nodes, so their policies may never be asked about the old routes that would wander there. A policy that would panic on one of those then doesn't.

@@ -59,7 +59,7 @@ A driver's reason is the one that a settled node would give if it held the prefe
 
 The disputes are those that keep this repeat going. One dispute can hide another by overruling it, so run again after you mend one.
 
-A network of 75,000 nodes and 500,000 links settles in under a second. But the periods of separate disputes multiply, so a hundred nodes can take millions of rounds to repeat, and every change of a period is kept. If you don't trust the policies, call `run(rank, share, max_rounds: 10_000)`, which fails with `OutOfRounds` once it has played that many. That doesn't limit memory: a thousand nodes that keep switching through a period of 4,620 rounds take 650 MB.
+A network of 75,000 nodes and 500,000 links settles in under a second. But the periods of separate disputes multiply, so a hundred nodes can take millions of rounds to repeat, and every change of a period is kept. If you don't trust the policies, call `run(rank, share, max_rounds: 10_000)`, which fails with `OutOfRounds` once it has played that many. That doesn't limit memory: a thousand nodes that keep switching through a period of 4,620 rounds take 650 MB. Finding the disputes takes about 4 seconds for a tangled repeat of 340,000 changes.
 
 ## When links fail
 `outage` runs the scenario for a baseline, and then plays your steps. Each takes some links down and brings some up, at one moment.
@@ -100,7 +100,23 @@ To watch a step or its repeat, call `replay_with_links_down(rank, share, start, 
 
 Both print as reports. A survey's leaves out the links where both steps settled with nobody moved, and counts them.
 
-A survey of 2,000 nodes and 8,000 random links takes about half a second with Ints as nodes, and 3 seconds with Texts. A step that cuts a well-linked part off from the destination can be slow, since old routes wander there before they die out. If that network's destination has only one link, its failure takes 1,500 rounds, and the survey 5 seconds with Ints. `max_rounds` cuts such a step short.
+### How long it takes
+These were measured on one core, with numbers as nodes, and with Texts such as AS17.
+
+| | Nodes | Numbers | Names |
+|-|-|-|-|
+| A survey of a network like the Internet, with 7 links for each node | 8,000 | 0.6 s | 1.1 s |
+| | 24,000 | 3 s | 8 s |
+| | 75,000 | 11 s | 35 s |
+| A survey of 4 random links for each node, where the destination has only one | 2,000 | 0.06 s | 0.12 s |
+| | 8,000 | 0.3 s | 0.8 s |
+| | 32,000 | 2 s | 8 s |
+| An outage of that one link | 1,000 | 0.5 s | 6 s |
+| | 2,000 | 6 s | 70 s |
+
+A survey's step takes time for the nodes that switch and for their neighbors. So on networks like these, a survey grows somewhat faster than the number of links: four times as many take five to ten times as long. Two shapes are worse. A node looks at all of its links whenever one changes, so a hub costs the square of its links. And long routes mean many long switches, so a ring or a chain grows with up to the cube of its nodes, and takes about 10 seconds at 2,000 with numbers.
+
+When a well-linked part of the network loses its way to the destination, old routes wander there for about as many rounds as it has nodes. That takes time that grows with the cube of the part's size or a little more, and over ten times as long with names. `max_rounds` cuts it short. An outage always plays such a step, since it reports the rounds. A survey skips to the end if the link disconnects the part, unless `max_rounds` is no more than the part's number of nodes. It has to play the step if the part is only stranded by policy.
 
 ## Nodes that stay put on a tie
 Many real routers don't switch to a route that's no better than the one they have. Mark those as steady.
@@ -123,7 +139,7 @@ Staying put can end a dispute, and now and then it keeps one going. It counts as
 ## What's proved
 These hold for every call that returns or fails. They're proved for every network, order, policy and set of steady nodes, with Ints as nodes and ranks (proved.stet). Other types use the same code. The proofs don't rule out a panic or a run that never ends, and say nothing of time or memory.
 
-Which nodes are blamed for an oscillation isn't proved, in a run, an outage or a survey. Nor is which nodes are disconnected or stranded. Both are only tested.
+Which nodes are blamed for an oscillation isn't proved, in a run, an outage or a survey. Nor are the drivers' reasons, or whether a node that lost its route is disconnected or else stranded. Those are only tested.
 
 **What you give it**
 - A network has just the links that were added. Each node has each of its neighbors once, in the order that their links first came.
@@ -163,6 +179,7 @@ Which nodes are blamed for an oscillation isn't proved, in a run, an outage or a
 - Each step begins from where the last one ended. Over the links that are up, it keeps the rules above for a settled result and an oscillation, and it stops at its first round that changes nothing or repeats a state. Its repeat replays with its links down.
 - No route in a settled step, or anywhere in a repeat, crosses a link that's down.
 - A settled step's moved nodes are exactly those whose route differs from the baseline's, each once and with both routes. It's wedged exactly if every link is up and some node moved.
+- A step lists a node as disconnected or stranded exactly if it had a route in the baseline, and has none once the step settles, or has none at the repeat's start and never switches in the repeat. No node is in both lists.
 - The `rounds` of the baseline and of each step are never more than `max_rounds`.
 - The baseline runs out of rounds only if it hasn't settled or repeated by then. For a step, that's only tested.
 
@@ -170,6 +187,8 @@ Which nodes are blamed for an oscillation isn't proved, in a run, an outage or a
 - If the baseline settles, every link is tried: from the baseline with just that link down, and then from there with it up.
 - A step is reported as settled or oscillating just as activating the nodes turns out. It's undecided exactly if it neither settles nor repeats within `max_rounds`, and only then is a trial cut short.
 - A settled step's moved nodes are exactly those whose route differs from the baseline's. It's wedged exactly if the link is back up and some node moved.
+- A step that settles or oscillates lists the nodes that lost their route by the same rule as an outage's.
+- All of this also holds of a step that the survey skips to the end of.
 
 ## What's only tested
 These are checked on examples, and on thousands of random networks beside a plain model.
@@ -183,11 +202,13 @@ These are checked on examples, and on thousands of random networks beside a plai
   - With no marks, a route that no other node sees makes no difference to who's named.
   - With no marks, a ring that can't settle is still named if another dispute only changes its fallback, as long as the ring is seen to pass that fallback over.
 - A node's losers are in the order that their links were added.
-- Which nodes are disconnected and which are stranded, and that they and the moved nodes are in the network's order.
+- Which of the nodes that lost their route are disconnected and which are stranded, that each is listed once, and that they and the moved nodes are in the network's order.
 - A survey's trials and a step's links have each link once, in the order that they were added.
 - A survey finds what an outage of each link does, with the same drivers, and runs out of rounds in the same steps.
 - A whole step can be replayed, and ends with the same routes.
 - `rank` sees only loop-free paths of two or more nodes.
 - Texts as nodes and tuples as ranks give a run with no marks the same outcomes as Ints.
+
+The scripts in test/ time large networks, and check that the time of a survey or a repeat's report stays in proportion to what changes.
 
 The printed reports and messages, which node a failure names, and that a bad step is refused before anything is played, are tested on examples alone. A rank of NaN is caught at run time, by a panic.
