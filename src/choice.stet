@@ -99,8 +99,7 @@ fn Scenario.favorite<N, R: Ordered + Owned>(
   prove chosen == [name] + route
   if routes[node] is some(held) and held[1..] == route and held[0] == name { return none }
   path = prepended(name, route)
-  prove path == [name] + route and path[1..] == route
-  prove hash_with(node, hashes[next_hop]) == @network.route_hash(path)
+  proof a_hash_builds_on_the_next_hops(@network, node, route, path)
   (path, hash_with(node, hashes[next_hop]))
 }
 

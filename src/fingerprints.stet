@@ -77,3 +77,17 @@ proof fn one_hash_changes(hashes: [u64], node: Int, hash: u64) {
     prove hashes.with_item_at(node, hash)[..last] == hashes[..last]
   }
 }
+
+proof fn a_hash_builds_on_the_next_hops<N: Key + Copy + Owned>(
+  network: Network<N>,
+  node: Size,
+  route: List<N>,
+  path: List<N>,
+) {
+  require node < network.nodes.size, path == [network.nodes[node]] + route
+  claim network.route_hash(path) == hash_with(node, network.route_hash(route))
+
+  // `route_hash` is opaque, so these steps spell it out.
+  prove path[1..] == route and network.positions.get(path[0]) == node
+  prove network.path_hash(path) == hash_with(node, network.path_hash(route))
+}

@@ -113,6 +113,10 @@ fn Scenario.explore(self, start: Size, is_way_out: fn(Size) -> Bool) -> (Set<Siz
       met.add(neighbor)
     }
 
+    // The nodes that were met before are all still there, and in the same places.
+    prove every i in 0..known.size { met.key_at(i) == known[i] and met.has(known[i]) }
+    prove every i in 0..done { @has_only_links_into(known[i], met) }
+    prove @has_only_links_into(node, met)
     done += 1
   }
 
