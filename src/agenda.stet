@@ -139,7 +139,6 @@ fn Agenda.take_turn(edit self, turn: Size) -> List<Size> {
     }
 
     proof nobody_new_is_due(group, old @is_due, from - start, slot - start)
-    prove group[..slot + 1 - start][..slot - start] == group[..slot - start]
     node = @timetable.nodes[slot]
     @booked.remove(slot)
     @is_due[node] = false
@@ -148,7 +147,6 @@ fn Agenda.take_turn(edit self, turn: Size) -> List<Size> {
   }
 
   proof nobody_new_is_due(group, old @is_due, from - start, group.size)
-  prove due == due_among(group, old @is_due)
   @turn = turn + 1
   due
 }
@@ -212,8 +210,5 @@ proof fn nobody_new_is_due(group: [Size], is_due: [Bool], from: Int, to: Int) {
   require every i in from..to { is_due.get(group[i]) != true or group[..i].has(group[i]) }
   claim due_among(group[..to], is_due) == due_among(group[..from], is_due)
 
-  if from < to {
-    nobody_new_is_due(group, is_due, from, to - 1)
-    prove group[..to][..to - 1] == group[..to - 1]
-  }
+  if from < to { nobody_new_is_due(group, is_due, from, to - 1) }
 }

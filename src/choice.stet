@@ -91,7 +91,6 @@ fn Scenario.favorite<N, R: Ordered + Owned>(
     return if routes[node] is none { none } else { some((none, 0)) }
   }
 
-  proof best_link_is_best(self, node, routes, @network.neighbors[node].size, rank, share)
   if @steady.has(node) and @only_ties(node, winner, edit routes, rank, share) { return none }
 
   name = @network.nodes[node]

@@ -72,7 +72,6 @@ proof fn one_hash_changes(hashes: [u64], node: Int, hash: u64) {
   last = hashes.size - 1
   if node < last {
     one_hash_changes(hashes[..last], node, hash)
-    prove hashes.with_item_at(node, hash)[..last] == hashes[..last].with_item_at(node, hash)
   } else {
     prove hashes.with_item_at(node, hash)[..last] == hashes[..last]
   }
@@ -87,7 +86,6 @@ proof fn a_hash_builds_on_the_next_hops<N: Key + Copy + Owned>(
   require node < network.nodes.size, path == [network.nodes[node]] + route
   claim network.route_hash(path) == hash_with(node, network.route_hash(route))
 
-  // `route_hash` is opaque, so these steps spell it out.
+  // `route_hash` is opaque, so this step helps to open it.
   prove path[1..] == route and network.positions.get(path[0]) == node
-  prove network.path_hash(path) == hash_with(node, network.path_hash(route))
 }

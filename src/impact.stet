@@ -61,9 +61,6 @@ fn Scenario.losses(
           and not changing.has(other))
     }
 
-    invariant every other in disconnected { @network.nodes.has(other) and not stranded.has(other) }
-    invariant every other in stranded { @network.nodes.has(other) }
-
     name = @network.nodes[node]
     if baseline[node] is none or routes[node] is not none or changing.has(name) { continue }
     if not is_joined.has(node) {

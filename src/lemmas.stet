@@ -330,8 +330,6 @@ proof fn only_the_due_move<N: Key + Copy + Owned, R: Ordered + Owned>(
 
   if group.last() is some(last) {
     only_the_due_move(scenario, routes, group[..group.size - 1], is_due, rank, share)
-    others = due_among(group[..group.size - 1], is_due)
-    prove (others + [last])[..others.size] == others
   }
 }
 
@@ -360,7 +358,6 @@ proof fn idle_turns_change_nothing<N: Key + Copy + Owned, R: Ordered + Owned>(
     prove scenario.after_turn(seen, scenario.turns[to - 1], rank, share) == seen
     movers = scenario.movers(seen, scenario.turns[to - 1], rank, share)
     prove movers.size == 0 or not movers.has(movers[0])
-    prove scenario.changes_in_turn(seen, round, to - 1, rank, share).size == 0
   }
 }
 
@@ -374,13 +371,6 @@ proof fn idle_turns_are_content<N: Key + Copy + Owned, R: Ordered + Owned>(
   require scenario.is_consistent(state, rank, share), state.agenda.is_idle_until(to)
   claim every turn in state.agenda.turn..to {
     scenario.is_content(scenario.turns[turn], state.routes, rank, share)
-  }
-
-  prove every turn in state.agenda.turn..to {
-    every i, node in scenario.turns[turn] {
-      state.agenda.timetable.nodes[state.agenda.timetable.starts[turn] + i] == node
-        and not state.agenda.is_due[node]
-    }
   }
 }
 

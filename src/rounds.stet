@@ -44,8 +44,9 @@ fn Scenario.play<N, R: Ordered + Owned>(
 
   var changes = List<Change<N>>()
   for round in 0..rounds {
-    invariant @is_sound(state, rank, share)
     invariant state.routes == @after_rounds(old state.routes, round, rank, share)
+
+    // The changes so far are the model's.
     invariant changes == @changes_in_rounds(old state.routes, round, rank, share)
 
     _ = @play_round(edit state, edit changes, round, rank, share)
@@ -251,6 +252,14 @@ fn Scenario.choose<N, R: Ordered + Owned>(
   prove switches.map(switch => switch.0) == @movers(seen, group, rank, share)
   prove every node in @movers(seen, group, rank, share) {
     any switch in switches { switch.0 == node }
+  }
+
+  // Only a node of this group has stopped being due, and if it would switch, it's one of the
+  // movers.
+  prove every node, is_due in state.agenda.is_due {
+    is_due
+      or seen[node] == @choice(node, seen, rank, share)
+      or @movers(seen, group, rank, share).has(node)
   }
 
   switches

@@ -212,7 +212,6 @@ fn Scenario.find_state<N, R: Ordered + Owned>(
   @restore(edit state, start)
   proof waking_keeps_a_state_sound(self, old state, state, rank, share)
   for round in 0..limit {
-    invariant @is_sound(state, rank, share)
     invariant state.routes == @after_rounds(first, round, rank, share)
 
     if state.is_at(now) { return round }

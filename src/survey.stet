@@ -150,6 +150,8 @@ fn Scenario.failure<N, R: Ordered + Owned>(
   }
 
   impact = broken.abandon(edit state, part)
+
+  // The state is ready for the next step, and playing this one would have led to the same routes.
   proof waking_keeps_a_state_sound(broken, old state, state, rank, share)
   proof a_cut_settles(self, broken, part, baseline, state.routes, rank, share)
   :settled(impact)

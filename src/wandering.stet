@@ -302,7 +302,6 @@ proof fn a_cut_settles<N: Key + Copy + Owned, R: Ordered + Owned>(
     old_routes_die_out(broken, part, played, node)
   }
 
-  prove played == last
   a_part_with_no_routes_is_stable(intact, broken, part, baseline, last, rank, share)
   stable_routes_are_a_verdict(broken, baseline, part.size, rank, share)
 }
