@@ -114,6 +114,11 @@ fn Scenario.best_offer<N, R: Ordered + Owned>(
   claim identical(routes, old routes)
   claim @is_best_offer(result, node, old routes, @network.neighbors[node].size, rank, share)
 
+  // In a large network, most of the time goes on waiting for these. This way the waits overlap.
+  for neighbor in @network.neighbors[node] {
+    if routes[neighbor] is some(route) { route.prefetch(0) }
+  }
+
   var best: (Size, Offer<R>)? = none
   for done, neighbor in @network.neighbors[node] {
     invariant identical(routes, old routes)
