@@ -101,7 +101,7 @@ To watch a step or its repeat, call `replay_with_links_down(rank, share, start, 
 Both print as reports. A survey's leaves out the links where both steps settled with nobody moved, and counts them.
 
 ### How long it takes
-These were measured on one core, with numbers as nodes, and with Texts such as AS17.
+These were measured on one core, with numbers as nodes, and with Texts such as AS17. On a busy machine they took up to twice as long.
 
 | | Nodes | Numbers | Names |
 |-|-|-|-|
