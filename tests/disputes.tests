@@ -155,7 +155,7 @@ test "a ring is blamed even if another's changes keep arriving along with its ow
 }
 
 test "a ring that another keeps overruling is only blamed once the other is mended" {
-  // Node 1 leaves its own ring whenever node 4 is on its direct route. See NOTES.md's questions.
+  // Node 1 leaves its own ring whenever node 4 is on its direct route.
   is_mended = each(false, true)
   links = ring_links(1, 3) + ring_links(4, 3) + [(1, 4)]
   found = oscillate(links, :one_by_one([1, 2, 3, 4, 5, 6]), path => match path[0] {
