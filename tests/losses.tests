@@ -53,3 +53,14 @@ test "a node that has a route for part of the repeat isn't listed, nor one that 
   expect found.changes.any(change => change.after == [6, 3, 0])
   expect result.stranded == [7] and result.disconnected.is_empty()
 }
+
+test "one step that oscillates can have both disconnected and stranded nodes" {
+  network = Network.of(dormant_links + [(4, 5), (3, 6), (1, 7), (5, 8)])
+  scenario = Scenario.new(network, 0, :one_by_one([4, 1, 2, 3, 5, 6, 7, 8]))
+  expect "{step_results(scenario, [Step<Int> { down: [(1, 4), (4, 5)] }])[0]}".starts_with("""
+    Links down: 1 - 4, 4 - 5
+    Disconnected: 5
+    Stranded by policy: 7
+    After 5 rounds, this repeats forever:
+    """)
+}

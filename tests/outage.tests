@@ -163,6 +163,13 @@ test "so is a link that one step takes both down and up" {
   }
 }
 
+test "a step with both flaws is refused for the pair that isn't a link" {
+  steps = [Step<Int> { down: [(1, 2)], up: [(2, 1), (0, 2)] }]
+  var message = ""
+  _ = lollipop().outage(never_asked, share_all, steps) catch e { message = "{e}" }
+  expect message == "step 0 names 0 - 2, which isn't a link"
+}
+
 test "no steps give just the baseline" {
   (baseline, results) = played(lollipop().outage(all_equal, share_all, []))
   expect lollipop().run(all_equal, share_all) == :settled(baseline) and results.is_empty()

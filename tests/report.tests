@@ -257,3 +257,47 @@ test "a survey shows a step that oscillates or is undecided" {
     "0 - 1\n  down: undecided; it ran out of rounds\n1 - 2\n"
   )
 }
+
+test "a survey shows a repair that starts an oscillation" {
+  scenario = Scenario.new(Network<Int>.of([(0, 1), (0, 2), (1, 3), (2, 3)]), 0, :all_at_once)
+  wishes: List<List<Int>> = [[1, 0], [2, 3, 1, 0], [2, 0], [3, 2, 0], [3, 1, 0]]
+  expect "{scenario.survey(path => listed(wishes, path), share_all)}".contains(
+    "\n2 - 3\n  down: settled; moved: 3\n  up: oscillates; driven by 2, 3\n"
+  )
+}
+
+test "a survey shows a repair that runs out of rounds" {
+  network = Network<Int>.of([(0, 1), (0, 3), (1, 4), (2, 3), (2, 4), (3, 4)])
+  wishes: List<List<Int>> = [
+    [1, 4, 3, 0],
+    [1, 0],
+    [1, 4, 2, 3, 0],
+    [2, 4, 1, 0],
+    [2, 3, 0],
+    [3, 2, 4, 1, 0],
+    [3, 0],
+    [3, 4, 1, 0],
+    [4, 1, 0],
+    [4, 3, 0],
+  ]
+  scenario = Scenario.new(network, 0, :all_at_once)
+  expect "{scenario.survey(path => listed(wishes, path), share_all, max_rounds: 5)}".contains(
+    "\n1 - 4\n  down: settled; moved: 3, 4, 2\n  up: undecided; it ran out of rounds\n"
+  )
+}
+
+test "a survey shows a cut that settles with just enough rounds" {
+  scenario = Scenario.new(Network.of(lollipop_links), 0, :all_at_once)
+  expect "{scenario.survey(all_equal, share_all, max_rounds: 4)}".contains(
+    "\n0 - 1\n  down: settled; moved: 1, 2, 3; disconnected: 1, 2, 3\n  up: settled; nobody moved\n"
+  )
+}
+
+test "a run and a survey of the destination alone each have a report" {
+  var network = Network<Int>.new()
+  network.add_node(0)
+  scenario = Scenario.new(network, 0, :all_at_once)
+  expect "{scenario.run(all_equal, share_all)}" == "Settled after 1 round.\n0: 0"
+  expect "{scenario.survey(all_equal, share_all)}"
+    == "Tried 0 links.\nLeft out 0 links where both steps settled with nobody moved."
+}

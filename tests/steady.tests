@@ -185,3 +185,40 @@ test "a tie keeps its dispute going if another keeps knocking the steady node of
   :oscillating(found) = outcome else panic("it should oscillate")
   expect found.drivers().sorted() == [1, 2, 3, 5, 6]
 }
+
+fn tie_at_withdrawal(path: [Int]) -> Int? {
+  if path == [3, 4, 0] or path == [3, 2, 0] or path == [4, 2, 0] or path == [4, 3, 0] { return -1 }
+  listed([[1, 4, 3, 0], [1, 0], [2, 3, 4, 0], [2, 1, 0], [2, 0], [3, 0], [4, 0]], path)
+}
+
+test "a tie that comes just as a steady node's route is withdrawn isn't blamed for the switch" {
+  links = [(0, 1), (1, 2), (0, 3), (2, 3), (0, 2), (0, 4), (1, 4), (3, 4), (2, 4)]
+  scenario = Scenario.new(Network<Int>.of(links), 0, :all_at_once, steady: [3])
+  :oscillating(found) = scenario.run(tie_at_withdrawal, share_all) else panic("it should oscillate")
+  expect found.rounds == 6 and found.period == 5 and found.changes.size == 18
+  expect found.changes.has(Change<Int> {
+    round: 3,
+    turn: 0,
+    node: 3,
+    before: [3, 4, 0],
+    after: [3, 2, 0],
+  })
+
+  expect found.disputes.all(
+    dispute => dispute.drivers.all(driver => driver.reason is :ranked_worse)
+  )
+  expect "{found}".ends_with("""
+    These preferences chase each other:
+      1 prefers 1 > 4 > 3 > 0 to 1 > 0
+      3 prefers 3 > 2 > 0 to 3 > 0
+      2 prefers 2 > 1 > 0 to 2 > 0
+    These preferences chase each other:
+      3 prefers 3 > 4 > 0 to 3 > 0
+      4 prefers 4 > 3 > 0 to 4 > 0
+    These preferences chase each other:
+      2 prefers 2 > 3 > 4 > 0 to 2 > 0
+      4 prefers 4 > 3 > 0 to 4 > 0
+      3 prefers 3 > 2 > 0 to 3 > 0
+    """)
+  expect found.disputes.size == 3
+}
