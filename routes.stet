@@ -17,6 +17,9 @@ part src/rounds
 part src/replay
 part src/run
 part src/losers
+part src/timeline
+part src/contrasts
+part src/causes
 part src/disputes
 part src/outage
 part src/impact

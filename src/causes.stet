@@ -1,0 +1,155 @@
+// Finds the preferences that keep an oscillation going.
+//
+// If a node holds a route at one time and not at another, that's because a neighbor did the same
+// with a route of its own: the route was withdrawn, or a better one came, or both. An oscillation
+// has no beginning, so tracing those causes backward always leads into a loop. Some steps of a loop
+// only pass on what a neighbor did. In the rest, a node prefers one route to another, and those
+// nodes are the drivers. Nodes that merely follow are on no loop.
+//
+// A steady node can hold different routes at two times though it's offered the same, if they tie.
+// The cause is then whatever took it off the earlier one in between.
+
+part of routes
+
+type Preference<N> { preferred: List<N>, fallback: List<N> }
+
+// Why a node held a route on only one side of a contrast: it was on offer only there, or a better
+// one was on offer on the other side, or both. Each is the position of a neighbor's contrast.
+type Causes {
+  offer: Size?,
+  rival: Size?,
+  // If a steady node could have stayed put, this is a shorter contrast of its own.
+  meanwhile: Size?,
+}
+
+// What `Timeline.choices` gives for each node and neighbor that it has been asked about.
+type Choices<N: Key> = Map<(N, N), Set<Preference<N>>>
+
+// Returns each preference that's on a loop of causes, once.
+fn Timeline.preferences<N, R: Ordered + Owned>(
+  self,
+  rank: pure fn([N]) -> R?,
+) -> List<Preference<N>> {
+  var wide = Set<Contrast>(), shown = Choices<N>()
+  var leads_to = Graph.new(), rivals = List<Size?>()
+  while rivals.size < 2 * @changes.size + wide.size {
+    causes = @causes(@contrast_at(rivals.size, wide), edit wide, edit shown, rank)
+    if causes.offer is some(cause) { leads_to.add(cause) }
+    if causes.rival is some(cause) { leads_to.add(cause) }
+    if causes.meanwhile is some(cause) { leads_to.add(cause) }
+    leads_to.end_node()
+    rivals.push(causes.rival)
+  }
+
+  loops = leads_to.strongly_connected_components().labels
+  var preferences = Set<Preference<N>>()
+  for position, rival in rivals {
+    if rival is some(cause) and loops[cause] == loops[position] {
+      (held, missed) = @sides(@contrast_at(position, wide))
+      preferences.add(Preference { preferred: missed.path(), fallback: held.path() })
+    }
+  }
+
+  preferences.keys()
+}
+
+fn Timeline.causes<N, R: Ordered + Owned>(
+  self,
+  contrast: Contrast,
+  edit wide: Set<Contrast>,
+  edit shown: Choices<N>,
+  rank: pure fn([N]) -> R?,
+) -> Causes {
+  (held, missed) = @sides(contrast)
+  var causes = Causes { offer: none, rival: none, meanwhile: none }
+  route = held.route else return causes
+  if not @is_offered(route, missed.time) {
+    causes.offer = @position_of(@at_next_hop(held, missed, contrast.is_gain), edit wide)
+  }
+
+  is_tie = @is_steady_tie(route, missed.route, rank)
+  has_rival = if causes.offer is none {
+    // In a tie, the other route may have been on offer on both sides too.
+    not (is_tie and @is_offered(missed.path(), held.time))
+  } else {
+    // If a steady node went straight from this route to a tie, only the withdrawal moved it.
+    would_have_stayed =
+      is_tie and not contrast.is_gain and @changes[contrast.since].after == missed.route
+    not would_have_stayed and @would_have_won(missed, held, edit shown)
+  }
+
+  if has_rival {
+    causes.rival = @position_of(@at_next_hop(missed, held, not contrast.is_gain), edit wide)
+  }
+
+  if is_tie and @meanwhile(contrast) is some(shorter) {
+    causes.meanwhile = @position_of(shorter, edit wide)
+  }
+
+  causes
+}
+
+// Returns the next hop's contrast that explains why a route is on offer on only one of two sides.
+// It begins when the hop last left its earlier route. Beginning where the node saw that route
+// would make the contrasts of a long order grow with the square of its length.
+fn Timeline.at_next_hop(self, offered: Side<N>, other: Side<N>, is_gain: Bool) -> Contrast {
+  hop = offered.path()[1]
+  (earlier, later) = if is_gain { (other.time, offered.time) } else { (offered.time, other.time) }
+  seen = @route_before(hop, earlier)
+  var since = @change_before(hop, later)
+  while @changes[since].before != seen { since = @change_before(hop, @time(since)) }
+  Contrast { since, until: @activation_before(hop, later), is_gain }
+}
+
+// Whether one side's route would have won even if the other's had been on offer with it. That's
+// only known if the node chooses between the two at some time. `shown` keeps those answers.
+fn Timeline.would_have_won(self, side: Side<N>, other: Side<N>, edit shown: Choices<N>) -> Bool {
+  rival = side.route else return false
+  if rival[1] == other.path()[1] or @is_offered(rival, other.time) { return false }
+  (node, hop) = (rival[0], other.path()[1])
+  choices = shown.get_or_insert_by((node, hop), () => @choices(node, hop))
+  choices.has(Preference { preferred: rival, fallback: other.path() })
+}
+
+// Returns each route that a node chooses, with each path that it could have through this hop at the
+// time. A new pair can only come when the node changes, or at its first turn after the hop does, so
+// the rest of the period needn't be looked at.
+fn Timeline.choices(self, node: N, hop: N) -> Set<Preference<N>> {
+  times = @changes_by_node[node].map(change => change.time)
+    + @changes_by_node[hop].map(change => @activation_after(node, change.time))
+  var choices = Set<Preference<N>>()
+  for time in times {
+    preferred = @route_before(node, time + 1) else continue
+    if preferred[1] == hop { continue }
+    rest = @route_before(hop, time) else continue
+    choices.add(Preference { preferred, fallback: prepended(node, rest) })
+  }
+
+  choices
+}
+
+// Whether a steady node holds these two routes, and they have the same rank and length.
+fn Timeline.is_steady_tie<N, R: Ordered + Owned>(
+  self,
+  route: [N],
+  other: [N]?,
+  rank: pure fn([N]) -> R?,
+) -> Bool {
+  @steady.has(route[0])
+    and other is some(path)
+    and path.size == route.size
+    and rank(path) == rank(route)
+}
+
+// If a tie's earlier route is still on offer at its end, the node would have kept that but for
+// something in between. This narrows the search for it: first to when the node took the later
+// route, and then to the one switch in which it gained or lost the route that's asked about.
+fn Timeline.meanwhile(self, contrast: Contrast) -> Contrast? {
+  left = @changes[contrast.since]
+  if not @is_offered(try left.before, contrast.until) { return none }
+
+  taken = @change_before(left.node, contrast.until + 1)
+  if @time(taken) != contrast.until { return Contrast { ..contrast, until: @time(taken) } }
+  switch = if contrast.is_gain { taken } else { contrast.since }
+  Contrast { ..contrast, since: switch, until: @time(switch) }
+}
