@@ -13,13 +13,14 @@ part of routes
 
 type Preference<N> { preferred: List<N>, fallback: List<N> }
 
-// Why a node held a route on only one side of a contrast: it was on offer only there, or a better
-// one was on offer on the other side, or both. Each is the position of a neighbor's contrast.
+// Why a node held a route on only one side of a contrast. There may be more than one cause.
 type Causes {
-  offer: Size?,
-  rival: Size?,
-  // If a steady node could have stayed put, this is a shorter contrast of its own.
-  meanwhile: Size?,
+  // The route was on offer only on that side. This is its next hop's contrast.
+  offer: Contrast? = none,
+  // A better route was on offer only on the other side. This is that route's next hop's contrast.
+  rival: Contrast? = none,
+  // A steady node could have stayed put. This is a shorter contrast of its own.
+  meanwhile: Contrast? = none,
 }
 
 // What `Timeline.choices` gives for each node and neighbor that it has been asked about.
@@ -30,22 +31,25 @@ fn Timeline.preferences<N, R: Ordered + Owned>(
   self,
   rank: pure fn([N]) -> R?,
 ) -> List<Preference<N>> {
-  var wide = Set<Contrast>(), shown = Choices<N>()
+  var numbering = Numbering { timeline: self, wide: Set() }, shown = Choices<N>()
+
+  // These are both by number. A cause may be a new contrast, which is then asked about in its turn.
   var leads_to = Graph.new(), rivals = List<Size?>()
-  while rivals.size < 2 * @changes.size + wide.size {
-    causes = @causes(@contrast_at(rivals.size, wide), edit wide, edit shown, rank)
-    if causes.offer is some(cause) { leads_to.add(cause) }
-    if causes.rival is some(cause) { leads_to.add(cause) }
-    if causes.meanwhile is some(cause) { leads_to.add(cause) }
+  while rivals.size < numbering.count() {
+    causes = @causes(numbering.contrast(rivals.size), edit shown, rank)
+    if causes.offer is some(cause) { leads_to.add(numbering.number_of(cause)) }
+    rival = causes.rival.map(cause => numbering.number_of(cause))
+    if rival is some(number) { leads_to.add(number) }
+    if causes.meanwhile is some(cause) { leads_to.add(numbering.number_of(cause)) }
     leads_to.end_node()
-    rivals.push(causes.rival)
+    rivals.push(rival)
   }
 
   loops = leads_to.strongly_connected_components().labels
   var preferences = Set<Preference<N>>()
-  for position, rival in rivals {
-    if rival is some(cause) and loops[cause] == loops[position] {
-      (held, missed) = @sides(@contrast_at(position, wide))
+  for number, rival in rivals {
+    if rival is some(cause) and loops[cause] == loops[number] {
+      (held, missed) = @sides(numbering.contrast(number))
       preferences.add(Preference { preferred: missed.path(), fallback: held.path() })
     }
   }
@@ -56,15 +60,14 @@ fn Timeline.preferences<N, R: Ordered + Owned>(
 fn Timeline.causes<N, R: Ordered + Owned>(
   self,
   contrast: Contrast,
-  edit wide: Set<Contrast>,
   edit shown: Choices<N>,
   rank: pure fn([N]) -> R?,
 ) -> Causes {
   (held, missed) = @sides(contrast)
-  var causes = Causes { offer: none, rival: none, meanwhile: none }
+  var causes = Causes {}
   route = held.route else return causes
   if not @is_offered(route, missed.time) {
-    causes.offer = @position_of(@at_next_hop(held, missed, contrast.is_gain), edit wide)
+    causes.offer = @at_next_hop(held, missed, contrast.is_gain)
   }
 
   is_tie = @is_steady_tie(route, missed.route, rank)
@@ -79,13 +82,10 @@ fn Timeline.causes<N, R: Ordered + Owned>(
   }
 
   if has_rival {
-    causes.rival = @position_of(@at_next_hop(missed, held, not contrast.is_gain), edit wide)
+    causes.rival = @at_next_hop(missed, held, not contrast.is_gain)
   }
 
-  if is_tie and @meanwhile(contrast) is some(shorter) {
-    causes.meanwhile = @position_of(shorter, edit wide)
-  }
-
+  if is_tie { causes.meanwhile = @meanwhile(contrast) }
   causes
 }
 

@@ -32,18 +32,28 @@ fn Side.path(self) -> [N] {
   @route else panic("a node only passes over a route for another")
 }
 
-// Each change is two contrasts, a loss and a gain, and those come first. The few that span more
-// than one activation are added to `wide` as they're met.
-fn Timeline.position_of(self, contrast: Contrast, edit wide: Set<Contrast>) -> Size {
-  if contrast.until == @time(contrast.since) {
+// Numbers contrasts from 0, so that they can be the nodes of a Graph.
+//
+// Nearly all are about a single change, so those aren't stored: change i's loss is number 2i, and
+// its gain is 2i + 1. The few that span more than one activation follow, in the order they're met.
+type Numbering<N: Key + Copy + Owned> { timeline: read Timeline<N>, wide: Set<Contrast> }
+
+fn Numbering.first_wide(self) -> Size { 2 * @timeline.changes.size }
+
+// How many contrasts have a number so far.
+fn Numbering.count(self) -> Size { @first_wide() + @wide.size }
+
+// Gives the contrast the next number if it has none yet.
+fn Numbering.number_of(edit self, contrast: Contrast) -> Size {
+  if contrast.until == @timeline.time(contrast.since) {
     return 2 * contrast.since + if contrast.is_gain { 1 } else { 0 }
   }
 
-  wide.add(contrast)
-  2 * @changes.size + (wide.position(contrast) else panic("it was just added"))
+  @wide.add(contrast)
+  @first_wide() + (@wide.position(contrast) else panic("it was just added"))
 }
 
-fn Timeline.contrast_at(self, position: Size, wide: Set<Contrast>) -> Contrast {
-  if position >= 2 * @changes.size { return wide.key_at(position - 2 * @changes.size) }
-  Contrast { since: position / 2, until: @time(position / 2), is_gain: position % 2 == 1 }
+fn Numbering.contrast(self, number: Size) -> Contrast {
+  if number >= @first_wide() { return @wide.key_at(number - @first_wide()) }
+  Contrast { since: number / 2, until: @timeline.time(number / 2), is_gain: number % 2 == 1 }
 }
