@@ -64,29 +64,30 @@ fn Timeline.causes<N, R: Ordered + Owned>(
   rank: pure fn([N]) -> R?,
 ) -> Causes {
   (held, missed) = @sides(contrast)
-  var causes = Causes {}
-  route = held.route else return causes
-  if not @is_offered(route, missed.time) {
-    causes.offer = @at_next_hop(held, missed, contrast.is_gain)
-  }
-
-  is_tie = @is_steady_tie(route, missed.route, rank)
-  has_rival = if causes.offer is none {
-    // In a tie, the other route may have been on offer on both sides too.
-    not (is_tie and @is_offered(missed.path(), held.time))
+  route = held.route else return Causes {}
+  if @is_steady_tie(route, missed.route, rank) {
+    @causes_of_tie(contrast, held, missed, edit shown)
   } else {
-    // If a steady node went straight from this route to a tie, only the withdrawal moved it.
-    would_have_stayed =
-      is_tie and not contrast.is_gain and @changes[contrast.since].after == missed.route
-    not would_have_stayed and @would_have_won(missed, held, edit shown)
+    @plain_causes(held, missed, contrast.is_gain, edit shown)
+  }
+}
+
+// If the route was on offer on both sides, a rival beat it on one. Otherwise its offer is a cause,
+// and the rival is another if that would have won anyway.
+fn Timeline.plain_causes(
+  self,
+  held: Side<N>,
+  missed: Side<N>,
+  is_gain: Bool,
+  edit shown: Choices<N>,
+) -> Causes {
+  if @is_offered(held.path(), missed.time) {
+    return Causes { rival: @at_next_hop(missed, held, not is_gain) }
   }
 
-  if has_rival {
-    causes.rival = @at_next_hop(missed, held, not contrast.is_gain)
-  }
-
-  if is_tie { causes.meanwhile = @meanwhile(contrast) }
-  causes
+  offer = @at_next_hop(held, missed, is_gain)
+  if not @would_have_won(missed, held, edit shown) { return Causes { offer } }
+  Causes { offer, rival: @at_next_hop(missed, held, not is_gain) }
 }
 
 // Returns the next hop's contrast that explains why a route is on offer on only one of two sides.
@@ -139,6 +140,30 @@ fn Timeline.is_steady_tie<N, R: Ordered + Owned>(
     and other is some(path)
     and path.size == route.size
     and rank(path) == rank(route)
+}
+
+// A tie can keep a steady node from a route, but can't take it off one. So there are two cases in
+// which the other route is no rival. In any case, the node may have been moved in between.
+fn Timeline.causes_of_tie(
+  self,
+  contrast: Contrast,
+  held: Side<N>,
+  missed: Side<N>,
+  edit shown: Choices<N>,
+) -> Causes {
+  meanwhile = @meanwhile(contrast)
+  if @is_offered(held.path(), missed.time) {
+    // If both routes were on offer on both sides, no offer tells the sides apart.
+    if @is_offered(missed.path(), held.time) { return Causes { meanwhile } }
+  } else {
+    // If the node went straight from this route to the tie, only the withdrawal moved it.
+    would_have_stayed = not contrast.is_gain and @changes[contrast.since].after == missed.route
+    if would_have_stayed {
+      return Causes { offer: @at_next_hop(held, missed, contrast.is_gain), meanwhile }
+    }
+  }
+
+  Causes { ..@plain_causes(held, missed, contrast.is_gain, edit shown), meanwhile }
 }
 
 // If a tie's earlier route is still on offer at its end, the node would have kept that but for
