@@ -65,30 +65,35 @@ fn Offer.beats<R: Ordered + Owned>(self, other: Offer<R>) -> Bool {
   @rank < other.rank or (@rank == other.rank and @size < other.size)
 }
 
-// Returns the route that a node would switch to now, and its hash, or none if its favorite is the
-// one that it holds. Of offers that tie, the earliest link's wins, unless the node stays put.
-fn Scenario.favorite<N, R: Ordered + Owned>(
+// Returns the switch that a node would make now, or none if it already holds its favorite. Of
+// offers that tie, the earliest link's wins, unless the node stays put.
+fn Scenario.wanted_switch<N, R: Ordered + Owned>(
   self,
   node: Size,
   edit routes: [List<N>?],
   hashes: [u64],
   rank: pure fn([N]) -> R?,
   share: pure fn([N], N) -> Bool,
-) -> (List<N>?, u64)? {
+) -> Switch<N>? {
   spec chosen = @choice(node, old routes, rank, share)
 
   proved require node < routes.size and routes.size == @network.nodes.size and node != @destination
   proved require @network.are_hashes_of(hashes, routes)
   claim identical(routes, old routes)
   claim (result is none) == (chosen == routes[node])
-  claim if result is some((route, hash)) { route == chosen and hash == @network.route_hash(route) }
+  claim if result is some(switch) {
+    switch.node == node and switch.route == chosen and switch.hash == @network.route_hash(chosen)
+  }
+
   claim @takes_best_offer(node, chosen, routes, rank, share)
       and if @steady.has(node) { @only_leaves_for_better(node, chosen, routes, rank, share) } by {
     a_choice_keeps_the_rules(self, node, routes, rank, share)
   }
 
   (next_hop, winner) = @best_offer(node, edit routes, rank, share) else {
-    return if routes[node] is none { none } else { some((none, 0)) }
+    // With no usable offer, a node loses any route that it has.
+    if routes[node] is none { return none }
+    return Switch { node, route: none, hash: @network.hash(none) }
   }
 
   if @steady.has(node) and @only_ties(node, winner, edit routes, rank, share) { return none }
@@ -99,7 +104,7 @@ fn Scenario.favorite<N, R: Ordered + Owned>(
   if routes[node] is some(held) and held[1..] == route and held[0] == name { return none }
   path = prepended(name, route)
   proof a_hash_builds_on_the_next_hops(@network, node, route, path)
-  (path, hash_with(node, hashes[next_hop]))
+  Switch { node, route: path, hash: hash_with(node, hashes[next_hop]) }
 }
 
 // Returns the neighbor that has the best offer, or the earliest of those that tie, and that offer.

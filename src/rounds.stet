@@ -156,15 +156,15 @@ fn Scenario.play_turn<N, R: Ordered + Owned>(
     @changes_in_turn(seen, round else 0, turn, rank, share)[k] == Change {
       round: round else 0,
       turn,
-      node: @network.nodes[switch.0],
-      before: seen[switch.0],
-      after: switch.1,
+      node: @network.nodes[switch.node],
+      before: seen[switch.node],
+      after: switch.route,
     }
   }
 
-  prove all.all_distinct(switch => switch.0)
+  prove all.all_distinct(switch => switch.node)
   prove has_changed == not @is_content(@turns[turn], seen, rank, share)
-  for done, (node, after, hash) in take switches {
+  for done, switch in take switches {
     invariant @is_up_to_date(state) and state.agenda.turn == turn + 1
     invariant if round is not none {
       changes == old changes + @changes_in_turn(seen, round else 0, turn, rank, share)[..done]
@@ -172,7 +172,11 @@ fn Scenario.play_turn<N, R: Ordered + Owned>(
 
     invariant every i, held in state.routes {
       held
-        == if any k in 0..done { all[k].0 == i } { @choice(i, seen, rank, share) } else { seen[i] }
+        == if any k in 0..done { all[k].node == i } {
+          @choice(i, seen, rank, share)
+        } else {
+          seen[i]
+        }
     }
 
     invariant every i, is_due in state.agenda.is_due {
@@ -182,10 +186,12 @@ fn Scenario.play_turn<N, R: Ordered + Owned>(
     }
 
     if round is some(number) {
-      before = @switch(edit state, node, after, hash)
+      node = switch.node
+      before = @make_switch(edit state, switch)
+      after = state.routes[node]
       changes.push(Change { round: number, turn, node: @network.nodes[node], before, after })
     } else {
-      _ = @switch(edit state, node, after, hash)
+      _ = @make_switch(edit state, switch)
     }
   }
 
@@ -201,57 +207,57 @@ fn Scenario.play_turn<N, R: Ordered + Owned>(
   has_changed
 }
 
-// Returns the nodes of a turn that want another route, each once and with that route and its hash.
-// No route changes yet, since the whole group has to choose from the same state.
+// Returns a switch for each node of a turn that wants another route. None is made yet, since the
+// whole group has to choose from the same state.
 fn Scenario.choose<N, R: Ordered + Owned>(
   self,
   edit state: State<N>,
   turn: Size,
   rank: pure fn([N]) -> R?,
   share: pure fn([N], N) -> Bool,
-) -> List<(Size, List<N>?, u64)> {
+) -> List<Switch<N>> {
   spec seen = old state.routes
   spec group = @turns[turn]
 
   proved require @is_consistent(state, rank, share) and turn < @turns.size
   proved require state.agenda.is_idle_until(turn)
   claim @is_up_to_date(state) and state.agenda.turn == turn + 1 and state.routes == seen
-  claim result.map(switch => switch.0) == @movers(seen, group, rank, share)
+  claim result.map(switch => switch.node) == @movers(seen, group, rank, share)
   claim every switch in result {
-    group.has(switch.0)
-      and switch.1 == @choice(switch.0, seen, rank, share)
-      and switch.1 != seen[switch.0]
-      and switch.2 == @network.route_hash(switch.1)
+    group.has(switch.node)
+      and switch.route == @choice(switch.node, seen, rank, share)
+      and switch.route != seen[switch.node]
+      and switch.hash == @network.route_hash(switch.route)
   }
 
   claim every node in group { not state.agenda.is_due[node] }
   claim every node, is_due in state.agenda.is_due {
     is_due
       or seen[node] == @choice(node, seen, rank, share)
-      or any switch in result { switch.0 == node }
+      or any switch in result { switch.node == node }
   }
 
-  var switches = List<(Size, List<N>?, u64)>()
+  var switches = List<Switch<N>>()
   proof only_the_due_move(self, seen, group, state.agenda.is_due, rank, share)
   due = state.agenda.take_turn(turn)
   for done, node in due {
     invariant identical(state.routes, seen)
-    invariant switches.map(switch => switch.0) == @movers(seen, due[..done], rank, share)
+    invariant switches.map(switch => switch.node) == @movers(seen, due[..done], rank, share)
     invariant every switch in switches {
-      switch.0 < seen.size
-        and switch.1 == @choice(switch.0, seen, rank, share)
-        and switch.2 == @network.route_hash(switch.1)
+      switch.node < seen.size
+        and switch.route == @choice(switch.node, seen, rank, share)
+        and switch.hash == @network.route_hash(switch.route)
     }
 
     prove due[..done + 1][..done] == due[..done] and not due[..done].has(node)
     if node == @destination { continue }
-    (route, hash) = @favorite(node, edit state.routes, state.hashes, rank, share) else continue
-    switches.push((node, route, hash))
+    switch = @wanted_switch(node, edit state.routes, state.hashes, rank, share) else continue
+    switches.push(switch)
   }
 
-  prove switches.map(switch => switch.0) == @movers(seen, group, rank, share)
+  prove switches.map(switch => switch.node) == @movers(seen, group, rank, share)
   prove every node in @movers(seen, group, rank, share) {
-    any switch in switches { switch.0 == node }
+    any switch in switches { switch.node == node }
   }
 
   // Only a node of this group has stopped being due, and if it would switch, it's one of the

@@ -18,6 +18,9 @@ type State<N: Owned> {
 // The routes at some moment. A node that's left out has the one from the state's origin.
 type Snapshot<N> = Map<Size, List<N>?>
 
+// Another route for a node to hold, with that route's hash. None means that it loses its route.
+type Switch<N> { node: Size, route: List<N>?, hash: u64 }
+
 fn Scenario.state_of(self, take routes: List<List<N>?>) -> State<N> {
   proved require routes.size == @network.nodes.size
   claim @is_up_to_date(result) and result.routes == old routes and result.origin == old routes
@@ -35,22 +38,17 @@ fn Scenario.state_of(self, take routes: List<List<N>?>) -> State<N> {
 }
 
 // Gives a node another route, and wakes its neighbors. Returns the route that it had.
-fn Scenario.switch(
-  self,
-  edit state: State<N>,
-  node: Size,
-  take route: List<N>?,
-  hash: u64,
-) -> List<N>? {
-  proved require @is_up_to_date(state) and node < state.routes.size
-  proved require hash == @network.route_hash(route)
+fn Scenario.make_switch(self, edit state: State<N>, take switch: Switch<N>) -> List<N>? {
+  proved require @is_up_to_date(state) and switch.node < state.routes.size
+  proved require switch.hash == @network.route_hash(switch.route)
   claim @is_up_to_date(state) and state.agenda.turn == old state.agenda.turn
-  claim result == old state.routes[node]
-  claim state.routes == (old state.routes).with_item_at(node, old route)
+  claim result == old state.routes[switch.node]
+  claim state.routes == (old state.routes).with_item_at(old switch.node, old switch.route)
   claim every i, is_due in state.agenda.is_due {
-    is_due == (old state.agenda.is_due[i] or @network.neighbors[node].has(i))
+    is_due == (old state.agenda.is_due[i] or @network.neighbors[old switch.node].has(i))
   }
 
+  Switch { node, route, hash } = take switch
   for neighbor in @network.neighbors[node] { state.agenda.wake(neighbor) }
   state.touched.add(node)
   proof one_hash_changes(state.hashes, node, hash)
@@ -67,7 +65,7 @@ fn Scenario.impose(self, edit state: State<N>, node: Size, take route: List<N>?)
 
   if state.routes[node] == route { return }
   hash = @network.hash(route)
-  _ = @switch(edit state, node, route, hash)
+  _ = @make_switch(edit state, Switch { node, route, hash })
   state.agenda.wake(node)
 }
 
