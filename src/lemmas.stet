@@ -337,6 +337,27 @@ proof fn only_the_due_move<N: Key + Copy + Owned, R: Ordered + Owned>(
 proof fn idle_turns_change_nothing<N: Key + Copy + Owned, R: Ordered + Owned>(
   scenario: Scenario<N>,
   first: [List<N>?],
+  from: Int,
+  to: Int,
+  rank: pure fn([N]) -> R?,
+  share: pure fn([N], N) -> Bool,
+) {
+  spec seen = scenario.after_turns(first, from, rank, share)
+
+  require first.size == scenario.network.nodes.size, 0 <= from <= to <= scenario.turns.size
+  require every turn in from..to { scenario.is_content(scenario.turns[turn], seen, rank, share) }
+
+  claim scenario.after_turns(first, to, rank, share) == seen
+
+  if from < to {
+    idle_turns_change_nothing(scenario, first, from, to - 1, rank, share)
+    prove scenario.after_turn(seen, scenario.turns[to - 1], rank, share) == seen
+  }
+}
+
+proof fn idle_turns_record_nothing<N: Key + Copy + Owned, R: Ordered + Owned>(
+  scenario: Scenario<N>,
+  first: [List<N>?],
   round: Size,
   from: Int,
   to: Int,
@@ -349,13 +370,12 @@ proof fn idle_turns_change_nothing<N: Key + Copy + Owned, R: Ordered + Owned>(
   require 0 <= from <= to <= scenario.turns.size
   require every turn in from..to { scenario.is_content(scenario.turns[turn], seen, rank, share) }
 
-  claim scenario.after_turns(first, to, rank, share) == seen
   claim scenario.changes_in_turns(first, round, to, rank, share)
     == scenario.changes_in_turns(first, round, from, rank, share)
 
   if from < to {
-    idle_turns_change_nothing(scenario, first, round, from, to - 1, rank, share)
-    prove scenario.after_turn(seen, scenario.turns[to - 1], rank, share) == seen
+    idle_turns_record_nothing(scenario, first, round, from, to - 1, rank, share)
+    idle_turns_change_nothing(scenario, first, from, to - 1, rank, share)
     movers = scenario.movers(seen, scenario.turns[to - 1], rank, share)
     prove movers.size == 0 or not movers.has(movers[0])
   }

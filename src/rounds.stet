@@ -49,10 +49,82 @@ fn Scenario.play<N, R: Ordered + Owned>(
     // The changes so far are the model's.
     invariant changes == @changes_in_rounds(old state.routes, round, rank, share)
 
-    _ = @play_round(edit state, edit changes, round, rank, share)
+    @record_round(edit state, edit changes, round, rank, share)
   }
 
   changes
+}
+
+// Plays one round, and adds its changes to the list.
+fn Scenario.record_round<N, R: Ordered + Owned>(
+  self,
+  edit state: State<N>,
+  edit changes: List<Change<N>>,
+  round: Size,
+  rank: pure fn([N]) -> R?,
+  share: pure fn([N], N) -> Bool,
+) {
+  spec first = old state.routes
+
+  proved require @is_sound(state, rank, share)
+  claim @is_sound(state, rank, share)
+  claim state.routes == @after_turns(first, @turns.size, rank, share)
+  claim changes == old changes + @changes_in_turns(first, round, @turns.size, rank, share)
+
+  while state.agenda.next_turn() is some(turn) {
+    invariant @is_consistent(state, rank, share)
+    invariant state.routes == @after_turns(first, state.agenda.turn, rank, share)
+    invariant changes
+      == old changes + @changes_in_turns(first, round, state.agenda.turn, rank, share)
+
+    proof idle_turns_are_content(self, state, turn, rank, share)
+    proof idle_turns_change_nothing(self, first, state.agenda.turn, turn, rank, share)
+    proof idle_turns_record_nothing(self, first, round, state.agenda.turn, turn, rank, share)
+    @record_turn(edit state, edit changes, round, turn, rank, share)
+  }
+
+  proof idle_turns_are_content(self, state, @turns.size, rank, share)
+  proof idle_turns_change_nothing(self, first, state.agenda.turn, @turns.size, rank, share)
+  proof idle_turns_record_nothing(self, first, round, state.agenda.turn, @turns.size, rank, share)
+  state.agenda.end_round()
+}
+
+fn Scenario.record_turn<N, R: Ordered + Owned>(
+  self,
+  edit state: State<N>,
+  edit changes: List<Change<N>>,
+  round: Size,
+  turn: Size,
+  rank: pure fn([N]) -> R?,
+  share: pure fn([N], N) -> Bool,
+) {
+  spec seen = old state.routes
+  spec expected = @changes_in_turn(seen, round, turn, rank, share)
+
+  proved require @is_consistent(state, rank, share) and turn < @turns.size
+  proved require state.agenda.is_idle_until(turn)
+  claim @is_consistent(state, rank, share) and state.agenda.turn == turn + 1
+  claim state.routes == @after_turn(seen, @turns[turn], rank, share)
+  claim changes == old changes + expected
+
+  undoing = @play_turn(edit state, turn, rank, share)
+  prove expected.size == undoing.size
+  prove every k, undo in undoing {
+    expected[k] == Change {
+      round,
+      turn,
+      node: @network.nodes[undo.node],
+      before: undo.route,
+      after: state.routes[undo.node],
+    }
+  }
+
+  for done, Switch { node, route, .. } in take undoing {
+    invariant changes == old changes + expected[..done]
+
+    after = state.routes[node]
+    changes.push(Change { round, turn, node: @network.nodes[node], before: route, after })
+  }
 }
 
 // Plays one round, and returns whether anything changed. It keeps no record, which would copy each
@@ -63,44 +135,18 @@ fn Scenario.advance<N, R: Ordered + Owned>(
   rank: pure fn([N]) -> R?,
   share: pure fn([N], N) -> Bool,
 ) -> Bool {
-  proved require @is_sound(state, rank, share)
-  claim @is_sound(state, rank, share)
-  claim state.routes == @after_rounds(old state.routes, 1, rank, share)
-  claim result == not @is_stable(old state.routes, rank, share)
-  claim result or state.routes == old state.routes
-
-  var unrecorded = List<Change<N>>()
-  @play_round(edit state, edit unrecorded, none, rank, share)
-}
-
-// Returns whether anything changed. If the round is given a number, its changes are recorded.
-fn Scenario.play_round<N, R: Ordered + Owned>(
-  self,
-  edit state: State<N>,
-  edit changes: List<Change<N>>,
-  round: Size?,
-  rank: pure fn([N]) -> R?,
-  share: pure fn([N], N) -> Bool,
-) -> Bool {
   spec first = old state.routes
 
   proved require @is_sound(state, rank, share)
   claim @is_sound(state, rank, share)
-  claim state.routes == @after_turns(first, @turns.size, rank, share)
+  claim state.routes == @after_rounds(first, 1, rank, share)
   claim result == not @is_stable(first, rank, share)
   claim result or state.routes == first
-  claim if round is some(number) {
-    changes == old changes + @changes_in_turns(first, number, @turns.size, rank, share)
-  }
 
   var has_changed = false
   while state.agenda.next_turn() is some(turn) {
     invariant @is_consistent(state, rank, share)
     invariant state.routes == @after_turns(first, state.agenda.turn, rank, share)
-    invariant if round is some(number) {
-      changes == old changes + @changes_in_turns(first, number, state.agenda.turn, rank, share)
-    }
-
     invariant if @is_stable(first, rank, share) { not has_changed }
     invariant has_changed
       or (state.routes == first and every earlier in 0..state.agenda.turn {
@@ -108,66 +154,49 @@ fn Scenario.play_round<N, R: Ordered + Owned>(
       })
 
     proof idle_turns_are_content(self, state, turn, rank, share)
-    proof idle_turns_change_nothing(self, first, round else 0, state.agenda.turn, turn, rank, share)
-    if @play_turn(edit state, edit changes, round, turn, rank, share) { has_changed = true }
+    proof idle_turns_change_nothing(self, first, state.agenda.turn, turn, rank, share)
+    if not @play_turn(edit state, turn, rank, share).is_empty() { has_changed = true }
   }
 
   proof idle_turns_are_content(self, state, @turns.size, rank, share)
-  proof idle_turns_change_nothing(
-    self,
-    first,
-    round else 0,
-    state.agenda.turn,
-    @turns.size,
-    rank,
-    share,
-  )
+  proof idle_turns_change_nothing(self, first, state.agenda.turn, @turns.size, rank, share)
   state.agenda.end_round()
   has_changed
 }
 
+// Activates a turn's nodes. Returns the switches that would undo it, which have the routes that
+// were left.
 fn Scenario.play_turn<N, R: Ordered + Owned>(
   self,
   edit state: State<N>,
-  edit changes: List<Change<N>>,
-  round: Size?,
   turn: Size,
   rank: pure fn([N]) -> R?,
   share: pure fn([N], N) -> Bool,
-) -> Bool {
+) -> List<Switch<N>> {
   spec seen = old state.routes
 
   proved require @is_consistent(state, rank, share) and turn < @turns.size
   proved require state.agenda.is_idle_until(turn)
   claim @is_consistent(state, rank, share) and state.agenda.turn == turn + 1
   claim state.routes == @after_turn(seen, @turns[turn], rank, share)
-  claim result == not @is_content(@turns[turn], seen, rank, share)
-  claim result or state.routes == seen
-  claim if round is some(number) {
-    changes == old changes + @changes_in_turn(seen, number, turn, rank, share)
-  }
+  claim result.is_empty() == @is_content(@turns[turn], seen, rank, share)
+  claim if result.is_empty() { state.routes == seen }
+  claim result.map(undo => undo.node) == @movers(seen, @turns[turn], rank, share)
+  claim every undo in result { undo.route == seen[undo.node] }
 
-  switches = @choose(edit state, turn, rank, share)
-  has_changed = not switches.is_empty()
+  var switches = @choose(edit state, turn, rank, share)
   spec all = switches
   spec was_due = state.agenda.is_due
-  prove @changes_in_turn(seen, round else 0, turn, rank, share).size == all.size
-  prove every k, switch in all {
-    @changes_in_turn(seen, round else 0, turn, rank, share)[k] == Change {
-      round: round else 0,
-      turn,
-      node: @network.nodes[switch.node],
-      before: seen[switch.node],
-      after: switch.route,
-    }
-  }
-
   prove all.all_distinct(switch => switch.node)
-  prove has_changed == not @is_content(@turns[turn], seen, rank, share)
-  for done, switch in take switches {
+  prove all.is_empty() == @is_content(@turns[turn], seen, rank, share)
+  for done, edit switch in switches {
     invariant @is_up_to_date(state) and state.agenda.turn == turn + 1
-    invariant if round is not none {
-      changes == old changes + @changes_in_turn(seen, round else 0, turn, rank, share)[..done]
+    invariant every k, other in switches {
+      if k < done {
+        other.node == all[k].node and other.route == seen[other.node]
+      } else {
+        other == all[k]
+      }
     }
 
     invariant every i, held in state.routes {
@@ -185,14 +214,7 @@ fn Scenario.play_turn<N, R: Ordered + Owned>(
           and every other in @network.neighbors[i] { state.routes[other] == seen[other] })
     }
 
-    if round is some(number) {
-      node = switch.node
-      before = @make_switch(edit state, switch)
-      after = state.routes[node]
-      changes.push(Change { round: number, turn, node: @network.nodes[node], before, after })
-    } else {
-      _ = @make_switch(edit state, switch)
-    }
+    @make_switch(edit state, edit switch)
   }
 
   // A node that isn't due has seen no neighbor switch, so its choice still stands.
@@ -204,7 +226,7 @@ fn Scenario.play_turn<N, R: Ordered + Owned>(
     a_choice_stands(self, i, seen, state.routes, rank, share)
   }
 
-  has_changed
+  switches
 }
 
 // Returns a switch for each node of a turn that wants another route. None is made yet, since the

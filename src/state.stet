@@ -37,24 +37,25 @@ fn Scenario.state_of(self, take routes: List<List<N>?>) -> State<N> {
   }
 }
 
-// Gives a node another route, and wakes its neighbors. Returns the route that it had.
-fn Scenario.make_switch(self, edit state: State<N>, take switch: Switch<N>) -> List<N>? {
+// Gives a node another route, and wakes its neighbors. The node's old route and hash are left in
+// `switch`, which would now undo it.
+fn Scenario.make_switch(self, edit state: State<N>, edit switch: Switch<N>) {
   proved require @is_up_to_date(state) and switch.node < state.routes.size
   proved require switch.hash == @network.route_hash(switch.route)
   claim @is_up_to_date(state) and state.agenda.turn == old state.agenda.turn
-  claim result == old state.routes[switch.node]
-  claim state.routes == (old state.routes).with_item_at(old switch.node, old switch.route)
+  claim switch.node == old switch.node and switch.route == (old state.routes)[switch.node]
+  claim state.routes == (old state.routes).with_item_at(switch.node, old switch.route)
   claim every i, is_due in state.agenda.is_due {
-    is_due == (old state.agenda.is_due[i] or @network.neighbors[old switch.node].has(i))
+    is_due == (old state.agenda.is_due[i] or @network.neighbors[switch.node].has(i))
   }
 
-  Switch { node, route, hash } = take switch
+  node = switch.node
   for neighbor in @network.neighbors[node] { state.agenda.wake(neighbor) }
   state.touched.add(node)
-  proof one_hash_changes(state.hashes, node, hash)
-  state.fingerprint ^= state.hashes[node] ^ hash
-  state.hashes[node] = hash
-  replace(edit state.routes[node], route)
+  proof one_hash_changes(state.hashes, node, switch.hash)
+  state.fingerprint ^= state.hashes[node] ^ switch.hash
+  swap(edit state.hashes[node], edit switch.hash)
+  swap(edit state.routes[node], edit switch.route)
 }
 
 // Gives a node a route that it didn't choose, so it has to choose again too.
@@ -65,7 +66,8 @@ fn Scenario.impose(self, edit state: State<N>, node: Size, take route: List<N>?)
 
   if state.routes[node] == route { return }
   hash = @network.hash(route)
-  _ = @make_switch(edit state, Switch { node, route, hash })
+  var switch = Switch { node, route, hash }
+  @make_switch(edit state, edit switch)
   state.agenda.wake(node)
 }
 

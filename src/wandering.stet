@@ -214,7 +214,7 @@ proof fn stable_routes_stay<N: Key + Copy + Owned, R: Ordered + Owned>(
 
   if count > 0 {
     stable_routes_stay(scenario, routes, count - 1, rank, share)
-    idle_turns_change_nothing(scenario, routes, 0, 0, scenario.turns.size, rank, share)
+    idle_turns_change_nothing(scenario, routes, 0, scenario.turns.size, rank, share)
   }
 }
 
