@@ -5,6 +5,7 @@ import graph
 import random
 import routes { Driver, Network, Oscillation, Outcome, Scenario }
 import ./policies { ring_links, ring_rank }
+import ./results { oscillating }
 import ./worlds { Routes, World }
 
 // One period as the model plays it. For each turn, this has who acts and the routes that they see.
@@ -206,7 +207,7 @@ fn upstream(node: Int, found: Oscillation<Int>) -> Set<Int> {
 }
 
 // This makes no use of the rule about causes, so it doesn't share that rule's mistakes.
-fn check_for_harm(found: Oscillation<Int>) {
+fn check_blame_is_upstream(found: Oscillation<Int>) {
   drivers = found.drivers()
 
   // Whoever is disturbed can find someone to blame among the nodes that it depends on.
@@ -216,15 +217,11 @@ fn check_for_harm(found: Oscillation<Int>) {
   for driver in drivers { expect upstream(driver, found).has(driver) }
 }
 
-fn oscillation(world: World) -> Oscillation<Int>? {
-  if world.run() is :oscillating(found) { found } else { none }
-}
-
 test "the drivers are those that the model finds" (seed: u32) {
   world = World.random(seed)
-  found = oscillation(world) else return
+  :oscillating(found) = world.run() else return
   check_against_film(world, found)
-  check_for_harm(found)
+  check_blame_is_upstream(found)
 }
 
 test "so are they in these 10,000 worlds, where overlaps and bystanders are common" {
@@ -232,9 +229,9 @@ test "so are they in these 10,000 worlds, where overlaps and bystanders are comm
   var overlaps = 0, followers = 0, relays = 0
   for seed in 0..10_000 {
     world = World.random(u32(seed))
-    found = oscillation(world) else continue
+    :oscillating(found) = world.run() else continue
     check_against_film(world, found)
-    check_for_harm(found)
+    check_blame_is_upstream(found)
 
     listed = found.disputes.flat_map(dispute => dispute.drivers)
     if Set.of(listed).size < listed.size { overlaps += 1 }
@@ -252,9 +249,9 @@ test "and in worlds where nodes act many times between a neighbor's turns" {
   var oscillations = 0
   for seed in 0..10_000 {
     world = World.random(u32(seed)).with_more_turns()
-    found = oscillation(world) else continue
+    :oscillating(found) = world.run() else continue
     check_against_film(world, found)
-    check_for_harm(found)
+    check_blame_is_upstream(found)
     oscillations += 1
   }
 
@@ -270,7 +267,7 @@ test "and in the steps of outages, which begin from old routes and have links do
     for result in results {
       :oscillating(found) = result.outcome else continue
       check_against_film(World { ..world, down: result.down }, found)
-      check_for_harm(found)
+      check_blame_is_upstream(found)
       oscillations += 1
     }
   }
@@ -305,14 +302,14 @@ test "two oscillating worlds side by side have the drivers of both" {
   var worlds = List<(World, List<Int>)>()
   for seed in 0..2_000 {
     world = World.random(u32(seed))
-    if oscillation(world) is some(found) { worlds.push((world, found.drivers())) }
+    if world.run() is :oscillating(found) { worlds.push((world, found.drivers())) }
   }
 
   expect worlds.size > 200
   for i in 1..worlds.size {
     (first, first_drivers) = worlds[i - 1]
     (second, second_drivers) = worlds[i]
-    :oscillating(found) = side_by_side(first, second) else panic("each half oscillates")
+    found = oscillating(side_by_side(first, second))
     expect found.drivers().sorted() == (first_drivers + second_drivers.map(raised)).sorted()
   }
 }
@@ -343,8 +340,8 @@ test "routes that no other node sees make no difference to who's blamed" {
   var tried = 0
   for seed in 0..10_000 {
     world = World.random(u32(seed))
-    plain = oscillation(world) else continue
-    :oscillating(found) = with_unseen_detours(world) else panic("nodes 11 and 12 never agree")
+    :oscillating(plain) = world.run() else continue
+    found = oscillating(with_unseen_detours(world))
     expect found.drivers().sorted() == plain.drivers().sorted() + [11, 12]
     if world.groups.any(group => group.size == 1) { tried += 1 }
   }
@@ -382,7 +379,7 @@ fn Listener.run(self) -> Oscillation<Int> {
   for node in 0..@world.size { network.add_node(node) }
   outcome = Scenario.new(network, 0, :in_groups(@groups))
     .run(path => @rank(path), (route, to) => route[0] > 10 or to > 10 or @world.share(route, to))
-  :oscillating(found) = outcome else panic("a ring of odd size never settles")
+  found = oscillating(outcome)
   found
 }
 
@@ -420,7 +417,7 @@ test "a ring that can't settle is blamed, whatever it hears from another dispute
   var tried = 0
   for seed in 0..10_000 {
     world = World.random(u32(seed))
-    alone = oscillation(world) else continue
+    :oscillating(alone) = world.run() else continue
     listener = Listener.random(world, alone.changes[0].node)
     found = listener.run()
     expect Set.of(found.drivers().filter(node => node < 11)) == Set.of(alone.drivers())
@@ -434,9 +431,9 @@ test "a ring that can't settle is blamed, whatever it hears from another dispute
 
 test "with steady nodes too, the drivers are those that the model finds" (seed: u32) {
   world = World.random_with_ties(seed)
-  found = oscillation(world) else return
+  :oscillating(found) = world.run() else return
   check_against_film(world, found)
-  check_for_harm(found)
+  check_blame_is_upstream(found)
 }
 
 fn is_tie_break(world: World, driver: Driver<Int>) -> Bool {
@@ -448,9 +445,9 @@ test "so are they in these 10,000 worlds, where steady nodes often switch betwee
   var ties = 0
   for seed in 0..10_000 {
     world = World.random_with_ties(u32(seed))
-    found = oscillation(world) else continue
+    :oscillating(found) = world.run() else continue
     check_against_film(world, found)
-    check_for_harm(found)
+    check_blame_is_upstream(found)
     for change in found.changes {
       if world.steady.has(change.node) and change.before is some(a) and change.after is some(b) {
         if world.is_tie(a, b) { ties += 1 }
@@ -464,9 +461,9 @@ test "so are they in these 10,000 worlds, where steady nodes often switch betwee
 test "and in these rare ones, where a steady node is seen on both sides of a tie that's on offer" {
   seed: u32 = each(63_383, 92_833, 139_223, 157_671, 175_195, 181_785, 183_691, 186_003, 188_947)
   world = World.random_with_ties(seed).with_more_turns()
-  found = oscillation(world) else panic("it should oscillate")
+  found = oscillating(world.run())
   check_against_film(world, found)
-  check_for_harm(found)
+  check_blame_is_upstream(found)
 
   film = Film.of(world, found)
   questions = graph.reachable(film.switches(), asked => film.causes(asked))
@@ -477,7 +474,7 @@ test "staying put can keep a dispute going, and is then blamed" {
   world = World.random_with_ties(90_418)
   expect World { ..world, steady: [] }.run() is :settled(_)
 
-  found = oscillation(world) else panic("it should oscillate")
+  found = oscillating(world.run())
   check_against_film(world, found)
   expect found.disputes.any(dispute => dispute.drivers.any(driver => is_tie_break(world, driver)))
 }
@@ -493,8 +490,8 @@ test "a steady node that's always knocked off its route is blamed as if it weren
     tied = World.random_with_ties(u32(seed))
     groups = tied.groups.flat_map(group => group.map(node => [node].list()))
     world = World { ..tied, groups }
-    plain = oscillation(World { ..world, steady: [] }) else continue
-    :oscillating(found) = with_unseen_detours(world) else panic("nodes 11 and 12 never agree")
+    :oscillating(plain) = World { ..world, steady: [] }.run() else continue
+    found = oscillating(with_unseen_detours(world))
     expect found.drivers().sorted() == plain.drivers().sorted() + [11, 12]
     listed = plain.disputes.flat_map(dispute => dispute.drivers)
     if listed.any(driver => is_tie_break(world, driver)) { ties += 1 }

@@ -1,17 +1,6 @@
-import routes { Dispute, Driver, Network, Order, Oscillation, Scenario }
-import ./policies {
-  bad_gadget, disagree, disagree_links, listed, ring_links, ring_rank, share_all, shortest,
-}
-
-fn oscillate(
-  links: [(Int, Int)],
-  order: Order<Int>,
-  rank: pure fn([Int]) -> Int?,
-) -> Oscillation<Int> {
-  outcome = Scenario.new(Network.of(links), 0, order).run(rank, share_all)
-  :oscillating(found) = outcome else panic("it should oscillate")
-  found
-}
+import routes { Dispute, Driver, Order, Oscillation }
+import ./policies { bad_gadget, disagree, disagree_links, listed, ring_links, ring_rank, shortest }
+import ./results { oscillating, run }
 
 fn changing_nodes(found: Oscillation<Int>) -> List<Int> {
   Set.of(found.changes.map(change => change.node)).keys().sorted()
@@ -24,17 +13,17 @@ test "a ring is one dispute, in which each node wants the next one's fallback" {
     Driver<Int> { node: 2, preferred: [2, 3, 0], fallback: [2, 0], reason: :ranked_worse },
     Driver<Int> { node: 3, preferred: [3, 1, 0], fallback: [3, 0], reason: :ranked_worse },
   ]
-  expect oscillate(ring_links(1, 3), order, bad_gadget).disputes == [Dispute { drivers }]
+  expect oscillating(run(ring_links(1, 3), order, bad_gadget)).disputes == [Dispute { drivers }]
 }
 
 test "nodes that only follow aren't blamed, even if they have a preference" {
   // Node 4 has no other way out, and node 5 leaves its direct route whenever node 1 has its own.
   links = ring_links(1, 3) + [(4, 1), (5, 1), (5, 0)]
-  found = oscillate(links, :all_at_once, path => match path[0] {
+  found = oscillating(run(links, :all_at_once, path => match path[0] {
     4 => shortest(path)
     5 => listed([[5, 1, 0], [5, 0]], path)
     else => bad_gadget(path)
-  })
+  }))
 
   expect changing_nodes(found) == [1, 2, 3, 4, 5] and found.drivers() == [1, 2, 3]
 }
@@ -50,27 +39,29 @@ test "a node that only relays between two drivers isn't blamed" {
     [7, 2, 0],
     [8, 1, 0],
   ]
-  found = oscillate(links, :all_at_once, path => listed(wishes, path))
+  found = oscillating(run(links, :all_at_once, path => listed(wishes, path)))
   expect changing_nodes(found) == [1, 2, 7, 8] and found.drivers() == [1, 2]
 }
 
 test "a disagreement that has ended isn't blamed for another's oscillation" {
   links = disagree_links + ring_links(11, 3)
   order: Order<Int> = :one_by_one([1, 2, 11, 12, 13])
-  found = oscillate(links, order, path => if path[0] < 11 {
+  found = oscillating(run(links, order, path => if path[0] < 11 {
     disagree(path)
   } else {
     ring_rank(11, 3, path)
-  })
+  }))
 
   expect found.drivers() == [11, 12, 13]
 }
 
 test "separate disputes are each reported once" {
-  found = oscillate(
-    ring_links(1, 3) + ring_links(11, 5),
-    :one_by_one([1, 2, 3, 11, 12, 13, 14, 15]),
-    path => if path[0] < 11 { bad_gadget(path) } else { ring_rank(11, 5, path) },
+  found = oscillating(
+    run(
+      ring_links(1, 3) + ring_links(11, 5),
+      :one_by_one([1, 2, 3, 11, 12, 13, 14, 15]),
+      path => if path[0] < 11 { bad_gadget(path) } else { ring_rank(11, 5, path) },
+    )
   )
 
   wheels = found.disputes.map(dispute => dispute.drivers.map(driver => driver.node))
@@ -81,10 +72,10 @@ test "separate disputes are each reported once" {
 test "a dispute that shares a driver with an earlier one is kept for its other driver" {
   // This is a ring of three, in which node 3 would also go through node 4 to reach node 1.
   links = ring_links(1, 3) + [(3, 4), (4, 1)]
-  found = oscillate(links, :all_at_once, path => match path[0] {
+  found = oscillating(run(links, :all_at_once, path => match path[0] {
     3 | 4 => listed([[3, 1, 0], [3, 4, 1, 0], [3, 0], [4, 1, 0]], path)
     else => bad_gadget(path)
-  })
+  }))
 
   wheels = found.disputes.map(dispute => dispute.drivers.map(driver => driver.preferred))
   expected: List<List<List<Int>>> = [
@@ -109,7 +100,8 @@ test "a relay isn't blamed for a choice that it undoes before anyone looks" {
     [4, 1, 2, 0],
     [4, 1, 0],
   ]
-  found = oscillate(links, :in_groups([[1, 2, 3], [3, 4], [3]]), path => listed(wishes, path))
+  found =
+    oscillating(run(links, :in_groups([[1, 2, 3], [3, 4], [3]]), path => listed(wishes, path)))
 
   wheels = found.disputes.map(dispute => dispute.drivers.map(driver => driver.node))
   expect wheels == [[1, 2].list()] and found.drivers() == [1, 2]
@@ -118,11 +110,11 @@ test "a relay isn't blamed for a choice that it undoes before anyone looks" {
 test "a node isn't blamed for a detour that's over before anyone looks" {
   // Node 1 goes through node 4 in the middle of a round, but never when node 3 chooses.
   links = ring_links(1, 3) + [(4, 0), (4, 1), (4, 2), (4, 3)]
-  found = oscillate(links, :one_by_one([3, 4, 1, 2, 4, 1]), path => match path[0] {
+  found = oscillating(run(links, :one_by_one([3, 4, 1, 2, 4, 1]), path => match path[0] {
     1 => listed([[1, 2, 0], [1, 4, 0], [1, 0]], path)
     4 => listed([[4, 3, 0], [4, 2, 0], [4, 0]], path)
     else => bad_gadget(path)
-  })
+  }))
 
   expect changing_nodes(found) == [1, 2, 3, 4] and found.drivers() == [1, 2, 3]
 }
@@ -131,11 +123,11 @@ test "nor does such a detour hide a dispute" {
   // Nodes 4 and 5 disagree, and node 1 follows them for one turn of each round.
   links = ring_links(1, 3) + [(4, 0), (5, 0), (4, 5), (1, 4)]
   order: Order<Int> = :in_groups([[3], [2], [4, 5], [1], [4, 5], [1]])
-  found = oscillate(links, order, path => match path[0] {
+  found = oscillating(run(links, order, path => match path[0] {
     1 => listed([[1, 4, 0], [1, 2, 0], [1, 0]], path)
     4 | 5 => ring_rank(4, 2, path)
     else => bad_gadget(path)
-  })
+  }))
 
   expect found.drivers().sorted() == [1, 2, 3, 4, 5]
 }
@@ -144,12 +136,12 @@ test "a ring is blamed even if another's changes keep arriving along with its ow
   // Node 1 has a second fallback, through node 4 of the other ring, which node 3 likes just as
   // well. So the first ring has nowhere to settle, whatever the second does.
   links = ring_links(1, 3) + ring_links(4, 3) + [(1, 4)]
-  found = oscillate(links, :one_by_one([3, 2, 1, 4, 5, 6]), path => match path[0] {
+  found = oscillating(run(links, :one_by_one([3, 2, 1, 4, 5, 6]), path => match path[0] {
     1 => listed([[1, 2, 0], [1, 4, 0], [1, 0]], path)
     2 => bad_gadget(path)
     3 => listed([[3, 1, 0], [3, 1, 4, 0], [3, 0]], path)
     else => ring_rank(4, 3, path)
-  })
+  }))
 
   expect found.drivers().sorted() == [1, 2, 3, 4, 5, 6]
 }
@@ -158,12 +150,12 @@ test "a ring that another keeps overruling is only blamed once the other is mend
   // Node 1 leaves its own ring whenever node 4 is on its direct route.
   is_mended = each(false, true)
   links = ring_links(1, 3) + ring_links(4, 3) + [(1, 4)]
-  found = oscillate(links, :one_by_one([1, 2, 3, 4, 5, 6]), path => match path[0] {
+  found = oscillating(run(links, :one_by_one([1, 2, 3, 4, 5, 6]), path => match path[0] {
     1 => listed([[1, 4, 0], [1, 2, 0], [1, 0]], path)
     2 | 3 => bad_gadget(path)
     5 if is_mended => shortest(path)
     else => ring_rank(4, 3, path)
-  })
+  }))
 
   expect found.drivers() == if is_mended { [1, 2, 3] } else { [4, 5, 6] }
 }

@@ -2,6 +2,7 @@ import routes { Loser, Network, Scenario }
 import sim
 import tasks
 import ./policies { share_all, shortest }
+import ./results { settled }
 
 // The hub has a neighbor for each reason, which is named after it.
 const star: List<(Text, Text)> = [
@@ -31,7 +32,7 @@ fn star_rank(path: [Text]) -> Int? {
 test "each neighbor but the next hop gets its reason" {
   scenario = Scenario.new(Network.of(star), "goal", :all_at_once)
   outcome = scenario.run(star_rank, (route, _) => route[0] != "withheld")
-  :settled(settlement) = outcome else panic("it should settle")
+  settlement = settled(outcome)
 
   expect settlement.routes["hub"] == ["hub", "winner", "goal"]
   expect settlement.losers["hub"].size == 7
@@ -45,7 +46,7 @@ test "each neighbor but the next hop gets its reason" {
 test "a link that's added again doesn't list its neighbor again" {
   again = each((0, 1), (1, 0))
   scenario = Scenario.new(Network<Int>.of([(0, 1), (0, 2), again]), 0, :all_at_once)
-  :settled(settlement) = scenario.run(shortest, share_all) else panic("it should settle")
+  settlement = settled(scenario.run(shortest, share_all))
   expect settlement.losers[0].map(loser => loser.neighbor) == [1, 2]
 }
 

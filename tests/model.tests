@@ -4,6 +4,7 @@ import routes {
   Change, Dispute, Driver, Impact, Network, Order, Oscillation, OutOfRounds, Outcome, Replay,
   Scenario, Reason, Settlement, StepResult,
 }
+import ./results { oscillating }
 import ./worlds { Routes, World, joins }
 
 // Checks the package's run against the model's, and returns whether it oscillates.
@@ -28,7 +29,7 @@ fn check_outcome(world: World, edit routes: Routes, outcome: Outcome<Int>) {
     }
   }
 
-  :oscillating(found) = outcome else panic("the model oscillates")
+  found = oscillating(outcome)
   expect found.rounds == states.size and found.start == routes
   expect states.find(routes) == states.size - found.period
 
@@ -212,7 +213,7 @@ fn check_outage(intact: World) -> List<StepResult<Int>> {
     expect result.down == world.down
     first = copy routes
     check_outcome(world, edit routes, result.outcome)
-    check_for_harm(world, first, result.outcome)
+    check_step_avoids_down_links(world, first, result.outcome)
 
     period: Size = if result.outcome is :oscillating(found) { found.period } else { 0 }
     expected = world.impact(baseline.routes, world.states(routes, period))
@@ -229,7 +230,7 @@ fn check_outage(intact: World) -> List<StepResult<Int>> {
 
 // No route that a step ends with crosses a link that's down, and a replay of the step ends there
 // too.
-fn check_for_harm(world: World, first: Routes, outcome: Outcome<Int>) {
+fn check_step_avoids_down_links(world: World, first: Routes, outcome: Outcome<Int>) {
   (rounds, last, passing) = match outcome {
     :settled(found) => (found.rounds, found.routes, List<List<Int>>())
     :oscillating(found) =>

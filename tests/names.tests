@@ -3,15 +3,13 @@
 import random
 import routes { Network, Scenario, Step }
 import sim
+import ./policies { all_equal, share_all }
+import ./results { settled }
 
 // This is long enough that all other memory hardly counts.
 const name_size = 2_000
 
 fn name(node: Int) -> Text { "{node}".pad_start(name_size) }
-
-fn all_equal(_path: [Text]) -> Int? { 0 }
-
-fn share_all(_route: [Text], _neighbor: Text) -> Bool { true }
 
 fn names_copied(scenario: Scenario<Text>, step: Step<Text>) -> Int {
   sim.bytes_allocated(() => { _ = scenario.outage(all_equal, share_all, [step]) }) / name_size
@@ -26,7 +24,7 @@ test "names are copied once for a route that's taken, and not for each offer" {
   // Once the destination is cut off, old routes wander, and grow long.
   cut = [(name(0), name(1))]
   scenario = Scenario.new(network, name(0), each(:all_at_once, :one_by_one(network.nodes)))
-  :settled(baseline) = scenario.run(all_equal, share_all) else panic("it should settle")
+  baseline = settled(scenario.run(all_equal, share_all))
   replay = scenario.replay_with_links_down(all_equal, share_all, baseline.routes, 60, cut)
   taken = replay.changes.sum(change => Int(change.after?.size else 0))
 

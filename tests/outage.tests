@@ -1,25 +1,15 @@
 import routes {
-  InvalidStep, Loser, Move, Network, Outage, OutageOutOfRounds, Scenario, Settlement, Step,
-  StepResult,
+  InvalidStep, Loser, Move, Network, OutageOutOfRounds, Scenario, Settlement, Step, StepResult,
 }
 import ./policies {
   all_equal, backup, backup_links, disagree, disagree_links, dormant, dormant_links, held,
   lollipop_links, share_all,
 }
+import ./results { oscillating, played, settled }
 
 fn down(a: Int, b: Int) -> Step<Int> { Step { down: [(a, b)] } }
 
 fn up(a: Int, b: Int) -> Step<Int> { Step { up: [(a, b)] } }
-
-fn played(outage: Outage<Int>) -> (Settlement<Int>, List<StepResult<Int>>) {
-  :played(baseline, results) = outage else panic("the baseline should settle")
-  (baseline, results)
-}
-
-fn settled(result: StepResult<Int>) -> Settlement<Int> {
-  :settled(found) = result.outcome else panic("the step should settle")
-  found
-}
 
 fn moved(result: StepResult<Int>) -> List<Int> { result.moved.map(move => move.node) }
 
@@ -32,8 +22,8 @@ test "a backup sticks" {
 
   expect baseline.routes == held([[0], [1, 0], [2, 1, 0], [3, 2, 1, 0]])
   expect results.map(result => result.down) == [[(0, 1)], [], [(0, 3)], []]
-  expect results.map(result => settled(result).rounds) == [4, 2, 3, 1]
-  expect results.map(result => settled(result).routes) == [
+  expect results.map(result => settled(result.outcome).rounds) == [4, 2, 3, 1]
+  expect results.map(result => settled(result.outcome).routes) == [
     held([[0], [1, 2, 3, 0], [2, 3, 0], [3, 0]]),
     held([[0], [1, 0], [2, 3, 0], [3, 0]]),
     baseline.routes,
@@ -53,12 +43,12 @@ test "a link that comes back has its old place in ties" {
   (baseline, results) = played(scenario.outage(all_equal, share_all, [down(3, 1), up(1, 3)]))
   expect baseline.routes[3] == [3, 1, 0]
 
-  failed = settled(results[0])
+  failed = settled(results[0].outcome)
   expect results[0].down == [(1, 3)] and failed.rounds == 2 and failed.routes[3] == [3, 2, 0]
   expect failed.losers[1] == [Loser<Int> { neighbor: 3, reason: :link_down }]
   expect failed.losers[3] == [Loser<Int> { neighbor: 1, reason: :link_down }]
 
-  repaired = settled(results[1])
+  repaired = settled(results[1].outcome)
   expect repaired.rounds == 2 and repaired.routes == baseline.routes
   expect results[1].moved.is_empty()
   expect repaired.losers[3] == [Loser<Int> { neighbor: 2, reason: :later_link }]
@@ -69,12 +59,12 @@ test "nodes are cut off, by policy or by having no link" {
   steps = [down(0, 1), down(1, 3), Step<Int> { up: [(0, 1), (1, 3)] }]
   (_, results) = played(scenario.outage(all_equal, (route, _) => route[0] != 2, steps))
 
-  expect results.map(result => settled(result).rounds) == [3, 1, 3]
+  expect results.map(result => settled(result.outcome).rounds) == [3, 1, 3]
   expect results.map(moved) == [[1, 3], [1, 3], []]
   expect results.map(result => result.stranded) == [[1, 3], [1], []]
   expect results.map(result => result.disconnected) == [[], [3], []]
   expect results[1].down == [(0, 1), (1, 3)]
-  expect settled(results[1]).losers[3] == [Loser<Int> { neighbor: 1, reason: :link_down }]
+  expect settled(results[1].outcome).losers[3] == [Loser<Int> { neighbor: 1, reason: :link_down }]
 }
 
 test "gaining a route is a move, and a node that never had one isn't cut off" {
@@ -98,7 +88,7 @@ test "a failure wakes a dispute" {
   (baseline, results) = played(scenario.outage(dormant, share_all, [down(1, 4), up(1, 4)]))
   expect baseline.routes == held([[0], [1, 4, 0], [2, 3, 0], [3, 0], [4, 0]])
 
-  :oscillating(found) = results[0].outcome else panic("the step should oscillate")
+  found = oscillating(results[0].outcome)
   expect found.rounds == 5 and found.period == 4 and found.changes.size == 6
   expect found.drivers() == [1, 2, 3]
   expect found.start == held([[0], [1, 0], [2, 3, 0], [3, 1, 0], [4, 0]])
@@ -106,12 +96,13 @@ test "a failure wakes a dispute" {
   replay = scenario.replay_with_links_down(dormant, share_all, found.start, 4, results[0].down)
   expect replay.changes == found.changes and replay.end == found.start
 
-  expect settled(results[1]).rounds == 3 and settled(results[1]).routes == baseline.routes
+  expect settled(results[1].outcome).rounds == 3
+    and settled(results[1].outcome).routes == baseline.routes
 }
 
 test "a step takes more rounds than the baseline if old routes linger" {
   (baseline, results) = played(lollipop().outage(all_equal, share_all, [down(0, 1)]))
-  expect baseline.rounds == 3 and settled(results[0]).rounds == 4
+  expect baseline.rounds == 3 and settled(results[0].outcome).rounds == 4
   expect results[0].disconnected == [1, 2, 3] and results[0].stranded.is_empty()
 }
 
@@ -138,7 +129,7 @@ test "max_rounds applies to the baseline and to each step, and the failure says 
 
 test "no step is played if the baseline oscillates" {
   scenario = Scenario.new(Network.of(disagree_links), 0, :all_at_once)
-  :oscillating(found) = scenario.run(disagree, share_all) else panic("it should oscillate")
+  found = oscillating(scenario.run(disagree, share_all))
   expect scenario.outage(disagree, share_all, [down(1, 2)]) == :oscillating(found)
 }
 
@@ -178,7 +169,7 @@ test "no steps give just the baseline" {
 test "a step that changes no link settles at once" {
   step = each(Step<Int> {}, up(1, 2))
   (baseline, results) = played(lollipop().outage(all_equal, share_all, [step]))
-  expect settled(results[0]) == Settlement { ..baseline, rounds: 1 }
+  expect settled(results[0].outcome) == Settlement { ..baseline, rounds: 1 }
   expect results[0].moved.is_empty() and not results[0].is_wedged
 }
 
@@ -186,5 +177,5 @@ test "a link that's taken down twice only has to be brought up once" {
   steps = [Step<Int> { down: [(1, 2), (2, 1)] }, down(1, 2), up(2, 1)]
   (_, results) = played(lollipop().outage(all_equal, share_all, steps))
   expect results.map(result => result.down) == [[(1, 2)], [(1, 2)], []]
-  expect settled(results[1]).rounds == 1
+  expect settled(results[1].outcome).rounds == 1
 }

@@ -2,12 +2,14 @@
 
 pub fn shortest(path: [Int]) -> Int? { path.size }
 
-pub fn all_equal(_path: [Int]) -> Int? { 0 }
+pub fn all_equal<N>(_path: [N]) -> Int? { 0 }
 
-pub fn share_all(_route: [Int], _neighbor: Int) -> Bool { true }
+pub fn share_all<N>(_route: [N], _neighbor: N) -> Bool { true }
 
 // Accepts only these paths, and prefers the earlier ones.
 pub fn listed(wishes: [List<Int>], path: [Int]) -> Int? { wishes.find_where(wish => wish == path) }
+
+pub const line_links: List<(Int, Int)> = [(0, 1), (1, 2)]
 
 // Nodes 1 and 2 would each rather go through the other. This is known as DISAGREE.
 pub const disagree_links: List<(Int, Int)> = [(1, 0), (2, 0), (1, 2)]

@@ -1,13 +1,15 @@
 import routes { Change, InvalidRoute, Network, NotALink, Scenario }
-import ./policies { all_equal, disagree, disagree_links, held, lollipop_links, share_all, shortest }
-
-fn line() -> Network<Int> { Network<Int>.of([(0, 1), (1, 2)]) }
+import ./policies {
+  all_equal, disagree, disagree_links, held, line_links, lollipop_links, share_all, shortest,
+}
 
 test "a node sees what those before it in the order chose" {
-  outward = Scenario.new(line(), 0, :one_by_one([1, 2])).replay(shortest, share_all, Map(), 1)
+  outward = Scenario.new(Network.of(line_links), 0, :one_by_one([1, 2]))
+    .replay(shortest, share_all, Map(), 1)
   expect outward.end == held([[0], [1, 0], [2, 1, 0]])
 
-  inward = Scenario.new(line(), 0, :one_by_one([2, 1])).replay(shortest, share_all, Map(), 2)
+  inward = Scenario.new(Network.of(line_links), 0, :one_by_one([2, 1]))
+    .replay(shortest, share_all, Map(), 2)
   expect inward.changes == [
     Change<Int> { round: 0, turn: 1, node: 1, before: none, after: [1, 0] },
     Change<Int> { round: 1, turn: 0, node: 2, before: none, after: [2, 1, 0] },
@@ -22,7 +24,7 @@ test "the nodes of a group choose from the same state, and only once" {
 }
 
 test "a node loses a route that's no longer offered" {
-  scenario = Scenario.new(line(), 0, :all_at_once)
+  scenario = Scenario.new(Network.of(line_links), 0, :all_at_once)
   replay = scenario.replay(shortest, (_, to) => to != 2, held([[1, 0], [2, 1, 0]]), 1)
   expect replay.changes
     == [Change<Int> { round: 0, turn: 0, node: 2, before: [2, 1, 0], after: none }]
@@ -35,7 +37,7 @@ test "equal ranks go to the shorter path, and then to the earlier link" {
 }
 
 test "a starting route has to be a path from its node to the destination" {
-  scenario = Scenario.new(line(), 0, :all_at_once)
+  scenario = Scenario.new(Network.of(line_links), 0, :all_at_once)
   bad: List<(Int, List<Int>)> = [
     (9, [9, 0]),
     (1, []),

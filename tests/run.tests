@@ -1,29 +1,11 @@
-import routes { Network, Order, Oscillation, OutOfRounds, Scenario, Settlement }
+import routes { Network, Order, OutOfRounds, Scenario }
 import ./policies {
   bad_gadget, disagree, disagree_links, held, ring_links, ring_rank, share_all, shortest,
 }
-
-fn settle(links: [(Int, Int)], order: Order<Int>, rank: pure fn([Int]) -> Int?) -> Settlement<Int> {
-  outcome = Scenario.new(Network.of(links), 0, order).run(rank, share_all)
-  :settled(settlement) = outcome else panic("it should settle")
-  settlement
-}
-
-// Also checks that the repeat replays.
-fn oscillate(
-  links: [(Int, Int)],
-  order: Order<Int>,
-  rank: pure fn([Int]) -> Int?,
-) -> Oscillation<Int> {
-  scenario = Scenario.new(Network.of(links), 0, order)
-  :oscillating(found) = scenario.run(rank, share_all) else panic("it should oscillate")
-  replay = scenario.replay(rank, share_all, found.start, found.period)
-  expect replay.changes == found.changes and replay.end == found.start
-  found
-}
+import ./results { oscillating, run, settled }
 
 test "a node that's cut off settles with no route" {
-  settlement = settle([(0, 1), (1, 2), (8, 9)], :all_at_once, shortest)
+  settlement = settled(run([(0, 1), (1, 2), (8, 9)], :all_at_once, shortest))
   expect settlement.routes == held([[0], [1, 0], [2, 1, 0]]) and settlement.rounds == 3
 }
 
@@ -35,38 +17,41 @@ test "a destination by itself settles at once" {
 }
 
 test "the order decides who wins a disagreement" {
-  expect settle(disagree_links, :one_by_one([1, 2]), disagree).routes
+  expect settled(run(disagree_links, :one_by_one([1, 2]), disagree)).routes
     == held([[0], [1, 0], [2, 1, 0]])
-  expect settle(disagree_links, :one_by_one([2, 1]), disagree).routes
+  expect settled(run(disagree_links, :one_by_one([2, 1]), disagree)).routes
     == held([[0], [1, 2, 0], [2, 0]])
 }
 
 test "a disagreement never ends if both sides act at once" {
-  found = oscillate(disagree_links, :all_at_once, disagree)
+  found = oscillating(run(disagree_links, :all_at_once, disagree))
   expect found.rounds == 3 and found.period == 2 and found.start == held([[0], [1, 0], [2, 0]])
   expect found.changes.size == 4
 }
 
 test "three nodes that each prefer the next never settle" {
   order: Order<Int> = each(:all_at_once, :one_by_one([1, 2, 3]), :one_by_one([3, 2, 1]))
-  _ = oscillate(ring_links(1, 3), order, bad_gadget)
+  _ = oscillating(run(ring_links(1, 3), order, bad_gadget))
 }
 
 test "a round that undoes its own changes is an oscillation" {
-  found = oscillate(disagree_links, :in_groups([[1, 2], [1, 2]]), disagree)
+  found = oscillating(run(disagree_links, :in_groups([[1, 2], [1, 2]]), disagree))
   expect found.period == 1 and found.changes.size == 4
 }
 
 test "routes that come back partway through a round aren't a repeat" {
-  settlement = settle(disagree_links, :in_groups([[1, 2], [1, 2], [1, 2], [1], [2]]), disagree)
+  settlement =
+    settled(run(disagree_links, :in_groups([[1, 2], [1, 2], [1, 2], [1], [2]]), disagree))
   expect settlement.routes == held([[0], [1, 2, 0], [2, 0]])
 }
 
 test "the periods of separate disputes multiply" {
-  found = oscillate(
-    ring_links(1, 5) + ring_links(11, 7),
-    :one_by_one([1, 2, 3, 4, 5, 11, 12, 13, 14, 15, 16, 17]),
-    path => if path[0] < 11 { ring_rank(1, 5, path) } else { ring_rank(11, 7, path) },
+  found = oscillating(
+    run(
+      ring_links(1, 5) + ring_links(11, 7),
+      :one_by_one([1, 2, 3, 4, 5, 11, 12, 13, 14, 15, 16, 17]),
+      path => if path[0] < 11 { ring_rank(1, 5, path) } else { ring_rank(11, 7, path) },
+    )
   )
   expect found.period == 24
 }
@@ -89,11 +74,11 @@ test "a state that only has an earlier one's fingerprint isn't a repeat" {
     46, 48, 49, 52, 53, 55, 56, 57, 59, 61, 64, 65, 67,
   ]
   links = List.filled_by(67, i => (0, i + 1)) + [(1, 2)]
-  found = oscillate(links, :all_at_once, path => if takers.has(path[0]) {
+  found = oscillating(run(links, :all_at_once, path => if takers.has(path[0]) {
     some(0)
   } else {
     disagree(path)
-  })
+  }))
 
   expect found.rounds == 3 and found.period == 2
   expect found.start[1] == [1, 0]

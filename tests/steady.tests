@@ -1,25 +1,13 @@
 // Nodes that stay put on a tie.
 
-import routes {
-  Change, Finding, Impact, Loser, Move, Network, Order, Outcome, Scenario, Settlement, Step,
-  StepResult,
-}
+import routes { Change, Finding, Impact, Loser, Move, Network, Order, Scenario, Step }
 import ./policies { all_equal, held, listed, ring_links, ring_rank, share_all }
+import ./results { oscillating, played, settled, tried }
 
 const square_links: List<(Int, Int)> = [(0, 1), (0, 2), (1, 3), (2, 3)]
 
 fn square(order: Order<Int>, steady: [Int], more_links: [(Int, Int)] = []) -> Scenario<Int> {
   Scenario.new(Network.of(square_links + more_links), 0, order, steady)
-}
-
-fn settled(outcome: Outcome<Int>) -> Settlement<Int> {
-  :settled(found) = outcome else panic("it should settle")
-  found
-}
-
-fn step_results(scenario: Scenario<Int>, steps: [Step<Int>]) -> List<StepResult<Int>> {
-  :played(_, results) = scenario.outage(all_equal, share_all, steps) else panic("it should settle")
-  results
 }
 
 // Accepts every path, and likes this one best.
@@ -75,7 +63,7 @@ test "traffic doesn't return after a repair" {
     Step<Int> { up: [(2, 3)] },
     Step<Int> { up: [(1, 3)] },
   ]
-  results = step_results(square(:all_at_once, [3]), steps)
+  (_, results) = played(square(:all_at_once, [3]).outage(all_equal, share_all, steps))
   expect results[0].disconnected == [3]
   expect results[1].outcome is :settled(found)
     and found.rounds == 2
@@ -83,7 +71,7 @@ test "traffic doesn't return after a repair" {
   expect settled(results[2].outcome).rounds == 1 and results[2].is_wedged
   expect results[2].moved == [Move<Int> { node: 3, baseline: [3, 1, 0], route: [3, 2, 0] }]
 
-  plain = step_results(square(:all_at_once, []), steps)[2]
+  plain = played(square(:all_at_once, []).outage(all_equal, share_all, steps)).1[2]
   expect settled(plain.outcome).rounds == 2 and plain.moved.is_empty() and not plain.is_wedged
 }
 
@@ -93,8 +81,7 @@ test "a survey doesn't move a steady node for a tie" {
   baseline = settled(scenario.run(path => favoring([1, 4, 0], path), share_all))
   expect baseline.routes == held([[0], [1, 4, 0], [2, 0], [3, 2, 0], [4, 0]])
 
-  survey = scenario.survey(path => favoring([1, 4, 0], path), share_all)
-  :tried(trials) = survey else panic("the baseline should settle")
+  trials = tried(scenario.survey(path => favoring([1, 4, 0], path), share_all))
   expect trials[5].link == (1, 4) and trials[5].down == :settled(Impact { moved })
   expect trials[5].up == some(Finding<Int>.settled(Impact {}))
 }
@@ -114,7 +101,7 @@ test "staying put ends a dispute that a tie kept going" {
   expect marked.routes == held([[0], [1, 0], [2, 3, 4, 0], [3, 4, 0], [4, 0]])
 
   plain = Scenario.new(network, 0, order).run(tied_ring, share_all)
-  :oscillating(found) = plain else panic("it should oscillate")
+  found = oscillating(plain)
   expect found.rounds == 3 and found.period == 2 and found.drivers() == [1, 2, 3]
 }
 
@@ -130,7 +117,8 @@ test "marking a node twice, or marking the destination, changes nothing" {
 
 test "a steady node leaves a route whose link is down, here or further on" {
   link = each((1, 3), (0, 1))
-  results = step_results(square(:all_at_once, [3]), [Step<Int> { down: [link] }])
+  (_, results) =
+    played(square(:all_at_once, [3]).outage(all_equal, share_all, [Step<Int> { down: [link] }]))
   expect settled(results[0].outcome).routes[3] == [3, 2, 0]
 }
 
@@ -167,7 +155,7 @@ test "a steady node that only follows other disputes isn't blamed, whichever tie
     share_all,
   )
 
-  :oscillating(found) = outcome else panic("it should oscillate")
+  found = oscillating(outcome)
   expect found.changes.filter(change => change.node == 7).filter_map(change => change.after)
     == [[7, 3, 1, 0], [7, 3, 4, 0]]
   expect found.drivers().sorted() == [1, 2, 5, 6]
@@ -182,7 +170,7 @@ test "a tie keeps its dispute going if another keeps knocking the steady node of
     if path[0] >= 5 { ring_rank(5, 2, path) } else { tied_ring(path) }
   }, share_all)
 
-  :oscillating(found) = outcome else panic("it should oscillate")
+  found = oscillating(outcome)
   expect found.drivers().sorted() == [1, 2, 3, 5, 6]
 }
 
@@ -194,7 +182,7 @@ fn tie_at_withdrawal(path: [Int]) -> Int? {
 test "a tie that comes just as a steady node's route is withdrawn isn't blamed for the switch" {
   links = [(0, 1), (1, 2), (0, 3), (2, 3), (0, 2), (0, 4), (1, 4), (3, 4), (2, 4)]
   scenario = Scenario.new(Network<Int>.of(links), 0, :all_at_once, steady: [3])
-  :oscillating(found) = scenario.run(tie_at_withdrawal, share_all) else panic("it should oscillate")
+  found = oscillating(scenario.run(tie_at_withdrawal, share_all))
   expect found.rounds == 6 and found.period == 5 and found.changes.size == 18
   expect found.changes.has(Change<Int> {
     round: 3,

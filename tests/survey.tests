@@ -1,14 +1,10 @@
-import routes { Finding, Impact, Network, OutageOutOfRounds, Scenario, Step, Survey, Trial, Unrest }
+import routes { Finding, Impact, Network, OutageOutOfRounds, Scenario, Step, Trial, Unrest }
 import ./policies {
   all_equal, backup, backup_links, disagree, disagree_links, dormant, dormant_links, lollipop_links,
   share_all,
 }
+import ./results { oscillating, played, tried }
 import ./worlds { World }
-
-fn tried(survey: Survey<Int>) -> List<Trial<Int>> {
-  :tried(trials) = survey else panic("the baseline should settle")
-  trials
-}
 
 fn moves(moved: [Int], is_wedged: Bool = false) -> Finding<Int> {
   :settled(Impact { moved, is_wedged })
@@ -54,7 +50,7 @@ test "a step that runs out of rounds is undecided, and the survey goes on" {
 
 test "no link is tried if the baseline oscillates" {
   scenario = Scenario.new(Network.of(disagree_links), 0, :all_at_once)
-  :oscillating(found) = scenario.run(disagree, share_all) else panic("it should oscillate")
+  found = oscillating(scenario.run(disagree, share_all))
   expect scenario.survey(disagree, share_all) == :oscillating(found)
 }
 
@@ -65,7 +61,7 @@ fn last_finding(world: World, steps: [Step<Int>], max_rounds: Size?) -> Finding<
     return :undecided
   }
 
-  :played(_, results) = outage else panic("the baseline should settle")
+  (_, results) = played(outage)
   last = results[steps.size - 1]
   match last.outcome {
     :oscillating(found) => :oscillating(Unrest {

@@ -1,12 +1,8 @@
 // What a report says of a driver whose two paths tie.
 
-import routes { Network, Oscillation, Outcome, Scenario }
+import routes { Network, Scenario }
 import ./policies { listed, share_all }
-
-fn oscillation(outcome: Outcome<Int>) -> Oscillation<Int> {
-  :oscillating(found) = outcome else panic("it should oscillate")
-  found
-}
+import ./results { oscillating }
 
 fn both_ways(path: [Int]) -> Int? {
   if path == [2, 4, 0] or path == [2, 5, 0] { return 0 }
@@ -29,7 +25,7 @@ fn both_ways(path: [Int]) -> Int? {
 test "a node that prefers two paths both ways round is said to tie, and why each wins" {
   links = [(2, 3), (2, 4), (1, 5), (1, 4), (0, 4), (1, 3), (1, 2), (0, 5), (3, 4), (2, 5), (3, 5)]
   scenario = Scenario.new(Network<Int>.of(links), 0, :one_by_one([5, 4, 1, 3, 2]), steady: [2])
-  found = oscillation(scenario.run(both_ways, share_all))
+  found = oscillating(scenario.run(both_ways, share_all))
   expect found.rounds == 8 and found.period == 6
   expect "{found}".ends_with("""
     These preferences chase each other:
@@ -54,7 +50,7 @@ fn long_way_round(path: [Int]) -> Int? {
 test "so is one that only prefers a path for being shorter" {
   links = [(0, 2), (0, 3), (0, 5), (5, 4), (4, 1), (1, 2), (2, 3), (3, 1)]
   scenario = Scenario.new(Network<Int>.of(links), 0, :one_by_one([5, 4, 1, 2, 3]))
-  found = oscillation(scenario.run(long_way_round, share_all))
+  found = oscillating(scenario.run(long_way_round, share_all))
   expect found.rounds == 5 and found.period == 4 and found.drivers() == [2, 3, 1]
   expect "{found}".ends_with("""
     These preferences chase each other:
