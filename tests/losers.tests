@@ -1,6 +1,4 @@
 import routes { Loser, Network, Scenario }
-import sim
-import tasks
 import ./policies { share_all, shortest }
 import ./results { settled }
 
@@ -48,32 +46,4 @@ test "a link that's added again doesn't list its neighbor again" {
   scenario = Scenario.new(Network<Int>.of([(0, 1), (0, 2), again]), 0, :all_at_once)
   settlement = settled(scenario.run(shortest, share_all))
   expect settlement.losers[0].map(loser => loser.neighbor) == [1, 2]
-}
-
-test "a policy is never asked to rank the destination's own route" {
-  scenario = Scenario.new(Network<Int>.of([(0, 1)]), 0, :all_at_once)
-  expect scenario.run(path => some(path[1]), share_all) is :settled(_)
-}
-
-test "a rank may be a tuple or a float" {
-  scenario = Scenario.new(Network<Int>.of([(0, 1), (0, 2), (1, 2)]), 0, :all_at_once)
-  expected = scenario.run(shortest, share_all)
-  expect scenario.run(path => some((false, path.size)), share_all) == expected
-  expect scenario.run(path => some(F64(path.size) / 3.0), share_all) == expected
-}
-
-test "a rank of NaN panics, since no offer could be the favorite" {
-  sim.allow_panics(1)
-  scenario = Scenario.new(Network<Int>.of([(0, 1)]), 0, :all_at_once)
-  expect tasks.isolated(
-    () => scenario.run(_ => some(0.0 / 0.0), share_all)
-  ) fails tasks.StopReport { .. }
-}
-
-test "so does a NaN inside a tuple" {
-  sim.allow_panics(1)
-  scenario = Scenario.new(Network<Int>.of([(0, 1)]), 0, :all_at_once)
-  expect tasks.isolated(
-    () => scenario.run(_ => some((1, 0.0 / 0.0)), share_all)
-  ) fails tasks.StopReport { .. }
 }

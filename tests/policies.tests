@@ -64,3 +64,8 @@ pub const dormant_links: List<(Int, Int)> = [
 pub fn dormant(path: [Int]) -> Int? {
   listed([[1, 4, 0], [1, 2, 0], [1, 0], [2, 3, 0], [2, 0], [3, 1, 0], [3, 0], [4, 0]], path)
 }
+
+// The dormant dispute, with nodes around it that each accept one path at most.
+pub fn with_bystanders(path: [Int]) -> Int? {
+  dormant(path) else listed([[5, 4, 0], [6, 3, 0], [7, 1, 4, 0]], path)
+}

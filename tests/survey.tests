@@ -1,7 +1,7 @@
 import routes { Finding, Impact, Network, OutageOutOfRounds, Scenario, Step, Trial, Unrest }
 import ./policies {
   all_equal, backup, backup_links, disagree, disagree_links, dormant, dormant_links, lollipop_links,
-  share_all,
+  share_all, with_bystanders,
 }
 import ./results { oscillating, played, tried }
 import ./worlds { World }
@@ -31,6 +31,13 @@ test "a step that oscillates names its drivers, and the link still comes back" {
   scenario = Scenario.new(Network.of(dormant_links), 0, :one_by_one([4, 1, 2, 3]))
   expect tried(scenario.survey(dormant, share_all)).last()
     == Trial<Int> { link: (1, 4), down: :oscillating(Unrest { drivers: [1, 2, 3] }), up: moves([]) }
+}
+
+test "a survey says who's stranded in a step that oscillates, beside the drivers" {
+  scenario = Scenario.new(Network.of(dormant_links + [(4, 5)]), 0, :one_by_one([4, 1, 2, 3, 5]))
+  report = "{scenario.survey(with_bystanders, share_all)}"
+  expect report.contains("\n0 - 4\n  down: oscillates; driven by 1, 2, 3; stranded: 4, 5\n")
+  expect report.contains("\n1 - 4\n  down: oscillates; driven by 1, 2, 3\n")
 }
 
 test "a step that runs out of rounds is undecided, and the survey goes on" {
