@@ -4,7 +4,9 @@
 import graph
 import random
 import routes { Driver, Network, Oscillation, Outcome, Scenario }
+import ./model
 import ./policies { ring_links, ring_rank }
+import ./real
 import ./results { oscillating }
 import ./worlds { Routes, World }
 
@@ -19,7 +21,7 @@ fn Film.of(world: World, found: Oscillation<Int>) -> Film {
   for round in 0..found.period {
     for turn, group in world.groups {
       frames.push((group, routes))
-      _ = world.play_turn(edit routes, round, turn)
+      _ = model.play_turn(world, edit routes, round, turn)
     }
   }
 
@@ -31,7 +33,7 @@ fn Film.wrapped(self, time: Int) -> Int { time.floor_mod(@frames.size) }
 fn Film.held(self, node: Int, time: Int) -> List<Int>? { @frames[@wrapped(time)].1.get(node) }
 
 fn Film.is_offered(self, path: [Int], time: Int) -> Bool {
-  @world.offers(@frames[@wrapped(time)].1, path[0]).any(offer => offer == path)
+  model.offers(@world, @frames[@wrapped(time)].1, path[0]).any(offer => offer == path)
 }
 
 fn Film.activation_before(self, node: Int, time: Int) -> Int {
@@ -105,7 +107,7 @@ fn Film.prefers(self, preferred: [Int], fallback: [Int]) -> Bool {
 fn Film.is_steady_tie(self, question: Question) -> Bool {
   Question { route, missed_at, .. } = question
   other = @held(route[0], missed_at + 1) else return false
-  @world.steady.has(route[0]) and @world.is_tie(route, other)
+  @world.steady.has(route[0]) and model.is_tie(@world, route, other)
 }
 
 // If the node held a better route instead, returns that preference and asks why that route came.
@@ -120,7 +122,10 @@ fn Film.rival(self, question: Question) -> (Question, Driver<Int>)? {
     if is_withdrawn and @held(route[0], @leaving(question) + 1) == preferred { return none }
   }
 
-  (@ask_next_hop(preferred, missed_at, held_at, not is_held_later), @world.driver(preferred, route))
+  (
+    @ask_next_hop(preferred, missed_at, held_at, not is_held_later),
+    model.driver(@world, preferred, route),
+  )
 }
 
 // If a steady node could have kept its earlier route at the later time, asks about less time.
@@ -219,7 +224,7 @@ fn check_blame_is_upstream(found: Oscillation<Int>) {
 
 test "the drivers are those that the model finds" (seed: u32) {
   world = World.random(seed)
-  :oscillating(found) = world.run() else return
+  :oscillating(found) = real.run(world) else return
   check_against_film(world, found)
   check_blame_is_upstream(found)
 }
@@ -229,7 +234,7 @@ test "so are they in these 10,000 worlds, where overlaps and bystanders are comm
   var overlaps = 0, followers = 0, relays = 0
   for seed in 0..10_000 {
     world = World.random(u32(seed))
-    :oscillating(found) = world.run() else continue
+    :oscillating(found) = real.run(world) else continue
     check_against_film(world, found)
     check_blame_is_upstream(found)
 
@@ -249,7 +254,7 @@ test "and in worlds where nodes act many times between a neighbor's turns" {
   var oscillations = 0
   for seed in 0..10_000 {
     world = World.random(u32(seed)).with_more_turns()
-    :oscillating(found) = world.run() else continue
+    :oscillating(found) = real.run(world) else continue
     check_against_film(world, found)
     check_blame_is_upstream(found)
     oscillations += 1
@@ -263,7 +268,7 @@ test "and in the steps of outages, which begin from old routes and have links do
   var oscillations = 0
   for seed in 0..5_000 {
     world = World.random(u32(seed))
-    :played(_, results) = world.outage(world.random_steps()) else continue
+    :played(_, results) = real.outage(world, world.random_steps()) else continue
     for result in results {
       :oscillating(found) = result.outcome else continue
       check_against_film(World { ..world, down: result.down }, found)
@@ -302,7 +307,7 @@ test "two oscillating worlds side by side have the drivers of both" {
   var worlds = List<(World, List<Int>)>()
   for seed in 0..2_000 {
     world = World.random(u32(seed))
-    if world.run() is :oscillating(found) { worlds.push((world, found.drivers())) }
+    if real.run(world) is :oscillating(found) { worlds.push((world, found.drivers())) }
   }
 
   expect worlds.size > 200
@@ -340,7 +345,7 @@ test "routes that no other node sees make no difference to who's blamed" {
   var tried = 0
   for seed in 0..10_000 {
     world = World.random(u32(seed))
-    :oscillating(plain) = world.run() else continue
+    :oscillating(plain) = real.run(world) else continue
     found = oscillating(with_unseen_detours(world))
     expect found.drivers().sorted() == plain.drivers().sorted() + [11, 12]
     if world.groups.any(group => group.size == 1) { tried += 1 }
@@ -417,7 +422,7 @@ test "a ring that can't settle is blamed, whatever it hears from another dispute
   var tried = 0
   for seed in 0..10_000 {
     world = World.random(u32(seed))
-    :oscillating(alone) = world.run() else continue
+    :oscillating(alone) = real.run(world) else continue
     listener = Listener.random(world, alone.changes[0].node)
     found = listener.run()
     expect Set.of(found.drivers().filter(node => node < 11)) == Set.of(alone.drivers())
@@ -431,13 +436,13 @@ test "a ring that can't settle is blamed, whatever it hears from another dispute
 
 test "with steady nodes too, the drivers are those that the model finds" (seed: u32) {
   world = World.random_with_ties(seed)
-  :oscillating(found) = world.run() else return
+  :oscillating(found) = real.run(world) else return
   check_against_film(world, found)
   check_blame_is_upstream(found)
 }
 
 fn is_tie_break(world: World, driver: Driver<Int>) -> Bool {
-  world.steady.has(driver.node) and world.is_tie(driver.preferred, driver.fallback)
+  world.steady.has(driver.node) and model.is_tie(world, driver.preferred, driver.fallback)
 }
 
 test "so are they in these 10,000 worlds, where steady nodes often switch between ties" {
@@ -445,12 +450,12 @@ test "so are they in these 10,000 worlds, where steady nodes often switch betwee
   var ties = 0
   for seed in 0..10_000 {
     world = World.random_with_ties(u32(seed))
-    :oscillating(found) = world.run() else continue
+    :oscillating(found) = real.run(world) else continue
     check_against_film(world, found)
     check_blame_is_upstream(found)
     for change in found.changes {
       if world.steady.has(change.node) and change.before is some(a) and change.after is some(b) {
-        if world.is_tie(a, b) { ties += 1 }
+        if model.is_tie(world, a, b) { ties += 1 }
       }
     }
   }
@@ -461,7 +466,7 @@ test "so are they in these 10,000 worlds, where steady nodes often switch betwee
 test "and in these rare ones, where a steady node is seen on both sides of a tie that's on offer" {
   seed: u32 = each(63_383, 92_833, 139_223, 157_671, 175_195, 181_785, 183_691, 186_003, 188_947)
   world = World.random_with_ties(seed).with_more_turns()
-  found = oscillating(world.run())
+  found = oscillating(real.run(world))
   check_against_film(world, found)
   check_blame_is_upstream(found)
 
@@ -472,9 +477,9 @@ test "and in these rare ones, where a steady node is seen on both sides of a tie
 
 test "staying put can keep a dispute going, and is then blamed" {
   world = World.random_with_ties(90_418)
-  expect World { ..world, steady: [] }.run() is :settled(_)
+  expect real.run(World { ..world, steady: [] }) is :settled(_)
 
-  found = oscillating(world.run())
+  found = oscillating(real.run(world))
   check_against_film(world, found)
   expect found.disputes.any(dispute => dispute.drivers.any(driver => is_tie_break(world, driver)))
 }
@@ -490,7 +495,7 @@ test "a steady node that's always knocked off its route is blamed as if it weren
     tied = World.random_with_ties(u32(seed))
     groups = tied.groups.flat_map(group => group.map(node => [node].list()))
     world = World { ..tied, groups }
-    :oscillating(plain) = World { ..world, steady: [] }.run() else continue
+    :oscillating(plain) = real.run(World { ..world, steady: [] }) else continue
     found = oscillating(with_unseen_detours(world))
     expect found.drivers().sorted() == plain.drivers().sorted() + [11, 12]
     listed = plain.disputes.flat_map(dispute => dispute.drivers)
@@ -505,7 +510,7 @@ test "marks make no difference if no two paths tie, even to who's blamed" {
   for seed in 0..2_000 {
     world = World.random_with_ties(u32(seed))
     outcomes = [world, World { ..world, steady: [] }].map(
-      version => version.scenario().run(
+      version => real.scenario(version).run(
         path => world.rank(path).map(rank => (rank, copy path)),
         (route, to) => world.share(route, to),
       )

@@ -1,318 +1,120 @@
-// Compares runs on random worlds with the plain model.
+// A slow, plain model of a world, which shares no code with the package. agreement.tests compares
+// the two, and blame.tests builds a model of causes on this one.
 
-import routes {
-  Change, Dispute, Driver, Impact, Network, Order, Oscillation, OutOfRounds, Outcome, Replay,
-  Scenario, Reason, Settlement, StepResult,
-}
-import ./results { oscillating }
+import routes { Change, Driver, Impact, Loser, Reason, Step }
 import ./worlds { Routes, World, joins }
 
-// Checks the package's run against the model's, and returns whether it oscillates.
-fn check(world: World) -> Bool {
-  outcome = world.run()
-  var routes = Routes()
-  routes[0] = [0]
-  check_outcome(world, edit routes, outcome)
-  outcome is :oscillating(_)
+pub fn after_step(world: World, step: Step<Int>) -> World {
+  down = world.distinct_links().filter(((a, b)) => {
+    joins(step.down, a, b) or (joins(world.down, a, b) and not joins(step.up, a, b))
+  })
+
+  World { ..world, down }
 }
 
-// Runs the model from these routes, and leaves them where it stops.
-fn check_outcome(world: World, edit routes: Routes, outcome: Outcome<Int>) {
-  var states = List<Routes>()
-  while not states.has(routes) {
-    states.push(routes)
-    if world.play_round(edit routes, 0).is_empty() {
-      losers =
-        Map.of(List.filled_by(world.size, n => Int(n)), node => (node, world.losers(routes, node)))
-      expect outcome == :settled(Settlement { rounds: states.size, routes, losers })
-      return
-    }
-  }
+fn flaw(world: World, routes: Routes, node: Int, neighbor: Int) -> Reason? {
+  if joins(world.down, node, neighbor) { return :link_down }
+  route = routes.get(neighbor) else return :no_route
+  if not world.share(route, node) { return :withheld }
+  if route.has(node) { return :loops }
+  if world.rank([node].list() + route) is none { :filtered } else { none }
+}
 
-  found = oscillating(outcome)
-  expect found.rounds == states.size and found.start == routes
-  expect states.find(routes) == states.size - found.period
+pub fn is_tie(world: World, a: [Int], b: [Int]) -> Bool {
+  world.rank(a) == world.rank(b) and a.size == b.size
+}
 
+// Returns the paths that a node could take, best first. A steady node's own route wins a tie.
+pub fn offers(world: World, routes: Routes, node: Int) -> List<List<Int>> {
+  world.neighbors(node)
+    .filter(neighbor => flaw(world, routes, node, neighbor) is none)
+    .map(neighbor => [node].list() + routes[neighbor])
+    .sorted_by(path => {
+      is_kept = world.steady.has(node) and routes.get(node) == path
+      (world.rank(path) else panic("it has no flaw"), path.size, not is_kept)
+    })
+}
+
+pub fn play_turn(world: World, edit routes: Routes, round: Size, turn: Size) -> List<Change<Int>> {
+  seen = copy routes
   var changes = List<Change<Int>>()
-  for round in 0..found.period { changes.append(world.play_round(edit routes, round)) }
-  expect found.changes == changes
-
-  replay = if world.down.is_empty() {
-    world.replay(found.start, found.period)
-  } else {
-    world.replay_with_links_down(found.start, found.period)
+  for node in Set.of(world.groups[turn]) {
+    if node == 0 { continue }
+    after: List<Int>? = offers(world, seen, node).first()
+    before: List<Int>? = seen.get(node)
+    if after != before { changes.push(Change { round, turn, node, before, after }) }
+    if after is some(route) { routes[node] = route } else { _ = routes.swap_remove(node) }
   }
 
-  expect replay.changes == changes and replay.end == found.start
-
-  expect not found.disputes.is_empty()
-  for dispute in found.disputes { check_dispute(world, dispute, found) }
+  changes
 }
 
-fn check_dispute(world: World, dispute: Dispute<Int>, found: Oscillation<Int>) {
-  drivers = dispute.drivers
-  expect drivers.size >= 2 and Set.of(drivers.map(driver => driver.fallback)).size == drivers.size
-  for i, driver in drivers {
-    next = drivers[(i + 1) % drivers.size]
-    expect driver.preferred.last_items(next.fallback.size) == next.fallback
-    for path in [driver.preferred, driver.fallback] {
-      expect found.changes.any(change => change.node == driver.node and change.after == path)
+pub fn play_round(world: World, edit routes: Routes, round: Size) -> List<Change<Int>> {
+  var changes = List<Change<Int>>()
+  for turn in 0..world.groups.size { changes.append(play_turn(world, edit routes, round, turn)) }
+  changes
+}
+
+pub fn losers(world: World, routes: Routes, node: Int) -> List<Loser<Int>> {
+  others = world.neighbors(node).filter(neighbor => routes.get(node)?.get(1) != neighbor)
+  others.map(neighbor => {
+    if flaw(world, routes, node, neighbor) is some(reason) { return Loser { neighbor, reason } }
+    path = [node].list() + routes[neighbor]
+    if world.rank(path) != world.rank(routes[node]) {
+      return Loser { neighbor, reason: :ranked_worse }
     }
 
-    expect is_ever_chosen_over(world, driver.preferred, driver.fallback, found)
-    check_reason(world, driver)
-  }
+    if path.size != routes[node].size { return Loser { neighbor, reason: :longer } }
+    first =
+      world.neighbors(node).first_where(other => other == neighbor or other == routes[node][1])
+    is_kept = world.steady.has(node) and first == neighbor
+    Loser { neighbor, reason: if is_kept { :kept_route } else { :later_link } }
+  })
 }
 
-fn check_reason(world: World, driver: Driver<Int>) {
-  expect driver == world.driver(driver.preferred, driver.fallback)
-  (_, remark) = "{driver}".cut('(')
-  expect remark == match driver.reason {
-    :ranked_worse => none
-    :longer => some("they tie in rank, but it's shorter)")
-    :later_link => some("they tie in rank and length, but its link was added first)")
-    :kept_route => some("they tie in rank and length, but it's the route that the node had)")
-    else => panic("a fallback is a usable offer")
-  }
-
-  // A line with no remark sends the user to `rank`, so that has to be where the preference is.
-  (preferred, fallback) = (world.rank(driver.preferred), world.rank(driver.fallback))
-  expect (remark is none) == (preferred is some(a) and fallback is some(b) and a < b)
+// Its reason is what a settled node would say of the fallback, if it held the preferred path.
+pub fn driver(world: World, preferred: [Int], fallback: [Int]) -> Driver<Int> {
+  (node, hop) = (preferred[0], fallback[1])
+  var routes = Routes()
+  routes[node] = preferred
+  routes[hop] = fallback[1..]
+  loser = losers(world, routes, node).first_where(loser => loser.neighbor == hop)
+    else panic("two offers have different next hops")
+  Driver { node, preferred, fallback, reason: loser.reason }
 }
 
-// Whether at some activation both paths are on offer, and the first is the best of all.
-fn is_ever_chosen_over(
-  world: World,
-  preferred: [Int],
-  fallback: [Int],
-  found: Oscillation<Int>,
-) -> Bool {
-  var routes = copy found.start
-  for round in 0..found.period {
-    for turn, group in world.groups {
-      offers = world.offers(routes, preferred[0])
-      if group.has(preferred[0])
-          and offers.any(path => path == fallback)
-          and offers[0] == preferred {
-        return true
-      }
-
-      _ = world.play_turn(edit routes, round, turn)
+// Returns these routes, and those after each turn of so many rounds from them.
+pub fn states_from(world: World, start: Routes, rounds: Size) -> List<Routes> {
+  var routes = copy start, states = [start].list()
+  for round in 0..rounds {
+    for turn in 0..world.groups.size {
+      _ = play_turn(world, edit routes, round, turn)
+      states.push(routes)
     }
   }
 
-  false
+  states
 }
 
-test "a run agrees with the model" (seed: u32) { _ = check(World.random(seed)) }
-
-test "so do these 2,000, among which both outcomes are common" {
-  set_time_limit(120s)
-  var oscillations = 0
-  for seed in 0..2_000 {
-    if check(World.random(u32(seed))) { oscillations += 1 }
-  }
-
-  expect 200 < oscillations < 1_800
-}
-
-test "and these 2,000, whose orders are long and have turns for nobody" {
-  set_time_limit(120s)
-  for seed in 0..2_000 {
-    var world = World.random(u32(seed)).with_more_turns()
-    world.groups.insert(seed % (world.groups.size + 1), [])
-    _ = check(world)
-  }
-}
-
-// The proofs and the model both have Ints as nodes and ranks, and the model has only groups.
-test "Texts as nodes, tuples as ranks and each kind of order give the same report" {
-  set_time_limit(120s)
-  for seed in 0..1_000 {
-    world = World.random(u32(seed))
-    var network = Network<Text>.of(world.links.map(((a, b)) => ("{a}", "{b}")))
-    for node in 0..world.size { network.add_node("{node}") }
-
-    nodes = world.groups.flat_map(group => group)
-    orders: List<(Order<Text>, List<List<Int>>)> = [
-      (:one_by_one(nodes.map(node => "{node}")), nodes.map(node => [node].list())),
-      (:all_at_once, [numbers(network.nodes)]),
-    ]
-    for (order, groups) in orders {
-      outcome = Scenario.new(network, "0", order).run(
-        path => world.rank(numbers(path)).map(rank => (rank / 3, F64(rank % 3))),
-        (route, to) => world.share(numbers(route), number(to)),
-      )
-      grouped = World { ..world, groups }
-      _ = check(grouped)
-      expect "{outcome}" == "{grouped.run()}"
-    }
-  }
-}
-
-fn number(name: Str) -> Int { name.to_int() else panic("a node is named by its number") }
-
-fn numbers(names: [Text]) -> List<Int> { names.map(name => number(name)) }
-
-test "max_rounds stops a run that's one round short, and changes no other" {
-  set_time_limit(120s)
-  for seed in 0..1_000 {
-    world = World.random(u32(seed))
-    outcome = world.run()
-    needed = match outcome {
-      :settled(found) => found.rounds
-      :oscillating(found) => found.rounds
+// `states` has all that a step ends in: the one that it settles on, or every one of its repeat.
+pub fn impact(world: World, baseline: Routes, states: [Routes]) -> Impact<Int> {
+  var joined = [0].list()
+  for _ in 0..world.size {
+    for (a, b) in world.links {
+      if not joins(world.down, a, b) and (joined.has(a) or joined.has(b)) { joined.extend([a, b]) }
     }
 
-    expect world.run(max_rounds: needed) == outcome
-    expect world.run(max_rounds: needed - 1) fails OutOfRounds { max_rounds }
-      and max_rounds == needed - 1
-  }
-}
-
-test "a replay agrees with the model, from no routes or from stale ones" {
-  set_time_limit(120s)
-  for seed in 0..1_000 {
-    world = World.random(u32(seed))
-    rounds = Size(seed % 5)
-    for start in [Routes(), world.stale_routes()] {
-      var routes = copy start, changes = List<Change<Int>>()
-      routes[0] = [0]
-      for round in 0..rounds { changes.append(world.play_round(edit routes, round)) }
-      expect world.replay(start, rounds) == Replay { changes, end: routes }
-    }
-  }
-}
-
-test "so does a replay with links down, which the stale routes may cross" {
-  set_time_limit(120s)
-  for seed in 0..1_000 {
-    world = World.random(u32(seed)).with_failures()
-    rounds = Size(seed % 5)
-    start = world.stale_routes()
-    var routes = copy start, changes = List<Change<Int>>()
-    routes[0] = [0]
-    for round in 0..rounds { changes.append(world.play_round(edit routes, round)) }
-    expect world.replay_with_links_down(start, rounds) == Replay { changes, end: routes }
-  }
-}
-
-// Checks an outage of random steps against the model's, and returns its results.
-fn check_outage(intact: World) -> List<StepResult<Int>> {
-  steps = intact.random_steps()
-  outage = intact.outage(steps)
-  :played(baseline, results) = outage else {
-    expect outage is :oscillating(found) and intact.run() == :oscillating(found)
-    return []
+    joined = Set.of(joined).keys()
   }
 
-  expect intact.run() == :settled(baseline) and results.size == steps.size
-  var world = copy intact, routes = copy baseline.routes
-  for index, result in results {
-    world = world.after(steps[index])
-    expect result.down == world.down
-    first = copy routes
-    check_outcome(world, edit routes, result.outcome)
-    check_step_avoids_down_links(world, first, result.outcome)
-
-    period: Size = if result.outcome is :oscillating(found) { found.period } else { 0 }
-    expected = world.impact(baseline.routes, world.states(routes, period))
-    StepResult { moved, disconnected, stranded, is_wedged, .. } = result
-    expect Impact { moved: moved.map(move => move.node), disconnected, stranded, is_wedged }
-      == expected
-    for move in moved {
-      expect move.baseline == baseline.routes.get(move.node) and move.route == routes.get(move.node)
-    }
+  // A node that has no links can't move.
+  nodes = Set.of(world.links.flat_map(((a, b)) => [a, b].list())).keys()
+  moved = nodes.filter(node => states.size == 1 and states[0].get(node) != baseline.get(node))
+  lost = nodes.filter(node => baseline.has(node) and not states.any(routes => routes.has(node)))
+  Impact {
+    moved,
+    disconnected: lost.filter(node => not joined.has(node)),
+    stranded: lost.filter(node => joined.has(node)),
+    is_wedged: world.down.is_empty() and moved.size > 0,
   }
-
-  results
-}
-
-// No route that a step ends with crosses a link that's down, and a replay of the step ends there
-// too.
-fn check_step_avoids_down_links(world: World, first: Routes, outcome: Outcome<Int>) {
-  (rounds, last, passing) = match outcome {
-    :settled(found) => (found.rounds, found.routes, List<List<Int>>())
-    :oscillating(found) =>
-      (found.rounds, found.start, found.changes.filter_map(change => change.after))
-  }
-
-  for route in last.values() + passing {
-    for hop in 1..route.size { expect not joins(world.down, route[hop - 1], route[hop]) }
-  }
-
-  expect world.replay_with_links_down(first, rounds).end == last
-}
-
-test "an outage agrees with the model" (seed: u32) { _ = check_outage(World.random(seed)) }
-
-test "so do these 5,000, whose steps end in every way" {
-  set_time_limit(120s)
-  var results = List<StepResult<Int>>()
-  for seed in 0..5_000 { results.append(check_outage(World.random(u32(seed)))) }
-
-  expect results.count(result => result.outcome is :oscillating(_)) > 100
-  expect results.count(result => result.is_wedged) > 50
-  expect results.count(result => result.disconnected.size > 0) > 100
-  expect results.count(result => result.stranded.size > 0) > 100
-  expect results.count(result => result.moved.any(move => move.baseline is none)) > 50
-}
-
-test "and these 5,000, whose steps often cut nodes off while they oscillate" {
-  set_time_limit(120s)
-  var results = List<StepResult<Int>>()
-  for seed in 0..5_000 {
-    results.append(check_outage(World.random(u32(seed)).with_stubs()))
-  }
-
-  results.retain(result => result.outcome is :oscillating(_))
-  expect results.count(result => result.disconnected.size > 0) > 20
-  expect results.count(result => result.stranded.size > 0) > 20
-}
-
-// Returns a world's outage, once that, its run and a replay have been checked against the model.
-fn check_all(world: World) -> List<StepResult<Int>> {
-  _ = check(world)
-
-  broken = world.with_failures()
-  start = world.stale_routes()
-  var routes = copy start
-  routes[0] = [0]
-  changes = broken.play_round(edit routes, 0)
-  expect broken.replay_with_links_down(start, 1) == Replay { changes, end: routes }
-
-  check_outage(world)
-}
-
-test "with steady nodes, a run, a replay and an outage agree with the model" (seed: u32) {
-  _ = check_all(World.random_with_ties(seed))
-}
-
-test "so do these 3,000, where routes are often kept" {
-  set_time_limit(120s)
-  var results = List<StepResult<Int>>()
-  for seed in 0..3_000 { results.append(check_all(World.random_with_ties(u32(seed)))) }
-
-  expect results.count(result => result.outcome is :oscillating(_)) > 100
-  expect results.count(result => result.is_wedged and keeps_a_route(result.outcome)) > 100
-}
-
-fn keeps_a_route(outcome: Outcome<Int>) -> Bool {
-  outcome is :settled(found)
-    and found.losers.any((_, losers) => losers.any(loser => loser.reason is :kept_route))
-}
-
-test "drivers are given each of the four reasons, as a settled node would give them" {
-  set_time_limit(120s)
-  var reasons = Set<Reason>()
-  for seed in List.filled_by(10_000, n => Int(n)) + [90_418] {
-    world = World.random_with_ties(u32(seed))
-    :oscillating(found) = world.run() else continue
-    for driver in found.disputes.flat_map(dispute => dispute.drivers) {
-      check_reason(world, driver)
-      reasons.add(driver.reason)
-    }
-  }
-
-  expect reasons == Set<Reason>.of([:ranked_worse, :longer, :later_link, :kept_route])
 }

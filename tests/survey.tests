@@ -3,6 +3,7 @@ import ./policies {
   all_equal, backup, backup_links, disagree, disagree_links, dormant, dormant_links, lollipop_links,
   share_all, with_bystanders,
 }
+import ./real
 import ./results { oscillating, played, tried }
 import ./worlds { World }
 
@@ -63,7 +64,7 @@ test "no link is tried if the baseline oscillates" {
 
 // What an outage finds in the last of these steps. It plays each afresh, with no shortcuts.
 fn last_finding(world: World, steps: [Step<Int>], max_rounds: Size?) -> Finding<Int> {
-  outage = world.outage(steps, max_rounds) catch OutageOutOfRounds(e) {
+  outage = real.outage(world, steps, max_rounds) catch OutageOutOfRounds(e) {
     expect e.step == steps.size - 1
     return :undecided
   }
@@ -86,7 +87,7 @@ fn last_finding(world: World, steps: [Step<Int>], max_rounds: Size?) -> Finding<
 }
 
 fn check_survey(world: World, max_rounds: Size?) -> List<Trial<Int>> {
-  trials = tried(world.survey(max_rounds))
+  trials = tried(real.survey(world, max_rounds))
   expect trials == world.distinct_links().map(link => {
     steps = [Step<Int> { down: [link] }, Step<Int> { up: [link] }]
     down = last_finding(world, steps[..1], max_rounds)
@@ -102,7 +103,7 @@ test "a survey of a random world finds what an outage of each link does, with or
   var trials = List<Trial<Int>>()
   for seed in 0..4_000 {
     world = World.random(u32(seed))
-    :settled(baseline) = world.run() else continue
+    :settled(baseline) = real.run(world) else continue
     trials.append(check_survey(world, none))
     trials.append(check_survey(world, baseline.rounds))
   }
@@ -119,7 +120,7 @@ test "so does a survey with steady nodes" {
   var trials = List<Trial<Int>>()
   for seed in 0..1_000 {
     world = World.random_with_ties(u32(seed))
-    if world.run() is :settled(_) { trials.append(check_survey(world, none)) }
+    if real.run(world) is :settled(_) { trials.append(check_survey(world, none)) }
   }
 
   expect trials.count(trial => trial.down is :oscillating(_)) > 50
@@ -131,7 +132,7 @@ test "and one with nodes that are easily cut off" {
   var trials = List<Trial<Int>>()
   for seed in 0..2_000 {
     world = World.random(u32(seed)).with_stubs()
-    if world.run() is :settled(_) { trials.append(check_survey(world, none)) }
+    if real.run(world) is :settled(_) { trials.append(check_survey(world, none)) }
   }
 
   expect trials.count(trial => trial.down is :oscillating(found) and found.stranded.size > 0) > 5
@@ -142,7 +143,7 @@ test "a step that cuts nodes off is undecided just when an outage runs out, what
   var trials = List<Trial<Int>>()
   for seed in 0..600 {
     world = World.random(u32(seed)).with_marks().with_stubs()
-    :settled(baseline) = world.run() else continue
+    :settled(baseline) = real.run(world) else continue
     for limit in baseline.rounds..baseline.rounds + 4 { trials.append(check_survey(world, limit)) }
   }
 

@@ -1,9 +1,8 @@
-// Random worlds, and a slow, plain model of them that shares no code with the package.
+// Draws random worlds, with their policies and their steps. model.tests plays them plainly, and
+// real.tests gives them to the package.
 
 import random
-import routes {
-  Change, Driver, Impact, Loser, Network, Outage, Outcome, Reason, Replay, Scenario, Step, Survey,
-}
+import routes { Step }
 
 pub type Routes = Map<Int, List<Int>>
 
@@ -145,14 +144,6 @@ pub fn World.random_steps(self) -> List<Step<Int>> {
   })
 }
 
-pub fn World.after(self, step: Step<Int>) -> World {
-  down = @distinct_links().filter(((a, b)) => {
-    joins(step.down, a, b) or (joins(@down, a, b) and not joins(step.up, a, b))
-  })
-
-  World { ..self, down }
-}
-
 pub fn World.distinct_links(self) -> List<(Int, Int)> {
   var links = List<(Int, Int)>()
   for (a, b) in @links {
@@ -187,142 +178,8 @@ pub fn World.rank(self, path: [Int]) -> Int? {
 
 pub fn World.share(self, route: [Int], to: Int) -> Bool { @draw(route + [9, to], 10) > 0 }
 
-fn World.neighbors(self, node: Int) -> List<Int> {
+pub fn World.neighbors(self, node: Int) -> List<Int> {
   Set.of(@links.filter(((a, b)) => a == node or b == node).map(((a, b)) => a + b - node)).keys()
-}
-
-fn World.flaw(self, routes: Routes, node: Int, neighbor: Int) -> Reason? {
-  if joins(@down, node, neighbor) { return :link_down }
-  route = routes.get(neighbor) else return :no_route
-  if not @share(route, node) { return :withheld }
-  if route.has(node) { return :loops }
-  if @rank([node].list() + route) is none { :filtered } else { none }
-}
-
-pub fn World.is_tie(self, a: [Int], b: [Int]) -> Bool { @rank(a) == @rank(b) and a.size == b.size }
-
-// Returns the paths that a node could take, best first. A steady node's own route wins a tie.
-pub fn World.offers(self, routes: Routes, node: Int) -> List<List<Int>> {
-  @neighbors(node)
-    .filter(neighbor => @flaw(routes, node, neighbor) is none)
-    .map(neighbor => [node].list() + routes[neighbor])
-    .sorted_by(path => {
-      is_kept = @steady.has(node) and routes.get(node) == path
-      (@rank(path) else panic("it has no flaw"), path.size, not is_kept)
-    })
-}
-
-pub fn World.play_turn(self, edit routes: Routes, round: Size, turn: Size) -> List<Change<Int>> {
-  seen = copy routes
-  var changes = List<Change<Int>>()
-  for node in Set.of(@groups[turn]) {
-    if node == 0 { continue }
-    after: List<Int>? = @offers(seen, node).first()
-    before: List<Int>? = seen.get(node)
-    if after != before { changes.push(Change { round, turn, node, before, after }) }
-    if after is some(route) { routes[node] = route } else { _ = routes.swap_remove(node) }
-  }
-
-  changes
-}
-
-pub fn World.play_round(self, edit routes: Routes, round: Size) -> List<Change<Int>> {
-  var changes = List<Change<Int>>()
-  for turn in 0..@groups.size { changes.append(@play_turn(edit routes, round, turn)) }
-  changes
-}
-
-pub fn World.losers(self, routes: Routes, node: Int) -> List<Loser<Int>> {
-  others = @neighbors(node).filter(neighbor => routes.get(node)?.get(1) != neighbor)
-  others.map(neighbor => {
-    if @flaw(routes, node, neighbor) is some(reason) { return Loser { neighbor, reason } }
-    path = [node].list() + routes[neighbor]
-    if @rank(path) != @rank(routes[node]) { return Loser { neighbor, reason: :ranked_worse } }
-    if path.size != routes[node].size { return Loser { neighbor, reason: :longer } }
-    first = @neighbors(node).first_where(other => other == neighbor or other == routes[node][1])
-    is_kept = @steady.has(node) and first == neighbor
-    Loser { neighbor, reason: if is_kept { :kept_route } else { :later_link } }
-  })
-}
-
-// Its reason is what a settled node would say of the fallback, if it held the preferred path.
-pub fn World.driver(self, preferred: [Int], fallback: [Int]) -> Driver<Int> {
-  (node, hop) = (preferred[0], fallback[1])
-  var routes = Routes()
-  routes[node] = preferred
-  routes[hop] = fallback[1..]
-  loser = @losers(routes, node).first_where(loser => loser.neighbor == hop)
-    else panic("two offers have different next hops")
-  Driver { node, preferred, fallback, reason: loser.reason }
-}
-
-// Returns these routes, and those after each turn of so many rounds from them.
-pub fn World.states(self, start: Routes, rounds: Size) -> List<Routes> {
-  var routes = copy start, states = [start].list()
-  for round in 0..rounds {
-    for turn in 0..@groups.size {
-      _ = @play_turn(edit routes, round, turn)
-      states.push(routes)
-    }
-  }
-
-  states
-}
-
-// `states` has all that a step ends in: the one that it settles on, or every one of its repeat.
-pub fn World.impact(self, baseline: Routes, states: [Routes]) -> Impact<Int> {
-  var joined = [0].list()
-  for _ in 0..@size {
-    for (a, b) in @links {
-      if not joins(@down, a, b) and (joined.has(a) or joined.has(b)) { joined.extend([a, b]) }
-    }
-
-    joined = Set.of(joined).keys()
-  }
-
-  // A node that has no links can't move.
-  nodes = Set.of(@links.flat_map(((a, b)) => [a, b].list())).keys()
-  moved = nodes.filter(node => states.size == 1 and states[0].get(node) != baseline.get(node))
-  lost = nodes.filter(node => baseline.has(node) and not states.any(routes => routes.has(node)))
-  Impact {
-    moved,
-    disconnected: lost.filter(node => not joined.has(node)),
-    stranded: lost.filter(node => joined.has(node)),
-    is_wedged: @down.is_empty() and moved.size > 0,
-  }
-}
-
-pub fn World.scenario(self) -> Scenario<Int> {
-  var network = Network<Int>.of(@links)
-  for node in 0..@size { network.add_node(node) }
-  Scenario.new(network, 0, :in_groups(@groups), @steady)
-}
-
-// These run the package, and not the model.
-pub fn World.run(self, max_rounds: Size? = none) -> Outcome<Int> {
-  @scenario().run(path => @rank(path), (route, to) => @share(route, to), max_rounds)
-}
-
-pub fn World.outage(self, steps: [Step<Int>], max_rounds: Size? = none) -> Outage<Int> {
-  @scenario().outage(path => @rank(path), (route, to) => @share(route, to), steps, max_rounds)
-}
-
-pub fn World.survey(self, max_rounds: Size? = none) -> Survey<Int> {
-  @scenario().survey(path => @rank(path), (route, to) => @share(route, to), max_rounds)
-}
-
-pub fn World.replay(self, start: Routes, rounds: Size) -> Replay<Int> {
-  @scenario().replay(path => @rank(path), (route, to) => @share(route, to), start, rounds)
-}
-
-pub fn World.replay_with_links_down(self, start: Routes, rounds: Size) -> Replay<Int> {
-  @scenario().replay_with_links_down(
-    path => @rank(path),
-    (route, to) => @share(route, to),
-    start,
-    rounds,
-    @down,
-  )
 }
 
 // Gives some nodes a route along links, with no regard to the policies or to each other's routes.
