@@ -10,7 +10,7 @@ import ./results { oscillating }
 import ./worlds { Routes, World, joins }
 
 // Checks the package's run against the model's, and returns whether it oscillates.
-fn check(world: World) -> Bool {
+fn check_run(world: World) -> Bool {
   outcome = real.run(world)
   var routes = Routes()
   routes[0] = [0]
@@ -108,24 +108,24 @@ fn is_ever_chosen_over(
   false
 }
 
-test "a run agrees with the model" (seed: u32) { _ = check(World.random(seed)) }
+test "a run agrees with the model" (seed: u32) { _ = check_run(World.random(seed)) }
 
-test "so do these 2,000, among which both outcomes are common" {
+test "runs agree with the model in 2,000 worlds, among which both outcomes are common" {
   set_time_limit(120s)
   var oscillations = 0
   for seed in 0..2_000 {
-    if check(World.random(u32(seed))) { oscillations += 1 }
+    if check_run(World.random(u32(seed))) { oscillations += 1 }
   }
 
   expect 200 < oscillations < 1_800
 }
 
-test "and these 2,000, whose orders are long and have turns for nobody" {
+test "runs agree with the model when orders are long and have turns for nobody" {
   set_time_limit(120s)
   for seed in 0..2_000 {
     var world = World.random(u32(seed)).with_more_turns()
     world.groups.insert(seed % (world.groups.size + 1), [])
-    _ = check(world)
+    _ = check_run(world)
   }
 }
 
@@ -148,7 +148,7 @@ test "Texts as nodes, tuples as ranks and each kind of order give the same repor
         (route, to) => world.share(numbers(route), number(to)),
       )
       grouped = World { ..world, groups }
-      _ = check(grouped)
+      _ = check_run(grouped)
       expect "{outcome}" == "{real.run(grouped)}"
     }
   }
@@ -188,7 +188,7 @@ test "a replay agrees with the model, from no routes or from stale ones" {
   }
 }
 
-test "so does a replay with links down, which the stale routes may cross" {
+test "a replay agrees with the model when links are down, which stale routes may cross" {
   set_time_limit(120s)
   for seed in 0..1_000 {
     world = World.random(u32(seed)).with_failures()
@@ -217,7 +217,7 @@ fn check_outage(intact: World) -> List<StepResult<Int>> {
     expect result.down == world.down
     first = copy routes
     check_outcome(world, edit routes, result.outcome)
-    check_step_avoids_down_links(world, first, result.outcome)
+    check_where_step_ends(world, first, result.outcome)
 
     period: Size = if result.outcome is :oscillating(found) { found.period } else { 0 }
     expected = model.impact(world, baseline.routes, model.states_from(world, routes, period))
@@ -234,7 +234,7 @@ fn check_outage(intact: World) -> List<StepResult<Int>> {
 
 // No route that a step ends with crosses a link that's down, and a replay of the step ends there
 // too.
-fn check_step_avoids_down_links(world: World, first: Routes, outcome: Outcome<Int>) {
+fn check_where_step_ends(world: World, first: Routes, outcome: Outcome<Int>) {
   (rounds, last, passing) = match outcome {
     :settled(found) => (found.rounds, found.routes, List<List<Int>>())
     :oscillating(found) =>
@@ -250,7 +250,7 @@ fn check_step_avoids_down_links(world: World, first: Routes, outcome: Outcome<In
 
 test "an outage agrees with the model" (seed: u32) { _ = check_outage(World.random(seed)) }
 
-test "so do these 5,000, whose steps end in every way" {
+test "outages agree with the model in 5,000 worlds, whose steps end in every way" {
   set_time_limit(120s)
   var results = List<StepResult<Int>>()
   for seed in 0..5_000 { results.append(check_outage(World.random(u32(seed)))) }
@@ -262,7 +262,7 @@ test "so do these 5,000, whose steps end in every way" {
   expect results.count(result => result.moved.any(move => move.baseline is none)) > 50
 }
 
-test "and these 5,000, whose steps often cut nodes off while they oscillate" {
+test "outages agree with the model when steps often cut nodes off while they oscillate" {
   set_time_limit(120s)
   var results = List<StepResult<Int>>()
   for seed in 0..5_000 {
@@ -276,7 +276,7 @@ test "and these 5,000, whose steps often cut nodes off while they oscillate" {
 
 // Returns a world's outage, once that, its run and a replay have been checked against the model.
 fn check_all(world: World) -> List<StepResult<Int>> {
-  _ = check(world)
+  _ = check_run(world)
 
   broken = world.with_failures()
   start = world.stale_routes()
@@ -292,7 +292,7 @@ test "with steady nodes, a run, a replay and an outage agree with the model" (se
   _ = check_all(World.random_with_ties(seed))
 }
 
-test "so do these 3,000, where routes are often kept" {
+test "runs, replays and outages agree with the model when steady nodes often keep routes" {
   set_time_limit(120s)
   var results = List<StepResult<Int>>()
   for seed in 0..3_000 { results.append(check_all(World.random_with_ties(u32(seed)))) }

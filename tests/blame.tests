@@ -229,7 +229,7 @@ test "the drivers are those that the model finds" (seed: u32) {
   check_blame_is_upstream(found)
 }
 
-test "so are they in these 10,000 worlds, where overlaps and bystanders are common" {
+test "the drivers are the model's in 10,000 worlds, where overlaps and bystanders are common" {
   set_time_limit(120s)
   var overlaps = 0, followers = 0, relays = 0
   for seed in 0..10_000 {
@@ -249,7 +249,7 @@ test "so are they in these 10,000 worlds, where overlaps and bystanders are comm
   expect overlaps > 20 and followers > 500 and relays > 100
 }
 
-test "and in worlds where nodes act many times between a neighbor's turns" {
+test "the drivers are the model's when nodes act many times between a neighbor's turns" {
   set_time_limit(120s)
   var oscillations = 0
   for seed in 0..10_000 {
@@ -263,7 +263,7 @@ test "and in worlds where nodes act many times between a neighbor's turns" {
   expect oscillations > 200
 }
 
-test "and in the steps of outages, which begin from old routes and have links down" {
+test "the drivers are the model's in an outage's steps, with their old routes and links down" {
   set_time_limit(120s)
   var oscillations = 0
   for seed in 0..5_000 {
@@ -434,7 +434,7 @@ test "a ring that can't settle is blamed, whatever it hears from another dispute
   expect tried > 300
 }
 
-test "with steady nodes too, the drivers are those that the model finds" (seed: u32) {
+test "with steady nodes, the drivers are those that the model finds" (seed: u32) {
   world = World.random_with_ties(seed)
   :oscillating(found) = real.run(world) else return
   check_against_film(world, found)
@@ -445,7 +445,7 @@ fn is_tie_break(world: World, driver: Driver<Int>) -> Bool {
   world.steady.has(driver.node) and model.is_tie(world, driver.preferred, driver.fallback)
 }
 
-test "so are they in these 10,000 worlds, where steady nodes often switch between ties" {
+test "the drivers are the model's when steady nodes often switch between ties" {
   set_time_limit(120s)
   var ties = 0
   for seed in 0..10_000 {
@@ -463,7 +463,7 @@ test "so are they in these 10,000 worlds, where steady nodes often switch betwee
   expect ties > 400
 }
 
-test "and in these rare ones, where a steady node is seen on both sides of a tie that's on offer" {
+test "the drivers are the model's when a steady node is seen on both sides of a tie on offer" {
   seed: u32 = each(63_383, 92_833, 139_223, 157_671, 175_195, 181_785, 183_691, 186_003, 188_947)
   world = World.random_with_ties(seed).with_more_turns()
   found = oscillating(real.run(world))

@@ -119,7 +119,7 @@ test "a node isn't blamed for a detour that's over before anyone looks" {
   expect changing_nodes(found) == [1, 2, 3, 4] and found.drivers() == [1, 2, 3]
 }
 
-test "nor does such a detour hide a dispute" {
+test "a detour that's over before anyone looks doesn't hide a dispute" {
   // Nodes 4 and 5 disagree, and node 1 follows them for one turn of each round.
   links = ring_links(1, 3) + [(4, 0), (5, 0), (4, 5), (1, 4)]
   order: Order<Int> = :in_groups([[3], [2], [4, 5], [1], [4, 5], [1]])

@@ -15,7 +15,7 @@ fn moved(result: StepResult<Int>) -> List<Int> { result.moved.map(move => move.n
 
 fn lollipop() -> Scenario<Int> { Scenario.new(Network.of(lollipop_links), 0, :all_at_once) }
 
-test "a backup sticks" {
+test "a backup route stays in use after a repair, which leaves the step wedged" {
   scenario = Scenario.new(Network.of(backup_links), 0, :one_by_one([1, 2, 3]))
   steps = [down(0, 1), up(0, 1), down(0, 3), up(0, 3)]
   (baseline, results) = played(scenario.outage(backup, share_all, steps))
@@ -191,7 +191,7 @@ test "a pair that isn't a link is refused before anything is played" {
   } and pair == (a, b)
 }
 
-test "so is a link that one step takes both down and up" {
+test "a link that one step takes both down and up is refused before anything is played" {
   steps = [Step<Int> { down: [(0, 1), (1, 2)], up: [(2, 3), (2, 1)] }]
   expect lollipop().outage(never_asked, share_all, steps) fails InvalidStep {
     step: 0,

@@ -25,7 +25,7 @@ test "a rank of NaN panics, since no offer could be the favorite" {
   ) fails tasks.StopReport { .. }
 }
 
-test "so does a NaN inside a tuple" {
+test "a rank panics if it's a tuple with a NaN inside" {
   sim.allow_panics(1)
   scenario = Scenario.new(Network<Int>.of([(0, 1)]), 0, :all_at_once)
   expect tasks.isolated(

@@ -123,7 +123,7 @@ fn long_way_round(path: [Int]) -> Int? {
   listed([[2, 3, 0], [2, 0], [3, 1, 4, 5, 0], [3, 0], [4, 5, 0], [5, 0]], path)
 }
 
-test "so is one that only prefers a path for being shorter" {
+test "a node that only prefers a path for being shorter is said to tie in rank" {
   links = [(0, 2), (0, 3), (0, 5), (5, 4), (4, 1), (1, 2), (2, 3), (3, 1)]
   scenario = Scenario.new(Network<Int>.of(links), 0, :one_by_one([5, 4, 1, 2, 3]))
   found = oscillating(scenario.run(long_way_round, share_all))
@@ -136,13 +136,13 @@ test "so is one that only prefers a path for being shorter" {
     """)
 }
 
-test "a refusal names the node" {
+test "an order's refusal names the node that it leaves out" {
   var message = ""
   _ = Scenario.new(Network.of(disagree_links), 0, :one_by_one([1])) catch e { message = "{e}" }
   expect message == "the order never activates 2"
 }
 
-test "every other failure says what went wrong" {
+test "a failure of a network, a scenario, a replay or a run says what went wrong" {
   network = Network.of(disagree_links)
   scenario = Scenario.new(network, 0, :all_at_once)
   var messages = List<Text>()

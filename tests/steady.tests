@@ -15,7 +15,7 @@ fn favoring(favorite: [Int], path: [Int]) -> Int? {
   if path == favorite { -1 } else { 0 }
 }
 
-test "the older route stays" {
+test "a steady node keeps its older route when a tie comes" {
   marked = settled(square(:one_by_one([2, 3, 1]), [3]).run(all_equal, share_all))
   expect marked.rounds == 2 and marked.routes[3] == [3, 2, 0]
   expect marked.losers[3] == [Loser<Int> { neighbor: 1, reason: :kept_route }]
@@ -24,7 +24,7 @@ test "the older route stays" {
   expect plain.rounds == 3 and plain.routes[3] == [3, 1, 0]
 }
 
-test "a tie between two new offers goes to the earlier link" {
+test "a steady node's tie between two new offers goes to the earlier link" {
   found = settled(square(:all_at_once, [3]).run(all_equal, share_all))
   expect found.rounds == 3 and found.routes[3] == [3, 1, 0]
   expect found.losers[3] == [Loser<Int> { neighbor: 2, reason: :later_link }]
@@ -40,13 +40,13 @@ test "only a tie on an earlier link loses to the route that was kept" {
     == [:kept_route, :ranked_worse, :longer, :later_link]
 }
 
-test "a better offer still wins" {
+test "a steady node leaves its route for a better offer" {
   scenario = square(:one_by_one([2, 3, 1]), [3])
   found = settled(scenario.run(path => favoring([3, 1, 0], path), share_all))
   expect found.rounds == 3 and found.routes[3] == [3, 1, 0]
 }
 
-test "a replay's starting routes count as held" {
+test "a replay's starting routes count as held by steady nodes" {
   start = held([[0], [1, 0], [2, 0], [3, 2, 0]])
   marked = square(:all_at_once, [3]).replay(all_equal, share_all, start, 1)
   expect marked.changes.is_empty() and marked.end == start
@@ -57,7 +57,7 @@ test "a replay's starting routes count as held" {
     == [Change<Int> { round: 0, turn: 0, node: 3, before: [3, 2, 0], after: [3, 0] }]
 }
 
-test "traffic doesn't return after a repair" {
+test "a steady node doesn't go back to a tie after a repair" {
   steps = [
     Step<Int> { down: [(1, 3), (2, 3)] },
     Step<Int> { up: [(2, 3)] },
@@ -122,7 +122,7 @@ test "a steady node leaves a route whose link is down, here or further on" {
   expect settled(results[0].outcome).routes[3] == [3, 2, 0]
 }
 
-test "it also leaves one that's withheld, or that its own policy rejects" {
+test "a steady node leaves a route that's withheld, or that its own policy rejects" {
   scenario = square(:all_at_once, [3])
   start = held([[1, 0], [2, 0], [3, 2, 0]])
   expect scenario.replay(all_equal, (route, _) => route[0] != 2, start, 1).end[3] == [3, 1, 0]
@@ -131,7 +131,7 @@ test "it also leaves one that's withheld, or that its own policy rejects" {
   expect replay.end[3] == [3, 1, 0]
 }
 
-test "another path through the same next hop is a new offer" {
+test "another path through a steady node's next hop is a new offer" {
   network = Network<Int>.of([(0, 4), (0, 5), (1, 4), (2, 4), (2, 5), (1, 3), (2, 3)])
   start = held([[4, 0], [5, 0], [1, 4, 0], [2, 4, 0], [3, 2, 5, 0]])
   replay = Scenario.new(network, 0, :all_at_once, [3]).replay(all_equal, share_all, start, 1)

@@ -115,7 +115,7 @@ test "a survey of a random world finds what an outage of each link does, with or
   expect trials.count(trial => trial.up is some(:settled(impact)) and impact.is_wedged) > 50
 }
 
-test "so does a survey with steady nodes" {
+test "a survey with steady nodes finds what an outage of each link does" {
   set_time_limit(120s)
   var trials = List<Trial<Int>>()
   for seed in 0..1_000 {
@@ -127,7 +127,7 @@ test "so does a survey with steady nodes" {
   expect trials.count(trial => trial.up is some(:settled(impact)) and impact.is_wedged) > 500
 }
 
-test "and one with nodes that are easily cut off" {
+test "a survey with nodes that are easily cut off finds what an outage of each link does" {
   set_time_limit(120s)
   var trials = List<Trial<Int>>()
   for seed in 0..2_000 {
