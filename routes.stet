@@ -8,8 +8,10 @@ import graph { Graph }
 import splitmix
 
 part src/network
+part src/positions
 part src/scenario
 part src/links
+part src/offers
 part src/choice
 part src/agenda
 part src/state

@@ -76,52 +76,6 @@ fn Scenario.losses(
   (disconnected, stranded)
 }
 
-// Searches along working links, until it comes to the destination or another way out, or has met
-// every node that it can. Returns the nodes that it met before that, and whether it found a way
-// out.
-fn Scenario.explore(self, start: Size, is_way_out: fn(Size) -> Bool) -> (Set<Size>, Bool) {
-  proved require start < @network.nodes.size
-  claim result.0.has(start)
-  claim result.1 or start == @destination or @is_cut_off(result.0)
-
-  var met = Set.of([start]), done = 0
-  while done < met.size {
-    invariant 0 <= done <= met.size and met.has(start)
-    invariant every other in met {
-      other < @network.nodes.size and (other == start or other != @destination)
-    }
-
-    invariant every i in 0..done { @has_only_links_into(met.key_at(i), met) }
-
-    node = met.key_at(done)
-    spec known = met.keys()
-    for link, neighbor in @network.neighbors[node] {
-      invariant known.is_prefix_of(met.keys())
-      invariant every other in met {
-        other < @network.nodes.size and (other == start or other != @destination)
-      }
-
-      invariant every other in @network.neighbors[node][..link] {
-        @is_down(node, other) or met.has(other)
-      }
-
-      if @is_down(node, neighbor) or met.has(neighbor) { continue }
-      if neighbor == @destination or is_way_out(neighbor) { return (met, true) }
-      met.add(neighbor)
-    }
-
-    // The nodes that were met before are all still there, and in the same places.
-    prove every i in 0..known.size { met.key_at(i) == known[i] and met.has(known[i]) }
-    prove every i in 0..done { @has_only_links_into(known[i], met) }
-    prove @has_only_links_into(node, met)
-    done += 1
-  }
-
-  (met, false)
-}
-
-fn Network.names(self, positions: [Size]) -> List<N> { positions.map(node => @nodes[node]) }
-
 spec fn Scenario.covers_moves(
   self,
   suspects: [Size],
@@ -133,15 +87,4 @@ spec fn Scenario.covers_moves(
     and suspects.all_distinct(node => node)
     and (every node in suspects { node < routes.size })
     and every node, held in routes { suspects.has(node) or held == baseline[node] }
-}
-
-// Whether no working link leads out of these nodes, and the destination isn't one of them.
-spec fn Scenario.is_cut_off(self, part: Set<Size>) -> Bool {
-  every node in part { node != @destination and @has_only_links_into(node, part) }
-}
-
-spec fn Scenario.has_only_links_into(self, node: Size, part: Set<Size>) -> Bool {
-  node < @network.nodes.size and every neighbor in @network.neighbors[node] {
-    @is_down(node, neighbor) or part.has(neighbor)
-  }
 }

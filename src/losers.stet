@@ -82,22 +82,3 @@ fn Scenario.losers<N, R: Ordered + Owned>(
 
   losers
 }
-
-// Returns the offer that a node took. The destination's route wasn't one, and is never ranked.
-fn as_offer<N: Copy + Owned, R: Owned>(held: List<N>?, rank: pure fn([N]) -> R?) -> Offer<R>? {
-  path = try held
-  if path.size < 2 { return none }
-  Offer { rank: rank(path) else panic("a node only holds a path that it ranks"), size: path.size }
-}
-
-fn Offer.why_beaten_by<R: Ordered + Owned>(self, winner: Offer<R>, is_later_link: Bool) -> Reason {
-  if winner.rank < @rank {
-    :ranked_worse
-  } else if winner.size < @size {
-    :longer
-  } else if is_later_link {
-    :later_link
-  } else {
-    :kept_route
-  }
-}

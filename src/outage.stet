@@ -198,18 +198,3 @@ fn Scenario.step_result(
     }
   }
 }
-
-// The routes that the next step begins with.
-fn Outcome.last_routes<N: Key>(self) -> read Map<N, List<N>> {
-  match self {
-    :settled(found) => found.routes
-    :oscillating(found) => found.start
-  }
-}
-
-// The opposite of `by_name`.
-fn Network.routes_in(self, named: Map<N, List<N>>) -> List<List<N>?> {
-  claim result == @by_position(named)
-
-  @nodes.map(name => if named.get(name) is some(route) { some(copy route) } else { none })
-}

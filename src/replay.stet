@@ -103,20 +103,3 @@ fn Scenario.is_route(self, node: N, path: [N]) -> Bool {
     and Set.of(path).size == path.size
     and every hop in 1..path.size { @network.has_link(path[hop - 1], path[hop]) }
 }
-
-fn Network.by_name(self, routes: [List<N>?]) -> Map<N, List<N>> {
-  proved require routes.size == @nodes.size
-  claim @by_position(result) == routes
-  claim every name, _ in result { @positions.has(name) }
-
-  var named = Map<N, List<N>>()
-  for node, held in routes {
-    invariant every i, name in @nodes {
-      if i < node { named.get(name) == routes[i] } else { not named.has(name) }
-    }
-
-    if held is some(route) { named[@nodes[node]] = route }
-  }
-
-  named
-}

@@ -28,6 +28,14 @@ pub data Oscillation<N: Key> {
 // The routes had neither settled nor repeated after the caller's `max_rounds`.
 pub data OutOfRounds { max_rounds: Size }
 
+// The routes that a run stopped with. An outage's next step begins with these.
+fn Outcome.last_routes<N: Key>(self) -> read Map<N, List<N>> {
+  match self {
+    :settled(found) => found.routes
+    :oscillating(found) => found.start
+  }
+}
+
 // Finds where the routes settle, or how they oscillate. At first only the destination has a route.
 // - rank(path) is what path[0] thinks of a path. Lower is better, and none rejects it.
 // - share(route, neighbor) says whether route[0] offers its route to that neighbor.
