@@ -48,16 +48,6 @@ fn Scenario.abandon(self, edit state: State<N>, part: Set<Size>) -> Impact<N> {
   @impact(state.suspects(), state.origin, state.routes)
 }
 
-spec fn Scenario.has_only_down(self, link: (Size, Size)) -> Bool {
-  link.0 < @network.nodes.size
-    and link.1 < @network.nodes.size
-    and every a in 0..@network.nodes.size {
-      every b in 0..@network.nodes.size {
-        if @is_down(a, b) { link == (a, b) or link == (b, a) }
-      }
-    }
-}
-
 // Whether the other nodes could make no use of the offers that they've lost, since those would
 // loop.
 spec fn Scenario.only_loops_come_from(self, part: Set<Size>, routes: [List<N>?]) -> Bool {

@@ -257,33 +257,20 @@ proof fn rounds_add_up<N: Key + Copy + Owned, R: Ordered + Owned>(
   if more > 0 { rounds_add_up(scenario, first, count, more - 1, rank, share) }
 }
 
-// Whether the other scenario is this one, apart from whether this link is down.
-spec fn Scenario.differs_only_at(self, other: Scenario<N>, link: (Size, Size)) -> Bool {
-  identical(other.network, @network)
-    and other.destination == @destination
-    and identical(other.steady, @steady)
-    and link.0 < @network.nodes.size
-    and link.1 < @network.nodes.size
-    and every a in 0..@network.nodes.size {
-      every b in 0..@network.nodes.size {
-        a == link.0 or a == link.1 or other.is_down(a, b) == @is_down(a, b)
-      }
-    }
-}
-
 // This is why a survey's step only has to wake the two ends of its link.
 proof fn only_the_ends_notice<N: Key + Copy + Owned, R: Ordered + Owned>(
-  a: Scenario<N>,
-  b: Scenario<N>,
+  intact: Scenario<N>,
+  broken: Scenario<N>,
   link: (Size, Size),
   routes: [List<N>?],
   rank: pure fn([N]) -> R?,
   share: pure fn([N], N) -> Bool,
 ) {
-  require a.differs_only_at(b, link), routes.size == a.network.nodes.size
+  require intact.is_intact_form_of(broken), broken.has_only_down(link)
+  require routes.size == intact.network.nodes.size
   claim every node in 0..routes.size {
     if node != link.0 and node != link.1 {
-      a.choice(node, routes, rank, share) == b.choice(node, routes, rank, share)
+      intact.choice(node, routes, rank, share) == broken.choice(node, routes, rank, share)
     }
   }
 }

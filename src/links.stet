@@ -96,6 +96,22 @@ spec fn Scenario.is_down_between(self, a: N, b: N) -> Bool {
     and @is_down(first, second)
 }
 
+// Whether this scenario has every link up, and is otherwise the same as `broken`.
+spec fn Scenario.is_intact_form_of(self, broken: Scenario<N>) -> Bool {
+  @down.is_empty() and identical(broken, Scenario { ..self, down: broken.down })
+}
+
+// Whether no link is down but this one.
+spec fn Scenario.has_only_down(self, link: (Size, Size)) -> Bool {
+  link.0 < @network.nodes.size
+    and link.1 < @network.nodes.size
+    and every a in 0..@network.nodes.size {
+      every b in 0..@network.nodes.size {
+        if @is_down(a, b) { link == (a, b) or link == (b, a) }
+      }
+    }
+}
+
 // Whether no working link leads out of these nodes, and the destination isn't one of them.
 spec fn Scenario.is_cut_off(self, part: Set<Size>) -> Bool {
   every node in part { node != @destination and @has_only_links_into(node, part) }

@@ -98,7 +98,7 @@ pub fn Scenario.outage<N, R: Ordered + Owned>(
   }
 
   var results = List<StepResult<N>>(), down = List<(N, N)>()
-  var routes = @network.routes_in(baseline.routes)
+  var routes = @network.routes_by_position(baseline.routes)
   for index, step in steps {
     invariant @can_begin_with(routes) and results.size == index
     invariant if max_rounds is some(limit) {
@@ -126,7 +126,7 @@ pub fn Scenario.outage<N, R: Ordered + Owned>(
       fail OutageOutOfRounds { step: index, max_rounds: e.max_rounds }
     }
 
-    routes = @network.routes_in(outcome.last_routes())
+    routes = @network.routes_by_position(outcome.last_routes())
     results.push(scenario.step_result(down, outcome, baseline.routes))
   }
 
@@ -179,8 +179,8 @@ fn Scenario.step_result(
   claim @network.has_true_moves(result, baseline) and @network.has_true_losses(result, baseline)
 
   everyone = List.filled_by(@network.nodes.size, node => Size(node))
-  before = @network.routes_in(baseline)
-  after = @network.routes_in(outcome.last_routes())
+  before = @network.routes_by_position(baseline)
+  after = @network.routes_by_position(outcome.last_routes())
   match outcome {
     :settled(found) => {
       Impact { moved, disconnected, stranded, is_wedged } = @impact(everyone, before, after)

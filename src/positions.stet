@@ -8,7 +8,7 @@ fn Network.names(self, positions: [Size]) -> List<N> { positions.map(node => @no
 fn Network.named(self, link: (Size, Size)) -> (N, N) { (@nodes[link.0], @nodes[link.1]) }
 
 // Turns each node's route, by position, into the Map that a result has.
-fn Network.by_name(self, routes: [List<N>?]) -> Map<N, List<N>> {
+fn Network.routes_by_name(self, routes: [List<N>?]) -> Map<N, List<N>> {
   proved require routes.size == @nodes.size
   claim @by_position(result) == routes
   claim every name, _ in result { @positions.has(name) }
@@ -25,8 +25,8 @@ fn Network.by_name(self, routes: [List<N>?]) -> Map<N, List<N>> {
   named
 }
 
-// The opposite of `by_name`.
-fn Network.routes_in(self, named: Map<N, List<N>>) -> List<List<N>?> {
+// The opposite of `routes_by_name`. Claims use `by_position`, which is kept apart to check this.
+fn Network.routes_by_position(self, named: Map<N, List<N>>) -> List<List<N>?> {
   claim result == @by_position(named)
 
   @nodes.map(name => if named.get(name) is some(route) { some(copy route) } else { none })

@@ -67,7 +67,7 @@ pub fn Scenario.replay<N, R: Ordered + Owned>(
   proof rounds_keep_routes_simple(self, routes, rounds, rank, share)
   var state = @state_of(routes)
   changes = @play(edit state, rounds, rank, share)
-  Replay { changes, end: @network.by_name(state.routes) }
+  Replay { changes, end: @network.routes_by_name(state.routes) }
 }
 
 // Like `replay`, but the links in `down` carry no offers. A route in `start` may still cross them.

@@ -157,7 +157,7 @@ fn Scenario.settlement<N, R: Ordered + Owned>(
   claim result.rounds == rounds and @network.by_position(result.routes) == old stable
   claim @is_true_settlement(result, rank, share)
 
-  routes = @network.by_name(stable)
+  routes = @network.routes_by_name(stable)
   proof routes_that_come_back_are_up(self, stable, 1, Size.max_items(), rank, share)
   prove every _, route in routes { @avoids_down_links(route) }
   proof stable_routes_join_up(self, routes, rank, share)
@@ -184,7 +184,7 @@ fn Scenario.oscillation<N, R: Ordered + Owned>(
   claim @network.by_position(result.start) == state.routes
   claim @is_true_repeat(result, rank, share)
 
-  start = @network.by_name(state.routes)
+  start = @network.routes_by_name(state.routes)
   proof simple_routes_are_a_valid_start(self, start)
   proof routes_that_come_back_are_up(self, state.routes, period, Size.max_items(), rank, share)
   proof changes_in_rounds_are_up(self, state.routes, period, Size.max_items(), rank, share)

@@ -59,11 +59,14 @@ pub fn Scenario.survey<N, R: Ordered + Owned>(
   }
 
   settled = match @baseline(rank, share, max_rounds) {
-    :settled(found) => @network.routes_in(found.routes)
+    :settled(found) => @network.routes_by_position(found.routes)
     :oscillating(found) => return :oscillating(found)
   }
 
+  // No caller can reach this, since only the package's own copies of a Scenario have links down.
+  // But those copies keep the type from claiming it, so this test is how the proof knows it.
   if not @down.is_empty() { panic("a caller's Scenario has every link up") }
+
   spec baseline = settled
   var broken = copy self, state = @state_of(settled), trials = List<Trial<N>>()
   for done, link in @network.links {
@@ -79,8 +82,11 @@ pub fn Scenario.survey<N, R: Ordered + Owned>(
       and state.routes == baseline
       and state.origin == baseline
 
+    // This does what `with_links_down` would, without copying the whole network for each link.
     broken.down = @network.keys_of([@network.named(link)])
     trials.push(@trial(broken, link, edit state, rank, share, max_rounds))
+
+    // An empty snapshot is the state's origin, so this goes back to the baseline.
     spec tried = state
     @restore(edit state, Map())
     proof waking_keeps_a_state_sound(self, tried, state, rank, share)
@@ -101,8 +107,7 @@ fn Scenario.trial<N, R: Ordered + Owned>(
 ) -> Trial<N> {
   spec baseline = old state.origin
 
-  proved require @differs_only_at(broken, link) and broken.has_only_down(link)
-  proved require identical(broken, Scenario { ..self, down: broken.down }) and @down.is_empty()
+  proved require @is_intact_form_of(broken) and broken.has_only_down(link)
   proved require @is_sound(state, rank, share) and state.routes == state.origin
   proved require @are_simple(state.routes) and @is_stable(state.routes, rank, share)
   claim @is_sound(state, rank, share)
@@ -110,17 +115,18 @@ fn Scenario.trial<N, R: Ordered + Owned>(
   claim @is_true_trial(result, broken, baseline, rank, share, max_rounds)
 
   proof only_the_ends_notice(self, broken, link, state.routes, rank, share)
-  state.wake(link)
-  down = @failure(broken, link, edit state, rank, share, max_rounds)
+  state.wake_ends(link)
+  down = @take_link_down(broken, link, edit state, rank, share, max_rounds)
 
   proof only_the_ends_notice(self, broken, link, state.routes, rank, share)
-  state.wake(link)
+  state.wake_ends(link)
   if down is :undecided { return Trial { link: @network.named(link), down, up: none } }
   Trial { link: @network.named(link), down, up: @finding(edit state, rank, share, max_rounds) }
 }
 
-// A trial's first step, which takes the link down.
-fn Scenario.failure<N, R: Ordered + Owned>(
+// Returns the finding of a trial's first step. If the link cuts nodes off, that's known without
+// playing it (cuts.stet).
+fn Scenario.take_link_down<N, R: Ordered + Owned>(
   self,
   broken: Scenario<N>,
   link: (Size, Size),
@@ -131,8 +137,8 @@ fn Scenario.failure<N, R: Ordered + Owned>(
 ) -> Finding<N> {
   spec baseline = old state.routes
 
-  proved require broken.has_only_down(link) and broken.is_sound(state, rank, share)
-  proved require identical(broken, Scenario { ..self, down: broken.down }) and @down.is_empty()
+  proved require @is_intact_form_of(broken) and broken.has_only_down(link)
+  proved require broken.is_sound(state, rank, share)
   proved require state.routes == state.origin
     and broken.are_simple(state.routes)
     and @is_stable(state.routes, rank, share)
@@ -157,7 +163,8 @@ fn Scenario.failure<N, R: Ordered + Owned>(
   :settled(impact)
 }
 
-fn State.wake(edit self, link: (Size, Size)) {
+// When a link goes down or comes up, only its two ends have cause to choose again.
+fn State.wake_ends(edit self, link: (Size, Size)) {
   proved require link.0 < @agenda.is_due.size and link.1 < @agenda.is_due.size
 
   @agenda.wake(link.0)

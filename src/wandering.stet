@@ -14,8 +14,7 @@ spec fn Scenario.is_cut<N, R: Ordered + Owned>(
   rank: pure fn([N]) -> R?,
   share: pure fn([N], N) -> Bool,
 ) -> Bool {
-  identical(broken, Scenario { ..self, down: broken.down })
-    and @down.is_empty()
+  @is_intact_form_of(broken)
     and @is_stable(baseline, rank, share)
     and broken.is_cut_off(part)
     and broken.only_loops_come_from(part, baseline)
