@@ -94,7 +94,7 @@ spec fn Scenario.is_best_offer<N, R: Ordered + Owned>(
   best is some((hop, offer))
     and hop == @network.neighbors[node][link]
     and offered_rank(@network.nodes[node], routes[hop], rank, share) == offer.rank
-    and offer.size == hops(routes[hop]) + 1
+    and offer.size == route_size(routes[hop]) + 1
 }
 
 // Whether a node's best offer only ties with the route that it holds. That route has to be on offer
@@ -114,7 +114,7 @@ fn Scenario.only_ties<N, R: Ordered + Owned>(
   claim result == any neighbor in @network.neighbors[node] {
     @offers_held_route(neighbor, node, routes, rank, share)
       and offered_rank(name, routes[neighbor], rank, share) is some(own)
-      and (own < best.rank or (own == best.rank and hops(routes[neighbor]) < best.size))
+      and (own < best.rank or (own == best.rank and route_size(routes[neighbor]) < best.size))
   }
 
   for neighbor in @network.neighbors[node] {

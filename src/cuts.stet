@@ -31,13 +31,13 @@ fn Network.goes_through(self, held: List<N>?, hop: Size) -> Bool {
 
 // Ends a step that has cut these nodes off, without playing it.
 fn Scenario.abandon(self, edit state: State<N>, part: Set<Size>) -> Impact<N> {
-  proved require @is_up_to_date(state) and @is_cut_off(part)
-  claim @is_up_to_date(state) and @has_woken_enough(old state, state)
+  proved require @is_well_formed(state) and @is_cut_off(part)
+  claim @is_well_formed(state) and @has_woken_enough(old state, state)
   claim is_erased(state.routes, old state.routes, part)
   claim @is_true_impact(result, state.origin, state.routes)
 
   for node in part {
-    invariant @is_up_to_date(state) and @has_woken_enough(old state, state)
+    invariant @is_well_formed(state) and @has_woken_enough(old state, state)
     invariant every i, held in state.routes {
       if part.has(i) and not _rest.has(i) { held is none } else { held == old state.routes[i] }
     }

@@ -141,8 +141,9 @@ proof fn best_link_is_best<N: Key + Copy + Owned, R: Ordered + Owned>(
         and offered_rank(name, routes[neighbors[link]], rank, share) is some(best)
         and best <= offered
         and if best == offered {
-          hops(routes[neighbors[link]]) < hops(routes[neighbors[other]])
-            or (hops(routes[neighbors[link]]) == hops(routes[neighbors[other]]) and link <= other)
+          route_size(routes[neighbors[link]]) < route_size(routes[neighbors[other]])
+            or (route_size(routes[neighbors[link]]) == route_size(routes[neighbors[other]])
+              and link <= other)
         }
     }
   }
@@ -275,17 +276,17 @@ proof fn only_the_ends_notice<N: Key + Copy + Owned, R: Ordered + Owned>(
   }
 }
 
-proof fn waking_keeps_a_state_sound<N: Key + Copy + Owned, R: Ordered + Owned>(
+proof fn waking_keeps_a_state_ready<N: Key + Copy + Owned, R: Ordered + Owned>(
   scenario: Scenario<N>,
   earlier: State<N>,
   later: State<N>,
   rank: pure fn([N]) -> R?,
   share: pure fn([N], N) -> Bool,
 ) {
-  require scenario.is_sound(earlier, rank, share), scenario.is_up_to_date(later)
+  require scenario.is_ready_for_first_turn(earlier, rank, share), scenario.is_well_formed(later)
   require scenario.has_woken_enough(earlier, later)
   require later.routes[scenario.destination] == earlier.routes[scenario.destination]
-  claim scenario.is_sound(later, rank, share)
+  claim scenario.is_ready_for_first_turn(later, rank, share)
 
   prove every node, is_due in later.agenda.is_due {
     if not is_due {
@@ -375,7 +376,7 @@ proof fn idle_turns_are_content<N: Key + Copy + Owned, R: Ordered + Owned>(
   rank: pure fn([N]) -> R?,
   share: pure fn([N], N) -> Bool,
 ) {
-  require scenario.is_consistent(state, rank, share), state.agenda.is_idle_until(to)
+  require scenario.is_ready_for_turn(state, rank, share), state.agenda.is_idle_until(to)
   claim every turn in state.agenda.turn..to {
     scenario.is_content(scenario.turns[turn], state.routes, rank, share)
   }

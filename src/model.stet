@@ -43,7 +43,9 @@ spec fn offered_rank<N: Key + Copy + Owned, R: Ordered + Owned>(
   }
 }
 
-spec fn hops<N: Key + Copy + Owned>(held: List<N>?) -> Int {
+// The number of nodes on a route, which is how the code measures it too. That's one more than its
+// hops, so it orders routes the same way. It's 0 if there's no route.
+spec fn route_size<N: Key + Copy + Owned>(held: List<N>?) -> Int {
   if held is some(route) { route.size } else { 0 }
 }
 
@@ -75,8 +77,8 @@ spec fn Scenario.best_link<N, R: Ordered + Owned>(
   link = leader else return count - 1
   leading =
     offered_rank(@network.nodes[node], routes[neighbors[link]], rank, share) else return leader
-  is_better =
-    offered < leading or (offered == leading and hops(held) < hops(routes[neighbors[link]]))
+  is_better = offered < leading
+    or (offered == leading and route_size(held) < route_size(routes[neighbors[link]]))
   if is_better { count - 1 } else { leader }
 }
 
@@ -115,7 +117,7 @@ spec fn Scenario.stays_put<N, R: Ordered + Owned>(
   @steady.has(node) and any neighbor in neighbors {
     @offers_held_route(neighbor, node, routes, rank, share)
       and offered_rank(name, routes[neighbor], rank, share) == offered_rank(name, best, rank, share)
-      and hops(routes[neighbor]) == hops(best)
+      and route_size(routes[neighbor]) == route_size(best)
   }
 }
 

@@ -37,8 +37,8 @@ fn Scenario.play<N, R: Ordered + Owned>(
   rank: pure fn([N]) -> R?,
   share: pure fn([N], N) -> Bool,
 ) -> List<Change<N>> {
-  proved require @is_sound(state, rank, share)
-  claim @is_sound(state, rank, share)
+  proved require @is_ready_for_first_turn(state, rank, share)
+  claim @is_ready_for_first_turn(state, rank, share)
   claim state.routes == @after_rounds(old state.routes, rounds, rank, share)
   claim result == @changes_in_rounds(old state.routes, rounds, rank, share)
 
@@ -66,13 +66,13 @@ fn Scenario.record_round<N, R: Ordered + Owned>(
 ) {
   spec first = old state.routes
 
-  proved require @is_sound(state, rank, share)
-  claim @is_sound(state, rank, share)
+  proved require @is_ready_for_first_turn(state, rank, share)
+  claim @is_ready_for_first_turn(state, rank, share)
   claim state.routes == @after_turns(first, @turns.size, rank, share)
   claim changes == old changes + @changes_in_turns(first, round, @turns.size, rank, share)
 
   while state.agenda.next_turn() is some(turn) {
-    invariant @is_consistent(state, rank, share)
+    invariant @is_ready_for_turn(state, rank, share)
     invariant state.routes == @after_turns(first, state.agenda.turn, rank, share)
     invariant changes
       == old changes + @changes_in_turns(first, round, state.agenda.turn, rank, share)
@@ -101,9 +101,9 @@ fn Scenario.record_turn<N, R: Ordered + Owned>(
   spec seen = old state.routes
   spec expected = @changes_in_turn(seen, round, turn, rank, share)
 
-  proved require @is_consistent(state, rank, share) and turn < @turns.size
+  proved require @is_ready_for_turn(state, rank, share) and turn < @turns.size
   proved require state.agenda.is_idle_until(turn)
-  claim @is_consistent(state, rank, share) and state.agenda.turn == turn + 1
+  claim @is_ready_for_turn(state, rank, share) and state.agenda.turn == turn + 1
   claim state.routes == @after_turn(seen, @turns[turn], rank, share)
   claim changes == old changes + expected
 
@@ -137,15 +137,15 @@ fn Scenario.advance<N, R: Ordered + Owned>(
 ) -> Bool {
   spec first = old state.routes
 
-  proved require @is_sound(state, rank, share)
-  claim @is_sound(state, rank, share)
+  proved require @is_ready_for_first_turn(state, rank, share)
+  claim @is_ready_for_first_turn(state, rank, share)
   claim state.routes == @after_rounds(first, 1, rank, share)
   claim result == not @is_stable(first, rank, share)
   claim result or state.routes == first
 
   var has_changed = false
   while state.agenda.next_turn() is some(turn) {
-    invariant @is_consistent(state, rank, share)
+    invariant @is_ready_for_turn(state, rank, share)
     invariant state.routes == @after_turns(first, state.agenda.turn, rank, share)
     invariant if @is_stable(first, rank, share) { not has_changed }
     invariant has_changed
@@ -175,9 +175,9 @@ fn Scenario.play_turn<N, R: Ordered + Owned>(
 ) -> List<Switch<N>> {
   spec seen = old state.routes
 
-  proved require @is_consistent(state, rank, share) and turn < @turns.size
+  proved require @is_ready_for_turn(state, rank, share) and turn < @turns.size
   proved require state.agenda.is_idle_until(turn)
-  claim @is_consistent(state, rank, share) and state.agenda.turn == turn + 1
+  claim @is_ready_for_turn(state, rank, share) and state.agenda.turn == turn + 1
   claim state.routes == @after_turn(seen, @turns[turn], rank, share)
   claim result.is_empty() == @is_content(@turns[turn], seen, rank, share)
   claim if result.is_empty() { state.routes == seen }
@@ -190,7 +190,7 @@ fn Scenario.play_turn<N, R: Ordered + Owned>(
   prove all.all_distinct(switch => switch.node)
   prove all.is_empty() == @is_content(@turns[turn], seen, rank, share)
   for done, edit switch in switches {
-    invariant @is_up_to_date(state) and state.agenda.turn == turn + 1
+    invariant @is_well_formed(state) and state.agenda.turn == turn + 1
     invariant every k, other in switches {
       if k < done {
         other.node == all[k].node and other.route == seen[other.node]
@@ -241,9 +241,9 @@ fn Scenario.choose<N, R: Ordered + Owned>(
   spec seen = old state.routes
   spec group = @turns[turn]
 
-  proved require @is_consistent(state, rank, share) and turn < @turns.size
+  proved require @is_ready_for_turn(state, rank, share) and turn < @turns.size
   proved require state.agenda.is_idle_until(turn)
-  claim @is_up_to_date(state) and state.agenda.turn == turn + 1 and state.routes == seen
+  claim @is_well_formed(state) and state.agenda.turn == turn + 1 and state.routes == seen
   claim result.map(switch => switch.node) == @movers(seen, group, rank, share)
   claim every switch in result {
     group.has(switch.node)

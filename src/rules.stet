@@ -147,8 +147,8 @@ spec fn Scenario.takes_best_offer<N, R: Ordered + Owned>(
             and offered_rank(name, routes[other], rank, share) is some(offered) {
           best <= offered
             and if best == offered {
-              rest.size < hops(routes[other])
-                or (rest.size == hops(routes[other]) and (is_kept or taken <= link))
+              rest.size < route_size(routes[other])
+                or (rest.size == route_size(routes[other]) and (is_kept or taken <= link))
             }
         }
       }

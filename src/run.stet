@@ -101,8 +101,8 @@ fn Scenario.play_to_verdict<N, R: Ordered + Owned>(
 ) -> Verdict fails OutOfRounds {
   spec first = old state.routes
 
-  proved require @is_sound(state, rank, share)
-  claim @is_sound(state, rank, share)
+  proved require @is_ready_for_first_turn(state, rank, share)
+  claim @is_ready_for_first_turn(state, rank, share)
   claim if fails {
     max_rounds is some(limit) and @has_no_verdict(first, limit, rank, share)
   }
@@ -118,7 +118,7 @@ fn Scenario.play_to_verdict<N, R: Ordered + Owned>(
   // Keeping every state would take too much memory, so this keeps a fingerprint of each.
   var fingerprints = Set.of([state.fingerprint]), rounds: Size = 0
   loop {
-    invariant @is_sound(state, rank, share)
+    invariant @is_ready_for_first_turn(state, rank, share)
     invariant state.routes == @after_rounds(first, rounds, rank, share)
     invariant if max_rounds is some(limit) { rounds <= limit }
     invariant @has_no_verdict(first, rounds, rank, share)
@@ -177,9 +177,9 @@ fn Scenario.oscillation<N, R: Ordered + Owned>(
   rank: pure fn([N]) -> R?,
   share: pure fn([N], N) -> Bool,
 ) -> Oscillation<N> {
-  proved require @is_sound(state, rank, share) and @are_simple(state.routes)
+  proved require @is_ready_for_first_turn(state, rank, share) and @are_simple(state.routes)
   proved require period > 0 and @after_rounds(state.routes, period, rank, share) == state.routes
-  claim @is_sound(state, rank, share) and state.routes == old state.routes
+  claim @is_ready_for_first_turn(state, rank, share) and state.routes == old state.routes
   claim result.rounds == rounds and result.period == period
   claim @network.by_position(result.start) == state.routes
   claim @is_true_repeat(result, rank, share)
@@ -207,10 +207,10 @@ fn Scenario.find_state<N, R: Ordered + Owned>(
   spec first = overlaid(old state.origin, start)
   spec routes = old state.routes
 
-  proved require @is_sound(state, rank, share) and state.fits(start)
+  proved require @is_ready_for_first_turn(state, rank, share) and state.fits(start)
   proved require first[@destination] == routes[@destination]
     and @after_rounds(first, limit, rank, share) == routes
-  claim @is_sound(state, rank, share) and state.routes == routes
+  claim @is_ready_for_first_turn(state, rank, share) and state.routes == routes
   claim match result {
     some(round) => round < limit and @after_rounds(first, round, rank, share) == routes
     none => every round in 0..limit { @after_rounds(first, round, rank, share) != routes }
@@ -218,7 +218,7 @@ fn Scenario.find_state<N, R: Ordered + Owned>(
 
   now = state.snapshot()
   @restore(edit state, start)
-  proof waking_keeps_a_state_sound(self, old state, state, rank, share)
+  proof waking_keeps_a_state_ready(self, old state, state, rank, share)
   for round in 0..limit {
     invariant state.routes == @after_rounds(first, round, rank, share)
 

@@ -23,7 +23,7 @@ type Switch<N> { node: Size, route: List<N>?, hash: u64 }
 
 fn Scenario.state_of(self, take routes: List<List<N>?>) -> State<N> {
   proved require routes.size == @network.nodes.size
-  claim @is_up_to_date(result) and result.routes == old routes and result.origin == old routes
+  claim @is_well_formed(result) and result.routes == old routes and result.origin == old routes
   claim result.agenda.turn == 0 and every is_due in result.agenda.is_due { is_due }
 
   hashes = routes.map(held => @network.hash(held))
@@ -40,9 +40,9 @@ fn Scenario.state_of(self, take routes: List<List<N>?>) -> State<N> {
 // Gives a node another route, and wakes its neighbors. The node's old route and hash are left in
 // `switch`, which would now undo it.
 fn Scenario.make_switch(self, edit state: State<N>, edit switch: Switch<N>) {
-  proved require @is_up_to_date(state) and switch.node < state.routes.size
+  proved require @is_well_formed(state) and switch.node < state.routes.size
   proved require switch.hash == @network.route_hash(switch.route)
-  claim @is_up_to_date(state) and state.agenda.turn == old state.agenda.turn
+  claim @is_well_formed(state) and state.agenda.turn == old state.agenda.turn
   claim switch.node == old switch.node and switch.route == (old state.routes)[switch.node]
   claim state.routes == (old state.routes).with_item_at(switch.node, old switch.route)
   claim every i, is_due in state.agenda.is_due {
@@ -60,8 +60,8 @@ fn Scenario.make_switch(self, edit state: State<N>, edit switch: Switch<N>) {
 
 // Gives a node a route that it didn't choose, so it has to choose again too.
 fn Scenario.impose(self, edit state: State<N>, node: Size, take route: List<N>?) {
-  proved require @is_up_to_date(state) and node < state.routes.size
-  claim @is_up_to_date(state) and @has_woken_enough(old state, state)
+  proved require @is_well_formed(state) and node < state.routes.size
+  claim @is_well_formed(state) and @has_woken_enough(old state, state)
   claim state.routes == (old state.routes).with_item_at(node, old route)
 
   if state.routes[node] == route { return }
@@ -95,13 +95,13 @@ fn State.is_at<N: Key + Copy + Owned>(self, snapshot: Snapshot<N>) -> Bool {
 }
 
 fn Scenario.restore(self, edit state: State<N>, snapshot: Snapshot<N>) {
-  proved require @is_up_to_date(state) and state.fits(snapshot)
-  claim @is_up_to_date(state) and @has_woken_enough(old state, state)
+  proved require @is_well_formed(state) and state.fits(snapshot)
+  claim @is_well_formed(state) and @has_woken_enough(old state, state)
   claim state.routes == overlaid(state.origin, snapshot)
 
   nodes = state.touched.keys() + snapshot.keys()
   for done, node in nodes {
-    invariant @is_up_to_date(state) and @has_woken_enough(old state, state)
+    invariant @is_well_formed(state) and @has_woken_enough(old state, state)
     invariant every i, held in state.routes {
       held
         == if nodes[..done].has(i) {
@@ -117,38 +117,38 @@ fn Scenario.restore(self, edit state: State<N>, snapshot: Snapshot<N>) {
   state.touched = Set.of(snapshot.keys())
 }
 
-// Whether a round can begin from this state.
-spec fn Scenario.is_sound<N, R: Ordered + Owned>(
-  self,
-  state: State<N>,
-  rank: pure fn([N]) -> R?,
-  share: pure fn([N], N) -> Bool,
-) -> Bool {
-  @is_consistent(state, rank, share) and state.agenda.turn == 0
-}
-
-// Whether it's safe to skip the nodes that aren't due.
-spec fn Scenario.is_consistent<N, R: Ordered + Owned>(
-  self,
-  state: State<N>,
-  rank: pure fn([N]) -> R?,
-  share: pure fn([N], N) -> Bool,
-) -> Bool {
-  @is_up_to_date(state)
-    and state.routes[@destination] == @choice(@destination, state.routes, rank, share)
-    and every node, held in state.routes {
-      state.agenda.is_due[node] or held == @choice(node, state.routes, rank, share)
-    }
-}
-
 // Whether the rest of the state agrees with its routes, and with the scenario.
-spec fn Scenario.is_up_to_date(self, state: State<N>) -> Bool {
+spec fn Scenario.is_well_formed(self, state: State<N>) -> Bool {
   state.routes.size == @network.nodes.size
     and state.knows_who_switched()
     and @network.are_hashes_of(state.hashes, state.routes)
     and state.fingerprint == xor_all(state.hashes)
     and state.agenda.is_due.size == state.routes.size
     and state.agenda.timetable.lays_out(@turns)
+}
+
+// Whether the state is well formed, and it's also safe to skip the nodes that aren't due.
+spec fn Scenario.is_ready_for_turn<N, R: Ordered + Owned>(
+  self,
+  state: State<N>,
+  rank: pure fn([N]) -> R?,
+  share: pure fn([N], N) -> Bool,
+) -> Bool {
+  @is_well_formed(state)
+    and state.routes[@destination] == @choice(@destination, state.routes, rank, share)
+    and every node, held in state.routes {
+      state.agenda.is_due[node] or held == @choice(node, state.routes, rank, share)
+    }
+}
+
+// Whether the state is ready for a turn, and that's the first, so a round can begin.
+spec fn Scenario.is_ready_for_first_turn<N, R: Ordered + Owned>(
+  self,
+  state: State<N>,
+  rank: pure fn([N]) -> R?,
+  share: pure fn([N], N) -> Bool,
+) -> Bool {
+  @is_ready_for_turn(state, rank, share) and state.agenda.turn == 0
 }
 
 spec fn State.knows_who_switched<N: Key + Copy + Owned>(self) -> Bool {

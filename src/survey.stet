@@ -78,7 +78,7 @@ pub fn Scenario.survey<N, R: Ordered + Owned>(
     }
 
     invariant identical(broken, Scenario { ..self, down: broken.down })
-    invariant @is_sound(state, rank, share)
+    invariant @is_ready_for_first_turn(state, rank, share)
       and state.routes == baseline
       and state.origin == baseline
 
@@ -89,7 +89,7 @@ pub fn Scenario.survey<N, R: Ordered + Owned>(
     // An empty snapshot is the state's origin, so this goes back to the baseline.
     spec tried = state
     @restore(edit state, Map())
-    proof waking_keeps_a_state_sound(self, tried, state, rank, share)
+    proof waking_keeps_a_state_ready(self, tried, state, rank, share)
   }
 
   :tried(trials)
@@ -108,9 +108,9 @@ fn Scenario.trial<N, R: Ordered + Owned>(
   spec baseline = old state.origin
 
   proved require @is_intact_form_of(broken) and broken.has_only_down(link)
-  proved require @is_sound(state, rank, share) and state.routes == state.origin
+  proved require @is_ready_for_first_turn(state, rank, share) and state.routes == state.origin
   proved require @are_simple(state.routes) and @is_stable(state.routes, rank, share)
-  claim @is_sound(state, rank, share)
+  claim @is_ready_for_first_turn(state, rank, share)
   claim result.link == @network.named(link)
   claim @is_true_trial(result, broken, baseline, rank, share, max_rounds)
 
@@ -138,11 +138,11 @@ fn Scenario.take_link_down<N, R: Ordered + Owned>(
   spec baseline = old state.routes
 
   proved require @is_intact_form_of(broken) and broken.has_only_down(link)
-  proved require broken.is_sound(state, rank, share)
+  proved require broken.is_ready_for_first_turn(state, rank, share)
   proved require state.routes == state.origin
     and broken.are_simple(state.routes)
     and @is_stable(state.routes, rank, share)
-  claim broken.is_sound(state, rank, share)
+  claim broken.is_ready_for_first_turn(state, rank, share)
   claim broken.is_true_finding(result, baseline, state.routes, baseline, rank, share, max_rounds)
   claim result is :undecided or broken.are_simple(state.routes)
 
@@ -158,7 +158,7 @@ fn Scenario.take_link_down<N, R: Ordered + Owned>(
   impact = broken.abandon(edit state, part)
 
   // The state is ready for the next step, and playing this one would have led to the same routes.
-  proof waking_keeps_a_state_sound(broken, old state, state, rank, share)
+  proof waking_keeps_a_state_ready(broken, old state, state, rank, share)
   proof a_cut_settles(self, broken, part, baseline, state.routes, rank, share)
   :settled(impact)
 }
@@ -181,8 +181,8 @@ fn Scenario.finding<N, R: Ordered + Owned>(
 ) -> Finding<N> {
   spec first = old state.routes
 
-  proved require @is_sound(state, rank, share) and @are_simple(state.routes)
-  claim @is_sound(state, rank, share)
+  proved require @is_ready_for_first_turn(state, rank, share) and @are_simple(state.routes)
+  claim @is_ready_for_first_turn(state, rank, share)
   claim @is_true_finding(result, first, state.routes, state.origin, rank, share, max_rounds)
   claim result is :undecided or @are_simple(state.routes)
 
