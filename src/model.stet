@@ -273,6 +273,19 @@ spec fn Scenario.changes_in_rounds<N, R: Ordered + Owned>(
     + @changes_in_turns(seen, count - 1, @turns.size, rank, share)
 }
 
+// Whether none of these nodes would switch.
+spec fn Scenario.is_content<N, R: Ordered + Owned>(
+  self,
+  group: [Size],
+  routes: [List<N>?],
+  rank: pure fn([N]) -> R?,
+  share: pure fn([N], N) -> Bool,
+) -> Bool {
+  routes.size == @network.nodes.size and every node in group {
+    node < routes.size and routes[node] == @choice(node, routes, rank, share)
+  }
+}
+
 // Whether no node would switch if it were activated.
 spec fn Scenario.is_stable<N, R: Ordered + Owned>(
   self,

@@ -208,6 +208,20 @@ spec fn Scenario.is_simple_route(self, node: N, route: [N]) -> Bool {
     }
 }
 
+// Whether each node that has a route has a simple one.
+spec fn Scenario.are_simple(self, routes: [List<N>?]) -> Bool {
+  routes.size == @network.nodes.size and every node, held in routes {
+    if held is some(route) { @is_simple_route(@network.nodes[node], route) }
+  }
+}
+
+// Whether a run can begin with these routes.
+spec fn Scenario.can_begin_with(self, routes: [List<N>?]) -> Bool {
+  @are_simple(routes)
+    and routes[@destination] is some(own)
+    and own == [@network.nodes[@destination]]
+}
+
 spec fn Scenario.avoids_down_links(self, route: [N]) -> Bool {
   every hop in 1..route.size { not @is_down_between(route[hop - 1], route[hop]) }
 }

@@ -201,79 +201,6 @@ proof fn a_part_with_no_routes_is_stable<N: Key + Copy + Owned, R: Ordered + Own
   }
 }
 
-proof fn stable_routes_stay<N: Key + Copy + Owned, R: Ordered + Owned>(
-  scenario: Scenario<N>,
-  routes: [List<N>?],
-  count: Int,
-  rank: pure fn([N]) -> R?,
-  share: pure fn([N], N) -> Bool,
-) {
-  require scenario.is_stable(routes, rank, share)
-  claim scenario.after_rounds(routes, count, rank, share) == routes
-
-  if count > 0 {
-    stable_routes_stay(scenario, routes, count - 1, rank, share)
-    idle_turns_change_nothing(scenario, routes, 0, scenario.turns.size, rank, share)
-  }
-}
-
-// Routes that are stable after some rounds can't have repeated before, so a run settles on them.
-proof fn stable_routes_are_a_verdict<N: Key + Copy + Owned, R: Ordered + Owned>(
-  scenario: Scenario<N>,
-  first: [List<N>?],
-  count: Size,
-  rank: pure fn([N]) -> R?,
-  share: pure fn([N], N) -> Bool,
-) {
-  spec last = scenario.after_rounds(first, count, rank, share)
-
-  require first.size == scenario.network.nodes.size, count <= Size.max_items()
-  require scenario.is_stable(last, rank, share)
-  decreases count
-
-  claim any verdict: Verdict {
-    verdict.period is none
-      and verdict.rounds <= count + 1
-      and scenario.is_true_verdict(verdict.rounds, verdict.period, first, last, rank, share)
-  }
-
-  if range_list(0, count).first_where(
-    round => scenario.is_stable(scenario.after_rounds(first, round, rank, share), rank, share)
-  ) is some(sooner) {
-    stable_routes_are_a_verdict(scenario, first, sooner, rank, share)
-    rounds_add_up(scenario, first, sooner, count - sooner, rank, share)
-    stable_routes_stay(
-      scenario,
-      scenario.after_rounds(first, sooner, rank, share),
-      count - sooner,
-      rank,
-      share,
-    )
-  } else {
-    prove every round in 0..count {
-      not scenario.is_stable(scenario.after_rounds(first, round, rank, share), rank, share)
-    } by {
-      prove range_list(0, count)[round] == round
-    }
-
-    prove every later in 0..count + 1 {
-      every earlier in 0..later {
-        scenario.after_rounds(first, earlier, rank, share)
-          != scenario.after_rounds(first, later, rank, share)
-      }
-    } by {
-      rounds_add_up(scenario, first, earlier, count - later, rank, share)
-      rounds_add_up(scenario, first, later, count - later, rank, share)
-    }
-
-    stable_routes_stay(scenario, last, 1, rank, share)
-    rounds_add_up(scenario, first, count, 1, rank, share)
-    prove scenario.has_no_verdict(first, count, rank, share)
-    verdict = Verdict { rounds: count + 1, period: none }
-    prove scenario.is_true_verdict(verdict.rounds, verdict.period, first, last, rank, share)
-  }
-}
-
 proof fn a_cut_settles<N: Key + Copy + Owned, R: Ordered + Owned>(
   intact: Scenario<N>,
   broken: Scenario<N>,
