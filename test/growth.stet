@@ -1,15 +1,8 @@
 // Checks that a job's time stays in proportion to the routes that change in it. Each is timed
 // beside another that has about as much to do, so the speed of the machine doesn't matter.
 import routes { Network, Order, Scenario, Survey, Trial }
-import ./common/shapes
-
-fn share_all(_route: [Int], _neighbor: Int) -> Bool { true }
-
-fn timed<T: Owned, E>(work: fn() -> T fails E) -> (T, Duration) fails E {
-  start = Clock.monotonic()
-  result = work()
-  (result, Clock.monotonic() - start)
-}
+import ./common/shapes { share_all }
+import ./common/timing { timed }
 
 // The extra second allows for a busy machine.
 fn check_ratio(title: Str, time: Duration, yardstick: Duration, most: Int) {
@@ -85,8 +78,8 @@ fn check_cuts(title: Str, core_size: Size, max_rounds: Size?) {
     .map(((a, b)) => (if a == 0 { core_size - 1 } else { a + core_size }, b + core_size))
   links = shapes.sparse_links(1, core_size) + part
   times = [links, links + [(core_size - 1, core_size + 2)]].map(version => {
-    scenario = Scenario.new(Network<Text>.of(shapes.named(version)), "AS0", :all_at_once)
-    timed(() => scenario.survey(_ => some(0), (_, _) => true, max_rounds)).1
+    scenario = shapes.named_scenario(version)
+    timed(() => scenario.survey(_ => some(0), share_all, max_rounds)).1
   })
 
   check_ratio("a cut {title}", times[0], times[1], 3)
@@ -103,8 +96,6 @@ fn main() {
   check_surveys("one by one", nodes => :one_by_one(nodes))
   check_surveys("there and back", nodes => :one_by_one(nodes + nodes.reversed()))
 
-  check_cuts("next to the destination", 1, none) catch _ { panic("its input is valid") }
-  check_cuts("further out, with a limit on rounds", 200, 10_000) catch _ {
-    panic("its input is valid")
-  }
+  check_cuts("next to the destination", 1, none)
+  check_cuts("further out, with a limit on rounds", 200, 10_000)
 }

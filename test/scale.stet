@@ -2,9 +2,8 @@
 // times.
 import random
 import routes { Finding, Impact, Network, Outage, Outcome, Scenario, Step, Survey, Trial }
-import ./common/shapes
-
-fn share_all(_route: [Int], _neighbor: Int) -> Bool { true }
+import ./common/shapes { share_all }
+import ./common/timing { timed }
 
 fn shortest(path: [Int]) -> Int? { path.size }
 
@@ -98,8 +97,8 @@ fn random_survey(is_worst_draw: Bool, are_all_steady: Bool = false) -> Survey<In
 
 // The worst draw, with the names that a planner would give its nodes.
 fn named_survey() -> Survey<Text> {
-  network = Network<Text>.of(shapes.named(shapes.random_links(1, 2_000, has_one_way_in: true)))
-  Scenario.new(network, "AS0", :all_at_once).survey(_ => some(0), (_, _) => true)
+  links = shapes.random_links(1, 2_000, has_one_way_in: true)
+  shapes.named_scenario(links).survey(_ => some(0), share_all)
 }
 
 fn is_worst_draws_answer<N: Key + Copy + Owned>(survey: Survey<N>) -> Bool {
@@ -142,9 +141,7 @@ fn check<T: Owned, E>(
   is_right: fn(T) -> Bool,
   limit: Duration? = none,
 ) fails E {
-  start = Clock.monotonic()
-  outcome = run()
-  time = Clock.monotonic() - start
+  (outcome, time) = timed(run)
   Console.print("{title}: {time}")
   if not is_right(outcome) { panic("the outcome is wrong") }
   if limit is some(most) and time >= most { panic("it took too long") }
@@ -251,12 +248,7 @@ fn main() {
         and impact.disconnected.size > 1_990
     },
   )
-  check(
-    "and that with names",
-    () => named_survey() catch _ { panic("its input is valid") },
-    survey => is_worst_draws_answer(survey),
-    limit: 5s,
-  )
+  check("and that with names", named_survey, survey => is_worst_draws_answer(survey), limit: 5s)
   check(
     "the ordinary survey, with every node steady",
     () => random_survey(is_worst_draw: false, are_all_steady: true),

@@ -1,6 +1,7 @@
 // Networks and policies that several scripts time.
 
 import random
+import routes { Network, Scenario }
 
 // Each node is linked to up to three earlier ones.
 pub fn sparse_links(seed: Int, size: Size) -> List<(Int, Int)> {
@@ -24,9 +25,18 @@ pub fn random_links(seed: Int, size: Size, has_one_way_in: Bool) -> List<(Int, I
   links.keys()
 }
 
-pub fn named(links: [(Int, Int)]) -> List<(Text, Text)> {
-  links.map(((a, b)) => ("AS{a}", "AS{b}"))
+// Gives the nodes the names that a planner would, such as AS17. They all act at once.
+//
+// This panics where it could fail, because its callers also make scenarios of Ints, and one
+// function can't fail with both a ScenarioError<Int> and a ScenarioError<Text>.
+pub fn named_scenario(links: [(Int, Int)]) -> Scenario<Text> {
+  named = links.map(((a, b)) => ("AS{a}", "AS{b}"))
+  Scenario.new(Network<Text>.of(named), "AS0", :all_at_once) catch _ {
+    panic("the links should reach node 0, and none should join a node to itself")
+  }
 }
+
+pub fn share_all<N>(_route: [N], _neighbor: N) -> Bool { true }
 
 // An arbitrary taste in paths of up to seven nodes.
 pub fn arbitrary(path: [Int]) -> Int? {
