@@ -87,23 +87,26 @@ fn long_repeat(seed: Int, names_both_ends: Bool) -> Outcome<Int> {
   ).run(shapes.arbitrary, share_all, max_rounds: 10_000)
 }
 
-// Surveys 2,000 nodes that are joined by 8,000 links, drawn at random. The worst draw gives the
-// destination one link. When that fails, old routes wander for about 1,500 rounds.
-fn random_survey(is_worst_draw: Bool, are_all_steady: Bool = false) -> Survey<Int> {
-  network = Network<Int>.of(shapes.random_links(1, 2_000, is_worst_draw))
+// Surveys 2,000 nodes that are joined by 8,000 links, drawn at random. If the destination has one
+// way in, that link cuts the rest off, and the survey has to skip their wandering to be quick.
+fn random_survey(has_one_way_in: Bool, are_all_steady: Bool = false) -> Survey<Int> {
+  network = Network<Int>.of(shapes.random_links(1, 2_000, has_one_way_in))
   steady = if are_all_steady { network.nodes } else { [] }
   Scenario.new(network, 0, :all_at_once, steady).survey(_ => some(0), share_all)
 }
 
-// The worst draw, with the names that a planner would give its nodes.
+// The survey with one way in, and with names as nodes.
 fn named_survey() -> Survey<Text> {
   links = shapes.random_links(1, 2_000, has_one_way_in: true)
   shapes.named_scenario(links).survey(_ => some(0), share_all)
 }
 
-fn is_worst_draws_answer<N: Key + Copy + Owned>(survey: Survey<N>) -> Bool {
+// The way in is the first link. It disconnects all 1,998 nodes that had a route through it.
+fn is_right_for_one_way_in<N: Key + Copy + Owned>(survey: Survey<N>) -> Bool {
+  disconnected = tried(survey).map(trial => Int(impact<N>(trial.down).disconnected.size))
   totals(survey) == (8_000, 6_002, 10_587, 0)
-    and tried(survey).sum(trial => Int(impact<N>(trial.down).disconnected.size)) == 2_006
+    and disconnected[0] == 1_998
+    and disconnected.sum() == 2_006
 }
 
 // With shortest paths, every route comes back once its link does.
@@ -147,14 +150,14 @@ fn check<T: Owned, E>(
   if limit is some(most) and time >= most { panic("it took too long") }
 }
 
-fn main() {
+fn check_the_internet() {
   check(
-    "an Internet",
+    "a run of an Internet of 75,000 nodes",
     () => internet().run(customers_first, share_for_pay),
     outcome => outcome is :settled(s) and s.routes.size == 75_000,
   )
   check(
-    "an outage of it",
+    "a blackout of an Internet of 75,000 nodes",
     () => blackout(internet()),
     outage => {
       outage is :played(_, results)
@@ -163,7 +166,7 @@ fn main() {
     },
   )
   check(
-    "the same, with every node steady",
+    "a blackout of an Internet of 75,000 steady nodes",
     () => blackout(internet(are_all_steady: true)),
     outage => {
       outage is :played(_, results)
@@ -173,19 +176,22 @@ fn main() {
     },
   )
   check(
-    "a survey of one with 24,000 nodes",
+    "a survey of an Internet of 24,000 nodes",
     () => internet(24_000).survey(customers_first, share_for_pay),
     survey => totals(survey) == (167_642, 143_643, 107_816, 0),
     limit: 20s,
   )
   check(
-    "and of the whole one",
+    "a survey of an Internet of 75,000 nodes",
     () => internet().survey(customers_first, share_for_pay),
     survey => totals(survey) is (524_588, 449_589, _, 0),
     limit: 60s,
   )
+}
+
+fn check_awkward_shapes() {
   check(
-    "a chain of 3,000",
+    "a chain of 3,000 nodes",
     () => chain(3_000),
     outcome => outcome is :settled(s) and s.routes[3_000].size == 3_001,
   )
@@ -195,23 +201,23 @@ fn main() {
     outcome => outcome is :oscillating(o) and o.drivers() == [1, 2, 3],
   )
   check(
-    "a ring of 1,001",
+    "a ring of 1,001 nodes",
     () => rings([1_001], 0),
     outcome => outcome is :oscillating(o) and o.drivers().size == 1_001,
-  )
-  check(
-    "five rings with a long period",
-    () => rings([3, 7, 11, 15, 23], 0),
-    outcome => {
-      outcome is :oscillating(o) and o.period == 4_620 and o.disputes.size == 5
-    },
   )
   check(
     "tangled rings in an order of 300,000 turns",
     () => tangle(43, 300_000),
     outcome => outcome is :oscillating(o) and o.drivers().size == 6,
   )
+}
 
+fn check_long_repeats() {
+  check(
+    "five rings that repeat after 4,620 rounds",
+    () => rings([3, 7, 11, 15, 23], 0),
+    outcome => outcome is :oscillating(o) and o.period == 4_620 and o.disputes.size == 5,
+  )
   check(
     "a repeat of 7,653 rounds",
     () => long_repeat(858, names_both_ends: false),
@@ -223,38 +229,45 @@ fn main() {
     limit: 20s,
   )
   check(
-    "one of 2,509, with and without nodes named again in a group",
+    "a repeat of 2,509 rounds, with and without nodes named again in a group",
     () => (long_repeat(21, names_both_ends: false), long_repeat(21, names_both_ends: true)),
     ((plain, again)) => [plain, again].all(outcome => {
       outcome is :oscillating(o) and o.period == 2_509 and o.disputes.size == 917
     }),
     limit: 10s,
   )
+}
 
+fn check_random_surveys() {
   check(
-    "a survey of 8,000 links",
-    () => random_survey(is_worst_draw: false),
+    "a survey of 8,000 random links",
+    () => random_survey(has_one_way_in: false),
     always_recovers,
     limit: 10s,
   )
   check(
-    "the same, where one link cuts everyone off",
-    () => random_survey(is_worst_draw: true),
+    "a survey of 8,000 random links between steady nodes",
+    () => random_survey(has_one_way_in: false, are_all_steady: true),
     survey => {
-      always_recovers(survey)
-        and is_worst_draws_answer(survey)
-        and survey is :tried(trials)
-        and trials[0].down is :settled(impact)
-        and impact.disconnected.size > 1_990
+      tried(survey).count(trial => trial.up is some(:settled(impact)) and impact.is_wedged) > 500
     },
   )
-  check("and that with names", named_survey, survey => is_worst_draws_answer(survey), limit: 5s)
   check(
-    "the ordinary survey, with every node steady",
-    () => random_survey(is_worst_draw: false, are_all_steady: true),
-    survey => {
-      survey is :tried(trials)
-        and trials.count(trial => trial.up is some(:settled(impact)) and impact.is_wedged) > 500
-    },
+    "a survey of 8,000 random links with one way in",
+    () => random_survey(has_one_way_in: true),
+    survey => always_recovers(survey) and is_right_for_one_way_in(survey),
   )
+  check(
+    "a survey of 8,000 random links with one way in, and names as nodes",
+    named_survey,
+    survey => is_right_for_one_way_in(survey),
+    limit: 5s,
+  )
+}
+
+fn main() {
+  check_the_internet()
+  check_awkward_shapes()
+  check_long_repeats()
+  check_random_surveys()
 }
