@@ -20,10 +20,10 @@ These hold of a run, and of each step of an outage or a survey, over the links t
 SPEC.md and README.md give the rest.
 
 ### Networks and runs
-- Saying something twice changes nothing. That goes for adding a node or a link, naming a node in one group, and naming a link in one list of a step. Nor does activating the destination, taking down a link that's down, or bringing up one that's up.
+- Saying something twice changes nothing. That goes for adding a node or a link, marking a node as steady, naming a node in one group, and naming a link in one list of a step. Nor does activating or marking the destination, taking down a link that's down, or bringing up one that's up.
 - A node can't be linked to itself.
-- If several steady marks are for unknown nodes, the failure names the first.
-- A replay accepts a starting route that's out of date, or that the policy would reject.
+- A steady mark for a node that isn't in the network fails with `:unknown_node`, which names the first such node.
+- A replay accepts a starting route that's out of date, or that the policy would reject. It fails with `InvalidRoute` for a route that it refuses, and with `NotALink` for a pair that isn't one.
 - `max_rounds` counts the round that gives the verdict, but not the rounds that are played again to confirm a repeat and record its changes.
 - Policies that make fingerprints collide can make a run's time grow with the square of its rounds.
 
@@ -36,6 +36,7 @@ SPEC.md and README.md give the rest.
 - A route that a node takes and leaves again before a neighbor looks is never the cause of that neighbor's switch, unless it left a steady node on the other side of a tie.
 - If a node loses its route just as a better one comes, both count as causes of its switch, as long as it chooses between those two routes at some time in the repeat.
 - An offer that only ties is never by itself the cause of a steady node's leaving its route. Something has to withdraw that route or beat it, if only for a moment.
+- A driver's reason is the one that a settled node would give if it held the preferred path and was offered the fallback. The report says when the two paths tie.
 - Each preference that isn't in an earlier dispute is reported in the shortest circle of drivers that it's on.
 
 ### Steady nodes
