@@ -72,7 +72,6 @@ fn Scenario.record_round<N, R: Ordered + Owned>(
   claim changes == old changes + @changes_in_turns(first, round, @turns.size, rank, share)
 
   while state.agenda.next_turn() is some(turn) {
-    invariant @is_ready_for_turn(state, rank, share)
     invariant state.routes == @after_turns(first, state.agenda.turn, rank, share)
     invariant changes
       == old changes + @changes_in_turns(first, round, state.agenda.turn, rank, share)
@@ -108,16 +107,6 @@ fn Scenario.record_turn<N, R: Ordered + Owned>(
   claim changes == old changes + expected
 
   undoing = @play_turn(edit state, turn, rank, share)
-  prove expected.size == undoing.size
-  prove every k, undo in undoing {
-    expected[k] == Change {
-      round,
-      turn,
-      node: @network.nodes[undo.node],
-      before: undo.route,
-      after: state.routes[undo.node],
-    }
-  }
 
   for done, Switch { node, route, .. } in take undoing {
     invariant changes == old changes + expected[..done]

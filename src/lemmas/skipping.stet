@@ -66,7 +66,6 @@ proof fn idle_turns_change_nothing<N: Key + Copy + Owned, R: Ordered + Owned>(
 
   if from < to {
     idle_turns_change_nothing(scenario, first, from, to - 1, rank, share)
-    prove scenario.after_turn(seen, scenario.turns[to - 1], rank, share) == seen
   }
 }
 
